@@ -1,0 +1,27 @@
+# Notes
+
+## Open questions
+The brief gives no frame layout and no real frames, so these are our decisions. Check them against a
+real gauge before relying on the report.
+
+- **What does a frame hold?** Besides the total and the ages, we gave it the gauge's clock, its
+  uptime, and a run number that goes up at each restart. A total alone can't tell a wrap from a
+  restart, and the time of arrival can't date a late frame.
+- **What is the bucket like?** We assume 0.2 mm a tip, at most one tip a second, and a total that
+  starts from 0 at each restart and wraps at 4,096.
+- **Is a gauge's clock right?** We believe it unless that gauge's frames contradict each other. A
+  clock that is steadily wrong puts its rain, and its dry spells, at the wrong time.
+- **What is "the whole gap"?** All the time between the two frames whose totals differ. It isn't
+  narrowed to the time before the oldest tip that the later frame lists. An interval that holds the
+  whole gap includes its tips.
+- **Is it still silence once a later frame accounts for it?** We say no. If that frame's total and
+  history leave no room for a tip, the time is dry, even though frames were lost.
+- **Which decoder wins when they disagree?** Neither. The frame is reported and left out.
+
+## Rules that must always hold
+1. No tip is counted twice, however often or late its frame arrives.
+2. Tips known only from the total stay attached to the whole gap.
+3. Silence is never reported as dry weather.
+4. A restart never creates rain.
+5. A wrap of the counter loses no rain, and an amount that could be too low is marked.
+6. No frame is used unless the old decoder reads the same fields from it.
