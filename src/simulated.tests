@@ -1,0 +1,74 @@
+// A gauge for tests, written from the words in legacy/gauge_frame.h. It knows when every tip fell.
+import ./frame { Frame }
+
+pub const midnight = 1_791_763_200  // 2026-10-12T00:00:00Z
+
+pub data Gauge {
+  number: u16 = 7,
+  run: u16 = 1,
+  now: Int = midnight,
+  started_at: Int = midnight,
+  run_tips: Int = 0,
+  tip_times: List<Int> = [],  // Every tip of every run, oldest first.
+}
+
+pub fn Gauge.wait(edit self, seconds: Int) { @now += seconds }
+
+pub fn Gauge.rain(edit self, tips: Int, seconds_apart: Int) {
+  for _ in 0..tips {
+    @now += seconds_apart
+    @run_tips += 1
+    @tip_times.push(@now)
+  }
+}
+
+pub fn Gauge.restart(edit self) {
+  @run += 1
+  @started_at = @now
+  @run_tips = 0
+}
+
+pub fn Gauge.send(self) -> Frame {
+  newest_first = @tip_times.last_items(min(@run_tips, 6)).reversed()
+  Frame {
+    gauge: @number,
+    run: @run,
+    sent_at: u32(@now),
+    uptime: u32(@now - @started_at),
+    total: @run_tips % 4096,
+    ages: newest_first.filter_map(at => u16.of(@now - at)),
+  }
+}
+
+// How many tips really fell after `from`, up to and including `to`.
+pub fn Gauge.tips_between(self, from: Int, to: Int) -> Int {
+  @tip_times.partition_point(at => at <= to) - @tip_times.partition_point(at => at <= from)
+}
+
+// The sizes here sit on both sides of each limit: six ages, a turn of the counter, and 16 bits.
+pub table Pause | seconds: Int {
+  second        | 1
+  minute        | 60
+  quarter_hour  | 900
+  counter_turn  | 4096
+  oldest_age    | 65_535
+  two_days      | 172_800
+}
+
+pub table Shower | tips: Int | seconds_apart: Int {
+  one_tip        | 1         | 1
+  drizzle        | 5         | 400
+  full_history   | 6         | 10
+  downpour       | 40        | 30
+  almost_a_turn  | 4090      | 1
+  whole_turn     | 4096      | 1
+}
+
+pub type Weather = dry(Pause) | wet(Shower)
+
+pub fn Gauge.undergo(edit self, weather: Weather) {
+  match weather {
+    :dry(pause) => @wait(pause.seconds)
+    :wet(shower) => @rain(shower.tips, shower.seconds_apart)
+  }
+}

@@ -1,0 +1,114 @@
+// What two neighboring frames of one run say about the time between them.
+must only panic explicitly
+
+import ./frame { Frame, counter_turn, max_age, max_ages }
+
+// The seconds after `from`, up to and including `to`, by the gauge's clock.
+pub data Stretch {
+  from: u32,
+  to: u32,
+  starts_run: Bool,
+  tip_times: TipTimes,        // The tips that the later frame lists, newest first.
+  untimed_tips: frame.Total,  // Those known only from the total, which could be anywhere in here.
+  may_hide_wrap: Bool,        // The counter had time to go all the way around unseen.
+} where from < to
+
+pub type TipTimes = List<Int> where it.size <= max_ages
+
+// The ways that a frame can contradict the one before it.
+pub table Conflict | message: Str {
+  clock_moved      | "its clock doesn't fit its uptime"
+  history_differs  | "its history doesn't fit the frame before"
+  total_differs    | "its total doesn't fit its history"
+}
+
+// A gap is a stretch in which some tips may have no known time.
+pub fn Stretch.is_gap(self) -> Bool { @untimed_tips > 0 or @may_hide_wrap }
+
+pub fn Stretch.tips(self) -> Int { @tip_times.size + @untimed_tips }
+
+// The stretch from the start of a run to its first frame. It's counted from zero, and never from
+// the run before, so a restart can't be taken for a wrap.
+pub fn since_start(first: Frame) -> Stretch {
+  require first.uptime > 0
+
+  // A restart never creates rain: there are only the tips that the gauge has counted since.
+  claim if succeeds {
+    result.from == first.sent_at - first.uptime and result.to == first.sent_at
+  }
+
+  claim if succeeds {
+    every tipped: Size {
+      if tipped % 4096 == first.total and tipped >= first.ages.size { result.tips() <= tipped }
+    }
+  }
+
+  started_at = u32.of(first.started_at()) else fail Conflict.clock_moved
+  between(Frame { ..first, sent_at: started_at, uptime: 0, total: 0, ages: [] }, first)
+}
+
+pub fn between(earlier: Frame, later: Frame) -> Stretch {
+  require earlier.uptime < later.uptime
+
+  claim if succeeds {
+    result.from == earlier.sent_at and result.to == later.sent_at
+  }
+
+  // The tips are what the counter went up by, across a wrap too.
+  claim if succeeds { (earlier.total + result.tips()) % 4096 == later.total }
+
+  // A tip that the earlier frame could have listed isn't counted again.
+  claim if succeeds {
+    every at in result.tip_times { earlier.sent_at < at <= later.sent_at }
+  }
+
+  // However many tips there really were, no more are counted. If the stretch isn't marked, no
+  // fewer are either, so long as the bucket tipped at most once in each second that isn't listed.
+  claim if succeeds {
+    every tipped: Size {
+      if (earlier.total + tipped) % 4096 == later.total and tipped >= result.tip_times.size {
+        result.tips() <= tipped
+          and (result.tips() == tipped
+            or result.may_hide_wrap
+            or tipped > result.tip_times.size + unlisted_seconds(later, result.to - result.from))
+      }
+    }
+  }
+
+  if earlier.started_at() != later.started_at() { fail Conflict.clock_moved }
+
+  seconds = later.uptime - earlier.uptime
+  new_ages = later.ages.filter(age => age < seconds)
+  if later.ages[new_ages.size..] != still_listed(earlier, seconds, max_ages - new_ages.size) {
+    fail Conflict.history_differs
+  }
+
+  untimed_tips = (later.total - earlier.total - new_ages.size).floor_mod(counter_turn)
+  room = unlisted_seconds(later, seconds)
+  if untimed_tips > room { fail Conflict.total_differs }
+
+  Stretch {
+    from: earlier.sent_at,
+    to: later.sent_at,
+    starts_run: earlier.uptime == 0,
+    tip_times: new_ages.map(age => Int(later.sent_at) - age),
+    untimed_tips,
+    may_hide_wrap: untimed_tips + counter_turn <= room,
+  }
+}
+
+// The ages that a frame sent `seconds` after `earlier` would repeat, if it had `places` left.
+fn still_listed(earlier: Frame, seconds: u32, places: Size) -> List<u16> {
+  earlier.ages.first_items(places).filter_map(age => u16.of(Int(age) + seconds))
+}
+
+// How many of the last `seconds` are further back than the frame's history reaches.
+fn unlisted_seconds(heard: Frame, seconds: u32) -> Int {
+  // A second is unlisted if its age is too large to send, or if six newer tips fill the frame.
+  claim every age in 0..seconds {
+    (age >= seconds - result) == (age > 65_535 or (heard.ages.size == 6 and age > heard.ages[5]))
+  }
+
+  oldest_known = if heard.ages.size == max_ages { Int(heard.ages[max_ages - 1]) } else { max_age }
+  max(Int(seconds) - 1 - oldest_known, 0)
+}
