@@ -18,11 +18,13 @@ pub type Total = Int where 0 <= it < counter_turn
 // Seconds since each of the last few tips, newest first.
 pub type Ages = List<u16> where it.size <= max_ages and is_rising(it)
 
+// Frames sort by these fields in turn, which is the order that they were sent in within each run,
+// whatever happened to the clock.
 pub data Frame {
   gauge: u16,
-  run: u16,      // This goes up at each restart.
-  sent_at: u32,  // The gauge's clock, in seconds since 1970.
+  run: u16,  // This goes up at each restart.
   uptime: u32,
+  sent_at: u32,  // The gauge's clock, in seconds since 1970.
   total: Total,
   ages: Ages,
 }

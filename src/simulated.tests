@@ -72,3 +72,32 @@ pub fn Gauge.undergo(edit self, weather: Weather) {
     :wet(shower) => @rain(shower.tips, shower.seconds_apart)
   }
 }
+
+pub type Delivery = lost | once | twice | late
+
+// The gauge sends a frame after each event.
+pub type Event = weather(Weather, Delivery) | outage(Pause, Delivery)
+
+// Returns the gauge as it ends up, and the frames that were saved, in order of arrival. It rains
+// once during each outage, which the gauge doesn't see.
+pub fn live_through(events: [Event]) -> (Gauge, List<Frame>) {
+  var gauge = Gauge {}, saved = List<Frame>(), delayed = List<Frame>()
+  for event in events {
+    delivery = match event {
+      :weather(weather, delivery) => {
+        gauge.undergo(weather)
+        delivery
+      }
+      :outage(pause, delivery) => {
+        gauge.rain(1, pause.seconds)
+        gauge.restart()
+        delivery
+      }
+    }
+
+    if delivery is :once | :twice { saved.push(gauge.send()) }
+    if delivery is :twice | :late { delayed.push(gauge.send()) }
+  }
+
+  (gauge, saved + delayed.reversed())
+}

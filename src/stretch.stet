@@ -5,6 +5,7 @@ import ./frame { Frame, counter_turn, max_age, max_ages }
 
 // The seconds after `from`, up to and including `to`, by the gauge's clock.
 pub data Stretch {
+  run: u16,
   from: u32,
   to: u32,
   starts_run: Bool,
@@ -15,11 +16,13 @@ pub data Stretch {
 
 pub type TipTimes = List<Int> where it.size <= max_ages
 
-// The ways that a frame can contradict the one before it.
+// The ways that a frame can contradict others from its gauge.
 pub table Conflict | message: Str {
   clock_moved      | "its clock doesn't fit its uptime"
   history_differs  | "its history doesn't fit the frame before"
   total_differs    | "its total doesn't fit its history"
+  has_rival        | "a different frame has the same run and uptime"
+  overlaps         | "its clock overlaps a time that other frames cover"
 }
 
 // A gap is a stretch in which some tips may have no known time.
@@ -88,6 +91,7 @@ pub fn between(earlier: Frame, later: Frame) -> Stretch {
   if untimed_tips > room { fail Conflict.total_differs }
 
   Stretch {
+    run: later.run,
     from: earlier.sent_at,
     to: later.sent_at,
     starts_run: earlier.uptime == 0,

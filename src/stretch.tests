@@ -8,6 +8,7 @@ test "a tip that both frames list is counted once" {
   gauge.wait(5)
   expect gauge.send().ages == [5, 105, 115]
   expect between(earlier, gauge.send()) == Stretch {
+    run: 1,
     from: u32(midnight + 20),
     to: u32(midnight + 125),
     starts_run: false,

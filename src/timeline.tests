@@ -1,0 +1,97 @@
+import ./simulated { Event, Gauge, midnight }
+
+// Each stretch as its seconds after midnight, and its tips.
+fn outline(frames: [Frame]) -> List<(Int, Int, Int)> {
+  rebuild(frames)[0].stretches.map(each => (each.from - midnight, each.to - midnight, each.tips()))
+}
+
+fn conflicts(frames: [Frame]) -> List<Conflict> {
+  rebuild(frames)[0].contradictions.map(each => each.conflict)
+}
+
+// Frames at 100, 200, 300 and 400 seconds after midnight, with two tips before each.
+fn steady_rain() -> List<Frame> {
+  var gauge = Gauge {}
+  List.filled_by(4, _ => {
+    gauge.rain(2, 50)
+    gauge.send()
+  })
+}
+
+fn with_clock_moved(heard: Frame, seconds: Int) -> Frame {
+  Frame { ..heard, sent_at: u32(heard.sent_at + seconds) }
+}
+
+test "repeated, late and lost frames give each tip once" {
+  sent = steady_rain()
+  expect outline([sent[3], sent[0], sent[3], sent[1], sent[0]])
+    == [(0, 100, 2), (100, 200, 2), (200, 400, 4)]
+}
+
+test "a restart isn't taken for a wrap, whether the total is then lower, the same or higher" {
+  tips_after = each(0, 50, 60)
+  var gauge = Gauge {}
+  gauge.rain(50, 2)
+  before = gauge.send()
+  gauge.wait(900)
+  gauge.restart()
+  gauge.rain(tips_after, 1)
+  gauge.wait(100 - tips_after)
+  expect outline([gauge.send(), before]) == [(0, 100, 50), (1000, 1100, tips_after)]
+}
+
+test "the run number can wrap" {
+  sent = steady_rain()
+  after = Frame { ..with_clock_moved(sent[0], 500), run: 0 }
+  expect outline([Frame { ..sent[0], run: 65_535 }, after]) == [(0, 100, 2), (500, 600, 2)]
+}
+
+test "gauges are kept apart" {
+  sent = steady_rain()
+  timelines = rebuild([sent[0], Frame { ..sent[1], gauge: 2 }, sent[2]])
+  expect timelines.map(each => (each.gauge, each.stretches.size)) == [(2, 1), (7, 2)]
+  expect rebuild([]).is_empty()
+}
+
+test "rival frames are both left out, and their neighbors bridge the time" {
+  sent = steady_rain()
+  frames = sent + [Frame { ..sent[1], total: 99 }]
+  expect outline(frames) == [(0, 100, 2), (100, 300, 4), (300, 400, 2)]
+  expect conflicts(frames) == [:has_rival, :has_rival]
+}
+
+test "a clock that is set forward isn't taken for a restart" {
+  sent = steady_rain()
+  frames = [sent[0], sent[1], with_clock_moved(sent[2], 5000), with_clock_moved(sent[3], 5000)]
+  expect outline(frames) == [(0, 100, 2), (100, 200, 2), (5300, 5400, 2)]
+  expect conflicts(frames) == [:clock_moved]
+}
+
+test "a time that a clock passes twice is left unknown" {
+  sent = steady_rain()
+  frames = [sent[0], sent[1], with_clock_moved(sent[2], -150), with_clock_moved(sent[3], -150)]
+  expect outline(frames) == [(0, 100, 2)]
+  expect conflicts(frames) == [:clock_moved, :overlaps, :overlaps]
+}
+
+test "whatever the clock does, no more tips are counted than fell" (shifts: [i8; 4]) {
+  sent = steady_rain()
+  frames = List.filled_by(4, i => with_clock_moved(sent[i], Int(shifts[i]) % 3 * 250))
+  expect outline(frames).sum(each => each.2) <= 8
+}
+
+test "a timeline tells the truth, and covers each run up to its last frame" (events: List<Event>) {
+  (gauge, saved) = simulated.live_through(events)
+  for timeline in rebuild(saved) {
+    expect timeline.contradictions.is_empty()
+    for each in timeline.stretches {
+      tipped = gauge.tips_between(each.from, each.to)
+      expect each.tips() == tipped or (each.may_hide_wrap and each.tips() < tipped)
+    }
+
+    for heard in saved {
+      so_far = timeline.stretches.filter(each => each.run == heard.run and each.to <= heard.sent_at)
+      expect so_far.sum(each => Int(each.to - each.from)) == heard.uptime
+    }
+  }
+}
