@@ -4,15 +4,19 @@ must only panic explicitly
 import ./frame { Frame, counter_turn, max_age, max_ages }
 
 // The seconds after `from`, up to and including `to`, by the gauge's clock.
-pub data Stretch {
-  run: u16,
-  from: u32,
-  to: u32,
-  starts_run: Bool,
-  tip_times: TipTimes,        // The tips that the later frame lists, newest first.
-  untimed_tips: frame.Total,  // Those known only from the total, which could be anywhere in here.
-  may_hide_wrap: Bool,        // The counter had time to go all the way around unseen.
-} where from < to
+pub type Stretch {
+  pub readonly run: u16,
+  pub readonly from: u32,
+  pub readonly to: u32,
+  pub readonly starts_run: Bool,
+  pub readonly tip_times: TipTimes,        // The tips that the later frame lists, newest first.
+  pub readonly untimed_tips: frame.Total,  // Those known only from the total.
+  pub readonly may_hide_wrap: Bool,        // The counter had time to go all the way around unseen.
+}
+  claim @from < @to
+
+  // A tip that the earlier frame could have listed isn't counted again.
+  claim every at in @tip_times { @from < at <= @to }
 
 pub type TipTimes = List<Int> where it.size <= max_ages
 
@@ -25,8 +29,7 @@ pub table Conflict | message: Str {
   overlaps         | "its clock overlaps a time that other frames cover"
 }
 
-// A gap is a stretch in which some tips may have no known time.
-pub fn Stretch.is_gap(self) -> Bool { @untimed_tips > 0 or @may_hide_wrap }
+pub fn Stretch.is_within(self, from: Int, to: Int) -> Bool { from <= @from and @to <= to }
 
 pub fn Stretch.tips(self) -> Int { @tip_times.size + @untimed_tips }
 
@@ -59,11 +62,6 @@ pub fn between(earlier: Frame, later: Frame) -> Stretch {
 
   // The tips are what the counter went up by, across a wrap too.
   claim if succeeds { (earlier.total + result.tips()) % 4096 == later.total }
-
-  // A tip that the earlier frame could have listed isn't counted again.
-  claim if succeeds {
-    every at in result.tip_times { earlier.sent_at < at <= later.sent_at }
-  }
 
   // However many tips there really were, no more are counted. If the stretch isn't marked, no
   // fewer are either, so long as the bucket tipped at most once in each second that isn't listed.

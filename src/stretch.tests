@@ -64,5 +64,5 @@ test "a stretch tells the truth about any weather" (before: List<Weather>, durin
   tipped = gauge.tips_between(found.from, found.to)
   expect found.tip_times == gauge.tip_times.last_items(found.tip_times.size).reversed()
   expect found.tips() == tipped or (found.may_hide_wrap and found.tips() < tipped)
-  expect found.is_gap() or found.tip_times.size == tipped
+  expect found.untimed_tips > 0 or found.may_hide_wrap or found.tip_times.size == tipped
 }

@@ -1,0 +1,103 @@
+// How much rain fell in one interval, and how sure that is.
+must only panic explicitly
+
+import ./stretch { Stretch }
+import ./timeline { Timeline }
+
+pub data Notes {
+  silence: Bool = false,        // No usable frame covers some of the time.
+  restart: Bool = false,        // A run began.
+  gap: Bool = false,            // Some tips may have fallen in this time, or else outside it.
+  possible_wrap: Bool = false,  // Whole turns of the counter may be missing.
+}
+
+// The rain after `from`, up to and including `to`.
+pub data Rainfall { from: Int, to: Int, tips: Int, notes: Notes }
+
+pub type Status = dry | measured | at_least | unknown
+
+table status_of(is_certain: Bool, has_tips: Bool) -> Status {
+  true  | false => :dry
+  true  | true  => :measured
+  false | true  => :at_least
+  false | false => :unknown
+}
+
+pub fn Rainfall.status(self) -> Status {
+  status_of(not (@notes.silence or @notes.gap or @notes.possible_wrap), @tips > 0)
+}
+
+// The tips of a stretch that certainly fell in an interval. Those with no time are all or nothing.
+spec fn certain_tips(each: Stretch, from: Int, to: Int) -> Int {
+  each.tip_times.count(at => from < at <= to)
+    + if from <= each.from and each.to <= to { each.untimed_tips } else { 0 }
+}
+
+// Whether a stretch covers this second, and has no tip that may or may not be in the interval.
+spec fn vouches_for(each: Stretch, second: Int, from: Int, to: Int) -> Bool {
+  each.from < second <= each.to
+    and not each.may_hide_wrap
+    and (each.untimed_tips == 0 or (from <= each.from and each.to <= to))
+}
+
+pub fn measure(heard: Timeline, from: Int, to: Int) -> Rainfall {
+  require from < to
+
+  claim result.from == from and result.to == to
+
+  // Tips known only from the total are never split up, or put in an interval that they may be
+  // outside.
+  claim result.tips == heard.stretches.sum(each => certain_tips(each, from, to))
+
+  // Silence is never dry weather, and an amount that could be too low is marked.
+  claim if result.status() is :dry | :measured {
+    every second in from + 1..=to {
+      any each in heard.stretches { vouches_for(each, second, from, to) }
+    }
+  }
+
+  claim if result.status() is :dry { result.tips == 0 }
+
+  first = heard.stretches.partition_point(each => each.to <= from)
+  end = heard.stretches.partition_point(each => each.from < to)
+  touching = heard.stretches[first..end]
+  prove every each in heard.stretches[..first] { certain_tips(each, from, to) == 0 }
+  prove every each in heard.stretches[end..] { certain_tips(each, from, to) == 0 }
+  prove heard.stretches == heard.stretches[..first] + touching + heard.stretches[end..]
+
+  notes = Notes {
+    silence: not cover(touching, from, to),
+    restart: touching.any(each => each.starts_run and each.from >= from),
+    gap: touching.any(each => each.untimed_tips > 0 and not each.is_within(from, to)),
+    possible_wrap: touching.any(each => each.may_hide_wrap),
+  }
+
+  Rainfall { from, to, tips: touching.sum(each => tips_within(each, from, to)), notes }
+}
+
+fn tips_within(each: Stretch, from: Int, to: Int) -> Int {
+  claim result == certain_tips(each, from, to)
+
+  if each.is_within(from, to) { each.tips() } else { each.tip_times.count(at => from < at <= to) }
+}
+
+// Whether these stretches, which are in order, leave out no second of the interval.
+fn cover(stretches: [Stretch], from: Int, to: Int) -> Bool {
+  claim if result {
+    every second in from + 1..=to {
+      any each in stretches { each.from < second <= each.to }
+    }
+  }
+
+  var covered_to = from
+  for next in stretches {
+    invariant every second in from + 1..=covered_to {
+      any each in stretches { each.from < second <= each.to }
+    }
+
+    if next.from > covered_to { return false }
+    covered_to = next.to
+  }
+
+  covered_to >= to
+}
