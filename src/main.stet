@@ -2,17 +2,43 @@
 import cli
 import codec
 import io
+import time
 import ./crosscheck
 import ./frame { Frame }
 import ./output
+import ./report
+import ./timeline { Timeline }
 
-// Reads rain gauges' saved radio frames, one to a line in hex. With no FILE, reads standard input.
+// Reads rain gauges' saved radio frames, one to a line in hex. With no files, reads standard input.
 data Options { command: Command }
 
 type Command =
-  | decode(files: List<cli.File>)  // list each frame's fields
+  | rain(files: List<cli.File>, Period)  // report rainfall by interval
+  | decode(files: List<cli.File>)        // list each frame's fields
+
+data Period {
+  minutes: Minutes = 60,  // the length of an interval
+  from: ClockTime?,       // start here, as in 2026-10-12T00:00:00+04:00
+  to: ClockTime?,         // end here
+}
+  where if from is some(a) and to is some(b) { seconds(a) < seconds(b) },
+    "--from must be before --to"
+
+type Minutes = Int where 1 <= it <= 527_040  // Up to a leap year.
+type ClockTime = time.Timestamp where is_clock_time(it), "must be a whole second from 1970 to 2106"
 
 Options is cli.Cli { command as "COMMAND" }
+
+Period is cli.Cli {
+  minutes as "--minutes N", from as "--from TIME", to as "--to TIME"
+}
+
+fn seconds(at: time.Timestamp) -> Int { at.to_parts().0 }
+
+// Whether a gauge's clock could show this time.
+fn is_clock_time(at: time.Timestamp) -> Bool {
+  u32.of(seconds(at)) is not none and at.to_parts().1 == 0
+}
 
 // Something was left out and reported, but the table was printed.
 const exit_left_out: u8 = 1
@@ -56,13 +82,51 @@ fn print_frames(frames: [Frame]) {
   })
 }
 
+fn print_rain(timelines: [Timeline], frames: [Frame], period: Period) {
+  from = period.from.map(at => seconds(at))
+  to = period.to.map(at => seconds(at))
+  io.with_stdout(add => {
+    add(output.rain_header)
+    window = report.window_for(frames, period.minutes * 60, from, to) else return
+    for heard in timelines {
+      for row in report.rows(heard, window) { add(output.rain_line(heard.gauge, row)) }
+    }
+  })
+}
+
+fn report_contradictions(heard: Timeline) {
+  for each in heard.contradictions {
+    which = "gauge {heard.gauge}, run {each.run}, frame of {output.timestamp(each.sent_at)}"
+    io.print_error("wadi: {which}: {each.conflict.message}")
+  }
+}
+
+// Returns whether all of the archive was used.
+fn print_table(command: Command, archive: Archive) -> Bool {
+  match command {
+    :decode(_) => {
+      print_frames(archive.frames)
+      not archive.has_rejections
+    }
+    :rain(_, period) => {
+      timelines = timeline.rebuild(archive.frames)
+      for heard in timelines { report_contradictions(heard) }
+      print_rain(timelines, archive.frames, period)
+      not archive.has_rejections and timelines.all(heard => heard.contradictions.is_empty())
+    }
+  }
+}
+
 fn main() -> u8 {
   options = cli.read<Options>("wadi") catch e { return cli.report(e) }
-  :decode(files) = options.command
+  files = match options.command {
+    :rain(named, _) | :decode(named) => named
+  }
+
   archive = read_archive(files) catch e { return io.report(exit_unreadable, "wadi: {e}") }
-  print_frames(archive.frames) catch e {
+  used_all = print_table(options.command, archive) catch e {
     return io.report(exit_output_lost, "wadi: the output is incomplete: {e}")
   }
 
-  if archive.has_rejections { exit_left_out } else { 0 }
+  if used_all { 0 } else { exit_left_out }
 }

@@ -1,5 +1,7 @@
 // These tests run the real main, and the real C code, on a simulated machine.
 import server/scenarios { CommandResult, run_command, start_command }
+import ./old_codec { Fields, OldCodec }
+import ./simulated { Event, Gauge }
 
 const sample = "01000700036acc5b40000151802fff0000012cb64f"
 const sample_row = "7,3,2026-10-12T04:00:00Z,86400,4095,0 300\n"
@@ -45,5 +47,114 @@ test "a reader that goes away ends the tool with 141" with scenarios {
     process = start_command("decode in")
     process.close_output()
     expect process.wait_for_exit(1m) == 141
+  })
+}
+
+const rain_header = "gauge,kind,from,to,status,tips,rain_mm,notes\n"
+
+// The frames as a receiver would save them, written by the old encoder.
+fn saved(frames: [Frame]) -> Text {
+  frames
+    .map(heard => {
+      Frame { gauge, run, sent_at, uptime, total, ages } = heard
+      codec.hex(OldCodec.encode(Fields { gauge, run, sent_at, uptime, total: u16(total), ages }))
+    })
+    .join("\n")
+}
+
+// A dry hour, a shower, a burst whose frames are lost, and an hour without power.
+fn stormy_night() -> List<Frame> {
+  var gauge = Gauge {}, sent = List<Frame>()
+  gauge.wait(3600)
+  gauge.rain(3, 1200)
+  sent.push(gauge.send())
+  gauge.rain(60, 90)
+  sent.push(gauge.send())
+  gauge.wait(3600)
+  gauge.restart()
+  gauge.wait(5400)
+  sent.push(gauge.send())
+  sent
+}
+
+test "rain reports each interval, and marks what's uncertain" with scenarios {
+  input = saved(stormy_night())
+  with_tool(() => {
+    expect run_command("rain", input: input) == CommandResult {
+      stdout: rain_header
+        + "7,interval,2026-10-12T00:00:00Z,2026-10-12T01:00:00Z,dry,0,0.0,restart\n"
+        + "7,interval,2026-10-12T01:00:00Z,2026-10-12T02:00:00Z,measured,3,0.6,\n"
+        + "7,interval,2026-10-12T02:00:00Z,2026-10-12T03:00:00Z,unknown,,,gap possible_wrap\n"
+        + "7,gap,2026-10-12T02:00:00Z,2026-10-12T03:30:00Z,at_least,54,10.8,possible_wrap\n"
+        + "7,interval,2026-10-12T03:00:00Z,2026-10-12T04:00:00Z,at_least,6,1.2,silence gap possible_wrap\n"
+        + "7,interval,2026-10-12T04:00:00Z,2026-10-12T05:00:00Z,unknown,,,silence restart\n"
+        + "7,interval,2026-10-12T05:00:00Z,2026-10-12T06:00:00Z,dry,0,0.0,\n",
+    }
+  })
+}
+
+test "intervals begin at --from, which can be in local time" with scenarios {
+  input = saved(stormy_night())
+  with_tool(() => {
+    arguments = "rain --minutes 45 --from 2026-10-12T04:50:00+04:00 --to 2026-10-12T02:00:00Z"
+    expect run_command(arguments, input: input) == CommandResult {
+      stdout: rain_header
+        + "7,interval,2026-10-12T00:50:00Z,2026-10-12T01:35:00Z,measured,1,0.2,\n"
+        + "7,interval,2026-10-12T01:35:00Z,2026-10-12T02:00:00Z,measured,2,0.4,\n",
+    }
+  })
+}
+
+test "a gauge that goes quiet is unknown for as long as others are heard" with scenarios {
+  input = saved([Gauge { number: 2 }.send()] + stormy_night())
+  with_tool(() => {
+    expect run_command("rain", input: input).stdout.lines()[1]
+      == "2,interval,2026-10-12T00:00:00Z,2026-10-12T06:00:00Z,unknown,,,silence"
+    expect run_command("rain", input: "") == CommandResult { stdout: rain_header }
+  })
+}
+
+test "a contradiction is reported, and its time is unknown" with scenarios {
+  input = saved([Frame { ..stormy_night()[0], total: 2 }])
+  with_tool(() => {
+    expect run_command("rain", input: input) == CommandResult {
+      exit_code: 1,
+      stdout: rain_header
+        + "7,interval,2026-10-12T00:00:00Z,2026-10-12T02:00:00Z,unknown,,,silence\n",
+      stderr: "wadi: gauge 7, run 1, frame of 2026-10-12T02:00:00Z: its total doesn't fit its history\n",
+    }
+
+    expect run_command("rain", input: "static") == CommandResult {
+      exit_code: 1,
+      stdout: rain_header,
+      stderr: "wadi: stdin:1: the line isn't hex\n",
+    }
+  })
+}
+
+test "a period that makes no sense is refused" with scenarios {
+  options = each(
+    "--minutes 0",
+    "--from yesterday",
+    "--from 1969-12-31T23:59:59Z",
+    "--to 2026-10-12T00:00:00.5Z",
+    "--from 2026-10-12T00:00:00Z --to 2026-10-12T00:00:00Z",
+  )
+
+  with_tool(() => {
+    refused = run_command("rain in {options}")
+    expect (refused.exit_code, refused.stdout) == (2, "")
+  })
+}
+
+test "the report is the same however often and late frames arrive" (events: List<Event>)
+    with scenarios {
+  (_, frames) = simulated.live_through(events)
+  once_each = saved(Set.of(frames).keys())
+  again_and_late = saved(frames.reversed() + frames)
+  with_tool(() => {
+    expected = run_command("rain --minutes 1440", input: once_each)
+    expect (expected.exit_code, expected.stderr) == (0, "")
+    expect run_command("rain --minutes 1440", input: again_and_late) == expected
   })
 }
