@@ -25,6 +25,7 @@ pub table Conflict | message: Str {
   clock_moved      | "its clock doesn't fit its uptime"
   history_differs  | "its history doesn't fit the frame before"
   total_differs    | "its total doesn't fit its history"
+  total_in_doubt   | "its rain rests on a total that another frame contradicts"
   has_rival        | "a different frame has the same run and uptime"
   overlaps         | "its clock overlaps a time that other frames cover"
 }

@@ -92,23 +92,50 @@ fn without_rivals(run: [Frame], edit contradictions: List<Contradiction>) -> Lis
   kept
 }
 
-// Adds the stretch that ends at each frame of a run. Any tip that a later frame repeats is in the
-// nearer frame's history too, so neighbors are enough.
-fn join_run(run: [Frame], edit found: List<Stretch>, edit contradictions: List<Contradiction>) {
+// How a frame follows from the one before it in its run.
+type Link = joined(Stretch) | broken(Contradiction)
+
+// Any tip that a later frame repeats is in the nearer frame's history too, so neighbors are enough.
+fn links_of(run: [Frame]) -> List<Link> {
+  var links = List<Link>()
   for i, heard in run {
     if heard.uptime == 0 { continue }  // This only announces a start, so it covers no time.
     if i > 0 and run[i - 1].uptime >= heard.uptime { panic("a run's frames are in order") }
-    next = (if i == 0 {
-      stretch.since_start(heard)
-    } else {
-      stretch.between(run[i - 1], heard)
-    }) catch conflict {
-      contradictions.push(contradiction(heard, conflict))
-      continue
+    link = Link.joined(
+      if i == 0 { stretch.since_start(heard) } else { stretch.between(run[i - 1], heard) }
+    ) catch conflict {
+      Link.broken(contradiction(heard, conflict))
     }
 
-    found.push(next)
+    links.push(link)
   }
+
+  links
+}
+
+// When two frames disagree about the tips, either may have the wrong total. So the stretch on each
+// side of them is only kept if it has no tips that rest on the total alone.
+fn join_run(run: [Frame], edit found: List<Stretch>, edit contradictions: List<Contradiction>) {
+  links = links_of(run)
+  for i, link in links {
+    match link {
+      :broken(why) => contradictions.push(why)
+      :joined(each) => if each.untimed_tips > 0
+          and (disputes_tips(links.get(i - 1)) or disputes_tips(links.get(i + 1))) {
+        contradictions.push(Contradiction {
+          run: each.run,
+          sent_at: each.to,
+          conflict: :total_in_doubt,
+        })
+      } else {
+        found.push(each)
+      }
+    }
+  }
+}
+
+fn disputes_tips(link: read Link?) -> Bool {
+  link is some(:broken(why)) and why.conflict is :history_differs | :total_differs
 }
 
 fn contradiction(heard: Frame, conflict: Conflict) -> Contradiction {

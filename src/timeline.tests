@@ -60,6 +60,26 @@ test "rival frames are both left out, and their neighbors bridge the time" {
   expect conflicts(frames) == [:has_rival, :has_rival]
 }
 
+test "a total that another frame contradicts creates no rain" {
+  var gauge = Gauge {}
+  var frames = List.filled_by(4, _ => {
+    gauge.rain(20, 5)
+    gauge.send()
+  })
+
+  wrong_total = each(10, 70)
+  frames[1].total = wrong_total
+  expect outline(frames).all(each => each.2 == 20)
+  expect conflicts(frames) == [:total_in_doubt, :total_differs, :total_in_doubt]
+}
+
+test "tips that are all listed are kept beside a contradiction" {
+  var frames = steady_rain()
+  frames[1].total = 0
+  expect outline(frames) == [(0, 100, 2), (300, 400, 2)]
+  expect conflicts(frames) == [:total_differs, :total_differs]
+}
+
 test "a clock that is set forward isn't taken for a restart" {
   sent = steady_rain()
   frames = [sent[0], sent[1], with_clock_moved(sent[2], 5000), with_clock_moved(sent[3], 5000)]
