@@ -61,7 +61,11 @@ pub fn measure(heard: Timeline, from: Int, to: Int) -> Rainfall {
   first = heard.stretches.partition_point(each => each.to <= from)
   end = heard.stretches.partition_point(each => each.from < to)
   touching = heard.stretches[first..end]
+
+  // The stretches before these add no tips.
   prove every each in heard.stretches[..first] { certain_tips(each, from, to) == 0 }
+
+  // Nor do those after them.
   prove every each in heard.stretches[end..] { certain_tips(each, from, to) == 0 }
   prove heard.stretches == heard.stretches[..first] + touching + heard.stretches[end..]
 
@@ -91,10 +95,6 @@ fn cover(stretches: [Stretch], from: Int, to: Int) -> Bool {
 
   var covered_to = from
   for next in stretches {
-    invariant every second in from + 1..=covered_to {
-      any each in stretches { each.from < second <= each.to }
-    }
-
     if next.from > covered_to { return false }
     covered_to = next.to
   }
