@@ -25,3 +25,22 @@ real gauge before relying on the report.
 4. A restart never creates rain.
 5. A wrap of the counter loses no rain, and an amount that could be too low is marked.
 6. No frame is used unless the old decoder reads the same fields from it.
+
+## Other rules
+- A row covers the time after its `from`, up to and including its `to`. Times are printed in UTC.
+- Intervals begin at `--from`, or else at multiples of their length since 1970. `--to` can cut the last
+  one short. An interval is from a minute to 366 days, and both times are whole seconds that a gauge's
+  clock can show.
+- By default the period runs from the start of the earliest run to the latest frame of any gauge. So
+  the total in a run's first saved frame appears as a gap that goes back to when that run began.
+- Neighboring unknown intervals with the same notes share one row.
+- A gap row is printed whole if any of it is in the period.
+- A gauge with no readable frame isn't in the report, since there's no list of gauges.
+- The time from a run's last frame to the next run's start is silence.
+- If two neighboring frames contradict each other, the time between them is silence. That includes
+  any change to the clock. If they disagree about the tips, so is the stretch on either side, if it
+  has tips known only from the total.
+- Different frames with the same gauge, run and uptime are all left out, and so are stretches whose
+  clock times overlap. A replacement gauge therefore needs a new number, or unused run numbers.
+- Contradictions are reported, and give exit code 1, even if they're outside the period.
+- `decode` lists frames as they were saved, with their repeats, and doesn't look for contradictions.
