@@ -132,6 +132,20 @@ test "a contradiction is reported, and its time is unknown" with scenarios {
   })
 }
 
+test "one gauge's contradiction gives exit code 1, whatever the others and the period"
+    with scenarios {
+  faulty = Frame { ..stormy_night()[0], gauge: each(2, 9), total: 2 }
+  input = saved(stormy_night() + [faulty])
+  arguments = each("rain", "rain --from 2027-01-01T00:00:00Z")
+  with_tool(() => {
+    printed = run_command(arguments, input: input)
+    expect printed.exit_code == 1
+    expect printed.stderr
+      == "wadi: gauge {faulty.gauge}, run 1, frame of 2026-10-12T02:00:00Z: its total doesn't fit its history\n"
+    expect run_command("decode", input: input).exit_code == 0
+  })
+}
+
 test "a period that makes no sense is refused" with scenarios {
   options = each(
     "--minutes 0",

@@ -53,6 +53,17 @@ test "frames that can't both be true are refused" {
   expect since_start(Frame { ..later, sent_at: 5 }) fails :clock_moved
 }
 
+test "untimed tips can fill the seconds that the history doesn't reach, and no more" {
+  room = each(0, 1, 2, 100, 4094)
+  var stormy = Gauge {}, quiet = Gauge {}
+  stormy.rain(room + 6, 1)
+  quiet.rain(room, 1)
+  quiet.wait(65_536)
+  full = each(stormy.send(), quiet.send())
+  expect since_start(full).untimed_tips == room
+  expect since_start(Frame { ..full, total: (full.total + 1) % 4096 }) fails :total_differs
+}
+
 test "a stretch tells the truth about any weather" (before: List<Weather>, during: List<Weather>) {
   var gauge = Gauge {}
   for weather in before { gauge.undergo(weather) }

@@ -18,6 +18,15 @@ fn steady_rain() -> List<Frame> {
   })
 }
 
+// The same with twenty tips before each, so that fourteen are known only from the total.
+fn heavy_rain() -> List<Frame> {
+  var gauge = Gauge {}
+  List.filled_by(4, _ => {
+    gauge.rain(20, 5)
+    gauge.send()
+  })
+}
+
 fn with_clock_moved(heard: Frame, seconds: Int) -> Frame {
   Frame { ..heard, sent_at: u32(heard.sent_at + seconds) }
 }
@@ -53,24 +62,32 @@ test "gauges are kept apart" {
   expect rebuild([]).is_empty()
 }
 
-test "rival frames are both left out, and their neighbors bridge the time" {
+test "rival frames are all left out, and their neighbors bridge the time" {
   sent = steady_rain()
-  frames = sent + [Frame { ..sent[1], total: 99 }]
+  rivals = each(1, 2, 3)
+  frames = sent + List.filled_by(rivals, i => Frame { ..sent[1], total: 99 + i })
   expect outline(frames) == [(0, 100, 2), (100, 300, 4), (300, 400, 2)]
-  expect conflicts(frames) == [:has_rival, :has_rival]
+  expect conflicts(frames) == List.filled(rivals + 1, Conflict.has_rival)
 }
 
 test "a total that another frame contradicts creates no rain" {
-  var gauge = Gauge {}
-  var frames = List.filled_by(4, _ => {
-    gauge.rain(20, 5)
-    gauge.send()
-  })
-
+  var frames = heavy_rain()
   wrong_total = each(10, 70)
   frames[1].total = wrong_total
   expect outline(frames).all(each => each.2 == 20)
   expect conflicts(frames) == [:total_in_doubt, :total_differs, :total_in_doubt]
+}
+
+test "a history that another frame contradicts puts the totals on both sides in doubt" {
+  var gauge = Gauge {}, frames = List<Frame>()
+  for tips in [20, 20, 1, 20, 20] {
+    gauge.rain(tips, 5)
+    frames.push(gauge.send())
+  }
+
+  frames[2].ages = [0, 5, 10, 15, 20, 26]
+  expect outline(frames) == [(0, 100, 20), (305, 405, 20)]
+  expect conflicts(frames) == [:total_in_doubt, :history_differs, :total_in_doubt]
 }
 
 test "tips that are all listed are kept beside a contradiction" {
