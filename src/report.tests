@@ -94,3 +94,110 @@ test "the rows leave out no time, and have each tip once" (events: List<Event>, 
   expect rows(heard, window).sum(row => row.rainfall.tips)
     == heard.stretches.sum(each => each.tips())
 }
+
+// Where --from or --to is: at a frame, a tip that it lists or the start of its run, or near one.
+data End { pick: u8, offset: Offset }
+
+table Offset  | seconds: Int {
+  exact       | 0
+  just_before | -1
+  just_after  | 1
+  hour_before | -3600
+  hour_after  | 3600
+  days_before | -200_000
+  days_after  | 200_000
+}
+
+fn End.time(self, saved: [Frame]) -> Int {
+  var times: List<Int> = [midnight]
+  for heard in saved {
+    times.extend([heard.started_at(), Int(heard.sent_at)])
+    times.append(heard.ages.map(age => Int(heard.sent_at) - age))
+  }
+
+  times[Int(@pick) % times.size] + @offset.seconds
+}
+
+fn drawn_window(saved: [Frame], step: Step, ends: (End?, End?)) -> Window? {
+  from = ends.0.map(end => end.time(saved))
+  to = ends.1.map(end => end.time(saved))
+  if from is some(a) and to is some(b) {
+    return window_for(saved, step.seconds, min(a, b), max(max(a, b), min(a, b) + 1))
+  }
+
+  window_for(saved, step.seconds, from, to)
+}
+
+// Every stretch with untimed tips that reaches into the window, unless one interval holds it.
+fn plain_gaps(heard: Timeline, window: Window) -> List<(Int, Int, Int)> {
+  var found = List<(Int, Int, Int)>()
+  for each in heard.stretches {
+    var touches = false, is_held = false
+    for from in window.from..window.to by window.step {
+      to = min(from + window.step, window.to)
+      if each.from < to and from < each.to { touches = true }
+      if from <= each.from and each.to <= to { is_held = true }
+    }
+
+    if each.untimed_tips > 0 and touches and not is_held {
+      found.push((each.from, each.to, each.untimed_tips))
+    }
+  }
+
+  found
+}
+
+test "in any period, the rows are those of a plain version" (
+  events: List<Event>,
+  step: Step,
+  ends: (End?, End?),
+) {
+  (_, saved) = simulated.live_through(events)
+  window = drawn_window(saved, step, ends) else return
+  for heard in timeline.rebuild(saved) {
+    found = rows(heard, window)
+    expect found.map(row => row.rainfall.from).is_sorted()
+    expect found.filter(row => row.kind is :interval).map(row => row.rainfall)
+      == plain_intervals(heard, window)
+
+    gaps = found.filter(row => row.kind is :gap).map(row => row.rainfall)
+    expect gaps.map(gap => (gap.from, gap.to, gap.tips)) == plain_gaps(heard, window)
+  }
+}
+
+// How many of the seconds after `from`, up to `to`, were in a run and before its last saved frame.
+fn seconds_heard(saved: [Frame], from: Int, to: Int) -> Int {
+  var last_of_run = Map<u16, Frame>()
+  for heard in saved.sorted() { last_of_run[heard.run] = heard }
+  last_of_run.values().sum(last => max(min(last.sent_at, to) - max(last.started_at(), from), 0))
+}
+
+// Checks a report against what really happened. `saved` has the true times of the frames.
+fn expect_truth(found: [Row], gauge: Gauge, saved: [Frame]) {
+  for row in found {
+    Rainfall { from, to, tips, .. } = row.rainfall
+    expect tips <= gauge.tips_between(from, to)
+    if row.kind is :interval and row.rainfall.status() is :dry | :measured {
+      expect tips == gauge.tips_between(from, to)
+      expect seconds_heard(saved, from, to) == to - from
+    }
+
+    // A gap's tips aren't also in the intervals that lie inside it.
+    inside = found.filter(other => from <= other.rainfall.from and other.rainfall.to <= to)
+    expect inside.sum(other => other.rainfall.tips) <= gauge.tips_between(from, to)
+  }
+
+  first = found.map(row => row.rainfall.from).min() else panic("a report has rows")
+  last = found.map(row => row.rainfall.to).max() else panic("a report has rows")
+  expect found.sum(row => row.rainfall.tips) <= gauge.tips_between(first, last)
+}
+
+test "in any period, the rows tell the truth" (
+  events: List<Event>,
+  step: Step,
+  ends: (End?, End?),
+) {
+  (gauge, saved) = simulated.live_through(events)
+  window = drawn_window(saved, step, ends) else return
+  for heard in timeline.rebuild(saved) { expect_truth(rows(heard, window), gauge, saved) }
+}
