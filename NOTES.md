@@ -4,13 +4,19 @@
 The brief gives no frame layout and no real frames, so these are our decisions. Check them against a
 real gauge before relying on the report.
 
+- **Should a small correction of the clock cost a whole run?** It does, even one of a second, and the
+  run's rain goes with it. The frames don't say whether the clock was set right or went wrong, and
+  believing the wrong side reports an outage as dry. If real gauges are often corrected, we need to
+  be told how much error is harmless, or that the latest setting is always right. Until then, to get
+  such a run's rain, give the command only the frames whose clock you trust.
 - **What does a frame hold?** Besides the total and the ages, we gave it the gauge's clock, its
   uptime, and a run number that goes up at each restart. A total alone can't tell a wrap from a
   restart, and the time of arrival can't date a late frame.
 - **What is the bucket like?** We assume 0.2 mm a tip, at most one tip a second, and a total that
   starts from 0 at each restart and wraps at 4,096.
-- **Is a gauge's clock right?** We believe it unless that gauge's frames contradict each other. A
-  clock that is steadily wrong puts its rain, and its dry spells, at the wrong time.
+- **Is a gauge's clock right?** We believe it for a run unless the gauge's frames contradict each
+  other about that run's time. A clock that is wrong in all of a run's saved frames, and overlaps no
+  other run, puts its rain and its dry spells at the wrong time.
 - **What is "the whole gap"?** All the time between the two frames whose totals differ. It isn't
   narrowed to the time before the oldest tip that the later frame lists. An interval that holds the
   whole gap includes its tips.
@@ -37,10 +43,12 @@ real gauge before relying on the report.
 - A gap row is printed whole if any of it is in the period.
 - A gauge with no readable frame isn't in the report, since there's no list of gauges.
 - The time from a run's last frame to the next run's start is silence.
-- If two neighboring frames contradict each other, the time between them is silence. That includes
-  any change to the clock. If they disagree about the tips, so is the stretch on either side, if it
-  has tips known only from the total.
-- Different frames with the same gauge, run and uptime are all left out, and so are stretches whose
-  clock times overlap. A replacement gauge therefore needs a new number, or unused run numbers.
+- A frame says that its run began at its clock less its uptime, and lasted until it was sent. All of
+  a run is silence if its frames give different beginnings, or one before 1970, or if its time
+  overlaps what any frame of another run says. The order of run numbers isn't checked against the clock.
+- If two neighboring frames disagree about the tips, the time between them is silence. So is the
+  stretch on either side, if it has tips known only from the total.
+- Different frames with the same gauge, run and uptime are all left out. A replacement gauge needs a
+  new number, or unused run numbers.
 - Contradictions are reported, and give exit code 1, even if they're outside the period.
 - `decode` lists frames as they were saved, with their repeats, and doesn't look for contradictions.

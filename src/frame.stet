@@ -31,6 +31,17 @@ pub data Frame {
 
 pub Frame is Ordered
 
+pub spec fn are_sorted(frames: [Frame]) -> Bool {
+  every j in 0..frames.size {
+    every i in 0..j { is_sent_by(frames[i], frames[j]) }
+  }
+}
+
+spec fn is_sent_by(a: Frame, b: Frame) -> Bool {
+  a.gauge < b.gauge
+    or (a.gauge == b.gauge and (a.run < b.run or (a.run == b.run and a.uptime <= b.uptime)))
+}
+
 fn is_rising(ages: [u16]) -> Bool {
   every i in 1..ages.size { ages[i - 1] < ages[i] }
 }

@@ -132,6 +132,28 @@ test "a contradiction is reported, and its time is unknown" with scenarios {
   })
 }
 
+// The gauge was off from 01:00 to 11:00, restarted with its clock where it had stopped, and was set
+// right by 14:00.
+test "an outage that the clock slept through isn't reported as dry" with scenarios {
+  input = """
+    01000700016acc311000000e100000af9e
+    01000700026acc3f2000000e10000010f8
+    01000700026acc4d3000001c2000002b43
+    01000700026acce7e000002a30000035ab
+    01000700026accf5f00000384000009e05
+    """
+  with_tool(() => {
+    expect run_command("rain", input: input) == CommandResult {
+      exit_code: 1,
+      stdout: rain_header
+        + "7,interval,2026-10-12T00:00:00Z,2026-10-12T01:00:00Z,dry,0,0.0,restart\n"
+        + "7,interval,2026-10-12T01:00:00Z,2026-10-12T15:00:00Z,unknown,,,silence\n",
+      stderr: "wadi: gauge 7, run 2, frame of 2026-10-12T14:00:00Z: "
+        + "its clock doesn't fit its uptime, so its run is left out\n",
+    }
+  })
+}
+
 test "one gauge's contradiction gives exit code 1, whatever the others and the period"
     with scenarios {
   faulty = Frame { ..stormy_night()[0], gauge: each(2, 9), total: 2 }

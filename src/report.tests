@@ -201,3 +201,34 @@ test "in any period, the rows tell the truth" (
   window = drawn_window(saved, step, ends) else return
   for heard in timeline.rebuild(saved) { expect_truth(rows(heard, window), gauge, saved) }
 }
+
+table ClockError | seconds: Int {
+  right          | 0
+  second_slow    | -1
+  second_fast    | 1
+  hours_slow     | -36_000
+  hours_fast     | 36_000
+  decades_slow   | -1_700_000_000
+}
+
+// One frame of each run keeps the true time, since a clock that's always wrong can't be noticed.
+fn with_clock_errors(saved: [Frame], errors: [ClockError], pick: u8) -> List<Frame> {
+  List.filled_by(saved.size, i => {
+    heard = saved[i]
+    run = saved.filter(other => other.run == heard.run)
+    if errors.is_empty() or heard == run[Int(pick) % run.size] { return heard }
+    Frame { ..heard, sent_at: u32(heard.sent_at + errors[i % errors.size].seconds) }
+  })
+}
+
+test "whenever a clock is set right or goes wrong, the rows keep to the true time" (
+  events: List<Event>,
+  errors: List<ClockError>,
+  pick: u8,
+  step: Step,
+) {
+  (gauge, saved) = simulated.live_through(events)
+  misdated = with_clock_errors(saved, errors, pick)
+  window = window_for(misdated, step.seconds, none, none) else return
+  expect_truth(rows(timeline.rebuild(misdated)[0], window), gauge, saved)
+}

@@ -22,12 +22,19 @@ pub type TipTimes = List<Int> where it.size <= max_ages
 
 // The ways that a frame can contradict others from its gauge.
 pub table Conflict | message: Str {
-  clock_moved      | "its clock doesn't fit its uptime"
+  clock_moved      | "its clock doesn't fit its uptime, so its run is left out"
   history_differs  | "its history doesn't fit the frame before"
   total_differs    | "its total doesn't fit its history"
   total_in_doubt   | "its rain rests on a total that another frame contradicts"
   has_rival        | "a different frame has the same run and uptime"
-  overlaps         | "its clock overlaps a time that other frames cover"
+  overlaps         | "its clock overlaps another run, so its run is left out"
+}
+
+// The time leading up to this frame is left unknown, or all of its run if the clock is at fault.
+pub data Contradiction { run: u16, sent_at: u32, conflict: Conflict }
+
+pub fn contradiction(heard: Frame, conflict: Conflict) -> Contradiction {
+  Contradiction { run: heard.run, sent_at: heard.sent_at, conflict }
 }
 
 pub fn Stretch.is_within(self, from: Int, to: Int) -> Bool { from <= @from and @to <= to }

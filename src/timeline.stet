@@ -2,11 +2,10 @@
 // gauge.
 must only panic explicitly
 
+import ./chunks
 import ./frame { Frame }
-import ./stretch { Conflict, Stretch }
-
-// The time leading up to this frame is left unknown.
-pub data Contradiction { run: u16, sent_at: u32, conflict: Conflict }
+import ./runs
+import ./stretch { Conflict, Contradiction, Stretch, contradiction }
 
 // Nothing is known about the time between one stretch and the next.
 pub type Timeline {
@@ -63,25 +62,55 @@ proof fn order_is_transitive(a: Frame, b: Frame, c: Frame) {
 }
 
 fn timelines_of(sorted: [Frame]) -> List<Timeline> {
-  sorted.chunks_by(heard => heard.gauge).map(frames => timeline_of(frames[0].gauge, frames))
+  proved require frame.are_sorted(sorted)
+
+  proof chunks.are_parts(sorted, heard => heard.gauge)
+  sorted.chunks_by(heard => Int(heard.gauge)).map(frames => timeline_of(frames[0].gauge, frames))
 }
 
 fn timeline_of(gauge: u16, frames: [Frame]) -> Timeline {
-  var found = List<Stretch>(), contradictions = List<Contradiction>()
-  for run in frames.chunks_by(heard => heard.run) {
-    join_run(without_rivals(run, edit contradictions), edit found, edit contradictions)
+  proved require frame.are_sorted(frames), every heard in frames { heard.gauge == gauge }
+
+  var stretches = List<Stretch>(), contradictions = List<Contradiction>()
+  believed = runs.believed(frames, edit contradictions)
+  for i, run in believed {
+    invariant are_in_order(stretches)
+    invariant every each in stretches {
+      every j in i..believed.size { each.to <= believed[j][0].started_at() }
+    }
+
+    stretches.append(join_run(without_rivals(run, edit contradictions), edit contradictions))
   }
 
-  found.sort_by(each => each.from)
-  stretches = without_overlaps(found, edit contradictions)
   Timeline { gauge, stretches, contradictions }
+}
+
+// Whether each frame was sent later than the one before it, by a clock that dates the run's start
+// to `start`.
+spec fn are_steps_from(run: [Frame], start: Int) -> Bool {
+  every j in 0..run.size {
+    run[j].started_at() == start and every i in 0..j { run[i].uptime < run[j].uptime }
+  }
 }
 
 // Leaves out the frames that claim the same moment of a run, since there's no telling which is
 // true.
 fn without_rivals(run: [Frame], edit contradictions: List<Contradiction>) -> List<Frame> {
+  proved require runs.keeps_time(run)
+  claim every heard in result { run.has(heard) }
+  claim are_steps_from(result, run[0].started_at())
+
+  proof chunks.are_parts(run, heard => heard.uptime)
+  proof chunks.keys_rise(run, heard => heard.uptime)
   var kept = List<Frame>()
-  for rivals in run.chunks_by(heard => heard.uptime) {
+  moments = run.chunks_by(heard => Int(heard.uptime))
+  for i, rivals in moments {
+    invariant every heard in kept { run.has(heard) }
+    invariant are_steps_from(kept, run[0].started_at())
+    invariant every heard in kept {
+      every j in i..moments.size { heard.uptime < moments[j][0].uptime }
+    }
+
     if rivals is [only] {
       kept.push(only)
     } else {
@@ -95,12 +124,33 @@ fn without_rivals(run: [Frame], edit contradictions: List<Contradiction>) -> Lis
 // How a frame follows from the one before it in its run.
 type Link = joined(Stretch) | broken(Contradiction)
 
+spec fn is_in_run(each: Stretch, run: [Frame]) -> Bool {
+  any heard in run { heard.started_at() <= each.from and each.to == heard.sent_at }
+}
+
+spec fn are_chained(links: [Link], run: [Frame]) -> Bool {
+  every j, link in links {
+    if link is :joined(each) {
+      is_in_run(each, run) and every i in 0..j {
+        if links[i] is :joined(earlier) { earlier.to <= each.from }
+      }
+    }
+  }
+}
+
 // Any tip that a later frame repeats is in the nearer frame's history too, so neighbors are enough.
 fn links_of(run: [Frame]) -> List<Link> {
+  proved require run.is_empty() or are_steps_from(run, run[0].started_at())
+  claim are_chained(result, run)
+
   var links = List<Link>()
   for i, heard in run {
+    invariant are_chained(links, run)
+    invariant every link in links {
+      if link is :joined(each) { i > 0 and each.to <= run[i - 1].sent_at }
+    }
+
     if heard.uptime == 0 { continue }  // This only announces a start, so it covers no time.
-    if i > 0 and run[i - 1].uptime >= heard.uptime { panic("a run's frames are in order") }
     link = Link.joined(
       if i == 0 { stretch.since_start(heard) } else { stretch.between(run[i - 1], heard) }
     ) catch conflict {
@@ -115,9 +165,18 @@ fn links_of(run: [Frame]) -> List<Link> {
 
 // When two frames disagree about the tips, either may have the wrong total. So the stretch on each
 // side of them is only kept if it has no tips that rest on the total alone.
-fn join_run(run: [Frame], edit found: List<Stretch>, edit contradictions: List<Contradiction>) {
+fn join_run(run: [Frame], edit contradictions: List<Contradiction>) -> List<Stretch> {
+  proved require run.is_empty() or are_steps_from(run, run[0].started_at())
+  claim are_in_order(result), every each in result { is_in_run(each, run) }
+
+  var found = List<Stretch>()
   links = links_of(run)
   for i, link in links {
+    invariant are_in_order(found)
+    invariant every each in found {
+      any k in 0..i { links[k] is :joined(same) and same == each }
+    }
+
     match link {
       :broken(why) => contradictions.push(why)
       :joined(each) => if each.untimed_tips > 0
@@ -132,33 +191,10 @@ fn join_run(run: [Frame], edit found: List<Stretch>, edit contradictions: List<C
       }
     }
   }
+
+  found
 }
 
 fn disputes_tips(link: read Link?) -> Bool {
   link is some(:broken(why)) and why.conflict is :history_differs | :total_differs
-}
-
-fn contradiction(heard: Frame, conflict: Conflict) -> Contradiction {
-  Contradiction { run: heard.run, sent_at: heard.sent_at, conflict }
-}
-
-// Stretches overlap when a clock was set back. All of those are left out, since one of them may
-// call a time dry when it wasn't. `sorted` is in order of `from`.
-fn without_overlaps(sorted: [Stretch], edit contradictions: List<Contradiction>) -> List<Stretch> {
-  claim are_in_order(result)
-
-  var kept = List<Stretch>(), covered_to = u32(0)
-  for i, each in sorted {
-    invariant are_in_order(kept), every earlier in kept { earlier.to <= covered_to }
-
-    if each.from < covered_to or (sorted.get(i + 1) is some(next) and next.from < each.to) {
-      contradictions.push(Contradiction { run: each.run, sent_at: each.to, conflict: :overlaps })
-    } else {
-      kept.push(each)
-    }
-
-    covered_to = max(covered_to, each.to)
-  }
-
-  kept
 }

@@ -97,18 +97,44 @@ test "tips that are all listed are kept beside a contradiction" {
   expect conflicts(frames) == [:total_differs, :total_differs]
 }
 
-test "a clock that is set forward isn't taken for a restart" {
-  sent = steady_rain()
-  frames = [sent[0], sent[1], with_clock_moved(sent[2], 5000), with_clock_moved(sent[3], 5000)]
-  expect outline(frames) == [(0, 100, 2), (100, 200, 2), (5300, 5400, 2)]
-  expect conflicts(frames) == [:clock_moved]
+// A later run of steady rain, which began this many seconds after midnight.
+fn restarted(run: u16, seconds: Int) -> List<Frame> {
+  steady_rain().map(heard => Frame { ..with_clock_moved(heard, seconds), run })
 }
 
-test "a time that a clock passes twice is left unknown" {
+test "a clock that is set forward or back isn't taken for a restart, and dates none of its run" {
+  seconds = each(5000, 1, -1, -150)
   sent = steady_rain()
-  frames = [sent[0], sent[1], with_clock_moved(sent[2], -150), with_clock_moved(sent[3], -150)]
-  expect outline(frames) == [(0, 100, 2)]
-  expect conflicts(frames) == [:clock_moved, :overlaps, :overlaps]
+  frames = sent[..2] + sent[2..].map(heard => with_clock_moved(heard, seconds))
+  expect outline(frames).is_empty()
+  expect conflicts(frames) == [:clock_moved]
+
+  // The gauge's other runs are still believed.
+  expect outline(frames + restarted(2, 9000)) == outline(restarted(2, 9000))
+}
+
+test "a run that would have begun before 1970 is left out" {
+  frames = steady_rain().map(heard => with_clock_moved(heard, -midnight - 1))
+  expect outline(frames).is_empty()
+  expect conflicts(frames) == [:clock_moved]
+  expect conflicts(frames.map(heard => with_clock_moved(heard, 1))).is_empty()
+}
+
+test "runs whose clocks pass the same time are both left out" {
+  frames = steady_rain() + restarted(2, each(-399, 0, 150, 399))
+  expect outline(frames).is_empty()
+  expect conflicts(frames) == [:overlaps, :overlaps]
+  expect outline(steady_rain() + restarted(2, each(-400, 400))).size == 8
+}
+
+test "a run is left out if any setting of another run's clock overlaps it" {
+  frames = steady_rain() + restarted(2, 300)[..2] + restarted(2, 9000)[2..]
+  expect outline(frames).is_empty()
+  expect conflicts(frames) == [:clock_moved, :overlaps]
+
+  // The time between two settings isn't covered by either.
+  from_1970 = steady_rain() + restarted(2, -midnight)[..2] + restarted(2, 9000)[2..]
+  expect outline(from_1970) == outline(steady_rain())
 }
 
 test "whatever the clock does, no more tips are counted than fell" (shifts: [i8; 4]) {

@@ -1,0 +1,40 @@
+// Lemmas about the pieces that `chunks_by` cuts sorted frames into.
+
+import ./frame { Frame }
+
+// Each piece is sorted too, and has some of the frames, all with one key.
+pub proof fn are_parts(frames: [Frame], key: fn(Frame) -> Int) {
+  require frame.are_sorted(frames)
+  decreases frames.size
+  claim every piece in frames.chunks_by(key) { frame.are_sorted(piece) }
+  claim every piece in frames.chunks_by(key) {
+    every heard in piece { key(heard) == key(piece[0]) and frames.has(heard) }
+  }
+
+  if frames.size > 0 { are_parts(frames[frames.chunks_by(key)[0].size..], key) }
+}
+
+// If the keys never go down, each piece has a higher one than those before it.
+pub proof fn keys_rise(frames: [Frame], key: fn(Frame) -> Int) {
+  require frame.are_sorted(frames)
+  require every j in 0..frames.size {
+    every i in 0..j { key(frames[i]) <= key(frames[j]) }
+  }
+
+  decreases frames.size
+
+  spec pieces = frames.chunks_by(key)
+  claim every j in 0..pieces.size {
+    every i in 0..j { key(pieces[i][0]) < key(pieces[j][0]) }
+  }
+
+  if frames.size > 0 {
+    rest = frames[pieces[0].size..]
+    keys_rise(rest, key)
+    are_parts(rest, key)
+    prove every heard in rest { key(frames[0]) < key(heard) }
+    prove every j in 1..pieces.size {
+      pieces[j] == rest.chunks_by(key)[j - 1] and rest.has(pieces[j][0])
+    }
+  }
+}

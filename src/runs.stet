@@ -1,0 +1,110 @@
+// Splits a gauge's frames into runs, and leaves out the runs whose clock can't be believed.
+must only panic explicitly
+
+import ./chunks
+import ./frame { Frame }
+import ./stretch { Contradiction, contradiction }
+
+// Neighboring frames of a run that agree on when it began, and the time that they say it covers.
+data Span {
+  frames: [Frame],
+  from: Int,
+  to: Int,
+  is_steady: Bool,  // These are all of the run's frames, and it began at a time that a clock shows.
+}
+
+// Whether these are sorted frames of one run, which agree on when it began.
+pub spec fn keeps_time(run: [Frame]) -> Bool {
+  run.size > 0 and frame.are_sorted(run) and every heard in run {
+    heard.gauge == run[0].gauge
+      and heard.run == run[0].run
+      and heard.started_at() == run[0].started_at()
+  }
+}
+
+spec fn is_sound(span: Span) -> Bool {
+  keeps_time(span.frames)
+    and span.from == span.frames[0].started_at()
+    and every heard in span.frames { heard.sent_at <= span.to }
+}
+
+// Whether each run's last frame was sent by the time that the next one began.
+pub spec fn are_in_order(runs: [[Frame]]) -> Bool {
+  every j in 0..runs.size {
+    keeps_time(runs[j]) and every i in 0..j {
+      every heard in runs[i] { heard.sent_at <= runs[j][0].started_at() }
+    }
+  }
+}
+
+// Returns one gauge's runs in order of time.
+//
+// When frames disagree about the clock, there's no telling which is right, and the wrong one would
+// put dry weather at a time that nobody heard. So all of each run that's involved is left out.
+pub fn believed(frames: [Frame], edit contradictions: List<Contradiction>) -> List<[Frame]> {
+  proved require frame.are_sorted(frames), every heard in frames { heard.gauge == frames[0].gauge }
+  claim are_in_order(result)
+
+  proof chunks.are_parts(frames, heard => heard.run)
+  var spans = List<Span>()
+  for run in frames.chunks_by(heard => Int(heard.run)) {
+    invariant every span in spans { is_sound(span) }
+
+    spans.append(spans_of(run, edit contradictions))
+  }
+
+  spans.sort_by(span => (span.from, span.to))
+  without_overlaps(spans, edit contradictions)
+}
+
+// A run has one span for each time that its clock was set.
+fn spans_of(run: [Frame], edit contradictions: List<Contradiction>) -> List<Span> {
+  proved require frame.are_sorted(run)
+  proved require every heard in run { heard.gauge == run[0].gauge and heard.run == run[0].run }
+  claim every span in result { is_sound(span) }
+
+  proof chunks.are_parts(run, heard => heard.started_at())
+  var spans = List<Span>()
+  for frames in run.chunks_by(heard => heard.started_at()) {
+    invariant every span in spans { is_sound(span) }
+
+    from = frames[0].started_at()
+    if from < 0 or not spans.is_empty() {
+      contradictions.push(contradiction(frames[0], :clock_moved))
+    }
+
+    to = Int(frames[frames.size - 1].sent_at)
+    spans.push(Span { frames, from, to, is_steady: from >= 0 and frames.size == run.size })
+  }
+
+  spans
+}
+
+// Returns the steady runs that overlap no other span. `sorted` is in order of time.
+fn without_overlaps(
+  take sorted: List<Span>,
+  edit contradictions: List<Contradiction>,
+) -> List<[Frame]> {
+  proved require every span in sorted { is_sound(span) }
+  claim are_in_order(result)
+
+  var kept = List<[Frame]>(), covered_to = 0
+  for i, span in sorted {
+    invariant are_in_order(kept)
+    invariant every run in kept {
+      every heard in run { heard.sent_at <= covered_to }
+    }
+
+    if span.is_steady {
+      if span.from < covered_to or (sorted.get(i + 1) is some(next) and next.from < span.to) {
+        contradictions.push(contradiction(span.frames[span.frames.size - 1], :overlaps))
+      } else {
+        kept.push(span.frames)
+      }
+    }
+
+    covered_to = max(covered_to, span.to)
+  }
+
+  kept
+}
