@@ -1,3 +1,4 @@
+import ./plain { Complaint, Piece }
 import ./simulated { Event, Gauge, midnight }
 
 // Each stretch as its seconds after midnight, and its tips.
@@ -157,4 +158,80 @@ test "a timeline tells the truth, and covers each run up to its last frame" (eve
       expect so_far.sum(each => Int(each.to - each.from)) == heard.uptime
     }
   }
+}
+
+type Fault =
+  | one_more_tip
+  | one_less_tip
+  | other_total
+  | newest_age_lost
+  | oldest_age_lost
+  | clock(Shift)
+  | next_run
+  | other_gauge
+
+table Shift      | seconds: Int {
+  second_back    | -1
+  second_forward | 1
+  day_back       | -86_400
+  day_forward    | 86_400
+}
+
+fn with_fault(heard: Frame, fault: Fault) -> Frame {
+  match fault {
+    :one_more_tip => Frame { ..heard, total: (heard.total + 1) % 4096 }
+    :one_less_tip => Frame { ..heard, total: (heard.total + 4095) % 4096 }
+    :other_total => Frame { ..heard, total: (heard.total + 2000) % 4096 }
+    :newest_age_lost => Frame { ..heard, ages: heard.ages.last_items(max(heard.ages.size - 1, 0)) }
+    :oldest_age_lost => Frame { ..heard, ages: heard.ages.first_items(max(heard.ages.size - 1, 0)) }
+    :clock(shift) => with_clock_moved(heard, shift.seconds)
+    :next_run => Frame { ..heard, run: heard.run + 1 }
+    :other_gauge => Frame { ..heard, gauge: heard.gauge + 1 }
+  }
+}
+
+// A fault is in one frame, in a second copy of it, or in all of its run.
+type Reach = one_frame | extra_copy | whole_run
+data Tampering { pick: u8, fault: Fault, reach: Reach }
+
+fn tamper(edit frames: List<Frame>, tampering: Tampering) {
+  picked = frames[Int(tampering.pick) % frames.size]
+  if tampering.reach is :extra_copy { return frames.push(with_fault(picked, tampering.fault)) }
+  for edit heard in frames {
+    if heard == picked or (tampering.reach is :whole_run and heard.run == picked.run) {
+      heard = with_fault(heard, tampering.fault)
+    }
+  }
+}
+
+test "whatever is wrong with the frames, the timelines are those of a plain version" (
+  events: List<Event>,
+  tamperings: List<Tampering>,
+) {
+  var frames = simulated.live_through(events).1
+  if frames.is_empty() { return }
+
+  // Each fault is checked as it's added, since a few can leave nothing to believe.
+  for tampering in tamperings {
+    tamper(edit frames, tampering)
+    timelines = rebuild(frames)
+    expect timelines.map(each => each.gauge)
+      == Set.of(frames.map(heard => heard.gauge)).keys().sorted()
+    for timeline in timelines { expect_plain(timeline, frames) }
+  }
+}
+
+fn expect_plain(timeline: Timeline, frames: [Frame]) {
+  expected = plain.timeline_of(timeline.gauge, frames)
+  expect expected.pieces == timeline.stretches.map(each => {
+    Stretch { run, from, to, starts_run, tip_times, untimed_tips, may_hide_wrap } = each
+    Piece { run, from, to, starts_run, tip_times, untimed_tips, may_hide_wrap }
+  })
+
+  complaints = timeline.contradictions.map(each => {
+    Complaint { run: each.run, sent_at: each.sent_at, conflict: each.conflict }
+  })
+
+  expect complaints.size == expected.complaints.size
+  expect Set.of(complaints) == Set.of(expected.complaints)
 }

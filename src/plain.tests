@@ -1,0 +1,108 @@
+// A slow, plain version of a gauge's timeline, written from the rules in NOTES.md. It compares
+// every frame with every other, and shares no code with the real one.
+import ./frame { Frame }
+import ./stretch { Conflict }
+
+pub data Piece {
+  run: u16,
+  from: Int,
+  to: Int,
+  starts_run: Bool,
+  tip_times: List<Int>,
+  untimed_tips: Int,
+  may_hide_wrap: Bool,
+}
+
+// A frame's run and clock, and what's wrong with it.
+pub data Complaint { run: u16, sent_at: Int, conflict: Conflict }
+
+pub data PlainTimeline { pieces: List<Piece> = [], complaints: List<Complaint> = [] }
+
+fn PlainTimeline.complain(edit self, heard: Frame, conflict: Conflict) {
+  @complaints.push(Complaint { run: heard.run, sent_at: heard.sent_at, conflict })
+}
+
+fn began(heard: Frame) -> Int { Int(heard.sent_at) - Int(heard.uptime) }
+
+fn listed(heard: Frame) -> List<Int> { heard.ages.map(age => Int(heard.sent_at) - age) }
+
+fn join(earlier: Frame, later: Frame) -> Piece {
+  now = Int(later.sent_at)
+  tip_times = listed(later).filter(at => at > earlier.sent_at)
+  known = (tip_times + listed(earlier)).filter(at => now - at < 65_536)
+  if listed(later) != known.first_items(6) { fail Conflict.history_differs }
+
+  // Other tips have to be older than the sixth, or too old for 16 bits.
+  last_unlisted = if later.ages.size == 6 { listed(later)[5] - 1 } else { now - 65_536 }
+  var counts = List<Int>()
+  for turns in 0..4 {
+    untimed = turns * 4096 + later.total - earlier.total - tip_times.size
+    if 0 <= untimed <= max(last_unlisted - earlier.sent_at, 0) { counts.push(untimed) }
+  }
+
+  Piece {
+    run: later.run,
+    from: earlier.sent_at,
+    to: now,
+    starts_run: earlier.uptime == 0,
+    tip_times,
+    untimed_tips: counts.first() else fail Conflict.total_differs,
+    may_hide_wrap: counts.size > 1,
+  }
+}
+
+fn is_disputed(steps: [Frame], later: Int) -> Bool {
+  if later <= 0 or later >= steps.size { return false }
+  _ = join(steps[later - 1], steps[later]) catch _ { return true }
+  false
+}
+
+fn PlainTimeline.add_run(edit self, run: [Frame]) {
+  var steps = List<Frame>()
+  for heard in run {
+    if run.count(other => other.uptime == heard.uptime) > 1 {
+      @complain(heard, :has_rival)
+    } else {
+      steps.push(heard)
+    }
+  }
+
+  if steps.all(heard => heard.uptime > 0) {
+    steps.insert(0, Frame { ..run[0], sent_at: u32(began(run[0])), uptime: 0, total: 0, ages: [] })
+  }
+
+  for i in 1..steps.size {
+    piece = join(steps[i - 1], steps[i]) catch conflict {
+      @complain(steps[i], conflict)
+      continue
+    }
+
+    if piece.untimed_tips > 0 and (is_disputed(steps, i - 1) or is_disputed(steps, i + 1)) {
+      @complain(steps[i], :total_in_doubt)
+    } else {
+      @pieces.push(piece)
+    }
+  }
+}
+
+pub fn timeline_of(gauge: u16, saved: [Frame]) -> PlainTimeline {
+  frames = Set.of(saved.filter(heard => heard.gauge == gauge)).keys().sorted()
+  var found = PlainTimeline {}
+  for number in Set.of(frames.map(heard => heard.run)) {
+    run = frames.filter(heard => heard.run == number)
+    others = frames.filter(heard => heard.run != number)
+    if run.any(heard => began(heard) < 0 or began(heard) != began(run[0])) {
+      for i, heard in run {
+        has_moved = if i == 0 { began(heard) < 0 } else { began(heard) != began(run[i - 1]) }
+        if has_moved { found.complain(heard, :clock_moved) }
+      }
+    } else if run.any(a => others.any(b => began(a) < b.sent_at and began(b) < a.sent_at)) {
+      found.complain(run[run.size - 1], :overlaps)
+    } else {
+      found.add_run(run)
+    }
+  }
+
+  found.pieces.sort_by(piece => piece.from)
+  found
+}
