@@ -18,6 +18,11 @@ pub type Stretch {
   // A tip that the earlier frame could have listed isn't counted again.
   claim every at in @tip_times { @from < at <= @to }
 
+  // Nor is one listed twice.
+  claim every j in 0..@tip_times.size {
+    every i in 0..j { @tip_times[i] > @tip_times[j] }
+  }
+
 pub type TipTimes = List<Int> where it.size <= max_ages
 
 // The ways that a frame can contradict others from its gauge.
@@ -41,6 +46,27 @@ pub fn Stretch.is_within(self, from: Int, to: Int) -> Bool { from <= @from and @
 
 pub fn Stretch.tips(self) -> Int { @tip_times.size + @untimed_tips }
 
+// Whether a stretch has just what `later` says of the time since the counter was at `total`.
+pub spec fn leads_to(each: Stretch, total: Int, later: Frame) -> Bool {
+  seconds = each.to - each.from
+  room = room_for_untimed(later, seconds)
+  each.run == later.run
+    and each.to == later.sent_at
+    and each.starts_run == (seconds == later.uptime)
+    and (every at in each.tip_times {
+      any age in later.ages { at == each.to - age }
+    })
+    and (every age in later.ages { age >= seconds or each.tip_times.has(each.to - age) })
+    and (total + each.tip_times.size + each.untimed_tips) % 4096 == later.total
+    and each.untimed_tips <= room
+    and each.may_hide_wrap == (each.untimed_tips + 4096 <= room)
+}
+
+// A tip that isn't listed needs a second to itself, before the sixth listed tip or 16 bits ago.
+pub spec fn room_for_untimed(heard: Frame, seconds: Int) -> Int {
+  max(seconds - if heard.ages.size == 6 { heard.ages[5] + 1 } else { 65_536 }, 0)
+}
+
 // The stretch from the start of a run to its first frame. It's counted from zero, and never from
 // the run before, so a restart can't be taken for a wrap.
 pub fn since_start(first: Frame) -> Stretch {
@@ -50,6 +76,8 @@ pub fn since_start(first: Frame) -> Stretch {
   claim if succeeds {
     result.from == first.sent_at - first.uptime and result.to == first.sent_at
   }
+
+  claim if succeeds { leads_to(result, 0, first) }
 
   claim if succeeds {
     every tipped: Size {
@@ -67,6 +95,8 @@ pub fn between(earlier: Frame, later: Frame) -> Stretch {
   claim if succeeds {
     result.from == earlier.sent_at and result.to == later.sent_at
   }
+
+  claim if succeeds { leads_to(result, earlier.total, later) }
 
   // The tips are what the counter went up by, across a wrap too.
   claim if succeeds { (earlier.total + result.tips()) % 4096 == later.total }
@@ -88,6 +118,10 @@ pub fn between(earlier: Frame, later: Frame) -> Stretch {
 
   seconds = later.uptime - earlier.uptime
   new_ages = later.ages.filter(age => age < seconds)
+  prove every j in 0..later.ages.size {
+    every i in 0..j { later.ages[i] < later.ages[j] }
+  }
+
   if later.ages[new_ages.size..] != still_listed(earlier, seconds, max_ages - new_ages.size) {
     fail Conflict.history_differs
   }
