@@ -38,3 +38,34 @@ pub proof fn keys_rise(frames: [Frame], key: fn(Frame) -> Int) {
     }
   }
 }
+
+// If the keys never go down, a piece has all of the frames with its key.
+pub proof fn are_whole(frames: [Frame], key: fn(Frame) -> Int) {
+  require frame.are_sorted(frames)
+  require every j in 0..frames.size {
+    every i in 0..j { key(frames[i]) <= key(frames[j]) }
+  }
+
+  decreases frames.size
+
+  spec pieces = frames.chunks_by(key)
+  claim every piece in pieces {
+    every heard in frames {
+      if key(heard) == key(piece[0]) { piece.has(heard) }
+    }
+  }
+
+  if frames.size > 0 {
+    rest = frames[pieces[0].size..]
+    are_whole(rest, key)
+    keys_rise(frames, key)
+    prove every heard in rest { key(frames[0]) < key(heard) }
+    prove every heard in frames {
+      pieces[0].has(heard) and key(heard) == key(frames[0]) or rest.has(heard)
+    }
+
+    prove every j in 1..pieces.size {
+      pieces[j] == rest.chunks_by(key)[j - 1] and key(pieces[j][0]) > key(frames[0])
+    }
+  }
+}

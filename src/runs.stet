@@ -22,6 +22,13 @@ pub spec fn keeps_time(run: [Frame]) -> Bool {
   }
 }
 
+// Whether `run` has just the frames with its run number.
+pub spec fn is_run_of(run: [Frame], frames: [Frame]) -> Bool {
+  (every heard in run { frames.has(heard) }) and every heard in frames {
+    if heard.run == run[0].run { run.has(heard) }
+  }
+}
+
 spec fn is_sound(span: Span) -> Bool {
   keeps_time(span.frames)
     and span.from == span.frames[0].started_at()
@@ -43,12 +50,17 @@ pub spec fn are_in_order(runs: [[Frame]]) -> Bool {
 // put dry weather at a time that nobody heard. So all of each run that's involved is left out.
 pub fn believed(frames: [Frame], edit contradictions: List<Contradiction>) -> List<[Frame]> {
   proved require frame.are_sorted(frames), every heard in frames { heard.gauge == frames[0].gauge }
-  claim are_in_order(result)
+  claim are_in_order(result), every run in result { is_run_of(run, frames) }
 
   proof chunks.are_parts(frames, heard => heard.run)
+  proof chunks.are_whole(frames, heard => heard.run)
   var spans = List<Span>()
   for run in frames.chunks_by(heard => Int(heard.run)) {
     invariant every span in spans { is_sound(span) }
+
+    invariant every span in spans {
+      if span.is_steady { is_run_of(span.frames, frames) }
+    }
 
     spans.append(spans_of(run, edit contradictions))
   }
@@ -62,11 +74,18 @@ fn spans_of(run: [Frame], edit contradictions: List<Contradiction>) -> List<Span
   proved require frame.are_sorted(run)
   proved require every heard in run { heard.gauge == run[0].gauge and heard.run == run[0].run }
   claim every span in result { is_sound(span) }
+  claim every span in result {
+    if span.is_steady { span.frames == run }
+  }
 
   proof chunks.are_parts(run, heard => heard.started_at())
   var spans = List<Span>()
   for frames in run.chunks_by(heard => heard.started_at()) {
     invariant every span in spans { is_sound(span) }
+
+    invariant every span in spans {
+      if span.is_steady { span.frames == run }
+    }
 
     from = frames[0].started_at()
     if from < 0 or not spans.is_empty() {
@@ -87,10 +106,17 @@ fn without_overlaps(
 ) -> List<[Frame]> {
   proved require every span in sorted { is_sound(span) }
   claim are_in_order(result)
+  claim every run in result {
+    any span in sorted { span.is_steady and span.frames == run }
+  }
 
   var kept = List<[Frame]>(), covered_to = 0
   for i, span in sorted {
     invariant are_in_order(kept)
+    invariant every run in kept {
+      any each in sorted { each.is_steady and each.frames == run }
+    }
+
     invariant every run in kept {
       every heard in run { heard.sent_at <= covered_to }
     }

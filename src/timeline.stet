@@ -22,8 +22,67 @@ pub spec fn are_in_order(stretches: [Stretch]) -> Bool {
   }
 }
 
+spec fn are_one_run(a: Frame, b: Frame) -> Bool { a.gauge == b.gauge and a.run == b.run }
+
+// Whether all of a frame's run agrees with its clock, and no different frame has its uptime.
+pub spec fn is_undisputed(heard: Frame, frames: [Frame]) -> Bool {
+  every other in frames {
+    if are_one_run(other, heard) {
+      other.started_at() == heard.started_at() and (other.uptime != heard.uptime or other == heard)
+    }
+  }
+}
+
+// Whether a stretch joins `later` to the start of its run, or to an earlier frame of the same run.
+pub spec fn is_joined(each: Stretch, later: Frame, frames: [Frame]) -> Bool {
+  (each.from == later.started_at() and stretch.leads_to(each, 0, later)) or any earlier in frames {
+    are_one_run(earlier, later)
+      and each.from == earlier.sent_at
+      and stretch.leads_to(each, earlier.total, later)
+  }
+}
+
+pub spec fn rests_on(each: Stretch, gauge: u16, frames: [Frame]) -> Bool {
+  any later in frames {
+    later.gauge == gauge and is_undisputed(later, frames) and is_joined(each, later, frames)
+  }
+}
+
 // Returns a timeline for each gauge, in order of their numbers.
-pub fn rebuild(frames: [Frame]) -> List<Timeline> { timelines_of(distinct_in_order(frames)) }
+pub fn rebuild(frames: [Frame]) -> List<Timeline> {
+  // No stretch crosses a restart, mixes two gauges or is dated by a clock that moved.
+  claim every heard in result {
+    every each in heard.stretches { rests_on(each, heard.gauge, frames) }
+  }
+
+  sorted = distinct_in_order(frames)
+  timelines = timelines_of(sorted)
+  prove every heard in timelines {
+    every each in heard.stretches { rests_on(each, heard.gauge, frames) }
+  } by {
+    rests_on_more(each, heard.gauge, sorted, frames)
+  }
+
+  timelines
+}
+
+// Other gauges' frames make no difference.
+proof fn rests_on_more(each: Stretch, gauge: u16, part: [Frame], whole: [Frame]) {
+  require rests_on(each, gauge, part)
+  require every heard in part { whole.has(heard) }
+  require every heard in whole {
+    if heard.gauge == gauge { part.has(heard) }
+  }
+
+  claim rests_on(each, gauge, whole)
+}
+
+// Nor do other runs', or the rivals that were left out.
+proof fn rests_on_run(each: Stretch, kept: [Frame], run: [Frame], frames: [Frame]) {
+  require runs.keeps_time(run), runs.is_run_of(run, frames), are_unrivaled(kept, run)
+  require is_in_run(each, kept)
+  claim rests_on(each, run[0].gauge, frames)
+}
 
 // The order in which frames arrive, and how often each does, change nothing.
 pub proof fn arrival_is_ignored(a: [Frame], b: [Frame]) {
@@ -63,13 +122,32 @@ proof fn order_is_transitive(a: Frame, b: Frame, c: Frame) {
 
 fn timelines_of(sorted: [Frame]) -> List<Timeline> {
   proved require frame.are_sorted(sorted)
+  claim every heard in result {
+    every each in heard.stretches { rests_on(each, heard.gauge, sorted) }
+  }
 
   proof chunks.are_parts(sorted, heard => heard.gauge)
-  sorted.chunks_by(heard => Int(heard.gauge)).map(frames => timeline_of(frames[0].gauge, frames))
+  proof chunks.are_whole(sorted, heard => heard.gauge)
+  var timelines = List<Timeline>()
+  for frames in sorted.chunks_by(heard => Int(heard.gauge)) {
+    invariant every heard in timelines {
+      every each in heard.stretches { rests_on(each, heard.gauge, sorted) }
+    }
+
+    next = timeline_of(frames[0].gauge, frames)
+    prove every each in next.stretches { rests_on(each, next.gauge, sorted) } by {
+      rests_on_more(each, next.gauge, frames, sorted)
+    }
+
+    timelines.push(next)
+  }
+
+  timelines
 }
 
 fn timeline_of(gauge: u16, frames: [Frame]) -> Timeline {
   proved require frame.are_sorted(frames), every heard in frames { heard.gauge == gauge }
+  claim result.gauge == gauge, every each in result.stretches { rests_on(each, gauge, frames) }
 
   var stretches = List<Stretch>(), contradictions = List<Contradiction>()
   believed = runs.believed(frames, edit contradictions)
@@ -79,7 +157,15 @@ fn timeline_of(gauge: u16, frames: [Frame]) -> Timeline {
       every j in i..believed.size { each.to <= believed[j][0].started_at() }
     }
 
-    stretches.append(join_run(without_rivals(run, edit contradictions), edit contradictions))
+    invariant every each in stretches { rests_on(each, gauge, frames) }
+
+    kept = without_rivals(run, edit contradictions)
+    joined = join_run(kept, edit contradictions)
+    prove every each in joined { rests_on(each, gauge, frames) } by {
+      rests_on_run(each, kept, run, frames)
+    }
+
+    stretches.append(joined)
   }
 
   Timeline { gauge, stretches, contradictions }
@@ -89,7 +175,15 @@ fn timeline_of(gauge: u16, frames: [Frame]) -> Timeline {
 // to `start`.
 spec fn are_steps_from(run: [Frame], start: Int) -> Bool {
   every j in 0..run.size {
-    run[j].started_at() == start and every i in 0..j { run[i].uptime < run[j].uptime }
+    are_one_run(run[j], run[0])
+      and run[j].started_at() == start
+      and every i in 0..j { run[i].uptime < run[j].uptime }
+  }
+}
+
+spec fn are_unrivaled(kept: [Frame], run: [Frame]) -> Bool {
+  every heard in kept {
+    run.has(heard) and every other in run { other.uptime != heard.uptime or other == heard }
   }
 }
 
@@ -97,15 +191,16 @@ spec fn are_steps_from(run: [Frame], start: Int) -> Bool {
 // true.
 fn without_rivals(run: [Frame], edit contradictions: List<Contradiction>) -> List<Frame> {
   proved require runs.keeps_time(run)
-  claim every heard in result { run.has(heard) }
+  claim are_unrivaled(result, run)
   claim are_steps_from(result, run[0].started_at())
 
   proof chunks.are_parts(run, heard => heard.uptime)
   proof chunks.keys_rise(run, heard => heard.uptime)
+  proof chunks.are_whole(run, heard => heard.uptime)
   var kept = List<Frame>()
   moments = run.chunks_by(heard => Int(heard.uptime))
   for i, rivals in moments {
-    invariant every heard in kept { run.has(heard) }
+    invariant are_unrivaled(kept, run)
     invariant are_steps_from(kept, run[0].started_at())
     invariant every heard in kept {
       every j in i..moments.size { heard.uptime < moments[j][0].uptime }
@@ -125,7 +220,9 @@ fn without_rivals(run: [Frame], edit contradictions: List<Contradiction>) -> Lis
 type Link = joined(Stretch) | broken(Contradiction)
 
 spec fn is_in_run(each: Stretch, run: [Frame]) -> Bool {
-  any heard in run { heard.started_at() <= each.from and each.to == heard.sent_at }
+  any heard in run {
+    heard.started_at() <= each.from and is_joined(each, heard, run)
+  }
 }
 
 spec fn are_chained(links: [Link], run: [Frame]) -> Bool {
