@@ -24,11 +24,14 @@ table status_of(is_certain: Bool, has_tips: Bool) -> Status {
 }
 
 pub fn Rainfall.status(self) -> Status {
+  claim (result is :dry | :measured) == not (@notes.silence or @notes.gap or @notes.possible_wrap)
+  claim (result is :measured | :at_least) == (@tips > 0)
+
   status_of(not (@notes.silence or @notes.gap or @notes.possible_wrap), @tips > 0)
 }
 
 // The tips of a stretch that certainly fell in an interval. Those with no time are all or nothing.
-spec fn certain_tips(each: Stretch, from: Int, to: Int) -> Int {
+pub spec fn certain_tips(each: Stretch, from: Int, to: Int) -> Int {
   each.tip_times.count(at => from < at <= to)
     + if from <= each.from and each.to <= to { each.untimed_tips } else { 0 }
 }
@@ -56,7 +59,7 @@ pub fn measure(heard: Timeline, from: Int, to: Int) -> Rainfall {
     }
   }
 
-  claim if result.status() is :dry { result.tips == 0 }
+  claim result.tips >= 0, if result.status() is :dry { result.tips == 0 }
 
   first = heard.stretches.partition_point(each => each.to <= from)
   end = heard.stretches.partition_point(each => each.from < to)

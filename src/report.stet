@@ -1,6 +1,8 @@
 // Lays a gauge's timeline out as rows: one for each interval, and one for each gap that crosses
 // them.
 
+part proofs/report
+
 import ./frame { Frame }
 import ./interval { Notes, Rainfall }
 import ./stretch { Stretch }
@@ -32,23 +34,48 @@ pub fn window_for(frames: [Frame], step: Int, from: Int?, to: Int?) -> Window? {
 }
 
 // The start of the interval that holds the second after `at`.
-fn Window.round_down(self, at: Int) -> Int { at - (at - @from).floor_mod(@step) }
+fn Window.round_down(self, at: Int) -> Int {
+  claim result == boundary_before(self, at)
+
+  at - (at - @from).floor_mod(@step)
+}
 
 fn Window.end_of_interval(self, start: Int) -> Int { min(start + @step, @to) }
 
-// In order of their starts. No tip is in two rows.
+// A stretch's listed tips in the window, and all of its untimed ones if any of it is in the window.
+pub spec fn tips_to_report(each: Stretch, window: Window) -> Int {
+  each.tip_times.count(at => window.from < at <= window.to)
+    + if each.from < window.to and window.from < each.to { each.untimed_tips } else { 0 }
+}
+
+// In order of their starts.
 pub fn rows(heard: Timeline, window: Window) -> List<Row> {
-  var result = intervals(heard, window).map(rainfall => Row { kind: :interval, rainfall })
-  for each in heard.stretches {
-    if needs_gap_row(each, window) { result.push(gap_row(each)) }
+  // No tip is counted twice, and none is lost.
+  claim result.sum(row => row.rainfall.tips)
+    == heard.stretches.sum(each => tips_to_report(each, window))
+
+  measured = intervals(heard, window)
+  var found = measured.map(rainfall => Row { kind: :interval, rainfall })
+  for i, each in heard.stretches {
+    invariant found.sum(row => row.rainfall.tips)
+      == measured.sum(r => r.tips) + heard.stretches[..i].sum(s => tips_in_gap_row(s, window))
+
+    if needs_gap_row(each, window) { found.push(gap_row(each)) }
   }
 
-  result.sort_by(row => row.rainfall.from)
-  result
+  prove every each in heard.stretches {
+    tips_to_report(each, window)
+      == tips_counted_by(each, window, window.to) + tips_in_gap_row(each, window)
+  }
+
+  found.sort_by(row => row.rainfall.from)
+  found
 }
 
 // Whether a stretch has untimed tips that may be in the window, but that no interval can count.
 fn needs_gap_row(each: Stretch, window: Window) -> Bool {
+  claim result == (tips_in_gap_row(each, window) > 0)
+
   if each.untimed_tips == 0 or each.to <= window.from or each.from >= window.to { return false }
   start = max(window.round_down(each.from), window.from)
   not each.is_within(start, window.end_of_interval(start))
@@ -75,12 +102,38 @@ fn intervals(heard: Timeline, window: Window) -> List<Rainfall> {
       or (each.from < each.to and each == interval.measure(heard, each.from, each.to))
   }
 
+  claim result.sum(each => each.tips)
+    == heard.stretches.sum(each => tips_counted_by(each, window, window.to))
+
   var found = List<Rainfall>(), at = window.from
   while at < window.to {
+    invariant window.from <= at <= window.to and is_boundary(window, at)
+    invariant found.sum(each => each.tips)
+      == heard.stretches.sum(each => tips_counted_by(each, window, at))
+    invariant every each in found { each.tips >= 0 }
+
     var next = interval.measure(heard, at, window.end_of_interval(at))
+    spec end = next.to
+    prove every each in heard.stretches {
+      tips_counted_by(each, window, end)
+        == tips_counted_by(each, window, at) + interval.certain_tips(each, at, end)
+    } by {
+      one_interval_counts(each, window, at)
+    }
+
+    proof next_is_boundary(window, at)
+    prove found.sum(each => each.tips) + next.tips
+      == heard.stretches.sum(each => tips_counted_by(each, window, end))
     if next.status() is :unknown {
-      next.to =
-        max(next.to, window.round_down(min(next_change(heard, at) else window.to, window.to)))
+      quiet_to = min(next_change(heard, at) else window.to, window.to)
+      next.to = max(next.to, window.round_down(quiet_to))
+      proof rounding_gives_boundary(window, quiet_to)
+      prove every each in heard.stretches {
+        tips_counted_by(each, window, next.to) == tips_counted_by(each, window, end)
+      } by {
+        if next.to > end { quiet_time_counts_nothing(each, window, at, end, next.to) }
+      }
+
       if found.last() is some(last) and last.status() is :unknown and last.notes == next.notes {
         next.from = last.from
         _ = found.pop()
@@ -96,6 +149,10 @@ fn intervals(heard: Timeline, window: Window) -> List<Rainfall> {
 
 // How far past `at` the timeline goes with no tip and no start or end of a stretch.
 fn next_change(heard: Timeline, at: Int) -> Int? {
+  claim every each in heard.stretches {
+    if result is some(change) { is_quiet(each, at, change) } else { each.to <= at }
+  }
+
   each = try heard.stretches.get(heard.stretches.partition_point(each => each.to <= at))
   if each.from >= at { return each.from }
   next_tip = each.tip_times.filter(tip => tip > at).min() else return each.to
