@@ -37,7 +37,7 @@ pub spec fn certain_tips(each: Stretch, from: Int, to: Int) -> Int {
 }
 
 // Whether a stretch covers this second, and has no tip that may or may not be in the interval.
-spec fn vouches_for(each: Stretch, second: Int, from: Int, to: Int) -> Bool {
+pub spec fn vouches_for(each: Stretch, second: Int, from: Int, to: Int) -> Bool {
   each.from < second <= each.to
     and not each.may_hide_wrap
     and (each.untimed_tips == 0 or (from <= each.from and each.to <= to))

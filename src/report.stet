@@ -4,7 +4,7 @@
 part proofs/report
 
 import ./frame { Frame }
-import ./interval { Notes, Rainfall }
+import ./interval { Notes, Rainfall, Status }
 import ./stretch { Stretch }
 import ./timeline { Timeline }
 
@@ -35,7 +35,7 @@ pub fn window_for(frames: [Frame], step: Int, from: Int?, to: Int?) -> Window? {
 
 // The start of the interval that holds the second after `at`.
 fn Window.round_down(self, at: Int) -> Int {
-  claim result == boundary_before(self, at)
+  claim result == boundary_before(self, at), boundary_before(self, result) == result
 
   at - (at - @from).floor_mod(@step)
 }
@@ -48,26 +48,78 @@ pub spec fn tips_to_report(each: Stretch, window: Window) -> Int {
     + if each.from < window.to and window.from < each.to { each.untimed_tips } else { 0 }
 }
 
+// Whether an interval has no amount, or just the tips that certainly fell in it, and is only called
+// dry or measured if all of it was heard.
+pub spec fn is_sound_interval(rainfall: Rainfall, heard: Timeline) -> Bool {
+  Rainfall { from, to, tips, .. } = rainfall
+  from < to
+    and if rainfall.status() is :unknown {
+      tips == 0
+    } else {
+      tips == heard.stretches.sum(each => interval.certain_tips(each, from, to))
+        and if rainfall.status() is :dry | :measured {
+          every second in from + 1..=to {
+            any each in heard.stretches { interval.vouches_for(each, second, from, to) }
+          }
+        }
+    }
+}
+
+// Whether a row has a stretch's untimed tips, all of its time, and its mark for a possible wrap.
+pub spec fn is_gap_of(rainfall: Rainfall, each: Stretch) -> Bool {
+  rainfall.from == each.from
+    and rainfall.to == each.to
+    and rainfall.tips == each.untimed_tips
+    and rainfall.tips > 0
+    and rainfall.status() == if each.may_hide_wrap { Status.at_least } else { Status.measured }
+}
+
+pub spec fn is_sound(row: Row, heard: Timeline) -> Bool {
+  match row.kind {
+    :interval => is_sound_interval(row.rainfall, heard)
+    :gap => any each in heard.stretches { is_gap_of(row.rainfall, each) }
+  }
+}
+
+spec fn holds_second(rainfall: Rainfall, second: Int) -> Bool {
+  rainfall.from < second <= rainfall.to
+}
+
+// Whether a row counts a stretch's untimed tips.
+spec fn holds_gap(rainfall: Rainfall, each: Stretch) -> Bool {
+  rainfall.tips > 0 and rainfall.from <= each.from and each.to <= rainfall.to
+}
+
 // In order of their starts.
 pub fn rows(heard: Timeline, window: Window) -> List<Row> {
   // No tip is counted twice, and none is lost.
   claim result.sum(row => row.rainfall.tips)
     == heard.stretches.sum(each => tips_to_report(each, window))
 
+  claim every row in result { is_sound(row, heard) }
+
+  // The interval rows have each second of the window once, and no others.
+  claim every second: Int {
+    result.count(row => row.kind is :interval and holds_second(row.rainfall, second))
+      == if window.from < second <= window.to { 1 } else { 0 }
+  }
+
+  // Untimed tips that may be in the window are in just one row, which holds their whole gap.
+  claim every each in heard.stretches {
+    if each.untimed_tips > 0 and each.from < window.to and window.from < each.to {
+      result.count(row => holds_gap(row.rainfall, each)) == 1
+    }
+  }
+
   measured = intervals(heard, window)
   var found = measured.map(rainfall => Row { kind: :interval, rainfall })
   for i, each in heard.stretches {
-    invariant found.sum(row => row.rainfall.tips)
-      == measured.sum(r => r.tips) + heard.stretches[..i].sum(s => tips_in_gap_row(s, window))
+    invariant adds_gap_rows(found, measured, heard, window, i)
 
     if needs_gap_row(each, window) { found.push(gap_row(each)) }
   }
 
-  prove every each in heard.stretches {
-    tips_to_report(each, window)
-      == tips_counted_by(each, window, window.to) + tips_in_gap_row(each, window)
-  }
-
+  proof gap_rows_have_the_rest(heard, window)
   found.sort_by(row => row.rainfall.from)
   found
 }
@@ -102,38 +154,26 @@ fn intervals(heard: Timeline, window: Window) -> List<Rainfall> {
       or (each.from < each.to and each == interval.measure(heard, each.from, each.to))
   }
 
-  claim result.sum(each => each.tips)
-    == heard.stretches.sum(each => tips_counted_by(each, window, window.to))
+  claim account_for(result, heard, window, window.to)
 
   var found = List<Rainfall>(), at = window.from
   while at < window.to {
     invariant window.from <= at <= window.to and is_boundary(window, at)
-    invariant found.sum(each => each.tips)
-      == heard.stretches.sum(each => tips_counted_by(each, window, at))
-    invariant every each in found { each.tips >= 0 }
+    invariant if found.last() is some(last) { last.to == at }
+    invariant account_for(found, heard, window, at)
 
     var next = interval.measure(heard, at, window.end_of_interval(at))
-    spec end = next.to
-    prove every each in heard.stretches {
-      tips_counted_by(each, window, end)
-        == tips_counted_by(each, window, at) + interval.certain_tips(each, at, end)
-    } by {
-      one_interval_counts(each, window, at)
-    }
-
-    proof next_is_boundary(window, at)
-    prove found.sum(each => each.tips) + next.tips
-      == heard.stretches.sum(each => tips_counted_by(each, window, end))
+    proof one_interval_counts(heard, window, at)
     if next.status() is :unknown {
-      quiet_to = min(next_change(heard, at) else window.to, window.to)
-      next.to = max(next.to, window.round_down(quiet_to))
-      proof rounding_gives_boundary(window, quiet_to)
-      prove every each in heard.stretches {
-        tips_counted_by(each, window, next.to) == tips_counted_by(each, window, end)
-      } by {
-        if next.to > end { quiet_time_counts_nothing(each, window, at, end, next.to) }
+      quiet_to = window.round_down(min(next_change(heard, at) else window.to, window.to))
+      proof if quiet_to > next.to {
+        quiet_time_counts_nothing(heard, window, at, next.to, quiet_to)
       }
 
+      next.to = max(next.to, quiet_to)
+      prove next.tips == 0
+      prove found.sum(each => each.tips)
+        == heard.stretches.sum(each => tips_counted_by(each, window, next.to))
       if found.last() is some(last) and last.status() is :unknown and last.notes == next.notes {
         next.from = last.from
         _ = found.pop()

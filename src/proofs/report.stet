@@ -1,6 +1,10 @@
 // Why the rows of a report have each tip once.
 part of report
 
+spec fn one_if(condition: Bool) -> Int {
+  if condition { 1 } else { 0 }
+}
+
 // The latest start of an interval, by `at`.
 spec fn boundary_before(window: Window, at: Int) -> Int {
   at - (at - window.from).floor_mod(window.step)
@@ -32,14 +36,42 @@ spec fn is_quiet(each: Stretch, from: Int, to: Int) -> Bool {
   not (from <= each.from < to) and every tip in each.tip_times { not (from < tip <= to) }
 }
 
-proof fn next_is_boundary(window: Window, at: Int) {
-  require boundary_before(window, at) == at
-  claim boundary_before(window, at + window.step) == at + window.step
+// Whether these intervals have each second and each tip that belongs before `at`, and only once.
+spec fn account_for(found: [Rainfall], heard: Timeline, window: Window, at: Int) -> Bool {
+  found.sum(each => each.tips) == heard.stretches.sum(each => tips_counted_by(each, window, at))
+    and (every each in found { is_sound_interval(each, heard) })
+    and (every second: Int {
+      found.count(each => holds_second(each, second)) == one_if(window.from < second <= at)
+    })
+    and every each in heard.stretches {
+      each.untimed_tips == 0
+        or found.count(rainfall => holds_gap(rainfall, each))
+          == one_if(is_held(each, window) and each.to <= at)
+    }
 }
 
-proof fn rounding_gives_boundary(window: Window, at: Int) {
-  claim boundary_before(window, boundary_before(window, at)) == boundary_before(window, at)
-  claim boundary_before(window, at) <= at
+// Whether `found` has the intervals, and the gap rows of the first `done` stretches.
+spec fn adds_gap_rows(
+  found: [Row],
+  measured: [Rainfall],
+  heard: Timeline,
+  window: Window,
+  done: Int,
+) -> Bool {
+  0 <= done <= heard.stretches.size
+    and found.sum(row => row.rainfall.tips)
+      == measured.sum(each => each.tips)
+        + heard.stretches[..done].sum(each => tips_in_gap_row(each, window))
+    and (every row in found { is_sound(row, heard) })
+    and (every second: Int {
+      found.count(row => row.kind is :interval and holds_second(row.rainfall, second))
+        == measured.count(each => holds_second(each, second))
+    })
+    and every i, each in heard.stretches {
+      found.count(row => holds_gap(row.rainfall, each))
+        == measured.count(rainfall => holds_gap(rainfall, each))
+          + one_if(i < done and tips_in_gap_row(each, window) > 0)
+    }
 }
 
 proof fn rounding_near_boundary(window: Window, boundary: Int, at: Int) {
@@ -48,19 +80,56 @@ proof fn rounding_near_boundary(window: Window, boundary: Int, at: Int) {
   claim if boundary <= at < boundary + window.step { boundary_before(window, at) == boundary }
 }
 
-proof fn one_interval_counts(each: Stretch, window: Window, at: Int) {
+// An interval adds just the tips that `measure` gives it, and ends at a boundary.
+proof fn one_interval_counts(heard: Timeline, window: Window, at: Int) {
   require window.from <= at < window.to, boundary_before(window, at) == at
 
   spec end = min(at + window.step, window.to)
-  claim tips_counted_by(each, window, end)
-    == tips_counted_by(each, window, at) + interval.certain_tips(each, at, end)
+  spec tips = heard.stretches.sum(each => interval.certain_tips(each, at, end))
+  claim is_boundary(window, end)
+  claim heard.stretches.sum(each => tips_counted_by(each, window, end))
+    == heard.stretches.sum(each => tips_counted_by(each, window, at)) + tips
+  claim every each in heard.stretches {
+    interval.certain_tips(each, at, end) <= tips
+      and (at <= each.from and each.to <= end) == (is_held(each, window) and at < each.to <= end)
+  }
 
-  rounding_near_boundary(window, at, each.from)
+  prove every each in heard.stretches {
+    (at <= each.from and each.to <= end) == (is_held(each, window) and at < each.to <= end)
+  } by {
+    rounding_near_boundary(window, at, each.from)
+  }
+
+  prove every each in heard.stretches {
+    tips_counted_by(each, window, end)
+      == tips_counted_by(each, window, at) + interval.certain_tips(each, at, end)
+  }
 }
 
-proof fn quiet_time_counts_nothing(each: Stretch, window: Window, at: Int, from: Int, to: Int) {
-  require at <= from <= to, boundary_before(window, at) == at, is_quiet(each, at, to)
-  claim tips_counted_by(each, window, to) == tips_counted_by(each, window, from)
+// The intervals that an unknown one is stretched over would have had no tips.
+proof fn quiet_time_counts_nothing(heard: Timeline, window: Window, at: Int, from: Int, to: Int) {
+  require at <= from <= to, boundary_before(window, at) == at
+  require every each in heard.stretches { is_quiet(each, at, to) }
+  claim heard.stretches.sum(each => tips_counted_by(each, window, to))
+    == heard.stretches.sum(each => tips_counted_by(each, window, from))
+  claim every each in heard.stretches { not (is_held(each, window) and from < each.to <= to) }
 
-  rounding_near_boundary(window, at, each.from)
+  prove every each in heard.stretches { not (is_held(each, window) and from < each.to <= to) } by {
+    rounding_near_boundary(window, at, each.from)
+  }
+
+  prove every each in heard.stretches {
+    tips_counted_by(each, window, to) == tips_counted_by(each, window, from)
+  }
+}
+
+proof fn gap_rows_have_the_rest(heard: Timeline, window: Window) {
+  claim heard.stretches.sum(each => tips_to_report(each, window))
+    == heard.stretches.sum(each => tips_counted_by(each, window, window.to))
+      + heard.stretches.sum(each => tips_in_gap_row(each, window))
+
+  prove every each in heard.stretches {
+    tips_to_report(each, window)
+      == tips_counted_by(each, window, window.to) + tips_in_gap_row(each, window)
+  }
 }
