@@ -3,6 +3,8 @@
 part proofs/truth
 
 import ./frame { Frame }
+import ./interval
+import ./report { Row, Window }
 import ./stretch { Stretch }
 import ./timeline { Timeline }
 
@@ -58,5 +60,63 @@ pub proof fn stretches_are_true(frames: [Frame], heard: Timeline, rain: [Int]) {
 
   prove every each in heard.stretches { is_true_to(each, rain) } by {
     stretch_is_true(each, heard.gauge, frames, rain)
+  }
+}
+
+spec fn is_exact(row: Row) -> Bool {
+  row.kind is :interval and row.rainfall.status() is :dry | :measured
+}
+
+// No row has more rain than fell in its time, and a dry or measured interval has all of it.
+pub proof fn rows_are_true(frames: [Frame], heard: Timeline, window: Window, rain: [Int]) {
+  require timeline.rebuild(frames).has(heard), is_honest(heard.gauge, frames, rain)
+  claim every row in report.rows(heard, window) {
+    tipped = fell(rain, row.rainfall.from, row.rainfall.to)
+    row.rainfall.tips <= tipped and if is_exact(row) { row.rainfall.tips == tipped }
+  }
+
+  stretches_are_true(frames, heard, rain)
+  prove every row in report.rows(heard, window) { is_true_row(row, rain) } by {
+    row_is_true(row, heard, rain)
+  }
+}
+
+// No tip is counted twice: all of the rows together have no more than fell in the time they span.
+pub proof fn total_is_true(
+  frames: [Frame],
+  heard: Timeline,
+  window: Window,
+  rain: [Int],
+  from: Int,
+  to: Int,
+) {
+  spec rows = report.rows(heard, window)
+
+  require timeline.rebuild(frames).has(heard), is_honest(heard.gauge, frames, rain)
+  require from <= window.from, window.to <= to
+  require every row in rows { from <= row.rainfall.from and row.rainfall.to <= to }
+
+  claim rows.sum(row => row.rainfall.tips) <= fell(rain, from, to)
+
+  stretches_are_true(frames, heard, rain)
+  prove every each in heard.stretches {
+    report.tips_to_report(each, window) <= interval.certain_tips(each, from, to)
+  }
+
+  certain_tips_fell(heard.stretches, rain, from, to, to)
+}
+
+// Silence is never dry weather. Each second of a dry or measured interval is between the start of a
+// run and one of its saved frames, by every clock reading in that run. This needs no honest gauge.
+pub proof fn exact_rows_were_heard(frames: [Frame], heard: Timeline, window: Window, second: Int) {
+  require timeline.rebuild(frames).has(heard)
+  require any row in report.rows(heard, window) {
+    is_exact(row) and row.rainfall.from < second <= row.rainfall.to
+  }
+
+  claim any later in frames {
+    later.gauge == heard.gauge
+      and timeline.is_undisputed(later, frames)
+      and later.sent_at - later.uptime < second <= later.sent_at
   }
 }

@@ -91,3 +91,80 @@ proof fn stretch_is_true(each: Stretch, gauge: u16, frames: [Frame], rain: [Int]
     }
   }
 }
+
+// What a stretch gives an interval, beside what fell in the time that they share.
+proof fn share_is_true(each: Stretch, rain: [Int], from: Int, to: Int) {
+  spec low = max(from, each.from)
+  spec high = min(to, each.to)
+
+  require is_true_to(each, rain), low < high
+
+  claim interval.certain_tips(each, from, to) <= fell(rain, low, high)
+  claim if interval.vouches_for(each, high, from, to) {
+    interval.certain_tips(each, from, to) == fell(rain, low, high)
+  }
+
+  fell_adds_up(rain, each.from, low, each.to)
+  fell_adds_up(rain, low, high, each.to)
+  listed_tips_fell(each, rain, each.from, low)
+  listed_tips_fell(each, rain, low, high)
+  listed_tips_fell(each, rain, high, each.to)
+  prove listed(each, from, to) == listed(each, low, high)
+  prove listed(each, each.from, low) + listed(each, low, high) + listed(each, high, each.to)
+    == each.tip_times.size
+}
+
+spec fn vouch_until(stretches: [Stretch], from: Int, to: Int, until: Int) -> Bool {
+  every second in from + 1..=until {
+    any each in stretches { interval.vouches_for(each, second, from, to) }
+  }
+}
+
+// By induction from the last stretch back. What's left of the interval ends at `until`.
+proof fn certain_tips_fell(stretches: [Stretch], rain: [Int], from: Int, to: Int, until: Int) {
+  require timeline.are_in_order(stretches), until <= to
+  require every each in stretches { is_true_to(each, rain) and min(each.to, to) <= until }
+  decreases stretches.size
+
+  spec tips = stretches.sum(each => interval.certain_tips(each, from, to))
+  claim tips <= fell(rain, from, until)
+  claim if vouch_until(stretches, from, to, until) { tips == fell(rain, from, until) }
+
+  if stretches.last() is some(last) {
+    before = stretches[..stretches.size - 1]
+    low = max(from, last.from)
+    high = min(to, last.to)
+    prove tips
+      == before.sum(each => interval.certain_tips(each, from, to))
+        + interval.certain_tips(last, from, to)
+    if low < high {
+      certain_tips_fell(before, rain, from, to, low)
+      share_is_true(last, rain, from, to)
+      fell_adds_up(rain, from, low, high)
+      fell_adds_up(rain, from, high, until)
+      if vouch_until(stretches, from, to, until) {
+        prove any each in stretches { interval.vouches_for(each, until, from, to) }
+        prove until == high and interval.vouches_for(last, high, from, to)
+        prove vouch_until(before, from, to, low)
+      }
+    } else {
+      prove interval.certain_tips(last, from, to) == 0
+      certain_tips_fell(before, rain, from, to, until)
+      prove if vouch_until(stretches, from, to, until) { vouch_until(before, from, to, until) }
+    }
+  } else if from < until {
+    prove not any each in stretches { interval.vouches_for(each, until, from, to) }
+  }
+}
+
+spec fn is_true_row(row: Row, rain: [Int]) -> Bool {
+  tipped = fell(rain, row.rainfall.from, row.rainfall.to)
+  row.rainfall.tips <= tipped and if is_exact(row) { row.rainfall.tips == tipped }
+}
+
+proof fn row_is_true(row: Row, heard: Timeline, rain: [Int]) {
+  require report.is_sound(row, heard), every each in heard.stretches { is_true_to(each, rain) }
+  claim is_true_row(row, rain)
+
+  certain_tips_fell(heard.stretches, rain, row.rainfall.from, row.rainfall.to, row.rainfall.to)
+}
