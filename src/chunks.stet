@@ -14,6 +14,22 @@ pub proof fn are_parts(frames: [Frame], key: fn(Frame) -> Int) {
   if frames.size > 0 { are_parts(frames[frames.chunks_by(key)[0].size..], key) }
 }
 
+pub proof fn leave_none_out(frames: [Frame], key: fn(Frame) -> Int) {
+  decreases frames.size
+
+  spec pieces = frames.chunks_by(key)
+  claim every heard in frames {
+    any piece in pieces { key(piece[0]) == key(heard) }
+  }
+
+  if frames.size > 0 {
+    rest = frames[pieces[0].size..]
+    leave_none_out(rest, key)
+    prove every heard in frames { key(heard) == key(pieces[0][0]) or rest.has(heard) }
+    prove every j, piece in rest.chunks_by(key) { pieces[j + 1] == piece }
+  }
+}
+
 // If the keys never go down, each piece has a higher one than those before it.
 pub proof fn keys_rise(frames: [Frame], key: fn(Frame) -> Int) {
   require frame.are_sorted(frames)

@@ -47,7 +47,11 @@ fn is_rising(ages: [u16]) -> Bool {
 }
 
 // When this frame's run began, by the gauge's clock.
-pub fn Frame.started_at(self) -> Int { Int(@sent_at) - Int(@uptime) }
+pub fn Frame.started_at(self) -> Int {
+  claim result + @uptime == @sent_at
+
+  Int(@sent_at) - Int(@uptime)
+}
 
 // Refuses a frame for the same reasons as the old decoder, in the same order.
 pub fn decode(bytes: [u8]) -> Frame {

@@ -19,6 +19,21 @@ pub data Row { kind: Kind, rainfall: Rainfall }
 pub fn window_for(frames: [Frame], step: Int, from: Int?, to: Int?) -> Window? {
   require step > 0, if from is some(a) and to is some(b) { a < b }
 
+  claim (result is none) == (frames.is_empty() and (from is none or to is none))
+  claim if result is some(window) {
+    window.step == step
+      and (if from is some(a) {
+        window.from == a
+      } else {
+        every heard in frames { window.from <= heard.started_at() }
+      })
+      and if to is some(b) {
+        window.to == b
+      } else {
+        every heard in frames { heard.sent_at <= window.to }
+      }
+  }
+
   start = from else {
     earliest = try frames.map(heard => heard.started_at()).min()
     latest_start = if to is some(end) { min(earliest, end - 1) } else { earliest }

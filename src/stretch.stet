@@ -67,6 +67,8 @@ pub spec fn room_for_untimed(heard: Frame, seconds: Int) -> Int {
   max(seconds - if heard.ages.size == 6 { heard.ages[5] + 1 } else { 65_536 }, 0)
 }
 
+const no_ages: frame.Ages = []
+
 // The stretch from the start of a run to its first frame. It's counted from zero, and never from
 // the run before, so a restart can't be taken for a wrap.
 pub fn since_start(first: Frame) -> Stretch {
@@ -86,7 +88,7 @@ pub fn since_start(first: Frame) -> Stretch {
   }
 
   started_at = u32.of(first.started_at()) else fail Conflict.clock_moved
-  between(Frame { ..first, sent_at: started_at, uptime: 0, total: 0, ages: [] }, first)
+  between(Frame { ..first, sent_at: started_at, uptime: 0, total: 0, ages: no_ages }, first)
 }
 
 pub fn between(earlier: Frame, later: Frame) -> Stretch {

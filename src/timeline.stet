@@ -55,6 +55,15 @@ pub fn rebuild(frames: [Frame]) -> List<Timeline> {
     every each in heard.stretches { rests_on(each, heard.gauge, frames) }
   }
 
+  // A gauge that was heard has one timeline, so none is left out of a report or is in it twice.
+  claim every heard in frames {
+    any each in result { each.gauge == heard.gauge }
+  }
+
+  claim every j in 0..result.size {
+    every i in 0..j { result[i].gauge < result[j].gauge }
+  }
+
   sorted = distinct_in_order(frames)
   timelines = timelines_of(sorted)
   prove every heard in timelines {
@@ -126,10 +135,22 @@ fn timelines_of(sorted: [Frame]) -> List<Timeline> {
     every each in heard.stretches { rests_on(each, heard.gauge, sorted) }
   }
 
+  claim every heard in sorted {
+    any each in result { each.gauge == heard.gauge }
+  }
+
+  claim every j in 0..result.size {
+    every i in 0..j { result[i].gauge < result[j].gauge }
+  }
+
+  proof chunks.keys_rise(sorted, heard => heard.gauge)
+  proof chunks.leave_none_out(sorted, heard => heard.gauge)
   proof chunks.are_parts(sorted, heard => heard.gauge)
   proof chunks.are_whole(sorted, heard => heard.gauge)
   var timelines = List<Timeline>()
-  for frames in sorted.chunks_by(heard => Int(heard.gauge)) {
+  gauges = sorted.chunks_by(heard => Int(heard.gauge))
+  for i, frames in gauges {
+    invariant timelines.size == i and every k in 0..i { timelines[k].gauge == gauges[k][0].gauge }
     invariant every heard in timelines {
       every each in heard.stretches { rests_on(each, heard.gauge, sorted) }
     }
