@@ -1,6 +1,7 @@
 #!/usr/bin/env python3
 """Runs the built program, $PROGRAM, on a season of frames that are lost, repeated and shuffled,
-and checks every row against the rain that really fell. An argument sets the number of gauges."""
+and checks every row against the rain that really fell: for the whole season, for part of it, and
+with clocks that were set late. An argument sets the number of gauges."""
 import binascii
 import bisect
 import csv
@@ -26,9 +27,9 @@ def encode(gauge, run, now, started_at, run_tips):
 
 
 def simulate(gauge, lines):
-    """Saves a gauge's frames. Returns every tip's time, and how many tips it had counted in all
-    its runs by each one's last saved frame."""
-    tips, run_tips, counted = [], [], {}
+    """Saves a gauge's frames. Returns every tip's time, how many tips it had counted in all its
+    runs by each one's last saved frame, and the time from each run's start to that frame."""
+    tips, run_tips, counted, heard = [], [], {}, {}
     run, started_at, seconds_apart, is_radio_down = 1, START, None, False
     for now in range(START + 900, START + 900 * QUARTER_HOURS, 900):
         if chance() < (0.1 if seconds_apart else 0.005):
@@ -42,37 +43,69 @@ def simulate(gauge, lines):
         run_tips.extend(at for at in fallen if at > started_at)
         if not is_radio_down and chance() > 0.2:
             lines.extend([encode(gauge, run, now, started_at, run_tips)] * (1 + int(chance() * 2)))
-            counted[run] = len(run_tips)
-    return tips, sum(counted.values())
+            counted[run], heard[run] = len(run_tips), (started_at, now)
+    return tips, sum(counted.values()), heard
+
+
+def with_late_clock(line):
+    """Until a day before its last saved frame, every third run has a clock that's a year behind."""
+    body = bytearray.fromhex(line)[:-2]
+    gauge, run, now = struct.unpack_from(">HHI", body, 1)
+    if run % 3 == 0 and now < truth[gauge][2][run][1] - 86400:
+        struct.pack_into(">I", body, 5, now - 365 * 86400)
+    return (body + struct.pack(">H", binascii.crc_hqx(body, 0xFFFF))).hex()
 
 
 def seconds(text):
     return int(datetime.datetime.fromisoformat(text.replace("Z", "+00:00")).timestamp())
 
 
+def check_report(saved, options, exit_code):
+    """Checks each row, and that each gauge's intervals follow on from one another. Returns each
+    gauge's tips, and the period that every gauge's intervals cover."""
+    with open("season.txt", "w") as file:
+        file.write("\n".join(saved))
+    printed = subprocess.run(
+        [os.environ["PROGRAM"], "rain", "season.txt", *options], capture_output=True, text=True)
+    assert printed.returncode == exit_code, (printed.returncode, printed.stderr)
+
+    reported, statuses, periods = [0] * GAUGES, set(), {}
+    for row in csv.DictReader(printed.stdout.splitlines()):
+        gauge, tips = int(row["gauge"]), int(row["tips"] or 0)
+        start, end = seconds(row["from"]), seconds(row["to"])
+        times, _, heard = truth[gauge]
+        fell = bisect.bisect(times, end) - bisect.bisect(times, start)
+        assert tips <= fell, (row, fell)
+        if row["kind"] == "interval":
+            first, last = periods.get(gauge, (start, start))
+            assert start == last, row
+            periods[gauge] = (first, end)
+        if row["kind"] == "interval" and row["status"] in ("dry", "measured"):
+            assert tips == fell, (row, fell)
+            seconds_heard = sum(max(min(b, end) - max(a, start), 0) for a, b in heard.values())
+            assert seconds_heard == end - start, row
+        assert (row["status"] == "unknown") == (row["rain_mm"] == ""), row
+        assert row["rain_mm"] in ("", f"{tips * 0.2:.1f}"), row
+        reported[gauge] += tips
+        statuses.add(row["status"])
+
+    assert statuses == {"dry", "measured", "at_least", "unknown"}, statuses
+    assert len(periods) == GAUGES and len(set(periods.values())) == 1, periods
+    return reported, periods[0]
+
+
 lines = []
 truth = [simulate(gauge, lines) for gauge in range(GAUGES)]
 random.Random(2).shuffle(lines)
-with open("season.txt", "w") as file:
-    file.write("\n".join(lines))
 
-printed = subprocess.run(
-    [os.environ["PROGRAM"], "rain", "season.txt"], check=True, stdout=subprocess.PIPE, text=True)
+first, last = "2026-11-01T03:07:11+04:00", "2026-12-20T17:00:01Z"
+_, period = check_report(lines, ["--from", first, "--to", last, "--minutes", "95"], 0)
+assert period == (seconds(first), seconds(last)), period
 
-reported, statuses = [0] * GAUGES, set()
-for row in csv.DictReader(printed.stdout.splitlines()):
-    gauge, tips = int(row["gauge"]), int(row["tips"] or 0)
-    times = truth[gauge][0]
-    fell = bisect.bisect(times, seconds(row["to"])) - bisect.bisect(times, seconds(row["from"]))
-    assert tips <= fell, (row, fell)
-    if row["kind"] == "interval" and row["status"] in ("dry", "measured"):
-        assert tips == fell, (row, fell)
-    assert (row["status"] == "unknown") == (row["rain_mm"] == ""), row
-    reported[gauge] += tips
-    statuses.add(row["status"])
+check_report(map(with_late_clock, lines), [], 1)
 
-assert statuses == {"dry", "measured", "at_least", "unknown"}, statuses
-for gauge, (_, counted) in enumerate(truth):
+reported, _ = check_report(lines, [], 0)
+for gauge, (_, counted, _) in enumerate(truth):
     # Only whole turns of the counter can go missing.
     missing = counted - reported[gauge]
     assert missing >= 0 and missing % 4096 == 0, (gauge, counted, reported[gauge])
