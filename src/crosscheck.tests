@@ -50,6 +50,19 @@ test "the decoders agree on every change to one byte" {
   }
 }
 
+test "both decoders refuse a total or an age that's one more than the uptime allows" {
+  (total, age, is_possible) = each((300, 299, true), (301, 299, false), (300, 300, false))
+  var body = copy sample_body()[..9]
+  body.put_be32(300)
+  body.put_be16(u16(4096 + total))
+  body.put_be16(u16(age))
+  if is_possible {
+    expect decode(sealed(body)).ages == [299]
+  } else {
+    expect decode(sealed(body)) fails :damaged(:bad_fields)
+  }
+}
+
 test "each kind of damage is named" {
   body = sample_body()
   expect decode(body[..10]) fails :damaged(:bad_length)

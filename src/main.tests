@@ -168,9 +168,30 @@ test "one gauge's contradiction gives exit code 1, whatever the others and the p
   })
 }
 
+test "a damaged line changes only rain's exit code and messages" with scenarios {
+  input = saved(stormy_night())
+  with_tool(() => {
+    expect run_command("rain", input: "static\n{input}") == CommandResult {
+      exit_code: 1,
+      stdout: run_command("rain", input: input).stdout,
+      stderr: "wadi: stdin:1: the line isn't hex\n",
+    }
+  })
+}
+
+test "an interval can last from a minute to 366 days" with scenarios {
+  (minutes, end) = each((1, "2026-10-13T00:01:00Z"), (527_040, "2027-10-14T00:00:00Z"))
+  with_tool(() => {
+    expect run_command("rain in --from 2026-10-13T00:00:00Z --minutes {minutes}") == CommandResult {
+      stdout: "{rain_header}7,interval,2026-10-13T00:00:00Z,{end},unknown,,,silence\n",
+    }
+  })
+}
+
 test "a period that makes no sense is refused" with scenarios {
   options = each(
     "--minutes 0",
+    "--minutes 527041",
     "--from yesterday",
     "--from 1969-12-31T23:59:59Z",
     "--to 2026-10-12T00:00:00.5Z",
