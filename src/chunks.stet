@@ -25,8 +25,6 @@ pub proof fn leave_none_out(frames: [Frame], key: fn(Frame) -> Int) {
   if frames.size > 0 {
     rest = frames[pieces[0].size..]
     leave_none_out(rest, key)
-    prove every heard in frames { key(heard) == key(pieces[0][0]) or rest.has(heard) }
-    prove every j, piece in rest.chunks_by(key) { pieces[j + 1] == piece }
   }
 }
 
@@ -47,11 +45,6 @@ pub proof fn keys_rise(frames: [Frame], key: fn(Frame) -> Int) {
   if frames.size > 0 {
     rest = frames[pieces[0].size..]
     keys_rise(rest, key)
-    are_parts(rest, key)
-    prove every heard in rest { key(frames[0]) < key(heard) }
-    prove every j in 1..pieces.size {
-      pieces[j] == rest.chunks_by(key)[j - 1] and rest.has(pieces[j][0])
-    }
   }
 }
 
@@ -75,13 +68,5 @@ pub proof fn are_whole(frames: [Frame], key: fn(Frame) -> Int) {
     rest = frames[pieces[0].size..]
     are_whole(rest, key)
     keys_rise(frames, key)
-    prove every heard in rest { key(frames[0]) < key(heard) }
-    prove every heard in frames {
-      pieces[0].has(heard) and key(heard) == key(frames[0]) or rest.has(heard)
-    }
-
-    prove every j in 1..pieces.size {
-      pieces[j] == rest.chunks_by(key)[j - 1] and key(pieces[j][0]) > key(frames[0])
-    }
   }
 }

@@ -56,8 +56,6 @@ pub fn believed(frames: [Frame], edit contradictions: List<Contradiction>) -> Li
   proof chunks.are_whole(frames, heard => heard.run)
   var spans = List<Span>()
   for run in frames.chunks_by(heard => Int(heard.run)) {
-    invariant every span in spans { is_sound(span) }
-
     invariant every span in spans {
       if span.is_steady { is_run_of(span.frames, frames) }
     }
@@ -112,11 +110,6 @@ fn without_overlaps(
 
   var kept = List<[Frame]>(), covered_to = 0
   for i, span in sorted {
-    invariant are_in_order(kept)
-    invariant every run in kept {
-      any each in sorted { each.is_steady and each.frames == run }
-    }
-
     invariant every run in kept {
       every heard in run { heard.sent_at <= covered_to }
     }

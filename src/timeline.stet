@@ -64,15 +64,7 @@ pub fn rebuild(frames: [Frame]) -> List<Timeline> {
     every i in 0..j { result[i].gauge < result[j].gauge }
   }
 
-  sorted = distinct_in_order(frames)
-  timelines = timelines_of(sorted)
-  prove every heard in timelines {
-    every each in heard.stretches { rests_on(each, heard.gauge, frames) }
-  } by {
-    rests_on_more(each, heard.gauge, sorted, frames)
-  }
-
-  timelines
+  timelines_of(distinct_in_order(frames))
 }
 
 // Other gauges' frames make no difference.
@@ -173,7 +165,6 @@ fn timeline_of(gauge: u16, frames: [Frame]) -> Timeline {
   var stretches = List<Stretch>(), contradictions = List<Contradiction>()
   believed = runs.believed(frames, edit contradictions)
   for i, run in believed {
-    invariant are_in_order(stretches)
     invariant every each in stretches {
       every j in i..believed.size { each.to <= believed[j][0].started_at() }
     }
@@ -215,14 +206,11 @@ fn without_rivals(run: [Frame], edit contradictions: List<Contradiction>) -> Lis
   claim are_unrivaled(result, run)
   claim are_steps_from(result, run[0].started_at())
 
-  proof chunks.are_parts(run, heard => heard.uptime)
   proof chunks.keys_rise(run, heard => heard.uptime)
   proof chunks.are_whole(run, heard => heard.uptime)
   var kept = List<Frame>()
   moments = run.chunks_by(heard => Int(heard.uptime))
   for i, rivals in moments {
-    invariant are_unrivaled(kept, run)
-    invariant are_steps_from(kept, run[0].started_at())
     invariant every heard in kept {
       every j in i..moments.size { heard.uptime < moments[j][0].uptime }
     }
@@ -263,7 +251,6 @@ fn links_of(run: [Frame]) -> List<Link> {
 
   var links = List<Link>()
   for i, heard in run {
-    invariant are_chained(links, run)
     invariant every link in links {
       if link is :joined(each) { i > 0 and each.to <= run[i - 1].sent_at }
     }
@@ -290,7 +277,6 @@ fn join_run(run: [Frame], edit contradictions: List<Contradiction>) -> List<Stre
   var found = List<Stretch>()
   links = links_of(run)
   for i, link in links {
-    invariant are_in_order(found)
     invariant every each in found {
       any k in 0..i { links[k] is :joined(same) and same == each }
     }

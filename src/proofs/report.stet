@@ -74,12 +74,6 @@ spec fn adds_gap_rows(
     }
 }
 
-proof fn rounding_near_boundary(window: Window, boundary: Int, at: Int) {
-  require boundary_before(window, boundary) == boundary
-  claim if at < boundary { boundary_before(window, at) + window.step <= boundary }
-  claim if boundary <= at < boundary + window.step { boundary_before(window, at) == boundary }
-}
-
 // An interval adds just the tips that `measure` gives it, and ends at a boundary.
 proof fn one_interval_counts(heard: Timeline, window: Window, at: Int) {
   require window.from <= at < window.to, boundary_before(window, at) == at
@@ -93,17 +87,6 @@ proof fn one_interval_counts(heard: Timeline, window: Window, at: Int) {
     interval.certain_tips(each, at, end) <= tips
       and (at <= each.from and each.to <= end) == (is_held(each, window) and at < each.to <= end)
   }
-
-  prove every each in heard.stretches {
-    (at <= each.from and each.to <= end) == (is_held(each, window) and at < each.to <= end)
-  } by {
-    rounding_near_boundary(window, at, each.from)
-  }
-
-  prove every each in heard.stretches {
-    tips_counted_by(each, window, end)
-      == tips_counted_by(each, window, at) + interval.certain_tips(each, at, end)
-  }
 }
 
 // The intervals that an unknown one is stretched over would have had no tips.
@@ -113,23 +96,10 @@ proof fn quiet_time_counts_nothing(heard: Timeline, window: Window, at: Int, fro
   claim heard.stretches.sum(each => tips_counted_by(each, window, to))
     == heard.stretches.sum(each => tips_counted_by(each, window, from))
   claim every each in heard.stretches { not (is_held(each, window) and from < each.to <= to) }
-
-  prove every each in heard.stretches { not (is_held(each, window) and from < each.to <= to) } by {
-    rounding_near_boundary(window, at, each.from)
-  }
-
-  prove every each in heard.stretches {
-    tips_counted_by(each, window, to) == tips_counted_by(each, window, from)
-  }
 }
 
 proof fn gap_rows_have_the_rest(heard: Timeline, window: Window) {
   claim heard.stretches.sum(each => tips_to_report(each, window))
     == heard.stretches.sum(each => tips_counted_by(each, window, window.to))
       + heard.stretches.sum(each => tips_in_gap_row(each, window))
-
-  prove every each in heard.stretches {
-    tips_to_report(each, window)
-      == tips_counted_by(each, window, window.to) + tips_in_gap_row(each, window)
-  }
 }

@@ -17,8 +17,6 @@ proof fn one_second_more(each: Stretch, from: Int, to: Int) {
   require from < to
   claim listed(each, from, to)
     == listed(each, from, to - 1) + if each.tip_times.has(to) { 1 } else { 0 }
-
-  prove each.tip_times.count(at => at == to) == if each.tip_times.has(to) { 1 } else { 0 }
 }
 
 // Listed tips are in different seconds, so if each is real, there are no more than fell.
@@ -38,10 +36,7 @@ proof fn fallen_tips_are_listed(each: Stretch, rain: [Int], from: Int, to: Int) 
   decreases to - from
   claim fell(rain, from, to) <= listed(each, from, to)
 
-  if from < to {
-    fallen_tips_are_listed(each, rain, from, to - 1)
-    one_second_more(each, from, to)
-  }
+  if from < to { fallen_tips_are_listed(each, rain, from, to - 1) }
 }
 
 // The counter gives the tips apart from whole turns, and the history limits how many there can be.
@@ -55,10 +50,8 @@ proof fn join_is_true(each: Stretch, total: Int, later: Frame, rain: [Int]) {
 
   spec unlisted_to = each.from + stretch.room_for_untimed(later, each.to - each.from)
   fell_adds_up(rain, start, each.from, each.to)
-  fell_adds_up(rain, each.from, unlisted_to, each.to)
   listed_tips_fell(each, rain, each.from, each.to)
   fallen_tips_are_listed(each, rain, unlisted_to, each.to)
-  prove listed(each, each.from, each.to) == each.tip_times.size
 }
 
 proof fn stretch_is_true(each: Stretch, gauge: u16, frames: [Frame], rain: [Int]) {
@@ -72,23 +65,13 @@ proof fn stretch_is_true(each: Stretch, gauge: u16, frames: [Frame], rain: [Int]
       is_true_to(each, rain)
     }
   } by {
+    // One frame of the run has the right clock, and they all agree with it, so this is its true
+    // start.
     spec start = later.sent_at - later.uptime
     prove counts_truly(later, start, rain)
-    if each.from == start and stretch.leads_to(each, 0, later) {
-      join_is_true(each, 0, later, rain)
-    }
 
-    prove every earlier in frames {
-      if earlier.gauge == gauge
-          and earlier.run == later.run
-          and each.from == earlier.sent_at
-          and stretch.leads_to(each, earlier.total, later) {
-        is_true_to(each, rain)
-      }
-    } by {
-      prove counts_truly(earlier, start, rain)
-      join_is_true(each, earlier.total, later, rain)
-    }
+    // The stretch begins either there, or at an earlier frame whose total is true too.
+    join_is_true(each, fell(rain, start, each.from) % 4096, later, rain)
   }
 }
 
@@ -109,7 +92,6 @@ proof fn share_is_true(each: Stretch, rain: [Int], from: Int, to: Int) {
   listed_tips_fell(each, rain, each.from, low)
   listed_tips_fell(each, rain, low, high)
   listed_tips_fell(each, rain, high, each.to)
-  prove listed(each, from, to) == listed(each, low, high)
   prove listed(each, each.from, low) + listed(each, low, high) + listed(each, high, each.to)
     == each.tip_times.size
 }
@@ -141,19 +123,9 @@ proof fn certain_tips_fell(stretches: [Stretch], rain: [Int], from: Int, to: Int
       certain_tips_fell(before, rain, from, to, low)
       share_is_true(last, rain, from, to)
       fell_adds_up(rain, from, low, high)
-      fell_adds_up(rain, from, high, until)
-      if vouch_until(stretches, from, to, until) {
-        prove any each in stretches { interval.vouches_for(each, until, from, to) }
-        prove until == high and interval.vouches_for(last, high, from, to)
-        prove vouch_until(before, from, to, low)
-      }
     } else {
-      prove interval.certain_tips(last, from, to) == 0
       certain_tips_fell(before, rain, from, to, until)
-      prove if vouch_until(stretches, from, to, until) { vouch_until(before, from, to, until) }
     }
-  } else if from < until {
-    prove not any each in stretches { interval.vouches_for(each, until, from, to) }
   }
 }
 
