@@ -1,8 +1,8 @@
 // Splits a gauge's frames into runs, and leaves out the runs whose clock can't be believed.
 must only panic explicitly
 
-import ./chunks
 import ./frame { Frame }
+import ./proofs/chunks
 import ./stretch { Contradiction, contradiction }
 
 // Neighboring frames of a run that agree on when it began, and the time that they say it covers.

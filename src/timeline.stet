@@ -2,8 +2,10 @@
 // gauge.
 must only panic explicitly
 
-import ./chunks
+part proofs/timeline
+
 import ./frame { Frame }
+import ./proofs/chunks
 import ./runs
 import ./stretch { Conflict, Contradiction, Stretch, contradiction }
 
@@ -67,24 +69,6 @@ pub fn rebuild(frames: [Frame]) -> List<Timeline> {
   timelines_of(distinct_in_order(frames))
 }
 
-// Other gauges' frames make no difference.
-proof fn rests_on_more(each: Stretch, gauge: u16, part: [Frame], whole: [Frame]) {
-  require rests_on(each, gauge, part)
-  require every heard in part { whole.has(heard) }
-  require every heard in whole {
-    if heard.gauge == gauge { part.has(heard) }
-  }
-
-  claim rests_on(each, gauge, whole)
-}
-
-// Nor do other runs', or the rivals that were left out.
-proof fn rests_on_run(each: Stretch, kept: [Frame], run: [Frame], frames: [Frame]) {
-  require runs.keeps_time(run), runs.is_run_of(run, frames), are_unrivaled(kept, run)
-  require is_in_run(each, kept)
-  claim rests_on(each, run[0].gauge, frames)
-}
-
 // The order in which frames arrive, and how often each does, change nothing.
 pub proof fn arrival_is_ignored(a: [Frame], b: [Frame]) {
   require every heard in a { b.has(heard) }, every heard in b { a.has(heard) }
@@ -102,23 +86,6 @@ fn distinct_in_order(frames: [Frame]) -> List<Frame> {
   sorted.dedup()
   proof rising_is_sorted(sorted)
   sorted
-}
-
-proof fn rising_is_sorted(frames: [Frame]) {
-  require every i in 1..frames.size { frames[i - 1] < frames[i] }
-  claim frames.strictly_sorted((x, y) => x < y)
-
-  if frames.size > 1 {
-    last = frames.size - 1
-    rising_is_sorted(frames[..last])
-    prove every i in 0..last { frames[i] < frames[last] and not (frames[last] < frames[i]) } by {
-      order_is_transitive(frames[i], frames[last - 1], frames[last])
-    }
-  }
-}
-
-proof fn order_is_transitive(a: Frame, b: Frame, c: Frame) {
-  claim if a <= b and b < c { a < c and not (c < a) }
 }
 
 fn timelines_of(sorted: [Frame]) -> List<Timeline> {
@@ -183,22 +150,6 @@ fn timeline_of(gauge: u16, frames: [Frame]) -> Timeline {
   Timeline { gauge, stretches, contradictions }
 }
 
-// Whether each frame was sent later than the one before it, by a clock that dates the run's start
-// to `start`.
-spec fn are_steps_from(run: [Frame], start: Int) -> Bool {
-  every j in 0..run.size {
-    are_one_run(run[j], run[0])
-      and run[j].started_at() == start
-      and every i in 0..j { run[i].uptime < run[j].uptime }
-  }
-}
-
-spec fn are_unrivaled(kept: [Frame], run: [Frame]) -> Bool {
-  every heard in kept {
-    run.has(heard) and every other in run { other.uptime != heard.uptime or other == heard }
-  }
-}
-
 // Leaves out the frames that claim the same moment of a run, since there's no telling which is
 // true.
 fn without_rivals(run: [Frame], edit contradictions: List<Contradiction>) -> List<Frame> {
@@ -227,22 +178,6 @@ fn without_rivals(run: [Frame], edit contradictions: List<Contradiction>) -> Lis
 
 // How a frame follows from the one before it in its run.
 type Link = joined(Stretch) | broken(Contradiction)
-
-spec fn is_in_run(each: Stretch, run: [Frame]) -> Bool {
-  any heard in run {
-    heard.started_at() <= each.from and is_joined(each, heard, run)
-  }
-}
-
-spec fn are_chained(links: [Link], run: [Frame]) -> Bool {
-  every j, link in links {
-    if link is :joined(each) {
-      is_in_run(each, run) and every i in 0..j {
-        if links[i] is :joined(earlier) { earlier.to <= each.from }
-      }
-    }
-  }
-}
 
 // Any tip that a later frame repeats is in the nearer frame's history too, so neighbors are enough.
 fn links_of(run: [Frame]) -> List<Link> {

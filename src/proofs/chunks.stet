@@ -1,6 +1,6 @@
 // Lemmas about the pieces that `chunks_by` cuts sorted frames into.
 
-import ./frame { Frame }
+import /src/frame { Frame }
 
 // Each piece is sorted too, and has some of the frames, all with one key.
 pub proof fn are_parts(frames: [Frame], key: fn(Frame) -> Int) {
