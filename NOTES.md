@@ -22,6 +22,9 @@ real gauge before relying on the report.
   whole gap includes its tips.
 - **Is it still silence once a later frame accounts for it?** We say no. If that frame's total and
   history leave no room for a tip, the time is dry, even though frames were lost.
+- **How far does a dispute about the tips reach?** Only to totals. A neighboring stretch with no
+  untimed tips is kept, so it can be dry although the frame on the far side of the dispute lists a tip
+  in it. At least one of those frames is faulty.
 - **Which decoder wins when they disagree?** Neither. The frame is reported and left out.
 
 ## Rules that must always hold
@@ -45,7 +48,8 @@ real gauge before relying on the report.
 - The time from a run's last frame to the next run's start is silence.
 - A frame says that its run began at its clock less its uptime, and lasted until it was sent. All of
   a run is silence if its frames give different beginnings, or one before 1970, or if its time
-  overlaps what any frame of another run says. The order of run numbers isn't checked against the clock.
+  overlaps what any frame of another run says. The order of run numbers isn't checked against the
+  clock.
 - If two neighboring frames disagree about the tips, the time between them is silence. So is the
   stretch on either side, if it has tips known only from the total.
 - Different frames with the same gauge, run and uptime are all left out. A replacement gauge needs a
