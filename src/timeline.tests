@@ -98,6 +98,27 @@ test "tips that are all listed are kept beside a contradiction" {
   expect conflicts(frames) == [:total_differs, :total_differs]
 }
 
+// Frames at 100, 200, 300 and 400 seconds after midnight, with no tips.
+fn dry_spell() -> List<Frame> {
+  var gauge = Gauge {}
+  List.filled_by(4, _ => {
+    gauge.wait(100)
+    gauge.send()
+  })
+}
+
+test "a time isn't dry if a later frame lists a tip in it" {
+  var frames = dry_spell()
+  frames[3] = Frame { ..frames[3], total: 1, ages: [each(300, 399)] }
+  expect outline(frames) == [(100, 200, 0), (200, 300, 0)]
+}
+
+test "a time isn't dry if rival frames list a tip in it" {
+  sent = dry_spell()
+  rivals = [Frame { ..sent[1], total: 1, ages: [50] }, Frame { ..sent[1], total: 2, ages: [0, 50] }]
+  expect outline(rivals + [sent[0], sent[2]]) == [(0, 100, 0)]
+}
+
 // A later run of steady rain, which began this many seconds after midnight.
 fn restarted(run: u16, seconds: Int) -> List<Frame> {
   steady_rain().map(heard => Frame { ..with_clock_moved(heard, seconds), run })
