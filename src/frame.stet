@@ -53,6 +53,10 @@ pub fn Frame.started_at(self) -> Int {
   Int(@sent_at) - Int(@uptime)
 }
 
+pub spec fn lists_tip_at(heard: Frame, second: Int) -> Bool {
+  any age in heard.ages { second == heard.sent_at - age }
+}
+
 // Refuses a frame for the same reasons as the old decoder, in the same order.
 pub fn decode(bytes: [u8]) -> Frame {
   claim never panics

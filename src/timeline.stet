@@ -44,15 +44,29 @@ pub spec fn is_joined(each: Stretch, later: Frame, frames: [Frame]) -> Bool {
   }
 }
 
+// Whether a stretch has each tip that `other` lists in its time, or has untimed ones.
+pub spec fn allows_tips_of(each: Stretch, other: Frame) -> Bool {
+  every age in other.ages {
+    at = other.sent_at - age
+    if each.from < at <= each.to { each.tip_times.has(at) or each.untimed_tips > 0 }
+  }
+}
+
 pub spec fn rests_on(each: Stretch, gauge: u16, frames: [Frame]) -> Bool {
   any later in frames {
-    later.gauge == gauge and is_undisputed(later, frames) and is_joined(each, later, frames)
+    later.gauge == gauge
+      and is_undisputed(later, frames)
+      and is_joined(each, later, frames)
+      and every other in frames {
+        if are_one_run(other, later) { allows_tips_of(each, other) }
+      }
   }
 }
 
 // Returns a timeline for each gauge, in order of their numbers.
 pub fn rebuild(frames: [Frame]) -> List<Timeline> {
-  // No stretch crosses a restart, mixes two gauges or is dated by a clock that moved.
+  // No stretch crosses a restart, mixes two gauges, is dated by a clock that moved, or denies a tip
+  // that a frame of its run lists.
   claim every heard in result {
     every each in heard.stretches { rests_on(each, heard.gauge, frames) }
   }

@@ -1,5 +1,5 @@
 import ./plain { Complaint, Piece }
-import ./simulated { Event, Gauge, midnight }
+import ./simulated { Event, Gauge, Pause, midnight }
 
 // Each stretch as its seconds after midnight, and its tips.
 fn outline(frames: [Frame]) -> List<(Int, Int, Int)> {
@@ -187,6 +187,7 @@ type Fault =
   | other_total
   | newest_age_lost
   | oldest_age_lost
+  | tip_added(ago: Pause)
   | clock(Shift)
   | next_run
   | other_gauge
@@ -198,6 +199,13 @@ table Shift      | seconds: Int {
   day_forward    | 86_400
 }
 
+fn with_tip_added(heard: Frame, seconds_ago: Int) -> Frame {
+  age = u16.of(seconds_ago) else return heard
+  if age >= heard.uptime or heard.ages.has(age) { return heard }
+  ages = (heard.ages + [age]).sorted()
+  Frame { ..heard, total: (heard.total + 1) % 4096, ages: ages.first_items(6) }
+}
+
 fn with_fault(heard: Frame, fault: Fault) -> Frame {
   match fault {
     :one_more_tip => Frame { ..heard, total: (heard.total + 1) % 4096 }
@@ -205,6 +213,7 @@ fn with_fault(heard: Frame, fault: Fault) -> Frame {
     :other_total => Frame { ..heard, total: (heard.total + 2000) % 4096 }
     :newest_age_lost => Frame { ..heard, ages: heard.ages.last_items(max(heard.ages.size - 1, 0)) }
     :oldest_age_lost => Frame { ..heard, ages: heard.ages.first_items(max(heard.ages.size - 1, 0)) }
+    :tip_added(ago) => with_tip_added(heard, ago.seconds)
     :clock(shift) => with_clock_moved(heard, shift.seconds)
     :next_run => Frame { ..heard, run: heard.run + 1 }
     :other_gauge => Frame { ..heard, gauge: heard.gauge + 1 }
@@ -239,6 +248,26 @@ test "whatever is wrong with the frames, the timelines are those of a plain vers
     expect timelines.map(each => each.gauge)
       == Set.of(frames.map(heard => heard.gauge)).keys().sorted()
     for timeline in timelines { expect_plain(timeline, frames) }
+  }
+}
+
+test "whatever is wrong with the frames, no timeline denies a tip that one of them lists" (
+  events: List<Event>,
+  tamperings: List<Tampering>,
+) {
+  var frames = simulated.live_through(events).1
+  if frames.is_empty() { return }
+
+  for tampering in tamperings {
+    tamper(edit frames, tampering)
+    for timeline in rebuild(frames) {
+      listed = frames
+        .filter(heard => heard.gauge == timeline.gauge)
+        .flat_map(heard => heard.ages.map(age => Int(heard.sent_at) - age))
+      for each in timeline.stretches {
+        expect Set.of(listed.filter(at => each.from < at <= each.to)).size <= each.tips()
+      }
+    }
   }
 }
 

@@ -120,3 +120,27 @@ pub proof fn exact_rows_were_heard(frames: [Frame], heard: Timeline, window: Win
       and later.sent_at - later.uptime < second <= later.sent_at
   }
 }
+
+// Each second of a dry interval is in a run, none of whose saved frames lists a tip then. This
+// needs no honest gauge either.
+pub proof fn listed_tips_are_not_dry(
+  frames: [Frame],
+  heard: Timeline,
+  window: Window,
+  second: Int,
+) {
+  require timeline.rebuild(frames).has(heard)
+  require any row in report.rows(heard, window) {
+    row.rainfall.status() is :dry and row.rainfall.from < second <= row.rainfall.to
+  }
+
+  claim any later in frames {
+    later.gauge == heard.gauge
+      and later.sent_at - later.uptime < second <= later.sent_at
+      and every other in frames {
+        other.gauge != later.gauge
+          or other.run != later.run
+          or not frame.lists_tip_at(other, second)
+      }
+  }
+}
