@@ -22,9 +22,8 @@ real gauge before relying on the report.
   whole gap includes its tips.
 - **Is it still silence once a later frame accounts for it?** We say no. If that frame's total and
   history leave no room for a tip, the time is dry, even though frames were lost.
-- **How far does a dispute about the tips reach?** Only to totals. A neighboring stretch with no
-  untimed tips is kept, so it can be dry although the frame on the far side of the dispute lists a tip
-  in it. At least one of those frames is faulty.
+- **How far does a dispute about the tips reach?** To the totals beside it, and to any stretch in
+  which the run's frames list more tips than it has.
 - **Which decoder wins when they disagree?** Neither. The frame is reported and left out.
 
 ## Rules that must always hold

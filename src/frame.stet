@@ -53,9 +53,8 @@ pub fn Frame.started_at(self) -> Int {
   Int(@sent_at) - Int(@uptime)
 }
 
-pub spec fn lists_tip_at(heard: Frame, second: Int) -> Bool {
-  any age in heard.ages { second == heard.sent_at - age }
-}
+// When each tip that this frame lists fell, by the gauge's clock.
+pub fn Frame.tip_times(self) -> List<Int> { @ages.map(age => Int(@sent_at) - age) }
 
 // Refuses a frame for the same reasons as the old decoder, in the same order.
 pub fn decode(bytes: [u8]) -> Frame {

@@ -77,8 +77,11 @@ fn PlainTimeline.add_run(edit self, run: [Frame]) {
       continue
     }
 
+    listed_by_any = Set.of(run.flat_map(listed).filter(at => piece.from < at <= piece.to))
     if piece.untimed_tips > 0 and (is_disputed(steps, i - 1) or is_disputed(steps, i + 1)) {
       @complain(steps[i], :total_in_doubt)
+    } else if listed_by_any.size > piece.tip_times.size + piece.untimed_tips {
+      @complain(steps[i], :tip_missing)
     } else {
       @pieces.push(piece)
     }

@@ -31,6 +31,7 @@ pub table Conflict | message: Str {
   history_differs  | "its history doesn't fit the frame before"
   total_differs    | "its total doesn't fit its history"
   total_in_doubt   | "its rain rests on a total that another frame contradicts"
+  tip_missing      | "it leaves out a tip that another frame lists"
   has_rival        | "a different frame has the same run and uptime"
   overlaps         | "its clock overlaps another run, so its run is left out"
 }
@@ -40,6 +41,11 @@ pub data Contradiction { run: u16, sent_at: u32, conflict: Conflict }
 
 pub fn contradiction(heard: Frame, conflict: Conflict) -> Contradiction {
   Contradiction { run: heard.run, sent_at: heard.sent_at, conflict }
+}
+
+// Blames the frame that ends this stretch.
+pub fn Stretch.contradiction(self, conflict: Conflict) -> Contradiction {
+  Contradiction { run: @run, sent_at: @to, conflict }
 }
 
 pub fn Stretch.is_within(self, from: Int, to: Int) -> Bool { from <= @from and @to <= to }

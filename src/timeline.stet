@@ -153,7 +153,7 @@ fn timeline_of(gauge: u16, frames: [Frame]) -> Timeline {
     invariant every each in stretches { rests_on(each, gauge, frames) }
 
     kept = without_rivals(run, edit contradictions)
-    joined = join_run(kept, edit contradictions)
+    joined = without_missing_tips(join_run(kept, edit contradictions), run, edit contradictions)
     prove every each in joined { rests_on(each, gauge, frames) } by {
       rests_on_run(each, kept, run, frames)
     }
@@ -193,7 +193,7 @@ fn without_rivals(run: [Frame], edit contradictions: List<Contradiction>) -> Lis
 // How a frame follows from the one before it in its run.
 type Link = joined(Stretch) | broken(Contradiction)
 
-// Any tip that a later frame repeats is in the nearer frame's history too, so neighbors are enough.
+// If the gauge is honest, any tip that a later frame repeats is in the nearer frame's history too.
 fn links_of(run: [Frame]) -> List<Link> {
   proved require run.is_empty() or are_steps_from(run, run[0].started_at())
   claim are_chained(result, run)
@@ -234,11 +234,7 @@ fn join_run(run: [Frame], edit contradictions: List<Contradiction>) -> List<Stre
       :broken(why) => contradictions.push(why)
       :joined(each) => if each.untimed_tips > 0
           and (disputes_tips(links.get(i - 1)) or disputes_tips(links.get(i + 1))) {
-        contradictions.push(Contradiction {
-          run: each.run,
-          sent_at: each.to,
-          conflict: :total_in_doubt,
-        })
+        contradictions.push(each.contradiction(:total_in_doubt))
       } else {
         found.push(each)
       }
@@ -250,4 +246,45 @@ fn join_run(run: [Frame], edit contradictions: List<Contradiction>) -> List<Stre
 
 fn disputes_tips(link: read Link?) -> Bool {
   link is some(:broken(why)) and why.conflict is :history_differs | :total_differs
+}
+
+// Leaves out each stretch in which the run's frames list more tips than it has. Those frames may be
+// rivals, or be sent long after it, and there's no telling that they're the faulty ones.
+fn without_missing_tips(
+  take joined: List<Stretch>,
+  run: [Frame],
+  edit contradictions: List<Contradiction>,
+) -> List<Stretch> {
+  proved require are_in_order(joined)
+  claim are_in_order(result), every each in result { joined.has(each) }
+  claim every each in result {
+    every other in run { allows_tips_of(each, other) }
+  }
+
+  listed = listed_tips(run)
+  var found = List<Stretch>()
+  for each in take joined {
+    first = listed.partition_point(at => at <= each.from)
+    end = listed.partition_point(at => at <= each.to)
+    if listed[first..end].count(at => not each.tip_times.has(at)) > each.untimed_tips {
+      contradictions.push(each.contradiction(:tip_missing))
+    } else {
+      found.push(each)
+    }
+  }
+
+  found
+}
+
+// The time of every tip that any of the frames lists, once each and in order.
+fn listed_tips(run: [Frame]) -> List<Int> {
+  claim result.strictly_sorted((a, b) => a < b)
+  claim every heard in run {
+    every age in heard.ages { result.has(heard.sent_at - age) }
+  }
+
+  var times = run.flat_map(heard => heard.tip_times())
+  times.sort()
+  times.dedup()
+  times
 }

@@ -111,12 +111,19 @@ test "a time isn't dry if a later frame lists a tip in it" {
   var frames = dry_spell()
   frames[3] = Frame { ..frames[3], total: 1, ages: [each(300, 399)] }
   expect outline(frames) == [(100, 200, 0), (200, 300, 0)]
+  expect conflicts(frames) == [:history_differs, :tip_missing]
 }
 
 test "a time isn't dry if rival frames list a tip in it" {
   sent = dry_spell()
   rivals = [Frame { ..sent[1], total: 1, ages: [50] }, Frame { ..sent[1], total: 2, ages: [0, 50] }]
   expect outline(rivals + [sent[0], sent[2]]) == [(0, 100, 0)]
+}
+
+test "the tips that rivals list can be among the untimed ones of the stretch that bridges them" {
+  sent = heavy_rain()
+  expect outline(sent + [Frame { ..sent[1], total: 99 }])
+    == [(0, 100, 20), (100, 300, 40), (300, 400, 20)]
 }
 
 // A later run of steady rain, which began this many seconds after midnight.

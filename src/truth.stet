@@ -121,8 +121,20 @@ pub proof fn exact_rows_were_heard(frames: [Frame], heard: Timeline, window: Win
   }
 }
 
-// Each second of a dry interval is in a run, none of whose saved frames lists a tip then. This
-// needs no honest gauge either.
+// Whether a second is in one of a gauge's runs, and none of that run's frames lists a tip then.
+spec fn has_run_without_tip(gauge: u16, frames: [Frame], second: Int) -> Bool {
+  any later in frames {
+    later.gauge == gauge
+      and later.sent_at - later.uptime < second <= later.sent_at
+      and every other in frames {
+        other.gauge != gauge
+          or other.run != later.run
+          or every age in other.ages { other.sent_at - age != second }
+      }
+  }
+}
+
+// No interval is dry if a saved frame of its run lists a tip in it. This needs no honest gauge.
 pub proof fn listed_tips_are_not_dry(
   frames: [Frame],
   heard: Timeline,
@@ -134,13 +146,19 @@ pub proof fn listed_tips_are_not_dry(
     row.rainfall.status() is :dry and row.rainfall.from < second <= row.rainfall.to
   }
 
-  claim any later in frames {
-    later.gauge == heard.gauge
-      and later.sent_at - later.uptime < second <= later.sent_at
-      and every other in frames {
-        other.gauge != later.gauge
-          or other.run != later.run
-          or not frame.lists_tip_at(other, second)
-      }
+  claim has_run_without_tip(heard.gauge, frames, second)
+
+  prove every row in report.rows(heard, window) {
+    if row.rainfall.status() is :dry and row.rainfall.from < second <= row.rainfall.to {
+      any each in heard.stretches { is_dry_at(each, second) }
+    }
+  } by {
+    dry_row_has_dry_stretches(row, heard, second)
+  }
+
+  prove every each in heard.stretches {
+    if is_dry_at(each, second) { has_run_without_tip(heard.gauge, frames, second) }
+  } by {
+    dry_stretch_is_unlisted(each, heard.gauge, frames, second)
   }
 }

@@ -66,6 +66,6 @@ proof fn rests_on_more(each: Stretch, gauge: u16, part: [Frame], whole: [Frame])
 // Nor do other runs', or the rivals that were left out.
 proof fn rests_on_run(each: Stretch, kept: [Frame], run: [Frame], frames: [Frame]) {
   require runs.keeps_time(run), runs.is_run_of(run, frames), are_unrivaled(kept, run)
-  require is_in_run(each, kept)
+  require is_in_run(each, kept), every other in run { allows_tips_of(each, other) }
   claim rests_on(each, run[0].gauge, frames)
 }

@@ -140,3 +140,23 @@ proof fn row_is_true(row: Row, heard: Timeline, rain: [Int]) {
 
   certain_tips_fell(heard.stretches, rain, row.rainfall.from, row.rainfall.to, row.rainfall.to)
 }
+
+spec fn is_dry_at(each: Stretch, second: Int) -> Bool {
+  each.from < second <= each.to and each.untimed_tips == 0 and not each.tip_times.has(second)
+}
+
+proof fn dry_row_has_dry_stretches(row: Row, heard: Timeline, second: Int) {
+  spec from = row.rainfall.from
+  spec to = row.rainfall.to
+
+  require report.is_sound(row, heard), row.rainfall.status() is :dry, from < second <= to
+
+  claim any each in heard.stretches { is_dry_at(each, second) }
+
+  prove every each in heard.stretches { interval.certain_tips(each, from, to) == 0 }
+}
+
+proof fn dry_stretch_is_unlisted(each: Stretch, gauge: u16, frames: [Frame], second: Int) {
+  require timeline.rests_on(each, gauge, frames), is_dry_at(each, second)
+  claim has_run_without_tip(gauge, frames, second)
+}
