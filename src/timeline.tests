@@ -98,6 +98,32 @@ test "tips that are all listed are kept beside a contradiction" {
   expect conflicts(frames) == [:total_differs, :total_differs]
 }
 
+test "a disputed total can't show that there were no untimed tips" {
+  var gauge = Gauge {}
+  sent = List.filled_by(3, _ => {
+    gauge.rain(20, 1)
+    gauge.send()
+  })
+
+  // Each wrong total leaves just six tips for one of its frame's stretches.
+  expect outline([sent[0], Frame { ..sent[1], total: 54 }, sent[2]]).is_empty()
+  expect outline([sent[0], Frame { ..sent[1], total: 26 }, sent[2]]) == [(0, 20, 20)]
+}
+
+test "a time isn't dry if the next frame's total needs tips in it" {
+  var gauge = Gauge {}
+  gauge.rain(44, 10)
+  stuck = Frame { ..gauge.send(), total: 0, ages: [] }
+  gauge.rain(6, 1)
+  expect outline([stuck, gauge.send()]).is_empty()
+}
+
+test "a tip isn't counted if only one frame lists it, and the next denies it" {
+  var frames = dry_spell()
+  frames[0] = Frame { ..frames[0], total: 1, ages: [50] }
+  expect outline(frames) == [(200, 300, 0), (300, 400, 0)]
+}
+
 // Frames at 100, 200, 300 and 400 seconds after midnight, with no tips.
 fn dry_spell() -> List<Frame> {
   var gauge = Gauge {}
