@@ -304,6 +304,27 @@ test "whatever is wrong with the frames, no timeline denies a tip that one of th
   }
 }
 
+// Tries each frame in turn as the faulty one, so that every neighbor of a dispute is seen.
+test "once a run's one faulty frame is noticed, what's left tells the truth" (
+  events: List<Event>,
+  faults: List<Fault>,
+) {
+  (gauge, saved) = simulated.live_through(events)
+  for picked in Set.of(saved) {
+    var faulty = copy picked
+    for fault in faults.first_items(2) { faulty = with_fault(faulty, fault) }
+    faulty = Frame { ..picked, total: faulty.total, ages: faulty.ages }
+
+    timeline = rebuild(saved.filter(heard => heard != picked) + [faulty])[0]
+    if timeline.contradictions.is_empty() { continue }
+    for each in timeline.stretches {
+      tipped = gauge.tips_between(each.from, each.to)
+      expect each.tips() == tipped or (each.may_hide_wrap and each.tips() < tipped)
+      expect each.tip_times.all(at => gauge.tips_between(at - 1, at) == 1)
+    }
+  }
+}
+
 fn expect_plain(timeline: Timeline, frames: [Frame]) {
   expected = plain.timeline_of(timeline.gauge, frames)
   expect expected.pieces == timeline.stretches.map(each => {
