@@ -22,8 +22,6 @@ real gauge before relying on the report.
   whole gap includes its tips.
 - **Is it still silence once a later frame accounts for it?** We say no. If that frame's total and
   history leave no room for a tip, the time is dry, even though frames were lost.
-- **How far does a dispute about the tips reach?** To the totals beside it, and to any stretch in
-  which the run's frames list more tips than it has.
 - **Which decoder wins when they disagree?** Neither. The frame is reported and left out.
 
 ## Rules that must always hold
@@ -50,7 +48,9 @@ real gauge before relying on the report.
   overlaps what any frame of another run says. The order of run numbers isn't checked against the
   clock.
 - If two neighboring frames disagree about the tips, the time between them is silence. So is the
-  stretch on either side, if it has tips known only from the total.
+  stretch before them, unless the later one's history confirms all of it, and the stretch after them,
+  unless the history of the frame that ends it covers all of it.
+- A stretch is silence if its run's frames, rivals included, list more tips in it than it has.
 - Different frames with the same gauge, run and uptime are all left out. A replacement gauge needs a
   new number, or unused run numbers.
 - Contradictions are reported, and give exit code 1, even if they're outside the period.

@@ -26,18 +26,26 @@ fn began(heard: Frame) -> Int { Int(heard.sent_at) - Int(heard.uptime) }
 
 fn listed(heard: Frame) -> List<Int> { heard.ages.map(age => Int(heard.sent_at) - age) }
 
+// Tips that a frame doesn't list have to be older than the sixth, or too old for 16 bits.
+fn last_unlisted(heard: Frame) -> Int {
+  if heard.ages.size == 6 { listed(heard)[5] - 1 } else { Int(heard.sent_at) - 65_536 }
+}
+
+fn confirms(heard: Frame, piece: Piece) -> Bool {
+  last_unlisted(heard) <= piece.from
+    and listed(heard).filter(at => piece.from < at <= piece.to) == piece.tip_times
+}
+
 fn join(earlier: Frame, later: Frame) -> Piece {
   now = Int(later.sent_at)
   tip_times = listed(later).filter(at => at > earlier.sent_at)
   known = (tip_times + listed(earlier)).filter(at => now - at < 65_536)
   if listed(later) != known.first_items(6) { fail Conflict.history_differs }
 
-  // Other tips have to be older than the sixth, or too old for 16 bits.
-  last_unlisted = if later.ages.size == 6 { listed(later)[5] - 1 } else { now - 65_536 }
   var counts = List<Int>()
   for turns in 0..4 {
     untimed = turns * 4096 + later.total - earlier.total - tip_times.size
-    if 0 <= untimed <= max(last_unlisted - earlier.sent_at, 0) { counts.push(untimed) }
+    if 0 <= untimed <= max(last_unlisted(later) - earlier.sent_at, 0) { counts.push(untimed) }
   }
 
   Piece {
@@ -78,8 +86,9 @@ fn PlainTimeline.add_run(edit self, run: [Frame]) {
     }
 
     listed_by_any = Set.of(run.flat_map(listed).filter(at => piece.from < at <= piece.to))
-    if piece.untimed_tips > 0 and (is_disputed(steps, i - 1) or is_disputed(steps, i + 1)) {
-      @complain(steps[i], :total_in_doubt)
+    if (is_disputed(steps, i - 1) and not confirms(steps[i], piece))
+        or (is_disputed(steps, i + 1) and not confirms(steps[i + 1], piece)) {
+      @complain(steps[i], :rain_in_doubt)
     } else if listed_by_any.size > piece.tip_times.size + piece.untimed_tips {
       @complain(steps[i], :tip_missing)
     } else {

@@ -30,7 +30,7 @@ pub table Conflict | message: Str {
   clock_moved      | "its clock doesn't fit its uptime, so its run is left out"
   history_differs  | "its history doesn't fit the frame before"
   total_differs    | "its total doesn't fit its history"
-  total_in_doubt   | "its rain rests on a total that another frame contradicts"
+  rain_in_doubt    | "its rain rests on a frame that another contradicts"
   tip_missing      | "it leaves out a tip that another frame lists"
   has_rival        | "a different frame has the same run and uptime"
   overlaps         | "its clock overlaps another run, so its run is left out"
@@ -51,6 +51,13 @@ pub fn Stretch.contradiction(self, conflict: Conflict) -> Contradiction {
 pub fn Stretch.is_within(self, from: Int, to: Int) -> Bool { from <= @from and @to <= to }
 
 pub fn Stretch.tips(self) -> Int { @tip_times.size + @untimed_tips }
+
+// Whether a frame's history covers all of this stretch, and lists the same tips in it.
+pub fn Stretch.is_confirmed_by(self, heard: Frame) -> Bool {
+  heard.sent_at - oldest_known_age(heard) <= Int(@from) + 1
+    and @to <= heard.sent_at
+    and heard.tip_times().filter(at => @from < at <= @to) == @tip_times
+}
 
 // Whether a stretch has just what `later` says of the time since the counter was at `total`.
 pub spec fn leads_to(each: Stretch, total: Int, later: Frame) -> Bool {
@@ -161,6 +168,10 @@ fn unlisted_seconds(heard: Frame, seconds: u32) -> Int {
     (age >= seconds - result) == (age > 65_535 or (heard.ages.size == 6 and age > heard.ages[5]))
   }
 
-  oldest_known = if heard.ages.size == max_ages { Int(heard.ages[max_ages - 1]) } else { max_age }
-  max(Int(seconds) - 1 - oldest_known, 0)
+  max(Int(seconds) - 1 - oldest_known_age(heard), 0)
+}
+
+// A frame lists every tip up to this age.
+fn oldest_known_age(heard: Frame) -> Int {
+  if heard.ages.size == max_ages { Int(heard.ages[max_ages - 1]) } else { max_age }
 }

@@ -191,12 +191,15 @@ fn without_rivals(run: [Frame], edit contradictions: List<Contradiction>) -> Lis
 }
 
 // How a frame follows from the one before it in its run.
-type Link = joined(Stretch) | broken(Contradiction)
+type Link =
+  | start  // The frame only announces its run, so it covers no time.
+  | joined(Stretch)
+  | broken(Contradiction)
 
 // If the gauge is honest, any tip that a later frame repeats is in the nearer frame's history too.
 fn links_of(run: [Frame]) -> List<Link> {
   proved require run.is_empty() or are_steps_from(run, run[0].started_at())
-  claim are_chained(result, run)
+  claim are_chained(result, run), result.size == run.size
 
   var links = List<Link>()
   for i, heard in run {
@@ -204,7 +207,11 @@ fn links_of(run: [Frame]) -> List<Link> {
       if link is :joined(each) { i > 0 and each.to <= run[i - 1].sent_at }
     }
 
-    if heard.uptime == 0 { continue }  // This only announces a start, so it covers no time.
+    if heard.uptime == 0 {
+      links.push(:start)
+      continue
+    }
+
     link = Link.joined(
       if i == 0 { stretch.since_start(heard) } else { stretch.between(run[i - 1], heard) }
     ) catch conflict {
@@ -217,8 +224,9 @@ fn links_of(run: [Frame]) -> List<Link> {
   links
 }
 
-// When two frames disagree about the tips, either may have the wrong total. So the stretch on each
-// side of them is only kept if it has no tips that rest on the total alone.
+// When two frames disagree about the tips, either may be the faulty one. So the stretch on each
+// side of them is only kept if the history of another frame than its disputed one confirms all of
+// it.
 fn join_run(run: [Frame], edit contradictions: List<Contradiction>) -> List<Stretch> {
   proved require run.is_empty() or are_steps_from(run, run[0].started_at())
   claim are_in_order(result), every each in result { is_in_run(each, run) }
@@ -231,10 +239,11 @@ fn join_run(run: [Frame], edit contradictions: List<Contradiction>) -> List<Stre
     }
 
     match link {
+      :start => {}
       :broken(why) => contradictions.push(why)
-      :joined(each) => if each.untimed_tips > 0
-          and (disputes_tips(links.get(i - 1)) or disputes_tips(links.get(i + 1))) {
-        contradictions.push(each.contradiction(:total_in_doubt))
+      :joined(each) => if (disputes_tips(links.get(i - 1)) and not each.is_confirmed_by(run[i]))
+          or (disputes_tips(links.get(i + 1)) and not each.is_confirmed_by(run[i + 1])) {
+        contradictions.push(each.contradiction(:rain_in_doubt))
       } else {
         found.push(each)
       }

@@ -76,7 +76,7 @@ test "a total that another frame contradicts creates no rain" {
   wrong_total = each(10, 70)
   frames[1].total = wrong_total
   expect outline(frames).all(each => each.2 == 20)
-  expect conflicts(frames) == [:total_in_doubt, :total_differs, :total_in_doubt]
+  expect conflicts(frames) == [:rain_in_doubt, :total_differs, :rain_in_doubt]
 }
 
 test "a history that another frame contradicts puts the totals on both sides in doubt" {
@@ -88,7 +88,7 @@ test "a history that another frame contradicts puts the totals on both sides in 
 
   frames[2].ages = [0, 5, 10, 15, 20, 26]
   expect outline(frames) == [(0, 100, 20), (305, 405, 20)]
-  expect conflicts(frames) == [:total_in_doubt, :history_differs, :total_in_doubt]
+  expect conflicts(frames) == [:rain_in_doubt, :history_differs, :rain_in_doubt]
 }
 
 test "tips that are all listed are kept beside a contradiction" {
