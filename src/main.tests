@@ -154,6 +154,39 @@ test "an outage that the clock slept through isn't reported as dry" with scenari
   })
 }
 
+// A run that was dry for an hour, and began this many hours after midnight by its clock.
+fn dry_hour(run: u16, hours: Int) -> Frame {
+  started_at = simulated.midnight + hours * 3600
+  Gauge { run, started_at, now: started_at + 3600 }.send()
+}
+
+// The gauge was off from 01:00 to 10:00, and then restarted at 11:00 with its clock at 03:00.
+test "an outage isn't dry because a later run's clock went back into it" with scenarios {
+  input = saved([dry_hour(1, 0), dry_hour(2, 10), dry_hour(3, 3)])
+  with_tool(() => {
+    printed = run_command("rain", input: input)
+    expect printed.stdout
+      == rain_header
+        + "7,interval,2026-10-12T00:00:00Z,2026-10-12T01:00:00Z,dry,0,0.0,restart\n"
+        + "7,interval,2026-10-12T01:00:00Z,2026-10-12T11:00:00Z,unknown,,,silence\n"
+    expect printed.exit_code == 1
+  })
+}
+
+test "a run whose clock was never set is reported, and costs no other run" with scenarios {
+  var unset = Gauge { run: 2, started_at: 0, now: 0 }
+  unset.rain(3, 1200)
+  input = saved([dry_hour(1, 0), unset.send()])
+  with_tool(() => {
+    printed = run_command("rain", input: input)
+    expect printed.stdout
+      == rain_header
+        + "7,interval,1970-01-01T00:00:00Z,2026-10-12T00:00:00Z,unknown,,,silence\n"
+        + "7,interval,2026-10-12T00:00:00Z,2026-10-12T01:00:00Z,dry,0,0.0,restart\n"
+    expect printed.exit_code == 1
+  })
+}
+
 test "one gauge's contradiction gives exit code 1, whatever the others and the period"
     with scenarios {
   faulty = Frame { ..stormy_night()[0], gauge: each(2, 9), total: 2 }
