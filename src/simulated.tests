@@ -23,7 +23,7 @@ pub fn Gauge.rain(edit self, tips: Int, seconds_apart: Int) {
 }
 
 pub fn Gauge.restart(edit self) {
-  @run += 1
+  @run = @run +% 1
   @started_at = @now
   @run_tips = 0
 }

@@ -1,5 +1,5 @@
 import ./plain { Complaint, Piece }
-import ./simulated { Event, Gauge, Pause, midnight }
+import ./simulated { Event, Gauge, Pause, Weather, midnight }
 
 // Each stretch as its seconds after midnight, and its tips.
 fn outline(frames: [Frame]) -> List<(Int, Int, Int)> {
@@ -338,4 +338,47 @@ fn expect_plain(timeline: Timeline, frames: [Frame]) {
 
   expect complaints.size == expected.complaints.size
   expect Set.of(complaints) == Set.of(expected.complaints)
+}
+
+// What a gauge's clock is like for all of a run.
+type RunClock = right | never_set | slow(Pause) | fast(Pause)
+
+fn RunClock.reading(self, heard: Frame) -> u32 {
+  match self {
+    :right => heard.sent_at
+    :never_set => heard.uptime
+    :slow(error) => u32(heard.sent_at - error.seconds)
+    :fast(error) => u32(heard.sent_at + error.seconds)
+  }
+}
+
+// A run of a gauge's life, and the outage before it.
+data Run { outage: Pause, weather: List<Weather>, clock: RunClock }
+
+test "a misdated run is only believed if it keeps its place among those with right clocks" (
+  life: List<Run>,
+  numbers_wrap: Bool,
+) {
+  var gauge = Gauge { run: if numbers_wrap { 65_533 } else { 0 } }
+  var frames = List<Frame>(), lasts = List<Frame>()
+  for run in life {
+    gauge.wait(run.outage.seconds)
+    gauge.restart()
+    for weather in run.weather.first_items(2) { gauge.undergo(weather) }
+    lasts.push(gauge.send())
+    frames.push(Frame { ..gauge.send(), sent_at: run.clock.reading(gauge.send()) })
+
+    timeline = rebuild(frames)[0]
+    expect_plain(timeline, frames)
+    if frames == lasts { expect timeline.contradictions.is_empty() }
+    for each in timeline.stretches {
+      place = lasts.find_where(last => last.run == each.run) else panic("the run was heard")
+      expect life[place].clock is not :never_set
+      for i, last in lasts {
+        if life[i].clock is not :right { continue }
+        if i < place { expect last.sent_at <= each.from }
+        if i > place { expect each.to <= last.started_at() }
+      }
+    }
+  }
 }
