@@ -103,10 +103,12 @@ pub fn timeline_of(gauge: u16, saved: [Frame]) -> PlainTimeline {
   for number in Set.of(frames.map(heard => heard.run)) {
     run = frames.filter(heard => heard.run == number)
     others = frames.filter(heard => heard.run != number)
-    if run.any(heard => began(heard) < 0 or began(heard) != began(run[0])) {
+    if run.any(heard => began(heard) <= 0 or began(heard) != began(run[0])) {
       for i, heard in run {
-        has_moved = if i == 0 { began(heard) < 0 } else { began(heard) != began(run[i - 1]) }
-        if has_moved { found.complain(heard, :clock_moved) }
+        has_moved = if i == 0 { began(heard) <= 0 } else { began(heard) != began(run[i - 1]) }
+        if has_moved {
+          found.complain(heard, if began(heard) == 0 { :clock_unset } else { :clock_moved })
+        }
       }
     } else if run.any(a => others.any(b => began(a) < b.sent_at and began(b) < a.sent_at)) {
       found.complain(run[run.size - 1], :overlaps)

@@ -10,7 +10,7 @@ data Span {
   frames: [Frame],
   from: Int,
   to: Int,
-  is_steady: Bool,  // These are all of the run's frames, and it began at a time that a clock shows.
+  is_steady: Bool,  // These are all of the run's frames, and its clock had been set.
 }
 
 // Whether these are sorted frames of one run, which agree on when it began.
@@ -86,12 +86,14 @@ fn spans_of(run: [Frame], edit contradictions: List<Contradiction>) -> List<Span
     }
 
     from = frames[0].started_at()
-    if from < 0 or not spans.is_empty() {
+    if from == 0 {
+      contradictions.push(contradiction(frames[0], :clock_unset))
+    } else if from < 0 or not spans.is_empty() {
       contradictions.push(contradiction(frames[0], :clock_moved))
     }
 
     to = Int(frames[frames.size - 1].sent_at)
-    spans.push(Span { frames, from, to, is_steady: from >= 0 and frames.size == run.size })
+    spans.push(Span { frames, from, to, is_steady: from > 0 and frames.size == run.size })
   }
 
   spans

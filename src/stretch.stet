@@ -28,6 +28,7 @@ pub type TipTimes = List<Int> where it.size <= max_ages
 // The ways that a frame can contradict others from its gauge.
 pub table Conflict | message: Str {
   clock_moved      | "its clock doesn't fit its uptime, so its run is left out"
+  clock_unset      | "its clock was never set, so its run is left out"
   history_differs  | "its history doesn't fit the frame before"
   total_differs    | "its total doesn't fit its history"
   rain_in_doubt    | "its rain rests on a frame that another contradicts"

@@ -168,11 +168,12 @@ test "a clock that is set forward or back isn't taken for a restart, and dates n
   expect outline(frames + restarted(2, 9000)) == outline(restarted(2, 9000))
 }
 
-test "a run that would have begun before 1970 is left out" {
+test "a run that would have begun by the start of 1970 is left out" {
   frames = steady_rain().map(heard => with_clock_moved(heard, -midnight - 1))
   expect outline(frames).is_empty()
   expect conflicts(frames) == [:clock_moved]
-  expect conflicts(frames.map(heard => with_clock_moved(heard, 1))).is_empty()
+  expect conflicts(frames.map(heard => with_clock_moved(heard, 1))) == [:clock_unset]
+  expect conflicts(frames.map(heard => with_clock_moved(heard, 2))).is_empty()
 }
 
 test "runs whose clocks pass the same time are both left out" {
