@@ -9,14 +9,23 @@ real gauge before relying on the report.
   believing the wrong side reports an outage as dry. If real gauges are often corrected, we need to
   be told how much error is harmless, or that the latest setting is always right. Until then, to get
   such a run's rain, give the command only the frames whose clock you trust.
+- **Should a clock that goes back cost the runs that it passes?** It does. If a run is dated before
+  earlier ones, all of them are left out, since the frames don't say which clock is wrong. So one run
+  whose clock fell back to the year 2000 makes all of that gauge's earlier runs unknown, until its
+  frames are taken out of the input. A date before which no gauge was working would tell us which
+  run to blame. For now we only know that of a clock that equals its uptime, as one from 1970 does.
+- **Can the bucket tip just after a frame is sent, in the same second?** We assume not. If it can, the
+  next frame's history doesn't fit, and the time on both sides of the first frame is unknown. That
+  would happen often in heavy rain, and the rule for joining frames would have to allow for it.
 - **What does a frame hold?** Besides the total and the ages, we gave it the gauge's clock, its
   uptime, and a run number that goes up at each restart. A total alone can't tell a wrap from a
   restart, and the time of arrival can't date a late frame.
 - **What is the bucket like?** We assume 0.2 mm a tip, at most one tip a second, and a total that
   starts from 0 at each restart and wraps at 4,096.
 - **Is a gauge's clock right?** We believe it for a run unless the gauge's frames contradict each
-  other about that run's time. A clock that is wrong in all of a run's saved frames, and overlaps no
-  other run, puts its rain and its dry spells at the wrong time.
+  other about that run's time. A clock that is wrong in all of a run's saved frames, but leaves it
+  between the runs before and after, puts its rain and its dry spells at the wrong time. Only the
+  time at which each frame was received could show that.
 - **What is "the whole gap"?** All the time between the two frames whose totals differ. It isn't
   narrowed to the time before the oldest tip that the later frame lists. An interval that holds the
   whole gap includes its tips.
@@ -44,14 +53,17 @@ real gauge before relying on the report.
 - A gauge with no readable frame isn't in the report, since there's no list of gauges.
 - The time from a run's last frame to the next run's start is silence.
 - A frame says that its run began at its clock less its uptime, and lasted until it was sent. All of
-  a run is silence if its frames give different beginnings, or one before 1970, or if its time
-  overlaps what any frame of another run says. The order of run numbers isn't checked against the
-  clock.
+  a run is silence if its frames give different beginnings, or one that isn't after the start of 1970,
+  or if its time overlaps what any frame of another run says.
+- All of a run is also silence if it's dated before a run with an earlier number, or after one with a
+  later number. If that other run's clock moved, each of its settings has to say so. A clock that
+  wasn't set isn't compared.
+- Run numbers wrap, so a gauge's first run is the one after the longest series of numbers not heard.
 - If two neighboring frames disagree about the tips, the time between them is silence. So is the
   stretch before them, unless the later one's history confirms all of it, and the stretch after them,
   unless the history of the frame that ends it covers all of it.
 - A stretch is silence if its run's frames, rivals included, list more tips in it than it has.
 - Different frames with the same gauge, run and uptime are all left out. A replacement gauge needs a
-  new number, or unused run numbers.
+  new number, or run numbers that carry on from the old one's.
 - Contradictions are reported, and give exit code 1, even if they're outside the period.
 - `decode` lists frames as they were saved, with their repeats, and doesn't look for contradictions.

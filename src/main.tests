@@ -170,6 +170,11 @@ test "an outage isn't dry because a later run's clock went back into it" with sc
         + "7,interval,2026-10-12T00:00:00Z,2026-10-12T01:00:00Z,dry,0,0.0,restart\n"
         + "7,interval,2026-10-12T01:00:00Z,2026-10-12T11:00:00Z,unknown,,,silence\n"
     expect printed.exit_code == 1
+    reason = "its clock doesn't fit the order of the runs, so its run is left out"
+    expect printed.stderr.lines() == [
+      "wadi: gauge 7, run 3, frame of 2026-10-12T04:00:00Z: {reason}",
+      "wadi: gauge 7, run 2, frame of 2026-10-12T11:00:00Z: {reason}",
+    ]
   })
 }
 

@@ -97,6 +97,18 @@ fn PlainTimeline.add_run(edit self, run: [Frame]) {
   }
 }
 
+// Whether each setting of another run's clock puts it on the wrong side of the run that ends with
+// `last`. No test's runs are half of the run numbers apart.
+fn is_out_of_order(last: Frame, other: [Frame]) -> Bool {
+  ends = other.chunks_by(began)
+    .map(setting => copy setting[setting.size - 1])
+    .filter(end => began(end) > 0)
+  is_other_earlier = (Int(last.run) - other[0].run).floor_mod(65_536) < 32_768
+  not ends.is_empty() and ends.all(end => {
+    if is_other_earlier { began(last) < end.sent_at } else { began(end) < last.sent_at }
+  })
+}
+
 pub fn timeline_of(gauge: u16, saved: [Frame]) -> PlainTimeline {
   frames = Set.of(saved.filter(heard => heard.gauge == gauge)).keys().sorted()
   var found = PlainTimeline {}
@@ -112,6 +124,10 @@ pub fn timeline_of(gauge: u16, saved: [Frame]) -> PlainTimeline {
       }
     } else if run.any(a => others.any(b => began(a) < b.sent_at and began(b) < a.sent_at)) {
       found.complain(run[run.size - 1], :overlaps)
+    } else if others
+        .chunks_by(heard => heard.run)
+        .any(other => is_out_of_order(run[run.size - 1], other)) {
+      found.complain(run[run.size - 1], :out_of_order)
     } else {
       found.add_run(run)
     }

@@ -7,11 +7,15 @@ import ./stretch { Contradiction, contradiction }
 
 // Neighboring frames of a run that agree on when it began, and the time that they say it covers.
 data Span {
+  run: u16,
   frames: [Frame],
   from: Int,
   to: Int,
   is_steady: Bool,  // These are all of the run's frames, and its clock had been set.
 }
+
+// The latest that a run began and the earliest that it ended, if any setting of its clock is right.
+data Limits { run: u16, began_by: Int, lasted_to: Int }
 
 // Whether these are sorted frames of one run, which agree on when it began.
 pub spec fn keeps_time(run: [Frame]) -> Bool {
@@ -63,8 +67,9 @@ pub fn believed(frames: [Frame], edit contradictions: List<Contradiction>) -> Li
     spans.append(spans_of(run, edit contradictions))
   }
 
+  misplaced = out_of_order(in_restart_order(limits_of(spans)))
   spans.sort_by(span => (span.from, span.to))
-  without_overlaps(spans, edit contradictions)
+  without_clashes(spans, misplaced, edit contradictions)
 }
 
 // A run has one span for each time that its clock was set.
@@ -93,17 +98,70 @@ fn spans_of(run: [Frame], edit contradictions: List<Contradiction>) -> List<Span
     }
 
     to = Int(frames[frames.size - 1].sent_at)
-    spans.push(Span { frames, from, to, is_steady: from > 0 and frames.size == run.size })
+    is_steady = from > 0 and frames.size == run.size
+    spans.push(Span { run: frames[0].run, frames, from, to, is_steady })
   }
 
   spans
 }
 
-// Returns the steady runs that overlap no other span. `sorted` is in order of time.
-fn without_overlaps(
+// `spans` is in order of run number. A clock that hadn't been set says nothing about its run's
+// time.
+fn limits_of(spans: [Span]) -> List<Limits> {
+  var found = List<Limits>()
+  for span in spans {
+    if span.from <= 0 { continue }
+    if edit found.last() is some(last) and last.run == span.run {
+      last.began_by = max(last.began_by, span.from)
+      last.lasted_to = min(last.lasted_to, span.to)
+    } else {
+      found.push(Limits { run: span.run, began_by: span.from, lasted_to: span.to })
+    }
+  }
+
+  found
+}
+
+// The run number wraps, so the first run is taken to be the one after the most numbers not heard.
+fn in_restart_order(by_number: [Limits]) -> List<Limits> {
+  var before = (by_number.last() else return []).run
+  var first: u16 = 0, widest: u16 = 0
+  for each in by_number {
+    if each.run -% before > widest {
+      first = each.run
+      widest = each.run -% before
+    }
+
+    before = each.run
+  }
+
+  by_number.sorted_by(each => each.run -% first)
+}
+
+// The runs that are dated before the end of an earlier one, or after the start of a later one.
+fn out_of_order(runs: [Limits]) -> Set<u16> {
+  var found = Set<u16>(), latest_end = 0, earliest_start = Int.max_value()
+  for each in runs {
+    if each.began_by < latest_end { found.add(each.run) }
+    latest_end = max(latest_end, each.lasted_to)
+  }
+
+  for each in reverse runs {
+    if each.lasted_to > earliest_start { found.add(each.run) }
+    earliest_start = min(earliest_start, each.began_by)
+  }
+
+  found
+}
+
+// Returns the steady runs that overlap no other span, and aren't misplaced. `sorted` is in order of
+// time.
+fn without_clashes(
   take sorted: List<Span>,
+  misplaced: Set<u16>,
   edit contradictions: List<Contradiction>,
 ) -> List<[Frame]> {
+  from sorted
   proved require every span in sorted { is_sound(span) }
   claim are_in_order(result)
   claim every run in result {
@@ -117,8 +175,11 @@ fn without_overlaps(
     }
 
     if span.is_steady {
+      last = span.frames[span.frames.size - 1]
       if span.from < covered_to or (sorted.get(i + 1) is some(next) and next.from < span.to) {
-        contradictions.push(contradiction(span.frames[span.frames.size - 1], :overlaps))
+        contradictions.push(contradiction(last, :overlaps))
+      } else if misplaced.has(span.run) {
+        contradictions.push(contradiction(last, :out_of_order))
       } else {
         kept.push(span.frames)
       }

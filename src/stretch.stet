@@ -35,6 +35,7 @@ pub table Conflict | message: Str {
   tip_missing      | "it leaves out a tip that another frame lists"
   has_rival        | "a different frame has the same run and uptime"
   overlaps         | "its clock overlaps another run, so its run is left out"
+  out_of_order     | "its clock doesn't fit the order of the runs, so its run is left out"
 }
 
 // The time leading up to this frame is left unknown, or all of its run if the clock is at fault.

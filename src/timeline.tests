@@ -180,7 +180,23 @@ test "runs whose clocks pass the same time are both left out" {
   frames = steady_rain() + restarted(2, each(-399, 0, 150, 399))
   expect outline(frames).is_empty()
   expect conflicts(frames) == [:overlaps, :overlaps]
-  expect outline(steady_rain() + restarted(2, each(-400, 400))).size == 8
+  expect outline(steady_rain() + restarted(2, 400)).size == 8
+  expect outline(steady_rain() + restarted(0, -400)).size == 8
+}
+
+test "runs that are dated out of order are all left out, and the others are kept" {
+  good = restarted(1, 0) + restarted(5, 9000)
+  frames = good + restarted(2, 3000) + restarted(3, 5000) + restarted(4, 1000)
+  expect outline(frames) == outline(good)
+  expect conflicts(frames) == [:out_of_order, :out_of_order, :out_of_order]
+}
+
+test "a run whose clock moved rules out another only if all of its settings do" {
+  next = restarted(3, 1000)
+  set_later = restarted(2, 5000)[2..] + next
+  expect outline(restarted(2, 3000)[..2] + set_later).is_empty()
+  expect outline(restarted(2, -midnight)[..2] + set_later).is_empty()
+  expect outline(restarted(2, 500)[..2] + set_later) == outline(next)
 }
 
 test "a run is left out if any setting of another run's clock overlaps it" {
