@@ -64,6 +64,16 @@ test "untimed tips can fill the seconds that the history doesn't reach, and no m
   expect since_start(Frame { ..full, total: (full.total + 1) % 4096 }) fails :total_differs
 }
 
+test "a history confirms a stretch only if it reaches back to its first second" {
+  var gauge = Gauge {}
+  gauge.wait(100)
+  dry = since_start(gauge.send())
+  gauge.wait(65_436)
+  expect dry.is_confirmed_by(gauge.send())
+  gauge.wait(1)
+  expect not dry.is_confirmed_by(gauge.send())
+}
+
 test "a stretch tells the truth about any weather" (before: List<Weather>, during: List<Weather>) {
   var gauge = Gauge {}
   for weather in before { gauge.undergo(weather) }
