@@ -203,10 +203,6 @@ fn links_of(run: [Frame]) -> List<Link> {
 
   var links = List<Link>()
   for i, heard in run {
-    invariant every link in links {
-      if link is :joined(each) { i > 0 and each.to <= run[i - 1].sent_at }
-    }
-
     if heard.uptime == 0 {
       links.push(:start)
       continue

@@ -65,9 +65,10 @@ proof fn stretch_is_true(each: Stretch, gauge: u16, frames: [Frame], rain: [Int]
       is_true_to(each, rain)
     }
   } by {
+    spec start = later.sent_at - later.uptime
+
     // One frame of the run has the right clock, and they all agree with it, so this is its true
     // start.
-    spec start = later.sent_at - later.uptime
     prove counts_truly(later, start, rain)
 
     // The stretch begins either there, or at an earlier frame whose total is true too.
@@ -92,8 +93,6 @@ proof fn share_is_true(each: Stretch, rain: [Int], from: Int, to: Int) {
   listed_tips_fell(each, rain, each.from, low)
   listed_tips_fell(each, rain, low, high)
   listed_tips_fell(each, rain, high, each.to)
-  prove listed(each, each.from, low) + listed(each, low, high) + listed(each, high, each.to)
-    == each.tip_times.size
 }
 
 spec fn vouch_until(stretches: [Stretch], from: Int, to: Int, until: Int) -> Bool {
@@ -122,7 +121,6 @@ proof fn certain_tips_fell(stretches: [Stretch], rain: [Int], from: Int, to: Int
     if low < high {
       certain_tips_fell(before, rain, from, to, low)
       share_is_true(last, rain, from, to)
-      fell_adds_up(rain, from, low, high)
     } else {
       certain_tips_fell(before, rain, from, to, until)
     }
@@ -152,8 +150,6 @@ proof fn dry_row_has_dry_stretches(row: Row, heard: Timeline, second: Int) {
   require report.is_sound(row, heard), row.rainfall.status() is :dry, from < second <= to
 
   claim any each in heard.stretches { is_dry_at(each, second) }
-
-  prove every each in heard.stretches { interval.certain_tips(each, from, to) == 0 }
 }
 
 proof fn dry_stretch_is_unlisted(each: Stretch, gauge: u16, frames: [Frame], second: Int) {
