@@ -196,7 +196,7 @@ type Link =
   | joined(Stretch)
   | broken(Contradiction)
 
-// If the gauge is honest, any tip that a later frame repeats is in the nearer frame's history too.
+// Returns one link for each frame.
 fn links_of(run: [Frame]) -> List<Link> {
   proved require run.is_empty() or are_steps_from(run, run[0].started_at())
   claim are_chained(result, run), result.size == run.size
@@ -220,9 +220,8 @@ fn links_of(run: [Frame]) -> List<Link> {
   links
 }
 
-// When two frames disagree about the tips, either may be the faulty one. So the stretch on each
-// side of them is only kept if the history of another frame than its disputed one confirms all of
-// it.
+// When two frames disagree about the tips, either may be the faulty one. So a stretch that ends or
+// begins at one of them is only kept if the history of the next frame confirms all of it.
 fn join_run(run: [Frame], edit contradictions: List<Contradiction>) -> List<Stretch> {
   proved require run.is_empty() or are_steps_from(run, run[0].started_at())
   claim are_in_order(result), every each in result { is_in_run(each, run) }
