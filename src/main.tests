@@ -253,3 +253,19 @@ test "the report is the same however often and late frames arrive" (events: List
     expect run_command("rain --minutes 1440", input: again_and_late) == expected
   })
 }
+
+test "a file whose lines end in CR alone is read, although it begins with a comment"
+    with scenarios {
+  with_tool(() => {
+    scenarios.write_file(
+      "frames.txt",
+      "# saved frames\r01000700016acc311000000e100000af9e\r01000700016acc3f2000001c2010010e0b8118\r",
+    )
+
+    expect run_command("rain frames.txt") == CommandResult {
+      stdout: rain_header
+        + "7,interval,2026-10-12T00:00:00Z,2026-10-12T01:00:00Z,dry,0,0.0,restart\n"
+        + "7,interval,2026-10-12T01:00:00Z,2026-10-12T02:00:00Z,measured,1,0.2,\n",
+    }
+  })
+}
