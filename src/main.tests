@@ -269,3 +269,37 @@ test "a file whose lines end in CR alone is read, although it begins with a comm
     }
   })
 }
+
+table LineEnd | characters: Str {
+  lf          | "\n"
+  cr_lf       | "\r\n"
+  cr          | "\r"
+}
+
+table Line | content: Str {
+  sound    | sample
+  damaged  | "static"
+  comment  | "# Wadi Aday"
+  blank    | ""
+}
+
+test "line ends change neither the table nor the line numbers" (
+  lines: List<(Line, LineEnd)>,
+  is_last_ended: Bool,
+) with scenarios {
+  var mixed = "", plain = ""
+  for index, (line, end) in lines {
+    // A CR and then an LF are one line end, so a blank line between them needs a space.
+    mixed.add(
+      if line is :blank and end is :lf and mixed.ends_with("\r") { " " } else { line.content }
+    )
+    if is_last_ended or index < lines.size - 1 { mixed.add(end.characters) }
+    plain.add("{line.content}\n")
+  }
+
+  with_tool(() => {
+    for command in ["decode", "rain --minutes 1440"] {
+      expect run_command(command, input: mixed) == run_command(command, input: plain)
+    }
+  })
+}
