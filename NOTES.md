@@ -66,6 +66,5 @@ real gauge before relying on the report.
 - Different frames with the same gauge, run and uptime are all left out. A replacement gauge needs a
   new number, or run numbers that carry on from the old one's.
 - Contradictions are reported, and give exit code 1, even if they're outside the period.
-- Lines end in LF or CR LF. A file with only CRs is one line, which is skipped if it begins with #.
 - `restart` is only noted if the stretch that begins the run is kept. Otherwise there's just `silence`.
 - `decode` lists frames as they were saved, with their repeats, and doesn't look for contradictions.

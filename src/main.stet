@@ -53,18 +53,25 @@ fn Archive.reject(edit self, source: Str, line_number: Int, reason: Str) {
   @has_rejections = true
 }
 
+fn Archive.add_line(edit self, source: Str, line_number: Int, line: [u8]) {
+  hex = line.trim()
+  if hex.is_empty() or hex.starts_with("#") { return }
+  bytes = codec.from_hex(hex) else return @reject(source, line_number, "the line isn't hex")
+  heard = crosscheck.decode(bytes) catch rejection {
+    return @reject(source, line_number, rejection.text())
+  }
+
+  @frames.push(heard)
+}
+
+// A line ends in LF, CR LF or CR, and `each_line` only knows the first two.
 fn Archive.read(edit self, source: Str, take reader: io.Reader) {
   var line_number = 0
-  reader.each_line(line => {
-    line_number += 1
-    hex = line.trim()
-    if hex.is_empty() or hex.starts_with("#") { return }
-    bytes = codec.from_hex(hex) else return @reject(source, line_number, "the line isn't hex")
-    heard = crosscheck.decode(bytes) catch rejection {
-      return @reject(source, line_number, rejection.text())
+  reader.each_line(lines => {
+    for line in lines.split('\r') {
+      line_number += 1
+      @add_line(source, line_number, line)
     }
-
-    @frames.push(heard)
   })
 }
 
