@@ -303,3 +303,27 @@ test "line ends change neither the table nor the line numbers" (
     }
   })
 }
+
+// Gauge 7's second run began in 2000 by its clock, and gauge 8's only run in 1970.
+test "a run that's dated in 2000 is reported, and the gauge's other runs are kept" with scenarios {
+  input = """
+    01000700016acc311000000e1020020dfc0e06c057
+    0100070002386d4a8800000708100107039db1
+    01000700036acc4d3000000e100000c060
+    010008000100000384000003840000ed20
+    """
+  with_tool(() => {
+    expect run_command("rain", input: input) == CommandResult {
+      exit_code: 1,
+      stdout: rain_header
+        + "7,interval,2026-10-12T00:00:00Z,2026-10-12T01:00:00Z,measured,2,0.4,restart\n"
+        + "7,interval,2026-10-12T01:00:00Z,2026-10-12T02:00:00Z,unknown,,,silence\n"
+        + "7,interval,2026-10-12T02:00:00Z,2026-10-12T03:00:00Z,dry,0,0.0,restart\n"
+        + "8,interval,2026-10-12T00:00:00Z,2026-10-12T03:00:00Z,unknown,,,silence\n",
+      stderr: "wadi: gauge 7, run 2, frame of 2000-01-01T00:30:00Z: "
+        + "its clock was never set, so its run is left out\n"
+        + "wadi: gauge 8, run 1, frame of 1970-01-01T00:15:00Z: "
+        + "its clock was never set, so its run is left out\n",
+    }
+  })
+}
