@@ -327,3 +327,45 @@ test "a run that's dated in 2000 is reported, and the gauge's other runs are kep
     }
   })
 }
+
+// When a run began, by a clock that wasn't set.
+table UnsetStart | time: Int {
+  before_1970    | -100
+  in_1970        | 0
+  in_2000        | 946_684_800
+  end_of_2009    | 1_262_303_999
+}
+
+// With a long uptime, the clock reads later than 2010, and passes the times of other runs.
+data UnsetFrame { gauge: u16, run: u16, start: UnsetStart, has_long_uptime: Bool }
+
+fn UnsetFrame.frame(self) -> Frame {
+  now = if @has_long_uptime { simulated.midnight + 3600 } else { @start.time + 3600 }
+  Gauge { number: 7 + @gauge % 2, run: @run, started_at: @start.time, now }.send()
+}
+
+test "runs with no set clock are reported, and change no other run's rows" (
+  events: List<Event>,
+  extras: List<UnsetFrame>,
+) with scenarios {
+  (_, frames) = simulated.live_through(events)
+  unset = extras
+    .map(extra => extra.frame())
+    .filter(extra => frames.all(heard => (heard.gauge, heard.run) != (extra.gauge, extra.run)))
+  if frames.is_empty() or unset.is_empty() { return }
+
+  without_unset = saved(frames)
+  with_unset = saved(unset + frames)
+  with_tool(() => {
+    expected = run_command("rain --minutes 1440", input: without_unset).stdout
+    printed = run_command("rain --minutes 1440", input: with_unset)
+    expect printed.stdout.starts_with(expected)
+    expect printed.exit_code == 1
+    expect printed.stderr.lines().size == Set.of(unset.map(heard => (heard.gauge, heard.run))).size
+
+    // A gauge that has only such runs is unknown throughout.
+    other_rows = printed.stdout[expected.size..].lines()
+    expect other_rows.size == if unset.any(heard => heard.gauge == 8) { 1 } else { 0 }
+    expect other_rows.all(row => row.starts_with("8,") and row.ends_with("unknown,,,silence"))
+  })
+}
