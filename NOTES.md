@@ -9,11 +9,6 @@ real gauge before relying on the report.
   believing the wrong side reports an outage as dry. If real gauges are often corrected, we need to
   be told how much error is harmless, or that the latest setting is always right. Until then, to get
   such a run's rain, give the command only the frames whose clock you trust.
-- **Should a clock that goes back cost the runs that it passes?** It does. If a run is dated before
-  earlier ones, all of them are left out, since the frames don't say which clock is wrong. So one run
-  whose clock fell back to the year 2000 makes all of that gauge's earlier runs unknown, until its
-  frames are taken out of the input. A date before which no gauge was working would tell us which
-  run to blame. For now we only know that of a clock that equals its uptime, as one from 1970 does.
 - **Can the bucket tip just after a frame is sent, in the same second?** We assume not. If it can, the
   next frame's history doesn't fit, and the time on both sides of the first frame is unknown. That
   would happen often in heavy rain, and the rule for joining frames would have to allow for it.
@@ -46,19 +41,22 @@ real gauge before relying on the report.
 - Intervals begin at `--from`, or else at multiples of their length since 1970. `--to` can cut the last
   one short. An interval is from a minute to 366 days, and both times are whole seconds that a gauge's
   clock can show.
-- By default the period runs from the start of the earliest run to the latest frame of any gauge. So
-  the total in a run's first saved frame appears as a gap that goes back to when that run began.
+- By default the period runs from the start of the earliest run to the latest frame of any gauge, as
+  they're dated. So the total in a run's first saved frame appears as a gap that goes back to when that
+  run began. Frames that remain unset only count if the input has no others.
 - Neighboring unknown intervals with the same notes share one row.
 - A gap row is printed whole if any of it is in the period.
 - A gauge with no readable frame isn't in the report, since there's no list of gauges.
 - The time from a run's last frame to the next run's start is silence.
-- A frame says that its run began at its clock less its uptime, and lasted until it was sent. All of
-  a run is silence if its frames give different beginnings, or one that isn't after the start of 1970,
-  or if its time overlaps what any frame of another run says.
+- A frame says that its run began at its clock less its uptime, and lasted until it was sent. Its clock
+  is *unset* if that beginning is before 2010, and then has no say in any date, overlap or order of runs.
+- A run with no set clock is silence, and is reported once. Its gauge still has rows.
+- All of a run is silence if its frames give different beginnings, or if its time overlaps what any
+  frame of another run says.
 - All of a run is also silence if it's dated before a run with an earlier number, or after one with a
-  later number. If that other run's clock moved, each of its settings has to say so. A clock that
-  wasn't set isn't compared.
-- Run numbers wrap, so a gauge's first run is the one after the longest series of numbers not heard.
+  later number. If that other run's clock moved, each of its settings has to say so.
+- Run numbers wrap, so a gauge's first run is the one after the longest series of numbers not heard
+  with a set clock.
 - If two neighboring frames disagree about the tips, the time between them is silence. So is the
   stretch before them, unless the later one's history confirms all of it, and the stretch after them,
   unless the history of the frame that ends it covers all of it.

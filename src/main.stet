@@ -89,12 +89,12 @@ fn print_frames(frames: [Frame]) {
   })
 }
 
-fn print_rain(timelines: [Timeline], frames: [Frame], period: Period) {
+fn print_rain(timelines: [Timeline], period: Period) {
   from = period.from.map(at => seconds(at))
   to = period.to.map(at => seconds(at))
   io.with_stdout(add => {
     add(output.rain_header)
-    window = report.window_for(frames, period.minutes * 60, from, to) else return
+    window = report.window_for(timelines, period.minutes * 60, from, to) else return
     for heard in timelines {
       for row in report.rows(heard, window) { add(output.rain_line(heard.gauge, row)) }
     }
@@ -109,16 +109,16 @@ fn report_contradictions(heard: Timeline) {
 }
 
 // Returns whether all of the archive was used.
-fn print_table(command: Command, archive: Archive) -> Bool {
+fn print_table(command: Command, take archive: Archive) -> Bool {
   match command {
     :decode(_) => {
       print_frames(archive.frames)
       not archive.has_rejections
     }
     :rain(_, period) => {
-      timelines = timeline.rebuild(archive.frames)
+      timelines = timeline.rebuild(take archive.frames)
       for heard in timelines { report_contradictions(heard) }
-      print_rain(timelines, archive.frames, period)
+      print_rain(timelines, period)
       not archive.has_rejections and timelines.all(heard => heard.contradictions.is_empty())
     }
   }

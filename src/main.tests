@@ -185,9 +185,7 @@ test "a run whose clock was never set is reported, and costs no other run" with 
   with_tool(() => {
     printed = run_command("rain", input: input)
     expect printed.stdout
-      == rain_header
-        + "7,interval,1970-01-01T00:00:00Z,2026-10-12T00:00:00Z,unknown,,,silence\n"
-        + "7,interval,2026-10-12T00:00:00Z,2026-10-12T01:00:00Z,dry,0,0.0,restart\n"
+      == rain_header + "7,interval,2026-10-12T00:00:00Z,2026-10-12T01:00:00Z,dry,0,0.0,restart\n"
     expect printed.exit_code == 1
   })
 }

@@ -100,27 +100,27 @@ fn PlainTimeline.add_run(edit self, run: [Frame]) {
 // Whether each setting of another run's clock puts it on the wrong side of the run that ends with
 // `last`. No test's runs are half of the run numbers apart.
 fn is_out_of_order(last: Frame, other: [Frame]) -> Bool {
-  ends = other.chunks_by(began)
-    .map(setting => copy setting[setting.size - 1])
-    .filter(end => began(end) > 0)
+  ends = other.chunks_by(began).map(setting => copy setting[setting.size - 1])
   is_other_earlier = (Int(last.run) - other[0].run).floor_mod(65_536) < 32_768
-  not ends.is_empty() and ends.all(end => {
+  ends.all(end => {
     if is_other_earlier { began(last) < end.sent_at } else { began(end) < last.sent_at }
   })
 }
 
+fn is_set(heard: Frame) -> Bool { began(heard) >= 1_262_304_000 }
+
 pub fn timeline_of(gauge: u16, saved: [Frame]) -> PlainTimeline {
-  frames = Set.of(saved.filter(heard => heard.gauge == gauge)).keys().sorted()
+  sent = Set.of(saved.filter(heard => heard.gauge == gauge)).keys().sorted()
+  frames = sent.filter(is_set)
   var found = PlainTimeline {}
-  for number in Set.of(frames.map(heard => heard.run)) {
+  for number in Set.of(sent.map(heard => heard.run)) {
     run = frames.filter(heard => heard.run == number)
     others = frames.filter(heard => heard.run != number)
-    if run.any(heard => began(heard) <= 0 or began(heard) != began(run[0])) {
-      for i, heard in run {
-        has_moved = if i == 0 { began(heard) <= 0 } else { began(heard) != began(run[i - 1]) }
-        if has_moved {
-          found.complain(heard, if began(heard) == 0 { :clock_unset } else { :clock_moved })
-        }
+    if run.is_empty() {
+      found.complain(sent.filter(heard => heard.run == number)[0], :clock_unset)
+    } else if run.any(heard => began(heard) != began(run[0])) {
+      for i in 1..run.size {
+        if began(run[i]) != began(run[i - 1]) { found.complain(run[i], :clock_moved) }
       }
     } else if run.any(a => others.any(b => began(a) < b.sent_at and began(b) < a.sent_at)) {
       found.complain(run[run.size - 1], :overlaps)

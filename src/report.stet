@@ -14,38 +14,55 @@ pub data Window { from: Int, to: Int, step: Int } where from < to and step > 0
 pub type Kind = interval | gap
 pub data Row { kind: Kind, rainfall: Rainfall }
 
-// An end that isn't given is the nearest that takes in every frame's run, or at least one interval.
-// It's shared by all the gauges, so one that goes quiet is seen to.
-pub fn window_for(frames: [Frame], step: Int, from: Int?, to: Int?) -> Window? {
+// An end that isn't given is the nearest that takes in every dated frame's run, or at least one
+// interval. It's shared by all the gauges, so one that goes quiet is seen to. Unset clocks only
+// count if no frame has a date.
+pub fn window_for(timelines: [Timeline], step: Int, from: Int?, to: Int?) -> Window? {
   require step > 0, if from is some(a) and to is some(b) { a < b }
 
-  claim (result is none) == (frames.is_empty() and (from is none or to is none))
+  spec has_no_frames = every heard in timelines {
+    heard.dated.frames.is_empty() and heard.dated.unset.is_empty()
+  }
+
+  claim (result is none) == (has_no_frames and (from is none or to is none))
   claim if result is some(window) {
     window.step == step
       and (if from is some(a) {
         window.from == a
       } else {
-        every heard in frames { window.from <= heard.started_at() }
+        every_placing_frame(timelines, heard => window.from <= heard.started_at())
       })
       and if to is some(b) {
         window.to == b
       } else {
-        every heard in frames { heard.sent_at <= window.to }
+        every_placing_frame(timelines, heard => heard.sent_at <= window.to)
       }
   }
 
+  has_dates = timelines.any(heard => not heard.dated.frames.is_empty())
+  gauges =
+    timelines.map(heard => if has_dates { heard.dated.frames[..] } else { heard.dated.unset[..] })
   start = from else {
-    earliest = try frames.map(heard => heard.started_at()).min()
+    earliest = try gauges.flat_map(frames => frames.map(heard => heard.started_at())).min()
     latest_start = if to is some(end) { min(earliest, end - 1) } else { earliest }
     latest_start.floor_div(step) * step
   }
 
   end = to else {
-    latest = try frames.map(heard => Int(heard.sent_at)).max()
+    latest = try gauges.flat_map(frames => frames.map(heard => Int(heard.sent_at))).max()
     start + max((latest - start).ceil_div(step), 1) * step
   }
 
   Window { from: start, to: end, step }
+}
+
+// Whether this holds of every dated frame, or if there are none, of every unset one.
+spec fn every_placing_frame(timelines: [Timeline], holds: fn(Frame) -> Bool) -> Bool {
+  has_dates = any heard in timelines { not heard.dated.frames.is_empty() }
+  every heard in timelines {
+    (every each in heard.dated.frames { holds(each) })
+      and (has_dates or every each in heard.dated.unset { holds(each) })
+  }
 }
 
 // The start of the interval that holds the second after `at`.

@@ -57,9 +57,21 @@ test "the window takes in every frame, unless its ends are given" {
   )
 
   (from, to, start, end) = ends
-  expect window_for(burst(), 60, from.map(at => midnight + at), to.map(at => midnight + at))
-    == Window { from: midnight + start, to: midnight + end, step: 60 }
+  expect window_for(
+    timeline.rebuild(burst()),
+    60,
+    from.map(at => midnight + at),
+    to.map(at => midnight + at),
+  ) == Window { from: midnight + start, to: midnight + end, step: 60 }
   expect window_for([], 60, none, none) is none
+}
+
+test "unset clocks only place the window if no frame has a date" {
+  unset = Gauge { number: 2, started_at: 100, now: 200 }.send()
+  expect window_for(timeline.rebuild([unset]), 60, none, none)
+    == Window { from: 60, to: 240, step: 60 }
+  expect window_for(timeline.rebuild(burst() + [unset]), 60, none, none)
+    == Window { from: midnight, to: midnight + 420, step: 60 }
 }
 
 table Step | seconds: Int {
@@ -88,8 +100,9 @@ fn plain_intervals(heard: Timeline, window: Window) -> List<Rainfall> {
 
 test "the rows leave out no time, and have each tip once" (events: List<Event>, step: Step) {
   (_, saved) = simulated.live_through(events)
-  window = window_for(saved, step.seconds, none, none) else return
-  heard = timeline.rebuild(saved)[0]
+  timelines = timeline.rebuild(saved)
+  window = window_for(timelines, step.seconds, none, none) else return
+  heard = timelines[0]
   expect intervals(heard, window) == plain_intervals(heard, window)
   expect rows(heard, window).sum(row => row.rainfall.tips)
     == heard.stretches.sum(each => each.tips())
@@ -119,13 +132,14 @@ fn End.time(self, saved: [Frame]) -> Int {
 }
 
 fn drawn_window(saved: [Frame], step: Step, ends: (End?, End?)) -> Window? {
+  timelines = timeline.rebuild(saved)
   from = ends.0.map(end => end.time(saved))
   to = ends.1.map(end => end.time(saved))
   if from is some(a) and to is some(b) {
-    return window_for(saved, step.seconds, min(a, b), max(max(a, b), min(a, b) + 1))
+    return window_for(timelines, step.seconds, min(a, b), max(max(a, b), min(a, b) + 1))
   }
 
-  window_for(saved, step.seconds, from, to)
+  window_for(timelines, step.seconds, from, to)
 }
 
 // Every stretch with untimed tips that reaches into the window, unless one interval holds it.
@@ -228,7 +242,7 @@ test "whenever a clock is set right or goes wrong, the rows keep to the true tim
   step: Step,
 ) {
   (gauge, saved) = simulated.live_through(events)
-  misdated = with_clock_errors(saved, errors, pick)
-  window = window_for(misdated, step.seconds, none, none) else return
-  expect_truth(rows(timeline.rebuild(misdated)[0], window), gauge, saved)
+  timelines = timeline.rebuild(with_clock_errors(saved, errors, pick))
+  window = window_for(timelines, step.seconds, none, none) else return
+  expect_truth(rows(timelines[0], window), gauge, saved)
 }

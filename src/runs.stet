@@ -11,7 +11,7 @@ data Span {
   frames: [Frame],
   from: Int,
   to: Int,
-  is_steady: Bool,  // These are all of the run's frames, and its clock had been set.
+  is_steady: Bool,  // These are all of the run's frames.
 }
 
 // The latest that a run began and the earliest that it ended, if any setting of its clock is right.
@@ -48,7 +48,7 @@ pub spec fn are_in_order(runs: [[Frame]]) -> Bool {
   }
 }
 
-// Returns one gauge's runs in order of time.
+// Returns the runs of one gauge's dated frames, in order of time.
 //
 // When frames disagree about the clock, there's no telling which is right, and the wrong one would
 // put dry weather at a time that nobody heard. So all of each run that's involved is left out.
@@ -91,26 +91,19 @@ fn spans_of(run: [Frame], edit contradictions: List<Contradiction>) -> List<Span
     }
 
     from = frames[0].started_at()
-    if from == 0 {
-      contradictions.push(contradiction(frames[0], :clock_unset))
-    } else if from < 0 or not spans.is_empty() {
-      contradictions.push(contradiction(frames[0], :clock_moved))
-    }
-
+    if not spans.is_empty() { contradictions.push(contradiction(frames[0], :clock_moved)) }
     to = Int(frames[frames.size - 1].sent_at)
-    is_steady = from > 0 and frames.size == run.size
+    is_steady = frames.size == run.size
     spans.push(Span { run: frames[0].run, frames, from, to, is_steady })
   }
 
   spans
 }
 
-// `spans` is in order of run number. A clock that hadn't been set says nothing about its run's
-// time.
+// `spans` is in order of run number.
 fn limits_of(spans: [Span]) -> List<Limits> {
   var found = List<Limits>()
   for span in spans {
-    if span.from <= 0 { continue }
     if edit found.last() is some(last) and last.run == span.run {
       last.began_by = max(last.began_by, span.from)
       last.lasted_to = min(last.lasted_to, span.to)

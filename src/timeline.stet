@@ -4,6 +4,7 @@ must only panic explicitly
 
 part proofs/timeline
 
+import ./dating { Dated }
 import ./frame { Frame }
 import ./proofs/chunks
 import ./runs
@@ -12,6 +13,7 @@ import ./stretch { Conflict, Contradiction, Stretch, contradiction }
 // Nothing is known about the time between one stretch and the next.
 pub type Timeline {
   pub readonly gauge: u16,
+  pub readonly dated: Dated,
   pub readonly stretches: List<Stretch>,
   pub readonly contradictions: List<Contradiction>,
 }
@@ -64,11 +66,11 @@ pub spec fn rests_on(each: Stretch, gauge: u16, frames: [Frame]) -> Bool {
 }
 
 // Returns a timeline for each gauge, in order of their numbers.
-pub fn rebuild(frames: [Frame]) -> List<Timeline> {
+pub fn rebuild(take frames: List<Frame>) -> List<Timeline> {
   // No stretch crosses a restart, mixes two gauges, is dated by a clock that moved, or denies a tip
   // that a frame of its run lists.
   claim every heard in result {
-    every each in heard.stretches { rests_on(each, heard.gauge, frames) }
+    every each in heard.stretches { rests_on(each, heard.gauge, heard.dated.frames) }
   }
 
   // A gauge that was heard has one timeline, so none is left out of a report or is in it twice.
@@ -91,11 +93,12 @@ pub proof fn arrival_is_ignored(a: [Frame], b: [Frame]) {
   same_members_sorted(distinct_in_order(a), distinct_in_order(b), (x, y) => x < y)
 }
 
-fn distinct_in_order(frames: [Frame]) -> List<Frame> {
+fn distinct_in_order(take frames: List<Frame>) -> List<Frame> {
   claim result.strictly_sorted((x, y) => x < y)
   claim every heard in result { frames.has(heard) }, every heard in frames { result.has(heard) }
 
-  var sorted = frames.sorted()
+  var sorted = frames
+  sorted.sort()
   prove every i in 1..sorted.size { sorted[i - 1] <= sorted[i] }
   sorted.dedup()
   proof rising_is_sorted(sorted)
@@ -105,7 +108,7 @@ fn distinct_in_order(frames: [Frame]) -> List<Frame> {
 fn timelines_of(sorted: [Frame]) -> List<Timeline> {
   proved require frame.are_sorted(sorted)
   claim every heard in result {
-    every each in heard.stretches { rests_on(each, heard.gauge, sorted) }
+    every each in heard.stretches { rests_on(each, heard.gauge, heard.dated.frames) }
   }
 
   claim every heard in sorted {
@@ -125,43 +128,40 @@ fn timelines_of(sorted: [Frame]) -> List<Timeline> {
   for i, frames in gauges {
     invariant timelines.size == i and every k in 0..i { timelines[k].gauge == gauges[k][0].gauge }
     invariant every heard in timelines {
-      every each in heard.stretches { rests_on(each, heard.gauge, sorted) }
+      every each in heard.stretches { rests_on(each, heard.gauge, heard.dated.frames) }
     }
 
-    next = timeline_of(frames[0].gauge, frames)
-    prove every each in next.stretches { rests_on(each, next.gauge, sorted) } by {
-      rests_on_more(each, next.gauge, frames, sorted)
-    }
-
-    timelines.push(next)
+    timelines.push(timeline_of(frames[0].gauge, frames))
   }
 
   timelines
 }
 
-fn timeline_of(gauge: u16, frames: [Frame]) -> Timeline {
-  proved require frame.are_sorted(frames), every heard in frames { heard.gauge == gauge }
-  claim result.gauge == gauge, every each in result.stretches { rests_on(each, gauge, frames) }
+fn timeline_of(gauge: u16, saved: [Frame]) -> Timeline {
+  proved require frame.are_sorted(saved), every heard in saved { heard.gauge == gauge }
+  claim result.gauge == gauge
+  claim every each in result.stretches { rests_on(each, gauge, result.dated.frames) }
 
   var stretches = List<Stretch>(), contradictions = List<Contradiction>()
-  believed = runs.believed(frames, edit contradictions)
+  dated = dating.date(saved, edit contradictions)
+  believed = runs.believed(dated.frames, edit contradictions)
   for i, run in believed {
     invariant every each in stretches {
       every j in i..believed.size { each.to <= believed[j][0].started_at() }
     }
 
-    invariant every each in stretches { rests_on(each, gauge, frames) }
+    invariant every each in stretches { rests_on(each, gauge, dated.frames) }
 
     kept = without_rivals(run, edit contradictions)
     joined = without_missing_tips(join_run(kept, edit contradictions), run, edit contradictions)
-    prove every each in joined { rests_on(each, gauge, frames) } by {
-      rests_on_run(each, kept, run, frames)
+    prove every each in joined { rests_on(each, gauge, dated.frames) } by {
+      rests_on_run(each, kept, run, dated.frames)
     }
 
     stretches.append(joined)
   }
 
-  Timeline { gauge, stretches, contradictions }
+  Timeline { gauge, dated, stretches, contradictions }
 }
 
 // Leaves out the frames that claim the same moment of a run, since there's no telling which is

@@ -168,12 +168,13 @@ test "a clock that is set forward or back isn't taken for a restart, and dates n
   expect outline(frames + restarted(2, 9000)) == outline(restarted(2, 9000))
 }
 
-test "a run that would have begun by the start of 1970 is left out" {
-  frames = steady_rain().map(heard => with_clock_moved(heard, -midnight - 1))
+const start_of_2010 = 1_262_304_000
+
+test "a run that would have begun before 2010 is left out" {
+  frames = restarted(1, each(-1, 0, 1, start_of_2010 - 1) - midnight)
   expect outline(frames).is_empty()
-  expect conflicts(frames) == [:clock_moved]
-  expect conflicts(frames.map(heard => with_clock_moved(heard, 1))) == [:clock_unset]
-  expect conflicts(frames.map(heard => with_clock_moved(heard, 2))).is_empty()
+  expect conflicts(frames) == [:clock_unset]
+  expect conflicts(restarted(1, start_of_2010 - midnight)).is_empty()
 }
 
 test "runs whose clocks pass the same time are both left out" {
@@ -205,8 +206,8 @@ test "a run is left out if any setting of another run's clock overlaps it" {
   expect conflicts(frames) == [:clock_moved, :overlaps]
 
   // The time between two settings isn't covered by either.
-  from_1970 = steady_rain() + restarted(2, -midnight)[..2] + restarted(2, 9000)[2..]
-  expect outline(from_1970) == outline(steady_rain())
+  from_before = steady_rain() + restarted(2, -9000)[..2] + restarted(2, 9000)[2..]
+  expect outline(from_before) == outline(steady_rain())
 }
 
 test "whatever the clock does, no more tips are counted than fell" (shifts: [i8; 4]) {

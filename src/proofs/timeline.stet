@@ -52,18 +52,7 @@ spec fn are_chained(links: [Link], run: [Frame]) -> Bool {
   }
 }
 
-// Other gauges' frames make no difference.
-proof fn rests_on_more(each: Stretch, gauge: u16, part: [Frame], whole: [Frame]) {
-  require rests_on(each, gauge, part)
-  require every heard in part { whole.has(heard) }
-  require every heard in whole {
-    if heard.gauge == gauge { part.has(heard) }
-  }
-
-  claim rests_on(each, gauge, whole)
-}
-
-// Nor do other runs', or the rivals that were left out.
+// Other runs' frames make no difference, and nor do the rivals that were left out.
 proof fn rests_on_run(each: Stretch, kept: [Frame], run: [Frame], frames: [Frame]) {
   require runs.keeps_time(run), runs.is_run_of(run, frames), are_unrivaled(kept, run)
   require is_in_run(each, kept), every other in run { allows_tips_of(each, other) }
