@@ -367,3 +367,103 @@ test "runs with no set clock are reported, and change no other run's rows" (
     expect other_rows.all(row => row.starts_with("8,") and row.ends_with("unknown,,,silence"))
   })
 }
+
+test "a storm is still measured after the clock is corrected by a second" with scenarios {
+  input = """
+    01000700016acc310f00000e100000120c
+    01000700016acc3f1f00001c20612c05e005e505ea05ef05f405f98b32
+    01000700016acc4d3000002a30612c13f013f513fa13ff1404140954db
+    """
+  with_tool(() => {
+    expect run_command("rain", input: input) == CommandResult {
+      stdout: rain_header
+        + "7,interval,2026-10-12T00:00:00Z,2026-10-12T01:00:00Z,dry,0,0.0,restart\n"
+        + "7,interval,2026-10-12T01:00:00Z,2026-10-12T02:00:00Z,measured,300,60.0,\n"
+        + "7,interval,2026-10-12T02:00:00Z,2026-10-12T03:00:00Z,dry,0,0.0,\n",
+    }
+  })
+}
+
+// The first frames of gauges 7, 8 and 9 are 300 seconds ahead, 300 behind and 301 ahead.
+test "a clock can be corrected by 300 seconds either way, and no more" with scenarios {
+  input = """
+    01000700016acc323c00000e1010010064cca1
+    01000700016acc3f2000001c2020020dac0e74c402
+    01000800016acc2fe400000e101001006415b4
+    01000800016acc3f2000001c2020020dac0e7431bc
+    01000900016acc323d00000e1010010064d6ac
+    01000900016acc3f2000001c2020020dac0e74215e
+    """
+  with_tool(() => {
+    expect run_command("rain --from 2026-10-12T00:00:00Z --to 2026-10-12T02:00:00Z", input: input)
+      == CommandResult {
+        exit_code: 1,
+        stdout: rain_header
+          + "7,interval,2026-10-12T00:00:00Z,2026-10-12T01:00:00Z,measured,1,0.2,restart\n"
+          + "7,interval,2026-10-12T01:00:00Z,2026-10-12T02:00:00Z,measured,1,0.2,\n"
+          + "8,interval,2026-10-12T00:00:00Z,2026-10-12T01:00:00Z,measured,1,0.2,restart\n"
+          + "8,interval,2026-10-12T01:00:00Z,2026-10-12T02:00:00Z,measured,1,0.2,\n"
+          + "9,interval,2026-10-12T00:00:00Z,2026-10-12T02:00:00Z,unknown,,,silence\n",
+        stderr: "wadi: gauge 9, run 1, frame of 2026-10-12T02:00:00Z: "
+          + "its clock doesn't fit its uptime, so its run is left out\n",
+      }
+  })
+}
+
+test "a restart that's dated a second before the last frame loses neither run" with scenarios {
+  input = """
+    01000700026acc3f2000000e1010010dd4bc56
+    01000700016acc311100000e10300300000d480dac9984
+    """
+  with_tool(() => {
+    expect run_command("rain", input: input) == CommandResult {
+      stdout: rain_header
+        + "7,interval,2026-10-12T00:00:00Z,2026-10-12T01:00:00Z,measured,3,0.6,restart\n"
+        + "7,interval,2026-10-12T01:00:00Z,2026-10-12T02:00:00Z,measured,1,0.2,restart\n",
+    }
+  })
+}
+
+// Runs 65535, 0 and 1. Run 0 moves back 200 seconds, so gauge 7's first run has to move back 300,
+// and gauge 8's would have to move back 301.
+test "each run makes way for the next, but by no more than 300 seconds" with scenarios {
+  input = """
+    010007ffff6acc323c00000e10100100c854ce
+    01000700006acc3fe800000e10200200c700c8f9d4
+    01000700016acc4d3000000e10300300c600c700c81d68
+    010008ffff6acc323d00000e10100100c8e03f
+    01000800006acc3fe800000e10200200c700c80c6a
+    01000800016acc4d3000000e10300300c600c700c8b749
+    """
+  with_tool(() => {
+    expect run_command("rain --from 2026-10-12T00:00:00Z --to 2026-10-12T03:00:00Z", input: input)
+      == CommandResult {
+        exit_code: 1,
+        stdout: rain_header
+          + "7,interval,2026-10-12T00:00:00Z,2026-10-12T01:00:00Z,measured,1,0.2,restart\n"
+          + "7,interval,2026-10-12T01:00:00Z,2026-10-12T02:00:00Z,measured,2,0.4,restart\n"
+          + "7,interval,2026-10-12T02:00:00Z,2026-10-12T03:00:00Z,measured,3,0.6,restart\n"
+          + "8,interval,2026-10-12T00:00:00Z,2026-10-12T02:00:00Z,unknown,,,silence\n"
+          + "8,interval,2026-10-12T02:00:00Z,2026-10-12T03:00:00Z,measured,3,0.6,restart\n",
+        stderr: "wadi: gauge 8, run 65535, frame of 2026-10-12T01:05:01Z: "
+          + "its clock overlaps another run, so its run is left out\n"
+          + "wadi: gauge 8, run 0, frame of 2026-10-12T02:00:00Z: "
+          + "its clock overlaps another run, so its run is left out\n",
+      }
+  })
+}
+
+test "frames from before the clock was set are dated by the rest of their run" with scenarios {
+  input = """
+    01000700016acc3f2000001c2060120a140a500a8c0ac80b040b409a42
+    0100070001386d519000000e10600a099c09d80a140a500a8c0ac826e5
+    0100070001386d519000000e10600a099c09d80a140a500a8c0ac826e5
+    """
+  with_tool(() => {
+    expect run_command("rain", input: input) == CommandResult {
+      stdout: rain_header
+        + "7,interval,2026-10-12T00:00:00Z,2026-10-12T01:00:00Z,measured,10,2.0,restart\n"
+        + "7,interval,2026-10-12T01:00:00Z,2026-10-12T02:00:00Z,measured,8,1.6,\n",
+    }
+  })
+}
