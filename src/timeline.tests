@@ -400,3 +400,55 @@ test "a misdated run is only believed if it keeps its place among those with rig
     }
   }
 }
+
+// No two of these set clocks are more than 300 seconds apart.
+table SmallError | seconds: Int {
+  right          | 0
+  second_slow    | -1
+  second_fast    | 1
+  slowest        | -150
+  fastest        | 150
+}
+
+// A stretch in seconds since its run began, so without its date.
+fn undated(timeline: Timeline, each: Stretch) -> Piece {
+  first = timeline.stretches.first_where(other => other.run == each.run) else panic("it's there")
+  start = Int(first.from)
+  Stretch { run, starts_run, untimed_tips, may_hide_wrap, .. } = each
+  tip_times = each.tip_times.map(at => at - start)
+  Piece {
+    run,
+    from: each.from - start,
+    to: each.to - start,
+    starts_run,
+    tip_times,
+    untimed_tips,
+    may_hide_wrap,
+  }
+}
+
+test "clocks that are a little out, or are set late, lose no rain and create none" (
+  events: List<Event>,
+  errors: List<SmallError>,
+  unset_picks: List<u8>,
+) {
+  (_, saved) = simulated.live_through(events)
+  if saved.is_empty() or errors.is_empty() { return }
+
+  var frames =
+    List.filled_by(saved.size, i => with_clock_moved(saved[i], errors[i % errors.size].seconds))
+  for pick in unset_picks {
+    i = Int(pick) % frames.size
+    run = frames[i].run
+    if frames.count(heard => heard.run == run and heard.started_at() > 0) > 1 {
+      frames[i].sent_at = frames[i].uptime
+    }
+  }
+
+  found = rebuild(frames)[0]
+  truth = rebuild(saved)[0]
+  expect found.contradictions.is_empty()
+  expect found.stretches.map(each => undated(found, each))
+    == truth.stretches.map(each => undated(truth, each))
+  for i, each in found.stretches { expect (Int(each.to) - truth.stretches[i].to).abs() <= 150 }
+}
