@@ -19,8 +19,9 @@ fn expect_agreement(bytes: [u8]) {
   _ = decode(bytes) catch rejection { expect rejection is :damaged(_) }
 }
 
-test "the new decoder reads what the old encoder writes" (sent: Frame) {
-  Frame { gauge, run, sent_at, uptime, total, ages } = sent
+test "the new decoder reads what the old encoder writes" (drawn: Frame, sent_at: u32) {
+  sent = Frame { ..drawn, sent_at }
+  Frame { gauge, run, uptime, total, ages, .. } = sent
   fields = Fields { gauge, run, sent_at, uptime, total: u16(total), ages }
   bytes = OldCodec.encode(fields) catch :bad_fields { return }
   expect decode(bytes) == sent

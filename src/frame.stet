@@ -15,6 +15,9 @@ const ccitt = crc.HighCrc.of(0x1021, 16)
 
 pub type Total = Int where 0 <= it < counter_turn
 
+// Seconds since 1970. A clock has 32 bits, but a frame can be dated at a clock plus an uptime.
+pub type Time = Int where 0 <= it < 1 << 33
+
 // Seconds since each of the last few tips, newest first.
 pub type Ages = List<u16> where it.size <= max_ages and is_rising(it)
 
@@ -24,7 +27,7 @@ pub data Frame {
   gauge: u16,
   run: u16,  // This goes up at each restart.
   uptime: u32,
-  sent_at: u32,  // The gauge's clock, in seconds since 1970.
+  sent_at: Time,  // The gauge's clock, until the frame is dated.
   total: Total,
   ages: Ages,
 }
@@ -50,11 +53,11 @@ fn is_rising(ages: [u16]) -> Bool {
 pub fn Frame.started_at(self) -> Int {
   claim result + @uptime == @sent_at
 
-  Int(@sent_at) - Int(@uptime)
+  @sent_at - Int(@uptime)
 }
 
 // When each tip that this frame lists fell, by the gauge's clock.
-pub fn Frame.tip_times(self) -> List<Int> { @ages.map(age => Int(@sent_at) - age) }
+pub fn Frame.tip_times(self) -> List<Int> { @ages.map(age => @sent_at - age) }
 
 // Refuses a frame for the same reasons as the old decoder, in the same order.
 pub fn decode(bytes: [u8]) -> Frame {

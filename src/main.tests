@@ -57,7 +57,14 @@ fn saved(frames: [Frame]) -> Text {
   frames
     .map(heard => {
       Frame { gauge, run, sent_at, uptime, total, ages } = heard
-      codec.hex(OldCodec.encode(Fields { gauge, run, sent_at, uptime, total: u16(total), ages }))
+      codec.hex(OldCodec.encode(Fields {
+        gauge,
+        run,
+        sent_at: u32(sent_at),
+        uptime,
+        total: u16(total),
+        ages,
+      }))
     })
     .join("\n")
 }

@@ -22,13 +22,13 @@ fn PlainTimeline.complain(edit self, heard: Frame, conflict: Conflict) {
   @complaints.push(Complaint { run: heard.run, sent_at: heard.sent_at, conflict })
 }
 
-fn began(heard: Frame) -> Int { Int(heard.sent_at) - Int(heard.uptime) }
+fn began(heard: Frame) -> Int { heard.sent_at - Int(heard.uptime) }
 
-fn listed(heard: Frame) -> List<Int> { heard.ages.map(age => Int(heard.sent_at) - age) }
+fn listed(heard: Frame) -> List<Int> { heard.ages.map(age => heard.sent_at - age) }
 
 // Tips that a frame doesn't list have to be older than the sixth, or too old for 16 bits.
 fn last_unlisted(heard: Frame) -> Int {
-  if heard.ages.size == 6 { listed(heard)[5] - 1 } else { Int(heard.sent_at) - 65_536 }
+  if heard.ages.size == 6 { listed(heard)[5] - 1 } else { heard.sent_at - 65_536 }
 }
 
 fn confirms(heard: Frame, piece: Piece) -> Bool {
@@ -37,7 +37,7 @@ fn confirms(heard: Frame, piece: Piece) -> Bool {
 }
 
 fn join(earlier: Frame, later: Frame) -> Piece {
-  now = Int(later.sent_at)
+  now = later.sent_at
   tip_times = listed(later).filter(at => at > earlier.sent_at)
   known = (tip_times + listed(earlier)).filter(at => now - at < 65_536)
   if listed(later) != known.first_items(6) { fail Conflict.history_differs }
@@ -76,7 +76,7 @@ fn PlainTimeline.add_run(edit self, run: [Frame]) {
   }
 
   if steps.all(heard => heard.uptime > 0) {
-    steps.insert(0, Frame { ..run[0], sent_at: u32(began(run[0])), uptime: 0, total: 0, ages: [] })
+    steps.insert(0, Frame { ..run[0], sent_at: began(run[0]), uptime: 0, total: 0, ages: [] })
   }
 
   for i in 1..steps.size {

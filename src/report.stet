@@ -49,7 +49,7 @@ pub fn window_for(timelines: [Timeline], step: Int, from: Int?, to: Int?) -> Win
   }
 
   end = to else {
-    latest = try gauges.flat_map(frames => frames.map(heard => Int(heard.sent_at))).max()
+    latest = try gauges.flat_map(frames => frames.map(heard => heard.sent_at)).max()
     start + max((latest - start).ceil_div(step), 1) * step
   }
 

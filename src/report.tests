@@ -124,8 +124,8 @@ table Offset  | seconds: Int {
 fn End.time(self, saved: [Frame]) -> Int {
   var times: List<Int> = [midnight]
   for heard in saved {
-    times.extend([heard.started_at(), Int(heard.sent_at)])
-    times.append(heard.ages.map(age => Int(heard.sent_at) - age))
+    times.extend([heard.started_at(), heard.sent_at])
+    times.append(heard.ages.map(age => heard.sent_at - age))
   }
 
   times[Int(@pick) % times.size] + @offset.seconds
@@ -231,7 +231,7 @@ fn with_clock_errors(saved: [Frame], errors: [ClockError], pick: u8) -> List<Fra
     heard = saved[i]
     run = saved.filter(other => other.run == heard.run)
     if errors.is_empty() or heard == run[Int(pick) % run.size] { return heard }
-    Frame { ..heard, sent_at: u32(heard.sent_at + errors[i % errors.size].seconds) }
+    Frame { ..heard, sent_at: heard.sent_at + errors[i % errors.size].seconds }
   })
 }
 

@@ -92,7 +92,7 @@ fn spans_of(run: [Frame], edit contradictions: List<Contradiction>) -> List<Span
 
     from = frames[0].started_at()
     if not spans.is_empty() { contradictions.push(contradiction(frames[0], :clock_moved)) }
-    to = Int(frames[frames.size - 1].sent_at)
+    to = frames[frames.size - 1].sent_at
     is_steady = frames.size == run.size
     spans.push(Span { run: frames[0].run, frames, from, to, is_steady })
   }

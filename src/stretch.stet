@@ -1,13 +1,13 @@
 // What two neighboring frames of one run say about the time between them.
 must only panic explicitly
 
-import ./frame { Frame, counter_turn, max_age, max_ages }
+import ./frame { Frame, Time, counter_turn, max_age, max_ages }
 
 // The seconds after `from`, up to and including `to`, by the gauge's clock.
 pub type Stretch {
   pub readonly run: u16,
-  pub readonly from: u32,
-  pub readonly to: u32,
+  pub readonly from: Time,
+  pub readonly to: Time,
   pub readonly starts_run: Bool,
   pub readonly tip_times: TipTimes,        // The tips that the later frame lists, newest first.
   pub readonly untimed_tips: frame.Total,  // Those known only from the total.
@@ -39,7 +39,7 @@ pub table Conflict | message: Str {
 }
 
 // The time leading up to this frame is left unknown, or all of its run if the clock is at fault.
-pub data Contradiction { run: u16, sent_at: u32, conflict: Conflict }
+pub data Contradiction { run: u16, sent_at: Time, conflict: Conflict }
 
 pub fn contradiction(heard: Frame, conflict: Conflict) -> Contradiction {
   Contradiction { run: heard.run, sent_at: heard.sent_at, conflict }
@@ -56,7 +56,7 @@ pub fn Stretch.tips(self) -> Int { @tip_times.size + @untimed_tips }
 
 // Whether a frame's history covers all of this stretch, and lists the same tips in it.
 pub fn Stretch.is_confirmed_by(self, heard: Frame) -> Bool {
-  heard.sent_at - oldest_known_age(heard) <= Int(@from) + 1
+  heard.sent_at - oldest_known_age(heard) <= @from + 1
     and @to <= heard.sent_at
     and heard.tip_times().filter(at => @from < at <= @to) == @tip_times
 }
@@ -102,7 +102,7 @@ pub fn since_start(first: Frame) -> Stretch {
     }
   }
 
-  started_at = u32.of(first.started_at()) else fail Conflict.clock_moved
+  started_at = Time.of(first.started_at()) else fail Conflict.clock_moved
   between(Frame { ..first, sent_at: started_at, uptime: 0, total: 0, ages: no_ages }, first)
 }
 
@@ -152,7 +152,7 @@ pub fn between(earlier: Frame, later: Frame) -> Stretch {
     from: earlier.sent_at,
     to: later.sent_at,
     starts_run: earlier.uptime == 0,
-    tip_times: new_ages.map(age => Int(later.sent_at) - age),
+    tip_times: new_ages.map(age => later.sent_at - age),
     untimed_tips,
     may_hide_wrap: untimed_tips + counter_turn <= room,
   }
@@ -164,13 +164,13 @@ fn still_listed(earlier: Frame, seconds: u32, places: Size) -> List<u16> {
 }
 
 // How many of the last `seconds` are further back than the frame's history reaches.
-fn unlisted_seconds(heard: Frame, seconds: u32) -> Int {
+fn unlisted_seconds(heard: Frame, seconds: Time) -> Int {
   // A second is unlisted if its age is too large to send, or if six newer tips fill the frame.
   claim every age in 0..seconds {
     (age >= seconds - result) == (age > 65_535 or (heard.ages.size == 6 and age > heard.ages[5]))
   }
 
-  max(Int(seconds) - 1 - oldest_known_age(heard), 0)
+  max(seconds - 1 - oldest_known_age(heard), 0)
 }
 
 // A frame lists every tip up to this age.

@@ -9,8 +9,8 @@ test "a tip that both frames list is counted once" {
   expect gauge.send().ages == [5, 105, 115]
   expect between(earlier, gauge.send()) == Stretch {
     run: 1,
-    from: u32(midnight + 20),
-    to: u32(midnight + 125),
+    from: midnight + 20,
+    to: midnight + 125,
     starts_run: false,
     tip_times: [midnight + 120],
     untimed_tips: 0,

@@ -29,7 +29,7 @@ fn heavy_rain() -> List<Frame> {
 }
 
 fn with_clock_moved(heard: Frame, seconds: Int) -> Frame {
-  Frame { ..heard, sent_at: u32(heard.sent_at + seconds) }
+  Frame { ..heard, sent_at: heard.sent_at + seconds }
 }
 
 test "repeated, late and lost frames give each tip once" {
@@ -227,7 +227,7 @@ test "a timeline tells the truth, and covers each run up to its last frame" (eve
 
     for heard in saved {
       so_far = timeline.stretches.filter(each => each.run == heard.run and each.to <= heard.sent_at)
-      expect so_far.sum(each => Int(each.to - each.from)) == heard.uptime
+      expect so_far.sum(each => each.to - each.from) == heard.uptime
     }
   }
 }
@@ -314,7 +314,7 @@ test "whatever is wrong with the frames, no timeline denies a tip that one of th
     for timeline in rebuild(frames) {
       listed = frames
         .filter(heard => heard.gauge == timeline.gauge)
-        .flat_map(heard => heard.ages.map(age => Int(heard.sent_at) - age))
+        .flat_map(heard => heard.ages.map(age => heard.sent_at - age))
       for each in timeline.stretches {
         expect Set.of(listed.filter(at => each.from < at <= each.to)).size <= each.tips()
       }
@@ -361,12 +361,12 @@ fn expect_plain(timeline: Timeline, frames: [Frame]) {
 // What a gauge's clock is like for all of a run.
 type RunClock = right | never_set | slow(Pause) | fast(Pause)
 
-fn RunClock.reading(self, heard: Frame) -> u32 {
+fn RunClock.reading(self, heard: Frame) -> frame.Time {
   match self {
     :right => heard.sent_at
     :never_set => heard.uptime
-    :slow(error) => u32(heard.sent_at - error.seconds)
-    :fast(error) => u32(heard.sent_at + error.seconds)
+    :slow(error) => heard.sent_at - error.seconds
+    :fast(error) => heard.sent_at + error.seconds
   }
 }
 
@@ -413,7 +413,7 @@ table SmallError | seconds: Int {
 // A stretch in seconds since its run began, so without its date.
 fn undated(timeline: Timeline, each: Stretch) -> Piece {
   first = timeline.stretches.first_where(other => other.run == each.run) else panic("it's there")
-  start = Int(first.from)
+  start = first.from
   Stretch { run, starts_run, untimed_tips, may_hide_wrap, .. } = each
   tip_times = each.tip_times.map(at => at - start)
   Piece {
@@ -450,5 +450,5 @@ test "clocks that are a little out, or are set late, lose no rain and create non
   expect found.contradictions.is_empty()
   expect found.stretches.map(each => undated(found, each))
     == truth.stretches.map(each => undated(truth, each))
-  for i, each in found.stretches { expect (Int(each.to) - truth.stretches[i].to).abs() <= 150 }
+  for i, each in found.stretches { expect (each.to - truth.stretches[i].to).abs() <= 150 }
 }
