@@ -4,11 +4,6 @@
 The brief gives no frame layout and no real frames, so these are our decisions. Check them against a
 real gauge before relying on the report.
 
-- **Should a small correction of the clock cost a whole run?** It does, even one of a second, and the
-  run's rain goes with it. The frames don't say whether the clock was set right or went wrong, and
-  believing the wrong side reports an outage as dry. If real gauges are often corrected, we need to
-  be told how much error is harmless, or that the latest setting is always right. Until then, to get
-  such a run's rain, give the command only the frames whose clock you trust.
 - **Can the bucket tip just after a frame is sent, in the same second?** We assume not. If it can, the
   next frame's history doesn't fit, and the time on both sides of the first frame is unknown. That
   would happen often in heavy rain, and the rule for joining frames would have to allow for it.
@@ -35,6 +30,9 @@ real gauge before relying on the report.
 4. A restart never creates rain.
 5. A wrap of the counter loses no rain, and an amount that could be too low is marked.
 6. No frame is used unless the old decoder reads the same fields from it.
+7. Dating changes no frame's tips, and moves no set clock by more than 300 seconds, whatever the order
+   of the frames and however often they're repeated.
+8. If a gauge's clocks are all set and all agree, dating changes nothing.
 
 ## Other rules
 - A row covers the time after its `from`, up to and including its `to`. Times are printed in UTC.
@@ -51,8 +49,16 @@ real gauge before relying on the report.
 - A frame says that its run began at its clock less its uptime, and lasted until it was sent. Its clock
   is *unset* if that beginning is before 2010, and then has no say in any date, overlap or order of runs.
 - A run with no set clock is silence, and is reported once. Its gauge still has rows.
-- All of a run is silence if its frames give different beginnings, or if its time overlaps what any
-  frame of another run says.
+- A run begins when its set frame with the greatest uptime says, or on a tie, the later clock. All of
+  its frames, unset ones too, are dated at that beginning plus their uptime, even past 2106.
+- Then, from the newest run so dated to the oldest, one that ends after the next begins is moved back,
+  whole, to end just then. Its clocks are still set if that takes it into 2009.
+- Neither step is taken if it would leave a set clock of that run more than 300 seconds out. A run that
+  the first step can't date keeps its clocks as they were sent, and the second passes over it.
+- Dating gives no message. The other rules, and the times in messages, go by the frames as they're
+  dated, so two that differed only in their clocks become repeats.
+- All of a run is silence if its frames still give different beginnings, or if its time overlaps what
+  any frame of another run says.
 - All of a run is also silence if it's dated before a run with an earlier number, or after one with a
   later number. If that other run's clock moved, each of its settings has to say so.
 - Run numbers wrap, so a gauge's first run is the one after the longest series of numbers not heard
@@ -65,4 +71,5 @@ real gauge before relying on the report.
   new number, or run numbers that carry on from the old one's.
 - Contradictions are reported, and give exit code 1, even if they're outside the period.
 - `restart` is only noted if the stretch that begins the run is kept. Otherwise there's just `silence`.
-- `decode` lists frames as they were saved, with their repeats, and doesn't look for contradictions.
+- `decode` lists frames as they were saved, with their own clocks and their repeats, and doesn't
+  look for contradictions.

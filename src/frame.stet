@@ -1,6 +1,8 @@
 // A gauge's radio frame, and the new decoder. legacy/gauge_frame.h describes the layout.
 must only panic explicitly
 
+part proofs/frame
+
 import crc
 import ./old_codec { Refusal }
 
@@ -43,6 +45,18 @@ pub spec fn are_sorted(frames: [Frame]) -> Bool {
 spec fn is_sent_by(a: Frame, b: Frame) -> Bool {
   a.gauge < b.gauge
     or (a.gauge == b.gauge and (a.run < b.run or (a.run == b.run and a.uptime <= b.uptime)))
+}
+
+pub fn distinct_in_order(take frames: List<Frame>) -> List<Frame> {
+  claim result.strictly_sorted((x, y) => x < y)
+  claim every heard in result { frames.has(heard) }, every heard in frames { result.has(heard) }
+
+  var sorted = frames
+  sorted.sort()
+  prove every i in 1..sorted.size { sorted[i - 1] <= sorted[i] }
+  sorted.dedup()
+  proof rising_is_sorted(sorted)
+  sorted
 }
 
 fn is_rising(ages: [u16]) -> Bool {

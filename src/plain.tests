@@ -16,7 +16,11 @@ pub data Piece {
 // A frame's run and clock, and what's wrong with it.
 pub data Complaint { run: u16, sent_at: Int, conflict: Conflict }
 
-pub data PlainTimeline { pieces: List<Piece> = [], complaints: List<Complaint> = [] }
+pub data PlainTimeline {
+  frames: List<Frame>,
+  pieces: List<Piece> = [],
+  complaints: List<Complaint> = [],
+}
 
 fn PlainTimeline.complain(edit self, heard: Frame, conflict: Conflict) {
   @complaints.push(Complaint { run: heard.run, sent_at: heard.sent_at, conflict })
@@ -97,11 +101,14 @@ fn PlainTimeline.add_run(edit self, run: [Frame]) {
   }
 }
 
+// No test's runs are half of the run numbers apart.
+fn is_earlier(run: u16, other: u16) -> Bool { 0 < (Int(other) - run).floor_mod(65_536) < 32_768 }
+
 // Whether each setting of another run's clock puts it on the wrong side of the run that ends with
-// `last`. No test's runs are half of the run numbers apart.
+// `last`.
 fn is_out_of_order(last: Frame, other: [Frame]) -> Bool {
   ends = other.chunks_by(began).map(setting => copy setting[setting.size - 1])
-  is_other_earlier = (Int(last.run) - other[0].run).floor_mod(65_536) < 32_768
+  is_other_earlier = is_earlier(other[0].run, last.run)
   ends.all(end => {
     if is_other_earlier { began(last) < end.sent_at } else { began(end) < last.sent_at }
   })
@@ -109,10 +116,44 @@ fn is_out_of_order(last: Frame, other: [Frame]) -> Bool {
 
 fn is_set(heard: Frame) -> Bool { began(heard) >= 1_262_304_000 }
 
+// A frame as it was sent, and the date that it has so far.
+data Entry { sent: Frame, at: Int }
+
+fn is_allowed(entries: [Entry]) -> Bool {
+  entries.all(entry => not is_set(entry.sent) or -300 <= entry.at - entry.sent.sent_at <= 300)
+}
+
+// One gauge's frames as they're dated, without those that remain unset.
+fn dated(sent: [Frame]) -> List<Frame> {
+  var found = List<Frame>(), dated_runs = List<List<Entry>>()
+  for number in Set.of(sent.map(heard => heard.run)) {
+    run = sent.filter(heard => heard.run == number)
+    set = run.filter(is_set)
+    newest = set.max_by(heard => (heard.uptime, heard.sent_at)) else continue
+    entries = run.map(heard => Entry { sent: heard, at: began(newest) + heard.uptime })
+    if is_allowed(entries) { dated_runs.push(entries) } else { found.extend(set) }
+  }
+
+  dated_runs.sort_with((a, b) => is_earlier(b[0].sent.run, a[0].sent.run))
+  for i in 1..dated_runs.size {
+    next = dated_runs[i - 1][0]
+    end = dated_runs[i].map(entry => entry.at).max() else panic("a run has frames")
+    excess = end - (next.at - next.sent.uptime)
+    moved = dated_runs[i].map(entry => Entry { ..entry, at: entry.at - excess })
+    if excess > 0 and is_allowed(moved) { dated_runs[i] = moved }
+  }
+
+  for entries in dated_runs {
+    for entry in entries { found.push(Frame { ..entry.sent, sent_at: entry.at }) }
+  }
+
+  Set.of(found).keys().sorted()
+}
+
 pub fn timeline_of(gauge: u16, saved: [Frame]) -> PlainTimeline {
   sent = Set.of(saved.filter(heard => heard.gauge == gauge)).keys().sorted()
-  frames = sent.filter(is_set)
-  var found = PlainTimeline {}
+  frames = dated(sent)
+  var found = PlainTimeline { frames }
   for number in Set.of(sent.map(heard => heard.run)) {
     run = frames.filter(heard => heard.run == number)
     others = frames.filter(heard => heard.run != number)

@@ -226,12 +226,16 @@ table ClockError | seconds: Int {
 }
 
 // One frame of each run keeps the true time, since a clock that's always wrong can't be noticed.
+// Nor is the clock a little out from then on, since that setting would be believed.
 fn with_clock_errors(saved: [Frame], errors: [ClockError], pick: u8) -> List<Frame> {
   List.filled_by(saved.size, i => {
     heard = saved[i]
     run = saved.filter(other => other.run == heard.run)
-    if errors.is_empty() or heard == run[Int(pick) % run.size] { return heard }
-    Frame { ..heard, sent_at: heard.sent_at + errors[i % errors.size].seconds }
+    right = run[Int(pick) % run.size]
+    if errors.is_empty() or heard == right { return heard }
+    error = errors[i % errors.size].seconds
+    if heard.uptime >= right.uptime and error.abs() <= 300 { return heard }
+    Frame { ..heard, sent_at: heard.sent_at + error }
   })
 }
 

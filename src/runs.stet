@@ -50,8 +50,9 @@ pub spec fn are_in_order(runs: [[Frame]]) -> Bool {
 
 // Returns the runs of one gauge's dated frames, in order of time.
 //
-// When frames disagree about the clock, there's no telling which is right, and the wrong one would
-// put dry weather at a time that nobody heard. So all of each run that's involved is left out.
+// When frames still disagree about the clock, there's no telling which is right, and the wrong one
+// would put dry weather at a time that nobody heard. So all of each run that's involved is left
+// out.
 pub fn believed(frames: [Frame], edit contradictions: List<Contradiction>) -> List<[Frame]> {
   proved require frame.are_sorted(frames), every heard in frames { heard.gauge == frames[0].gauge }
   claim are_in_order(result), every run in result { is_run_of(run, frames) }
@@ -116,18 +117,23 @@ fn limits_of(spans: [Span]) -> List<Limits> {
 }
 
 // The run number wraps, so the first run is taken to be the one after the most numbers not heard.
-fn in_restart_order(by_number: [Limits]) -> List<Limits> {
-  var before = (by_number.last() else return []).run
+pub fn first_number(sorted: [u16]) -> u16 {
+  var before = sorted.last() else return 0
   var first: u16 = 0, widest: u16 = 0
-  for each in by_number {
-    if each.run -% before > widest {
-      first = each.run
-      widest = each.run -% before
+  for number in sorted {
+    if number -% before > widest {
+      first = number
+      widest = number -% before
     }
 
-    before = each.run
+    before = number
   }
 
+  first
+}
+
+fn in_restart_order(by_number: [Limits]) -> List<Limits> {
+  first = first_number(by_number.map(each => each.run))
   by_number.sorted_by(each => each.run -% first)
 }
 

@@ -82,7 +82,7 @@ pub fn rebuild(take frames: List<Frame>) -> List<Timeline> {
     every i in 0..j { result[i].gauge < result[j].gauge }
   }
 
-  timelines_of(distinct_in_order(frames))
+  timelines_of(frame.distinct_in_order(frames))
 }
 
 // The order in which frames arrive, and how often each does, change nothing.
@@ -90,19 +90,7 @@ pub proof fn arrival_is_ignored(a: [Frame], b: [Frame]) {
   require every heard in a { b.has(heard) }, every heard in b { a.has(heard) }
   claim rebuild(a) == rebuild(b)
 
-  same_members_sorted(distinct_in_order(a), distinct_in_order(b), (x, y) => x < y)
-}
-
-fn distinct_in_order(take frames: List<Frame>) -> List<Frame> {
-  claim result.strictly_sorted((x, y) => x < y)
-  claim every heard in result { frames.has(heard) }, every heard in frames { result.has(heard) }
-
-  var sorted = frames
-  sorted.sort()
-  prove every i in 1..sorted.size { sorted[i - 1] <= sorted[i] }
-  sorted.dedup()
-  proof rising_is_sorted(sorted)
-  sorted
+  same_members_sorted(frame.distinct_in_order(a), frame.distinct_in_order(b), (x, y) => x < y)
 }
 
 fn timelines_of(sorted: [Frame]) -> List<Timeline> {

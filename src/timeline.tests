@@ -157,8 +157,8 @@ fn restarted(run: u16, seconds: Int) -> List<Frame> {
   steady_rain().map(heard => Frame { ..with_clock_moved(heard, seconds), run })
 }
 
-test "a clock that is set forward or back isn't taken for a restart, and dates none of its run" {
-  seconds = each(5000, 1, -1, -150)
+test "a clock that is set far forward or back isn't taken for a restart, and dates none of its run" {
+  seconds = each(5000, 301, -301, -5000)
   sent = steady_rain()
   frames = sent[..2] + sent[2..].map(heard => with_clock_moved(heard, seconds))
   expect outline(frames).is_empty()
@@ -166,6 +166,14 @@ test "a clock that is set forward or back isn't taken for a restart, and dates n
 
   // The gauge's other runs are still believed.
   expect outline(frames + restarted(2, 9000)) == outline(restarted(2, 9000))
+}
+
+test "a clock that is set a little forward or back dates all of its run" {
+  seconds = each(300, 1, -1, -150, -300)
+  sent = steady_rain()
+  frames = sent[..2] + sent[2..].map(heard => with_clock_moved(heard, seconds))
+  expect outline(frames) == outline(restarted(1, seconds))
+  expect conflicts(frames).is_empty()
 }
 
 const start_of_2010 = 1_262_304_000
@@ -177,8 +185,15 @@ test "a run that would have begun before 2010 is left out" {
   expect conflicts(restarted(1, start_of_2010 - midnight)).is_empty()
 }
 
-test "runs whose clocks pass the same time are both left out" {
-  frames = steady_rain() + restarted(2, each(-399, 0, 150, 399))
+test "a run that ends a little after the next begins is moved back" {
+  seconds = each(100, 150, 399)
+  frames = steady_rain() + restarted(2, seconds)
+  expect outline(frames) == outline(restarted(1, seconds - 400) + restarted(2, seconds))
+  expect outline(frames).size == 8
+}
+
+test "runs whose clocks overlap by more than is harmless are both left out" {
+  frames = steady_rain() + restarted(2, each(-399, 0, 99))
   expect outline(frames).is_empty()
   expect conflicts(frames) == [:overlaps, :overlaps]
   expect outline(steady_rain() + restarted(2, 400)).size == 8
@@ -240,12 +255,15 @@ type Fault =
   | oldest_age_lost
   | tip_added(ago: Pause)
   | clock(Shift)
+  | clock_unset
   | next_run
   | other_gauge
 
 table Shift      | seconds: Int {
   second_back    | -1
   second_forward | 1
+  limit_back     | -300
+  limit_forward  | 300
   day_back       | -86_400
   day_forward    | 86_400
 }
@@ -266,6 +284,7 @@ fn with_fault(heard: Frame, fault: Fault) -> Frame {
     :oldest_age_lost => Frame { ..heard, ages: heard.ages.first_items(max(heard.ages.size - 1, 0)) }
     :tip_added(ago) => with_tip_added(heard, ago.seconds)
     :clock(shift) => with_clock_moved(heard, shift.seconds)
+    :clock_unset => Frame { ..heard, sent_at: 946_684_800 + heard.uptime }
     :next_run => Frame { ..heard, run: heard.run + 1 }
     :other_gauge => Frame { ..heard, gauge: heard.gauge + 1 }
   }
@@ -312,9 +331,7 @@ test "whatever is wrong with the frames, no timeline denies a tip that one of th
   for tampering in tamperings {
     tamper(edit frames, tampering)
     for timeline in rebuild(frames) {
-      listed = frames
-        .filter(heard => heard.gauge == timeline.gauge)
-        .flat_map(heard => heard.ages.map(age => heard.sent_at - age))
+      listed = timeline.dated.frames.flat_map(heard => heard.ages.map(age => heard.sent_at - age))
       for each in timeline.stretches {
         expect Set.of(listed.filter(at => each.from < at <= each.to)).size <= each.tips()
       }
@@ -345,6 +362,7 @@ test "once a run's one faulty frame is noticed, what's left tells the truth" (
 
 fn expect_plain(timeline: Timeline, frames: [Frame]) {
   expected = plain.timeline_of(timeline.gauge, frames)
+  expect timeline.dated.frames == expected.frames
   expect expected.pieces == timeline.stretches.map(each => {
     Stretch { run, from, to, starts_run, tip_times, untimed_tips, may_hide_wrap } = each
     Piece { run, from, to, starts_run, tip_times, untimed_tips, may_hide_wrap }
@@ -394,8 +412,11 @@ test "a misdated run is only believed if it keeps its place among those with rig
       expect life[place].clock is not :never_set
       for i, last in lasts {
         if life[i].clock is not :right { continue }
-        if i < place { expect last.sent_at <= each.from }
-        if i > place { expect each.to <= last.started_at() }
+        dated =
+          timeline.dated.frames.first_where(heard => heard.run == last.run) else panic("it's set")
+        expect last.sent_at - 300 <= dated.sent_at <= last.sent_at
+        if i < place { expect dated.sent_at <= each.from }
+        if i > place { expect each.to <= dated.started_at() }
       }
     }
   }
