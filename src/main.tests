@@ -474,3 +474,24 @@ test "frames from before the clock was set are dated by the rest of their run" w
     }
   })
 }
+
+test "the default period goes by the dates, even past the last that a clock can show"
+    with scenarios {
+  last = Gauge { started_at: (1 << 32) - 1696, now: (1 << 32) - 1 }.send()
+  input = saved([last, Frame { ..last, uptime: 3600, sent_at: 1904 }])
+  with_tool(() => {
+    expect run_command("rain", input: input) == CommandResult {
+      stdout: rain_header
+        + "7,interval,2106-02-07T06:00:00Z,2106-02-07T07:00:00Z,dry,0,0.0,restart\n",
+    }
+  })
+}
+
+test "decode shows each clock as it was sent" with scenarios {
+  input = saved([Gauge { started_at: 0, now: 60 }.send(), dry_hour(1, 0)])
+  with_tool(() => {
+    expect run_command("decode", input: input) == CommandResult {
+      stdout: "{decode_header}7,1,1970-01-01T00:01:00Z,60,0,\n7,1,2026-10-12T01:00:00Z,3600,0,\n",
+    }
+  })
+}

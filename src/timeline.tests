@@ -185,6 +185,11 @@ test "a run that would have begun before 2010 is left out" {
   expect conflicts(restarted(1, start_of_2010 - midnight)).is_empty()
 }
 
+test "a run that's moved back into 2009 is kept" {
+  start = start_of_2010 - midnight
+  expect outline(restarted(1, start) + restarted(2, start + 399))[0] == (start - 1, start + 99, 2)
+}
+
 test "a run that ends a little after the next begins is moved back" {
   seconds = each(100, 150, 399)
   frames = steady_rain() + restarted(2, seconds)

@@ -1,7 +1,7 @@
 #!/usr/bin/env python3
 """Runs the built program, $PROGRAM, on a season of frames that are lost, repeated and shuffled,
 and checks every row against the rain that really fell: for the whole season, for part of it, and
-with clocks that were set late. An argument sets the number of gauges."""
+with clocks that were set late or corrected. An argument sets the number of gauges."""
 import binascii
 import bisect
 import csv
@@ -56,6 +56,17 @@ def with_late_clock(line):
     return (body + struct.pack(">H", binascii.crc_hqx(body, 0xFFFF))).hex()
 
 
+def with_corrected_clock(line):
+    """Going back from a run's last saved frame, whose clock is right, the clock changes by a second
+    every six hours. In every third run, it was unset for the first day."""
+    body = bytearray.fromhex(line)[:-2]
+    gauge, run, now, uptime = struct.unpack_from(">HHII", body, 1)
+    ago = truth[gauge][2][run][1] - now
+    is_unset = run % 3 == 0 and ago > 0 and uptime < 86400
+    struct.pack_into(">I", body, 5, uptime if is_unset else now + (ago + 21599) // 21600 % 300)
+    return (body + struct.pack(">H", binascii.crc_hqx(body, 0xFFFF))).hex()
+
+
 def seconds(text):
     return int(datetime.datetime.fromisoformat(text.replace("Z", "+00:00")).timestamp())
 
@@ -104,7 +115,8 @@ assert period == (seconds(first), seconds(last)), period
 
 check_report(map(with_late_clock, lines), [], 1)
 
-reported, _ = check_report(lines, [], 0)
+reported, period = check_report(lines, [], 0)
+assert check_report(map(with_corrected_clock, lines), [], 0) == (reported, period)
 for gauge, (_, counted, _) in enumerate(truth):
     # Only whole turns of the counter can go missing.
     missing = counted - reported[gauge]
