@@ -36,6 +36,8 @@ pub data Frame {
 
 pub Frame is Ordered
 
+pub spec fn are_one_run(a: Frame, b: Frame) -> Bool { a.gauge == b.gauge and a.run == b.run }
+
 pub spec fn are_sorted(frames: [Frame]) -> Bool {
   every j in 0..frames.size {
     every i in 0..j { is_sent_by(frames[i], frames[j]) }

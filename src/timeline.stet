@@ -5,7 +5,7 @@ must only panic explicitly
 part proofs/timeline
 
 import ./dating { Dated }
-import ./frame { Frame }
+import ./frame { Frame, are_one_run }
 import ./proofs/chunks
 import ./runs
 import ./stretch { Conflict, Contradiction, Stretch, contradiction }
@@ -25,8 +25,6 @@ pub spec fn are_in_order(stretches: [Stretch]) -> Bool {
     every i in 0..j { stretches[i].to <= stretches[j].from }
   }
 }
-
-spec fn are_one_run(a: Frame, b: Frame) -> Bool { a.gauge == b.gauge and a.run == b.run }
 
 // Whether all of a frame's run agrees with its clock, and no different frame has its uptime.
 pub spec fn is_undisputed(heard: Frame, frames: [Frame]) -> Bool {
@@ -67,6 +65,9 @@ pub spec fn rests_on(each: Stretch, gauge: u16, frames: [Frame]) -> Bool {
 
 // Returns a timeline for each gauge, in order of their numbers.
 pub fn rebuild(take frames: List<Frame>) -> List<Timeline> {
+  // Dating changes no frame's tips, and moves no set clock by more than 300 seconds.
+  claim every heard in result { dating.is_dating_of(heard.dated, heard.gauge, frames) }
+
   // No stretch crosses a restart, mixes two gauges, is dated by a clock that moved, or denies a tip
   // that a frame of its run lists.
   claim every heard in result {
@@ -95,6 +96,7 @@ pub proof fn arrival_is_ignored(a: [Frame], b: [Frame]) {
 
 fn timelines_of(sorted: [Frame]) -> List<Timeline> {
   proved require frame.are_sorted(sorted)
+  claim every heard in result { dating.is_dating_of(heard.dated, heard.gauge, sorted) }
   claim every heard in result {
     every each in heard.stretches { rests_on(each, heard.gauge, heard.dated.frames) }
   }
@@ -115,19 +117,24 @@ fn timelines_of(sorted: [Frame]) -> List<Timeline> {
   gauges = sorted.chunks_by(heard => Int(heard.gauge))
   for i, frames in gauges {
     invariant timelines.size == i and every k in 0..i { timelines[k].gauge == gauges[k][0].gauge }
+    invariant every heard in timelines { dating.is_dating_of(heard.dated, heard.gauge, sorted) }
     invariant every heard in timelines {
       every each in heard.stretches { rests_on(each, heard.gauge, heard.dated.frames) }
     }
 
-    timelines.push(timeline_of(frames[0].gauge, frames))
+    next = timeline_of(frames[0].gauge, frames)
+    proof dating.is_dating_of_more(next.dated, next.gauge, frames, sorted)
+    timelines.push(next)
   }
 
   timelines
 }
 
 fn timeline_of(gauge: u16, saved: [Frame]) -> Timeline {
-  proved require frame.are_sorted(saved), every heard in saved { heard.gauge == gauge }
-  claim result.gauge == gauge
+  proved require saved.size > 0,
+    frame.are_sorted(saved),
+    every heard in saved { heard.gauge == gauge }
+  claim result.gauge == gauge, dating.is_dating_of(result.dated, gauge, saved)
   claim every each in result.stretches { rests_on(each, gauge, result.dated.frames) }
 
   var stretches = List<Stretch>(), contradictions = List<Contradiction>()

@@ -2,7 +2,8 @@
 // Nothing here runs. `rain` is the seconds in which a gauge's bucket tipped, heard or not.
 part proofs/truth
 
-import ./frame { Frame }
+import ./dating
+import ./frame { Frame, are_one_run }
 import ./interval
 import ./report { Row, Window }
 import ./stretch { Stretch }
@@ -34,13 +35,12 @@ pub spec fn counts_truly(heard: Frame, start: Int, rain: [Int]) -> Bool {
     }
 }
 
-// All that's assumed of a gauge: its frames count truly, and one in each run has the right clock.
-pub spec fn is_honest(gauge: u16, frames: [Frame], rain: [Int]) -> Bool {
-  every heard in frames {
-    heard.gauge != gauge or any dated in frames {
-      dated.gauge == gauge
-        and dated.run == heard.run
-        and counts_truly(heard, dated.started_at(), rain)
+// All that's assumed of a gauge: its saved frames count truly, and a run that was given one date
+// really began then.
+pub spec fn is_honest(heard: Timeline, frames: [Frame], rain: [Int]) -> Bool {
+  every dated in heard.dated.frames {
+    not timeline.is_undisputed(dated, heard.dated.frames) or every saved in frames {
+      not are_one_run(saved, dated) or counts_truly(saved, dated.started_at(), rain)
     }
   }
 }
@@ -55,11 +55,11 @@ spec fn is_true_to(each: Stretch, rain: [Int]) -> Bool {
 
 // A restart creates no rain and a wrap loses none, whichever frames were saved.
 pub proof fn stretches_are_true(frames: [Frame], heard: Timeline, rain: [Int]) {
-  require timeline.rebuild(frames).has(heard), is_honest(heard.gauge, frames, rain)
+  require timeline.rebuild(frames).has(heard), is_honest(heard, frames, rain)
   claim every each in heard.stretches { is_true_to(each, rain) }
 
   prove every each in heard.stretches { is_true_to(each, rain) } by {
-    stretch_is_true(each, heard.gauge, frames, rain)
+    stretch_is_true(each, heard, frames, rain)
   }
 }
 
@@ -69,7 +69,7 @@ spec fn is_exact(row: Row) -> Bool {
 
 // No row has more rain than fell in its time, and a dry or measured interval has all of it.
 pub proof fn rows_are_true(frames: [Frame], heard: Timeline, window: Window, rain: [Int]) {
-  require timeline.rebuild(frames).has(heard), is_honest(heard.gauge, frames, rain)
+  require timeline.rebuild(frames).has(heard), is_honest(heard, frames, rain)
   claim every row in report.rows(heard, window) {
     tipped = fell(rain, row.rainfall.from, row.rainfall.to)
     row.rainfall.tips <= tipped and if is_exact(row) { row.rainfall.tips == tipped }
@@ -92,7 +92,7 @@ pub proof fn total_is_true(
 ) {
   spec rows = report.rows(heard, window)
 
-  require timeline.rebuild(frames).has(heard), is_honest(heard.gauge, frames, rain)
+  require timeline.rebuild(frames).has(heard), is_honest(heard, frames, rain)
   require from <= window.from, window.to <= to
   require every row in rows { from <= row.rainfall.from and row.rainfall.to <= to }
 
@@ -106,30 +106,56 @@ pub proof fn total_is_true(
   certain_tips_fell(heard.stretches, rain, from, to, to)
 }
 
+// Whether a second is between the start of a run and its frame `later`, give or take 300 seconds,
+// by every set clock in that run. It has to have one.
+spec fn is_heard_by(later: Frame, frames: [Frame], second: Int) -> Bool {
+  (any saved in frames { are_one_run(saved, later) and dating.was_set(saved) })
+    and every saved in frames {
+      not (are_one_run(saved, later) and dating.was_set(saved))
+        or saved.started_at() - 300 < second <= saved.started_at() + later.uptime + 300
+    }
+}
+
 // Silence is never dry weather. Each second of a dry or measured interval is between the start of a
-// run and one of its saved frames, by every clock reading in that run. This needs no honest gauge.
+// run and one of its frames as they're dated, and near to that by the clocks as they were sent.
+// This needs no honest gauge.
 pub proof fn exact_rows_were_heard(frames: [Frame], heard: Timeline, window: Window, second: Int) {
   require timeline.rebuild(frames).has(heard)
   require any row in report.rows(heard, window) {
     is_exact(row) and row.rainfall.from < second <= row.rainfall.to
   }
 
-  claim any later in frames {
+  claim any later in heard.dated.frames {
     later.gauge == heard.gauge
-      and timeline.is_undisputed(later, frames)
+      and timeline.is_undisputed(later, heard.dated.frames)
       and later.sent_at - later.uptime < second <= later.sent_at
+  }
+
+  claim any later in frames {
+    later.gauge == heard.gauge and is_heard_by(later, frames, second)
+  }
+
+  prove every later in heard.dated.frames {
+    if timeline.is_undisputed(later, heard.dated.frames)
+        and later.started_at() < second <= later.sent_at {
+      any saved in frames {
+        saved.gauge == heard.gauge and is_heard_by(saved, frames, second)
+      }
+    }
+  } by {
+    dated_second_was_heard(later, heard, frames, second)
   }
 }
 
-// Whether a second is in one of a gauge's runs, and none of that run's frames lists a tip then.
-spec fn has_run_without_tip(gauge: u16, frames: [Frame], second: Int) -> Bool {
-  any later in frames {
-    later.gauge == gauge
+// Whether a second is in one of a gauge's dated runs, and none of that run's saved frames lists a
+// tip that far into it.
+spec fn has_run_without_tip(heard: Timeline, frames: [Frame], second: Int) -> Bool {
+  any later in heard.dated.frames {
+    later.gauge == heard.gauge
       and later.sent_at - later.uptime < second <= later.sent_at
-      and every other in frames {
-        other.gauge != gauge
-          or other.run != later.run
-          or every age in other.ages { other.sent_at - age != second }
+      and every saved in frames {
+        not are_one_run(saved, later)
+          or every age in saved.ages { later.started_at() + saved.uptime - age != second }
       }
   }
 }
@@ -146,7 +172,7 @@ pub proof fn listed_tips_are_not_dry(
     row.rainfall.status() is :dry and row.rainfall.from < second <= row.rainfall.to
   }
 
-  claim has_run_without_tip(heard.gauge, frames, second)
+  claim has_run_without_tip(heard, frames, second)
 
   prove every row in report.rows(heard, window) {
     if row.rainfall.status() is :dry and row.rainfall.from < second <= row.rainfall.to {
@@ -157,8 +183,8 @@ pub proof fn listed_tips_are_not_dry(
   }
 
   prove every each in heard.stretches {
-    if is_dry_at(each, second) { has_run_without_tip(heard.gauge, frames, second) }
+    if is_dry_at(each, second) { has_run_without_tip(heard, frames, second) }
   } by {
-    dry_stretch_is_unlisted(each, heard.gauge, frames, second)
+    dry_stretch_is_unlisted(each, heard, frames, second)
   }
 }

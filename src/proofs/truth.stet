@@ -54,22 +54,25 @@ proof fn join_is_true(each: Stretch, total: Int, later: Frame, rain: [Int]) {
   fallen_tips_are_listed(each, rain, unlisted_to, each.to)
 }
 
-proof fn stretch_is_true(each: Stretch, gauge: u16, frames: [Frame], rain: [Int]) {
-  require timeline.rests_on(each, gauge, frames), is_honest(gauge, frames, rain)
+proof fn stretch_is_true(each: Stretch, heard: Timeline, frames: [Frame], rain: [Int]) {
+  spec dated = heard.dated.frames
+
+  require dating.is_dating_of(heard.dated, heard.gauge, frames)
+  require timeline.rests_on(each, heard.gauge, dated), is_honest(heard, frames, rain)
+
   claim is_true_to(each, rain)
 
-  prove every later in frames {
-    if later.gauge == gauge
-        and timeline.is_undisputed(later, frames)
-        and timeline.is_joined(each, later, frames) {
+  prove every later in dated {
+    if timeline.is_undisputed(later, dated) and timeline.is_joined(each, later, dated) {
       is_true_to(each, rain)
     }
   } by {
     spec start = later.sent_at - later.uptime
 
-    // One frame of the run has the right clock, and they all agree with it, so this is its true
-    // start.
-    prove counts_truly(later, start, rain)
+    // This is the run's true start, and dating changed no frame's tips.
+    prove every other in dated {
+      not are_one_run(other, later) or counts_truly(other, start, rain)
+    }
 
     // The stretch begins either there, or at an earlier frame whose total is true too.
     join_is_true(each, fell(rain, start, each.from) % 4096, later, rain)
@@ -152,7 +155,17 @@ proof fn dry_row_has_dry_stretches(row: Row, heard: Timeline, second: Int) {
   claim any each in heard.stretches { is_dry_at(each, second) }
 }
 
-proof fn dry_stretch_is_unlisted(each: Stretch, gauge: u16, frames: [Frame], second: Int) {
-  require timeline.rests_on(each, gauge, frames), is_dry_at(each, second)
-  claim has_run_without_tip(gauge, frames, second)
+proof fn dry_stretch_is_unlisted(each: Stretch, heard: Timeline, frames: [Frame], second: Int) {
+  require dating.is_dating_of(heard.dated, heard.gauge, frames)
+  require timeline.rests_on(each, heard.gauge, heard.dated.frames), is_dry_at(each, second)
+  claim has_run_without_tip(heard, frames, second)
+}
+
+proof fn dated_second_was_heard(later: Frame, heard: Timeline, frames: [Frame], second: Int) {
+  require dating.is_dating_of(heard.dated, heard.gauge, frames), heard.dated.frames.has(later)
+  require timeline.is_undisputed(later, heard.dated.frames),
+    later.started_at() < second <= later.sent_at
+  claim any saved in frames {
+    saved.gauge == heard.gauge and is_heard_by(saved, frames, second)
+  }
 }
