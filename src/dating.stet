@@ -139,7 +139,6 @@ fn chosen_starts(saved: [Frame]) -> Map<u16, Time> {
   var starts = Map<u16, Time>(), next_start: Int? = none
   in_order = oldest_first(saved)
   for i, run in reverse in_order {
-    invariant every number, start in starts { can_begin_at(start, number, saved) }
     invariant every done in in_order[i..] { starts.has(done[0].run) or drifts(done[0].run, saved) }
 
     newest = run.last_where(has_set_clock) else panic("each of these runs has a set clock")

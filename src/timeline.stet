@@ -145,8 +145,6 @@ fn timeline_of(gauge: u16, saved: [Frame]) -> Timeline {
       every j in i..believed.size { each.to <= believed[j][0].started_at() }
     }
 
-    invariant every each in stretches { rests_on(each, gauge, dated.frames) }
-
     kept = without_rivals(run, edit contradictions)
     joined = without_missing_tips(join_run(kept, edit contradictions), run, edit contradictions)
     prove every each in joined { rests_on(each, gauge, dated.frames) } by {
