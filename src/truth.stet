@@ -35,13 +35,18 @@ pub spec fn counts_truly(heard: Frame, start: Int, rain: [Int]) -> Bool {
     }
 }
 
-// All that's assumed of a gauge: its saved frames count truly, and a run that was given one date
-// really began then.
+// When a saved frame's run was taken to begin, if any of it could be used.
+spec fn chosen_start(heard: Timeline, saved: Frame) -> Int? {
+  dated = heard.dated.frames
+  first =
+    try dated.first_where(each => are_one_run(each, saved) and timeline.is_undisputed(each, dated))
+  first.started_at()
+}
+
+// All that's assumed of a gauge: its saved frames count truly, and each run's chosen date is right.
 pub spec fn is_honest(heard: Timeline, frames: [Frame], rain: [Int]) -> Bool {
-  every dated in heard.dated.frames {
-    not timeline.is_undisputed(dated, heard.dated.frames) or every saved in frames {
-      not are_one_run(saved, dated) or counts_truly(saved, dated.started_at(), rain)
-    }
+  every saved in frames {
+    if chosen_start(heard, saved) is some(start) { counts_truly(saved, start, rain) }
   }
 }
 
