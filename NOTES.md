@@ -1,27 +1,8 @@
 # Notes
 
 ## Open questions
-The brief gives no frame layout and no real frames, so these are our decisions. Check them against a
-real gauge before relying on the report.
-
-- **Can the bucket tip just after a frame is sent, in the same second?** We assume not. If it can, the
-  next frame's history doesn't fit, and the time on both sides of the first frame is unknown. That
-  would happen often in heavy rain, and the rule for joining frames would have to allow for it.
-- **What does a frame hold?** Besides the total and the ages, we gave it the gauge's clock, its
-  uptime, and a run number that goes up at each restart. A total alone can't tell a wrap from a
-  restart, and the time of arrival can't date a late frame.
-- **What is the bucket like?** We assume 0.2 mm a tip, at most one tip a second, and a total that
-  starts from 0 at each restart and wraps at 4,096.
-- **Is a gauge's clock right?** We believe it for a run unless the gauge's frames contradict each
-  other about that run's time. A clock that is wrong in all of a run's saved frames, but leaves it
-  between the runs before and after, puts its rain and its dry spells at the wrong time. Only the
-  time at which each frame was received could show that.
-- **What is "the whole gap"?** All the time between the two frames whose totals differ. It isn't
-  narrowed to the time before the oldest tip that the later frame lists. An interval that holds the
-  whole gap includes its tips.
-- **Is it still silence once a later frame accounts for it?** We say no. If that frame's total and
-  history leave no room for a tip, the time is dry, even though frames were lost.
-- **Which decoder wins when they disagree?** Neither. The frame is reported and left out.
+- **Should a run make way for one that drifts too far?** We read "the runs so dated" as leaving the
+  drifting run out. So a run that overlaps it by even a second is still silence.
 
 ## Rules that must always hold
 1. No tip is counted twice, however often or late its frame arrives.
@@ -35,6 +16,15 @@ real gauge before relying on the report.
 8. If a gauge's clocks are all set and all agree, dating changes nothing.
 
 ## Other rules
+- A frame holds the gauge's clock, its uptime and a run number that goes up at each restart, as well as
+  the total and the ages. The total starts from 0 at each restart, and wraps at 4,096.
+- A tip is 0.2 mm, and there's at most one a second. A frame includes any tip of the second in which
+  it's sent.
+- "The whole gap" is all the time between the two frames whose totals differ. It isn't narrowed to the
+  time before the oldest tip that the later frame lists. An interval that holds it includes its tips.
+- If a later frame's total and history leave no room for a tip, the time is dry, even though frames
+  were lost.
+- If the two decoders disagree, the frame is reported and left out.
 - A row covers the time after its `from`, up to and including its `to`. Times are printed in UTC.
 - Intervals begin at `--from`, or else at multiples of their length since 1970. `--to` can cut the last
   one short. An interval is from a minute to 366 days, and both times are whole seconds that a gauge's
