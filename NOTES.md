@@ -1,8 +1,7 @@
 # Notes
 
 ## Open questions
-- **Should a run make way for one that drifts too far?** We read "the runs so dated" as leaving the
-  drifting run out. So a run that overlaps it by even a second is still silence.
+None.
 
 ## Rules that must always hold
 1. No tip is counted twice, however often or late its frame arrives.
@@ -14,6 +13,11 @@
 7. Dating changes no frame's tips, and moves no set clock by more than 300 seconds, whatever the order
    of the frames and however often they're repeated.
 8. If a gauge's clocks are all set and all agree, dating changes nothing.
+9. If a gauge counts truly and its dates are right, the wettest window of an `alert` row really had at
+   least `least_mm`, and no more than any `most_mm` shown. So `reached` is never a false alarm, and
+   `below` never misses a flood.
+10. An `alert` row whose windows include any silence is never `below`.
+11. Repeating or reordering frames never changes the `alert` table.
 
 ## Other rules
 - A frame holds the gauge's clock, its uptime and a run number that goes up at each restart, as well as
@@ -34,7 +38,7 @@
   run began. Frames that remain unset only count if the input has no others.
 - Neighboring unknown intervals with the same notes share one row.
 - A gap row is printed whole if any of it is in the period.
-- A gauge with no readable frame isn't in the report, since there's no list of gauges.
+- A gauge with no readable frame isn't in `rain`'s report, since it has no list of gauges.
 - The time from a run's last frame to the next run's start is silence.
 - A frame says that its run began at its clock less its uptime, and lasted until it was sent. Its clock
   is *unset* if that beginning is before 2010, and then has no say in any date, overlap or order of runs.
@@ -44,7 +48,8 @@
 - Then, from the newest run so dated to the oldest, one that ends after the next begins is moved back,
   whole, to end just then. Its clocks are still set if that takes it into 2009.
 - Neither step is taken if it would leave a set clock of that run more than 300 seconds out. A run that
-  the first step can't date keeps its clocks as they were sent, and the second passes over it.
+  the first step can't date keeps its clocks as they were sent, and the second passes over it. So no
+  run makes way for one that drifts too far.
 - Dating gives no message. The other rules, and the times in messages, go by the frames as they're
   dated, so two that differed only in their clocks become repeats.
 - All of a run is silence if its frames still give different beginnings, or if its time overlaps what
@@ -63,3 +68,9 @@
 - `restart` is only noted if the stretch that begins the run is kept. Otherwise there's just `silence`.
 - `decode` lists frames as they were saved, with their own clocks and their repeats, and doesn't
   look for contradictions.
+- In the limits file, the header is the first line that isn't skipped. A skipped line needn't be UTF-8.
+- Tabs around a limit's fields are ignored, like spaces. A number has no sign or exponent, and a
+  decimal point needs a digit on each side. A limit that's given twice gets two rows.
+- Every bad line of the limits file is reported, and then no frames are read.
+- A gauge counts as heard if any of its frames is readable, even one that's outside the period or
+  left out. So that's enough for `alert` to name it if it has no limit.
