@@ -4,6 +4,8 @@ must only panic explicitly
 import ./stretch { Stretch }
 import ./timeline { Timeline }
 
+pub type Minutes = Int where 1 <= it <= 527_040  // Up to a leap year.
+
 pub data Notes {
   silence: Bool = false,        // No usable frame covers some of the time.
   restart: Bool = false,        // A run began.

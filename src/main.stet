@@ -5,6 +5,7 @@ import io
 import time
 import ./crosscheck
 import ./frame { Frame }
+import ./interval { Minutes }
 import ./output
 import ./report
 import ./timeline { Timeline }
@@ -24,7 +25,6 @@ data Period {
   where if from is some(a) and to is some(b) { seconds(a) < seconds(b) },
     "--from must be before --to"
 
-type Minutes = Int where 1 <= it <= 527_040  // Up to a leap year.
 type ClockTime = time.Timestamp where is_clock_time(it), "must be a whole second from 1970 to 2106"
 
 Options is cli.Cli { command as "COMMAND" }
