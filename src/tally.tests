@@ -1,0 +1,41 @@
+import ./interval
+import ./simulated { Event, Gauge, midnight }
+
+// Ten tips between frames at 100 and 400 seconds. The six that are listed are at 350 to 400.
+fn amounts_of_burst(from: Int, to: Int) -> (Int, Int) {
+  var gauge = Gauge {}
+  gauge.wait(100)
+  before = gauge.send()
+  gauge.wait(200)
+  gauge.rain(10, 10)
+  timelines = timeline.rebuild([before, gauge.send()])
+  found = Tally(timelines[0]).amounts(midnight + from, midnight + to)
+  (found.least, found.most)
+}
+
+test amounts_of_burst {
+  -50, 100 => (0, 0)
+  0, 102   => (0, 2)
+  200, 203 => (0, 3)
+  200, 300 => (0, 4)
+  0, 400   => (10, 10)
+  101, 500 => (9, 10)
+  102, 399 => (6, 9)
+  350, 360 => (1, 5)
+  400, 500 => (0, 0)
+}
+
+test "a window's rain is between its amounts, unless some can have gone unseen" (
+  events: List<Event>,
+  start: u16,
+  length: u16,
+) {
+  (gauge, saved) = simulated.live_through(events)
+  [heard] = timeline.rebuild(saved) else return
+  from = midnight + Int(start)
+  to = from + length + 1
+  found = Tally(heard).amounts(from, to)
+  notes = interval.measure(heard, from, to).notes
+  expect found.least <= gauge.tips_between(from, to)
+  expect notes.silence or notes.possible_wrap or gauge.tips_between(from, to) <= found.most
+}
