@@ -1,0 +1,79 @@
+// Finds the wettest of a limit's windows, and the first to reach it, without trying every second.
+must only panic explicitly
+
+import ./frame { Time }
+import ./stretch { Stretch }
+import ./tally { Amounts, Tally }
+import ./timeline { Timeline }
+
+// A window of this many seconds ends at each second from `first_end` to `last_end`.
+pub data Windows { first_end: Time, last_end: Time, seconds: Length } where first_end <= last_end
+
+pub type Length = Int where 0 < it < 1 << 32
+
+// When the first window starts.
+pub fn Windows.start(self) -> Int { @first_end - @seconds }
+
+pub data Peak {
+  least: Int,        // The greatest least of any window, in tips.
+  most: Int,         // The greatest most, which may be another window's.
+  end: Int,          // The end of the earliest window with that least.
+  reached_at: Int?,  // The end of the earliest window whose least is the limit or more.
+}
+
+pub fn find(heard: Timeline, windows: Windows, limit_tips: Int) -> Peak {
+  tips = Tally(heard)
+  var found = Peak { least: 0, most: 0, end: windows.first_end, reached_at: none }
+  for end in turning_points(heard.stretches, windows) {
+    found.add(end, tips.amounts(end - windows.seconds, end), limit_tips)
+  }
+
+  if found.reached_at is some(end) { found.reached_at = back_up(tips, windows, end, limit_tips) }
+  found
+}
+
+// Takes one more window into account. They can come in any order.
+fn Peak.add(edit self, end: Int, amounts: Amounts, limit_tips: Int) {
+  if amounts.least > @least or (amounts.least == @least and end < @end) {
+    @least = amounts.least
+    @end = end
+  }
+
+  @most = max(@most, amounts.most)
+  if amounts.least >= limit_tips { @reached_at = min(@reached_at else end, end) }
+}
+
+// The ends at which either amount can stop rising or begin to fall as the window moves on, in no
+// order. Anywhere else, a window that has more than the one before it has less than the next.
+fn turning_points(stretches: [Stretch], windows: Windows) -> List<Int> {
+  Windows { first_end, last_end, seconds } = windows
+  var ends: List<Int> = [first_end, last_end]
+  for each in stretches {
+    // The first and the last window that hold a timed tip.
+    for at in each.tip_times { ends.extend([at, at + seconds - 1]) }
+
+    if each.untimed_tips > 0 {
+      // A gap's least is greatest between the windows that end with it and that start with it.
+      ends.extend([each.to, each.from + seconds])
+
+      // Its most is greatest while the window has a second of it for each tip that could fit.
+      fitting = min(each.untimed_tips, seconds)
+      ends.extend([each.from + fitting, each.to + seconds - fitting])
+    }
+  }
+
+  ends.retain(end => first_end <= end <= last_end)
+  ends
+}
+
+// A gap raises the least by a tip each second, so the limit can be reached on the way up to the
+// turning point `top`. That takes fewer seconds than the gap has tips.
+fn back_up(tips: Tally, windows: Windows, top: Int, limit_tips: Int) -> Int {
+  var end = top
+  while end > windows.first_end
+      and tips.amounts(end - 1 - windows.seconds, end - 1).least >= limit_tips {
+    end -= 1
+  }
+
+  end
+}
