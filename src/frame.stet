@@ -9,6 +9,7 @@ import ./old_codec { Refusal }
 pub const counter_turn = 4096  // The total wraps to 0 when it reaches this.
 pub const max_ages = 6
 pub const max_age = 65_535
+pub const tenths_of_mm_per_tip = 2
 
 const version = 1
 const header_size = 15

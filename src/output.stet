@@ -1,11 +1,9 @@
 // Writes the command's output as CSV. No cell can hold a comma or a quote.
 
 import time
-import ./frame { Frame }
+import ./frame { Frame, tenths_of_mm_per_tip }
 import ./interval { Notes }
 import ./report { Row }
-
-const tenths_of_mm_per_tip = 2
 
 pub fn timestamp(seconds: Int) -> Text {
   time.Timestamp.of(Moment.from_seconds(seconds)).format_fixed(0)

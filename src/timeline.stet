@@ -26,6 +26,11 @@ pub spec fn are_in_order(stretches: [Stretch]) -> Bool {
   }
 }
 
+// The timeline of a gauge that has no frames, which is all silence.
+pub fn unheard(gauge: u16) -> Timeline {
+  Timeline { gauge, dated: Dated { frames: [], unset: [] }, stretches: [], contradictions: [] }
+}
+
 // Whether all of a frame's run agrees with its clock, and no different frame has its uptime.
 pub spec fn is_undisputed(heard: Frame, frames: [Frame]) -> Bool {
   every other in frames {
