@@ -45,17 +45,32 @@ const exit_left_out: u8 = 1
 const exit_unreadable: u8 = 2
 const exit_output_lost: u8 = 3
 
+// Passes on each line that isn't blank or a comment, trimmed and with its number. A line ends in
+// LF, CR LF or CR, and `each_line` only knows the first two.
+fn each_entry(take reader: io.Reader, handle: fn(Int, [u8])) {
+  var line_number = 0
+  reader.each_line(lines => {
+    for line in lines.split('\r') {
+      line_number += 1
+      entry = line.trim()
+      if not (entry.is_empty() or entry.starts_with("#")) { handle(line_number, entry) }
+    }
+  })
+}
+
+fn report_line(source: Str, line_number: Int, reason: Str) {
+  io.print_error("wadi: {source}:{line_number}: {reason}")
+}
+
 // The frames that passed their checks, in the order in which they were saved.
 type Archive { frames: List<Frame> = [], has_rejections: Bool = false }
 
 fn Archive.reject(edit self, source: Str, line_number: Int, reason: Str) {
-  io.print_error("wadi: {source}:{line_number}: {reason}")
+  report_line(source, line_number, reason)
   @has_rejections = true
 }
 
-fn Archive.add_line(edit self, source: Str, line_number: Int, line: [u8]) {
-  hex = line.trim()
-  if hex.is_empty() or hex.starts_with("#") { return }
+fn Archive.add_line(edit self, source: Str, line_number: Int, hex: [u8]) {
   bytes = codec.from_hex(hex) else return @reject(source, line_number, "the line isn't hex")
   heard = crosscheck.decode(bytes) catch rejection {
     return @reject(source, line_number, rejection.text())
@@ -64,15 +79,8 @@ fn Archive.add_line(edit self, source: Str, line_number: Int, line: [u8]) {
   @frames.push(heard)
 }
 
-// A line ends in LF, CR LF or CR, and `each_line` only knows the first two.
 fn Archive.read(edit self, source: Str, take reader: io.Reader) {
-  var line_number = 0
-  reader.each_line(lines => {
-    for line in lines.split('\r') {
-      line_number += 1
-      @add_line(source, line_number, line)
-    }
-  })
+  each_entry(reader, (line_number, hex) => @add_line(source, line_number, hex))
 }
 
 fn read_archive(files: [cli.File]) -> Archive {
