@@ -3,9 +3,11 @@ import cli
 import codec
 import io
 import time
+import ./alert
 import ./crosscheck
 import ./frame { Frame }
 import ./interval { Minutes }
+import ./limit { Limit }
 import ./output
 import ./report
 import ./timeline { Timeline }
@@ -15,6 +17,7 @@ data Options { command: Command }
 
 type Command =
   | rain(files: List<cli.File>, Period)  // report rainfall by interval
+  | alert(files: List<cli.File>, Watch)  // say whether each gauge reached its flood limit
   | decode(files: List<cli.File>)        // list each frame's fields
 
 data Period {
@@ -25,12 +28,22 @@ data Period {
   where if from is some(a) and to is some(b) { seconds(a) < seconds(b) },
     "--from must be before --to"
 
+data Watch {
+  limits: cli.File,  // a CSV of gauge,name,minutes,limit_mm
+  from: ClockTime,   // when the first window ends, as in 2026-10-12T00:00:00+04:00
+  to: ClockTime,     // when the last window ends
+} where seconds(from) <= seconds(to), "--from can't be after --to"
+
 type ClockTime = time.Timestamp where is_clock_time(it), "must be a whole second from 1970 to 2106"
 
 Options is cli.Cli { command as "COMMAND" }
 
 Period is cli.Cli {
   minutes as "--minutes N", from as "--from TIME", to as "--to TIME"
+}
+
+Watch is cli.Cli {
+  limits as "--limits FILE", from as "--from TIME", to as "--to TIME"
 }
 
 fn seconds(at: time.Timestamp) -> Int { at.to_parts().0 }
@@ -90,6 +103,29 @@ fn read_archive(files: [cli.File]) -> Archive {
   archive
 }
 
+// Returns none if the file has a bad line or no limits, once that's been reported.
+fn read_limits(file: cli.File) -> List<Limit>? {
+  var limits = List<Limit>(), is_header = true, has_bad_line = false
+  each_entry(io.reader(file.path()), (line_number, line) => {
+    {
+      if is_header { limit.check_header(line) } else { limits.push(limit.parse(line)) }
+    } catch problem {
+      report_line(file.text(), line_number, problem.message)
+      has_bad_line = true
+    }
+
+    is_header = false
+  })
+
+  if has_bad_line { return none }
+  if limits.is_empty() {
+    io.print_error("wadi: {file.text()}: the file has no limits")
+    return none
+  }
+
+  limits
+}
+
 fn print_frames(frames: [Frame]) {
   io.with_stdout(add => {
     add(output.frames_header)
@@ -109,6 +145,23 @@ fn print_rain(timelines: [Timeline], period: Period) {
   })
 }
 
+fn print_alerts(timelines: [Timeline], limits: [Limit], watch: Watch) {
+  io.with_stdout(add => {
+    add(output.alert_header)
+    for flood in limits {
+      found = alert.check(timelines, flood, seconds(watch.from), seconds(watch.to))
+      add(output.alert_line(flood, found))
+    }
+  })
+}
+
+fn report_unwatched(timelines: [Timeline], limits: [Limit]) {
+  watched = Set.of(limits.map(flood => flood.gauge))
+  for heard in timelines {
+    if not watched.has(heard.gauge) { io.print_error("wadi: gauge {heard.gauge} has no limit") }
+  }
+}
+
 fn report_contradictions(heard: Timeline) {
   for each in heard.contradictions {
     which = "gauge {heard.gauge}, run {each.run}, frame of {output.timestamp(each.sent_at)}"
@@ -116,18 +169,31 @@ fn report_contradictions(heard: Timeline) {
   }
 }
 
+// Returns the gauges' timelines, and whether all of the archive was used.
+fn rebuild_and_report(take archive: Archive) -> (List<Timeline>, Bool) {
+  timelines = timeline.rebuild(take archive.frames)
+  for heard in timelines { report_contradictions(heard) }
+  used_all = not archive.has_rejections and timelines.all(heard => heard.contradictions.is_empty())
+  (timelines, used_all)
+}
+
 // Returns whether all of the archive was used.
-fn print_table(command: Command, take archive: Archive) -> Bool {
+fn print_table(command: Command, take archive: Archive, limits: [Limit]) -> Bool {
   match command {
     :decode(_) => {
       print_frames(archive.frames)
       not archive.has_rejections
     }
     :rain(_, period) => {
-      timelines = timeline.rebuild(take archive.frames)
-      for heard in timelines { report_contradictions(heard) }
+      (timelines, used_all) = rebuild_and_report(archive)
       print_rain(timelines, period)
-      not archive.has_rejections and timelines.all(heard => heard.contradictions.is_empty())
+      used_all
+    }
+    :alert(_, watch) => {
+      (timelines, used_all) = rebuild_and_report(archive)
+      report_unwatched(timelines, limits)
+      print_alerts(timelines, limits, watch)
+      used_all
     }
   }
 }
@@ -135,11 +201,17 @@ fn print_table(command: Command, take archive: Archive) -> Bool {
 fn main() -> u8 {
   options = cli.read<Options>("wadi") catch e { return cli.report(e) }
   files = match options.command {
-    :rain(named, _) | :decode(named) => named
+    :rain(named, _) | :alert(named, _) | :decode(named) => named
+  }
+
+  var limits = List<Limit>()
+  if options.command is :alert(_, watch) {
+    listed = read_limits(watch.limits) catch e { return io.report(exit_unreadable, "wadi: {e}") }
+    limits = listed else return exit_unreadable
   }
 
   archive = read_archive(files) catch e { return io.report(exit_unreadable, "wadi: {e}") }
-  used_all = print_table(options.command, archive) catch e {
+  used_all = print_table(options.command, archive, limits) catch e {
     return io.report(exit_output_lost, "wadi: the output is incomplete: {e}")
   }
 

@@ -495,3 +495,194 @@ test "decode shows each clock as it was sent" with scenarios {
     }
   })
 }
+
+const limits_header = "gauge,name,minutes,limit_mm\n"
+
+const alert_header =
+  "gauge,name,minutes,limit_mm,verdict,least_mm,most_mm,peak_end,reached_at,silent_seconds,notes\n"
+
+// Runs alert with these lines after the limits file's header, between two hours of 2026-10-12.
+fn run_alert(limits: Str, from: Int, to: Int, input: Str) -> CommandResult {
+  scenarios.write_file("limits.csv", "{limits_header}{limits}")
+  period = "--from 2026-10-12T{from.zero_pad(2)}:00:00Z --to 2026-10-12T{to.zero_pad(2)}:00:00Z"
+  run_command("alert --limits limits.csv {period}", input: input)
+}
+
+test "a limit is reached by a window that crosses the hour" with scenarios {
+  limits = """
+    7,Wadi Dayqah,60,2
+    7,Wadi Dayqah,60,2.1
+    7,Wadi Dayqah,60,0.9
+    7,Wadi Dayqah,18,2
+    7,Wadi Dayqah,19,2
+    """
+  input = """
+    01000700016acc26840000038400009509
+    01000700016acc2a08000007080000f9e6
+    01000700016acc2d8c00000a8c00008add
+    01000700016acc311000000e100000af9e
+    01000700016acc3494000011940000a5cc
+    01000700016acc3818000015180000c923
+    01000700016acc3b9c0000189c0000b575
+    01000700016acc3f2000001c205005003c00b4012c01a4021cb964
+    01000700016acc42a400001fa4600a016801e0025802d0034803c0a2f8
+    01000700016acc462800002328600a04ec056405dc065406cc07443c13
+    01000700016acc49ac000026ac600a087008e8096009d80a500ac836ea
+    01000700016acc4d3000002a30600a0bf40c6c0ce40d5c0dd40e4cda38
+    """
+  with_tool(() => {
+    expect run_alert(limits, 1, 3, input) == CommandResult {
+      stdout: alert_header
+        + "7,Wadi Dayqah,60,2.0,reached,2.0,2.0,2026-10-12T02:09:00Z,2026-10-12T02:09:00Z,0,\n"
+        + "7,Wadi Dayqah,60,2.1,below,2.0,2.0,2026-10-12T02:09:00Z,,0,\n"
+        + "7,Wadi Dayqah,60,0.9,reached,2.0,2.0,2026-10-12T02:09:00Z,2026-10-12T01:59:00Z,0,\n"
+        + "7,Wadi Dayqah,18,2.0,below,1.8,1.8,2026-10-12T02:07:00Z,,0,\n"
+        + "7,Wadi Dayqah,19,2.0,reached,2.0,2.0,2026-10-12T02:09:00Z,2026-10-12T02:09:00Z,0,\n",
+    }
+  })
+}
+
+test "a gap's tips count toward the least only where they can't be outside the window"
+    with scenarios {
+  limits = """
+    7,,15,20.8
+    7,,15,21
+    7,,15,21.3
+    7,,5,10
+    7,,60,10
+    """
+  input = """
+    01000700016acc311000000e100000af9e
+    01000700016acc349600001196606a0000000a0014001e00280032be25
+    01000700016acc3f2000001c20606a0a8a0a940a9e0aa80ab20abc6a70
+    """
+  with_tool(() => {
+    expect run_alert(limits, 1, 2, input) == CommandResult {
+      stdout: alert_header
+        + "7,,15,20.8,reached,20.8,21.2,2026-10-12T01:15:02Z,2026-10-12T01:15:02Z,0,\n"
+        + "7,,15,21.0,possible,20.8,21.2,2026-10-12T01:15:02Z,,0,\n"
+        + "7,,15,21.3,below,20.8,21.2,2026-10-12T01:15:02Z,,0,\n"
+        + "7,,5,10.0,possible,1.2,21.2,2026-10-12T01:15:02Z,,0,\n"
+        + "7,,60,10.0,reached,21.2,21.2,2026-10-12T01:15:02Z,2026-10-12T01:14:12Z,0,\n",
+    }
+  })
+}
+
+test "silence is never below the limit, and a gauge with no limit is named" with scenarios {
+  limits = """
+    9,Wadi Aday,60,30
+    7,Wadi Dayqah,60,1
+    7,Wadi Dayqah,60,30
+    8,Wadi Tiwi,60,0.1
+    8,Wadi Tiwi,61,0.1
+    """
+  input = """
+    01000700016acc349400001194300302d0030c03484a64
+    01000700026acc3f20000008342002069006cce2e2
+    01000800016acc3f2000001c2000009a3a
+    01000c00016acc3f2000001c2000009f97
+    """
+  with_tool(() => {
+    expect run_alert(limits, 1, 2, input) == CommandResult {
+      stdout: alert_header
+        + "9,Wadi Aday,60,30.0,unknown,,,,,7200,silence\n"
+        + "7,Wadi Dayqah,60,1.0,reached,1.0,,2026-10-12T01:32:00Z,2026-10-12T01:32:00Z,600,silence\n"
+        + "7,Wadi Dayqah,60,30.0,unknown,1.0,,2026-10-12T01:32:00Z,,600,silence\n"
+        + "8,Wadi Tiwi,60,0.1,below,0.0,0.0,,,0,\n"
+        + "8,Wadi Tiwi,61,0.1,unknown,,,,,60,silence\n",
+      stderr: "wadi: gauge 12 has no limit\n",
+    }
+  })
+}
+
+test "a wrap loses no rain, and a possible one is never below the limit" with scenarios {
+  limits = """
+    7,,60,3.2
+    7,,60,3.3
+    8,,60,1.2
+    8,,60,2
+    8,,60,2.1
+    """
+  input = """
+    01000700016acc311000000e106e10000000010002000300040005f1b0
+    01000700016acc3f2000001c206ffa0c260c270c280c290c2a0c2be566
+    01000700016acc5b40000038406ffa2846284728482849284a284b4488
+    01000700016acc5ec400003bc4600a01a401c201e001fe021c023a0468
+    01000700016acc695000004650600a0c300c4e0c6c0c8a0ca80cc668ec
+    01000800016acc4d3000002a300000daf8
+    01000800016acc695000004650600a003c007800b400f0012c01686eb9
+    """
+  with_tool(() => {
+    expect run_alert(limits, 4, 5, input) == CommandResult {
+      stdout: alert_header
+        + "7,,60,3.2,reached,3.2,3.2,2026-10-12T04:15:00Z,2026-10-12T04:15:00Z,0,\n"
+        + "7,,60,3.3,below,3.2,3.2,2026-10-12T04:15:00Z,,0,\n"
+        + "8,,60,1.2,reached,1.2,,2026-10-12T04:59:00Z,2026-10-12T04:59:00Z,0,possible_wrap\n"
+        + "8,,60,2.0,possible,1.2,,2026-10-12T04:59:00Z,,0,possible_wrap\n"
+        + "8,,60,2.1,unknown,1.2,,2026-10-12T04:59:00Z,,0,possible_wrap\n",
+    }
+  })
+}
+
+test "a window has the tip at its end, and not the one at its start" with scenarios {
+  limits = """
+    7,,60,0.4
+    7,,60,0.5
+    7,,61,0.5
+    """
+  input = """
+    01000700016acc4d3000002a3040040e0f0e101c1f1c20fa15
+    """
+  with_tool(() => {
+    expect run_alert(limits, 2, 2, input) == CommandResult {
+      stdout: alert_header
+        + "7,,60,0.4,reached,0.4,0.4,2026-10-12T02:00:00Z,2026-10-12T02:00:00Z,0,\n"
+        + "7,,60,0.5,below,0.4,0.4,2026-10-12T02:00:00Z,,0,\n"
+        + "7,,61,0.5,reached,0.6,0.6,2026-10-12T02:00:00Z,2026-10-12T02:00:00Z,0,\n",
+    }
+  })
+}
+
+test "alert reads a spreadsheet's limits, and frames that are repeated or damaged" with scenarios {
+  limits = "\u{feff}gauge,name,minutes,limit_mm\r\n# upper catchment\r\n\r\n"
+    + " 7 , وادي ضيقة , 30 , 1.0 \r\n7,وادي ضيقة,30,1.2\r\n"
+  frames = """
+    01000700016acc3f2000001c2050050c1c0c800ce40d480dac224b
+    01000700016acc349b000011945005019001f4025802bc03207d8e
+    01000700016acc311000000e100000af9e
+    01000700016acc349b000011945005019001f4025802bc03207d8e
+    01000700016acc3f2000001c2050050c1c0c800ce40d480dac224b
+    01000700016acc3494000011945005019001f4025802bc03200000
+    """
+  with_tool(() => {
+    scenarios.write_file("limits.csv", limits)
+    scenarios.write_file("frames.txt", frames)
+    period = "--from 2026-10-12T01:00:00Z --to 2026-10-12T02:00:00Z"
+    expect run_command("alert frames.txt --limits limits.csv {period}") == CommandResult {
+      exit_code: 1,
+      stdout: alert_header
+        + "7,وادي ضيقة,30,1.0,reached,1.0,1.0,2026-10-12T01:08:20Z,2026-10-12T01:08:20Z,0,\n"
+        + "7,وادي ضيقة,30,1.2,below,1.0,1.0,2026-10-12T01:08:20Z,,0,\n",
+      stderr: "wadi: frames.txt:6: the frame's checksum is wrong\n",
+    }
+  })
+}
+
+test "a bad limit is reported by its line, and there's no table" with scenarios {
+  limits = "7,Wadi Dayqah,60,30\n# next\n7,Wadi Dayqah,15,12.25\n"
+  with_tool(() => {
+    expect run_alert(limits, 0, 1, "01000700016acc311000000e100000af9e\n") == CommandResult {
+      exit_code: 2,
+      stderr: "wadi: limits.csv:4: "
+        + "the limit must be from 0.1 to 9999.9, with at most one decimal place\n",
+    }
+  })
+}
+
+test "a limit has its row even if there are no frames" with scenarios {
+  with_tool(() => {
+    expect run_alert("7,Wadi Dayqah,1440,50\n", 0, 1, "") == CommandResult {
+      stdout: "{alert_header}7,Wadi Dayqah,1440,50.0,unknown,,,,,90000,silence\n",
+    }
+  })
+}

@@ -1,8 +1,10 @@
 // Writes the command's output as CSV. No cell can hold a comma or a quote.
 
 import time
+import ./alert { Alert }
 import ./frame { Frame, tenths_of_mm_per_tip }
 import ./interval { Notes }
+import ./limit { Limit }
 import ./report { Row }
 
 pub fn timestamp(seconds: Int) -> Text {
@@ -27,10 +29,20 @@ pub fn rain_line(gauge: u16, row: Row) -> Text {
   "{gauge},{row.kind.name},{span},{status.name},{amount},{note_words(rainfall.notes)}\n"
 }
 
-fn millimeters(tips: Int) -> Text {
-  tenths = tips * tenths_of_mm_per_tip
-  "{tenths / 10}.{tenths % 10}"
+pub const alert_header =
+  "gauge,name,minutes,limit_mm,verdict,least_mm,most_mm,peak_end,reached_at,silent_seconds,notes\n"
+
+pub fn alert_line(flood: Limit, found: Alert) -> Text {
+  asked = "{flood.gauge},{flood.name},{flood.minutes},{one_decimal(flood.tenths)}"
+  amounts = "{found.least.map(millimeters) else ""},{found.most.map(millimeters) else ""}"
+  times = "{found.peak_end.map(timestamp) else ""},{found.reached_at.map(timestamp) else ""}"
+  doubts = "{found.silent_seconds},{note_words(found.notes)}"
+  "{asked},{found.verdict.name},{amounts},{times},{doubts}\n"
 }
+
+fn millimeters(tips: Int) -> Text { one_decimal(tips * tenths_of_mm_per_tip) }
+
+fn one_decimal(tenths: Int) -> Text { "{tenths / 10}.{tenths % 10}" }
 
 fn note_words(notes: Notes) -> Text {
   var words = List<Str>()
