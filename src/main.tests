@@ -686,3 +686,80 @@ test "a limit has its row even if there are no frames" with scenarios {
     }
   })
 }
+
+const one_hour = "--from 2026-10-12T01:00:00Z --to 2026-10-12T02:00:00Z"
+
+test "every bad line of the limits is reported, however the lines end" with scenarios {
+  end = each(LineEnd.all).characters
+  with_tool(() => {
+    scenarios.write_file("limits.csv", ["# limits", "7,,60,1", "", "7,,60,1", "7,,0,1"].join(end))
+    expect run_command("alert --limits limits.csv {one_hour}", input: "static") == CommandResult {
+      exit_code: 2,
+      stderr: "wadi: limits.csv:2: the header must be gauge,name,minutes,limit_mm\n"
+        + "wadi: limits.csv:5: the minutes must be a whole number from 1 to 527040\n",
+    }
+  })
+}
+
+test "a limits file that's missing, or has no limits, is refused" with scenarios {
+  limits = each("", "# none yet\n", limits_header)
+  with_tool(() => {
+    arguments = "alert in --limits limits.csv {one_hour}"
+    expect run_command(arguments)
+      == CommandResult { exit_code: 2, stderr: "wadi: \"limits.csv\": no such file or folder\n" }
+    scenarios.write_file("limits.csv", limits)
+    expect run_command(arguments)
+      == CommandResult { exit_code: 2, stderr: "wadi: limits.csv: the file has no limits\n" }
+  })
+}
+
+test "alert needs all three options, and a period that makes sense" with scenarios {
+  options = each(
+    "--from 2026-10-12T01:00:00Z --to 2026-10-12T02:00:00Z",
+    "--limits limits.csv --from 2026-10-12T01:00:00Z",
+    "--limits limits.csv --to 2026-10-12T02:00:00Z",
+    "--limits limits.csv --from 2026-10-12T01:00:01Z --to 2026-10-12T01:00:00Z",
+    "--limits limits.csv --from 1969-12-31T23:59:59Z --to 2026-10-12T01:00:00Z",
+    "--limits limits.csv --from 2026-10-12T01:00:00Z --to 2026-10-12T02:00:00.5Z",
+  )
+
+  with_tool(() => {
+    scenarios.write_file("limits.csv", "{limits_header}7,,60,1")
+    refused = run_command("alert in {options}")
+    expect (refused.exit_code, refused.stdout) == (2, "")
+  })
+}
+
+test "alert reports a contradiction as rain does, and its time is silence" with scenarios {
+  input = saved([Frame { ..stormy_night()[0], total: 2 }])
+  with_tool(() => {
+    expect run_alert("7,,60,0.2", 1, 2, input) == CommandResult {
+      exit_code: 1,
+      stdout: "{alert_header}7,,60,0.2,unknown,,,,,7200,silence\n",
+      stderr: run_command("rain", input: input).stderr,
+    }
+  })
+}
+
+test "a row can have both notes, and never notes a gap or a restart" with scenarios {
+  input = saved(stormy_night())
+  with_tool(() => {
+    expect run_alert("7,,60,40", 1, 6, input) == CommandResult {
+      stdout: alert_header
+        + "7,,60,40.0,unknown,1.2,,2026-10-12T03:30:00Z,,3600,silence possible_wrap\n",
+    }
+  })
+}
+
+test "the alerts are the same however often and late frames arrive" (events: List<Event>)
+    with scenarios {
+  (_, frames) = simulated.live_through(events)
+  limits = "7,,1,1\n7,,60,8\n7,,1440,820"
+  once_each = saved(Set.of(frames).keys())
+  again_and_late = saved(frames.reversed() + frames)
+  with_tool(() => {
+    expected = run_alert(limits, 1, 23, once_each)
+    expect (expected.exit_code, expected.stderr) == (0, "")
+    expect run_alert(limits, 1, 23, again_and_late) == expected
+  })
+}
