@@ -22,13 +22,16 @@ pub data Peak {
 }
 
 pub fn find(heard: Timeline, windows: Windows, limit_tips: Int) -> Peak {
-  tips = Tally(heard)
+  var tips = Tally(heard)
   var found = Peak { least: 0, most: 0, end: windows.first_end, reached_at: none }
   for end in turning_points(heard.stretches, windows) {
     found.add(end, tips.amounts(end - windows.seconds, end), limit_tips)
   }
 
-  if found.reached_at is some(end) { found.reached_at = back_up(tips, windows, end, limit_tips) }
+  if found.reached_at is some(end) {
+    found.reached_at = back_up(edit tips, windows, end, limit_tips)
+  }
+
   found
 }
 
@@ -43,22 +46,26 @@ fn Peak.add(edit self, end: Int, amounts: Amounts, limit_tips: Int) {
   if amounts.least >= limit_tips { @reached_at = min(@reached_at else end, end) }
 }
 
-// The ends at which either amount can stop rising or begin to fall as the window moves on, in no
-// order. Anywhere else, a window that has more than the one before it has less than the next.
+// The ends at which either amount can stop rising or begin to fall as the window moves on. Anywhere
+// else, a window that has more than the one before it has less than the next. Each of the two kinds
+// is kept together, so that most of the windows are near the one before.
 fn turning_points(stretches: [Stretch], windows: Windows) -> List<Int> {
   Windows { first_end, last_end, seconds } = windows
   var ends: List<Int> = [first_end, last_end]
+
+  // The window's end takes in a timed tip, all of a gap, or a second for each of the gap's tips.
   for each in stretches {
-    // The first and the last window that hold a timed tip.
-    for at in each.tip_times { ends.extend([at, at + seconds - 1]) }
-
+    ends.extend(each.tip_times)
     if each.untimed_tips > 0 {
-      // A gap's least is greatest between the windows that end with it and that start with it.
-      ends.extend([each.to, each.from + seconds])
+      ends.extend([each.to, each.from + min(each.untimed_tips, seconds)])
+    }
+  }
 
-      // Its most is greatest while the window has a second of it for each tip that could fit.
-      fitting = min(each.untimed_tips, seconds)
-      ends.extend([each.from + fitting, each.to + seconds - fitting])
+  // Its start is about to let go of one of those.
+  for each in stretches {
+    for at in each.tip_times { ends.push(at - 1 + seconds) }
+    if each.untimed_tips > 0 {
+      ends.extend([each.from + seconds, each.to - min(each.untimed_tips, seconds) + seconds])
     }
   }
 
@@ -68,7 +75,7 @@ fn turning_points(stretches: [Stretch], windows: Windows) -> List<Int> {
 
 // A gap raises the least by a tip each second, so the limit can be reached on the way up to the
 // turning point `top`. That takes fewer seconds than the gap has tips.
-fn back_up(tips: Tally, windows: Windows, top: Int, limit_tips: Int) -> Int {
+fn back_up(edit tips: Tally, windows: Windows, top: Int, limit_tips: Int) -> Int {
   var end = top
   while end > windows.first_end
       and tips.amounts(end - 1 - windows.seconds, end - 1).least >= limit_tips {

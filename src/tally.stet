@@ -11,6 +11,8 @@ pub data Amounts { least: Int, most: Int }
 pub type Tally {
   pub readonly stretches: [Stretch],
   tips_before: List<Int>,  // For each stretch, and then for the end.
+  first: Size = 0,         // The stretches that the last window overlapped are first..end.
+  end: Size = 0,
 }
 
 pub fn Tally.new(heard: Timeline) -> Tally {
@@ -19,23 +21,32 @@ pub fn Tally.new(heard: Timeline) -> Tally {
   Tally { stretches: heard.stretches, tips_before }
 }
 
-// For the time after `from`, up to and including `to`.
-pub fn Tally.amounts(self, from: Int, to: Int) -> Amounts {
+// For the time after `from`, up to and including `to`. It's quick if the last window was nearby.
+pub fn Tally.amounts(edit self, from: Int, to: Int) -> Amounts {
   require from < to
 
-  first = @stretches.partition_point(each => each.to <= from)
-  end = @stretches.partition_point(each => each.from < to)
-  if end <= first { return Amounts { least: 0, most: 0 } }
+  @first = seek(@stretches, @first, each => each.to <= from)
+  @end = seek(@stretches, @end, each => each.from < to)
+  if @end <= @first { return Amounts { least: 0, most: 0 } }
 
-  oldest = share(@stretches[first], from, to)
-  if end == first + 1 { return oldest }
+  oldest = share(@stretches[@first], from, to)
+  if @end == @first + 1 { return oldest }
 
-  newest = share(@stretches[end - 1], from, to)
-  between = @tips_before[end - 1] - @tips_before[first + 1]
+  newest = share(@stretches[@end - 1], from, to)
+  between = @tips_before[@end - 1] - @tips_before[@first + 1]
   Amounts {
     least: oldest.least + between + newest.least,
     most: oldest.most + between + newest.most,
   }
+}
+
+// Finds what `partition_point` would, by walking from `near`. A binary search for each window
+// doubled the command's time when it rained all year.
+fn seek(stretches: [Stretch], near: Size, is_before: fn(Stretch) -> Bool) -> Size {
+  var at = near
+  while at > 0 and not is_before(stretches[at - 1]) { at -= 1 }
+  while at < stretches.size and is_before(stretches[at]) { at += 1 }
+  at
 }
 
 // What a stretch gives a window that it overlaps.

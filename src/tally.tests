@@ -9,7 +9,8 @@ fn amounts_of_burst(from: Int, to: Int) -> (Int, Int) {
   gauge.wait(200)
   gauge.rain(10, 10)
   timelines = timeline.rebuild([before, gauge.send()])
-  found = Tally(timelines[0]).amounts(midnight + from, midnight + to)
+  var tips = Tally(timelines[0])
+  found = tips.amounts(midnight + from, midnight + to)
   (found.least, found.most)
 }
 
@@ -34,7 +35,8 @@ test "a window's rain is between its amounts, unless some can have gone unseen" 
   [heard] = timeline.rebuild(saved) else return
   from = midnight + Int(start)
   to = from + length + 1
-  found = Tally(heard).amounts(from, to)
+  var tips = Tally(heard)
+  found = tips.amounts(from, to)
   notes = interval.measure(heard, from, to).notes
   expect found.least <= gauge.tips_between(from, to)
   expect notes.silence or notes.possible_wrap or gauge.tips_between(from, to) <= found.most
