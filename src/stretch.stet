@@ -23,6 +23,9 @@ pub type Stretch {
     every i in 0..j { @tip_times[i] > @tip_times[j] }
   }
 
+  // The untimed tips fit, at one a second.
+  claim @untimed_tips <= @to - @from
+
 pub type TipTimes = List<Int> where it.size <= max_ages
 
 // The ways that a frame can contradict others from its gauge.

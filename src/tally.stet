@@ -1,11 +1,41 @@
 // The least and the most tips that a window can have had, however long it is.
 must only panic explicitly
 
+part proofs/tally
+
 import ./stretch { Stretch }
 import ./timeline { Timeline }
 
 // A gap's untimed tips may be anywhere in it, at most one a second, so a window has two amounts.
 pub data Amounts { least: Int, most: Int }
+
+pub spec fn seconds_inside(each: Stretch, from: Int, to: Int) -> Int {
+  max(min(each.to, to) - max(each.from, from), 0)
+}
+
+// The timed tips, and the untimed ones less one for each second of the gap outside the window.
+pub spec fn least_of(each: Stretch, from: Int, to: Int) -> Int {
+  outside = each.to - each.from - seconds_inside(each, from, to)
+  each.tip_times.count(at => from < at <= to) + max(each.untimed_tips - outside, 0)
+}
+
+// The timed tips, and the untimed ones up to one for each second of the gap inside the window.
+pub spec fn most_of(each: Stretch, from: Int, to: Int) -> Int {
+  each.tip_times.count(at => from < at <= to)
+    + min(each.untimed_tips, seconds_inside(each, from, to))
+}
+
+pub spec fn least(stretches: [Stretch], from: Int, to: Int) -> Int {
+  claim result >= 0
+
+  stretches.sum(each => least_of(each, from, to))
+}
+
+pub spec fn most(stretches: [Stretch], from: Int, to: Int) -> Int {
+  claim result >= 0
+
+  stretches.sum(each => most_of(each, from, to))
+}
 
 // A gauge's stretches, with a running total so that those inside a window needn't be visited.
 pub type Tally {
@@ -14,10 +44,20 @@ pub type Tally {
   first: Size = 0,         // The stretches that the last window overlapped are first..end.
   end: Size = 0,
 }
+  claim timeline.are_in_order(@stretches), @first <= @stretches.size, @end <= @stretches.size
+  claim are_running_totals(@tips_before, @stretches)
 
 pub fn Tally.new(heard: Timeline) -> Tally {
+  claim result.stretches == heard.stretches
+
   var tips_before: List<Int> = [0]
-  for i, each in heard.stretches { tips_before.push(tips_before[i] + each.tips()) }
+  for i, each in heard.stretches {
+    invariant tips_before.size == i + 1
+    invariant every k in 0..=i { tips_before[k] == all_tips(heard.stretches[..k]) }
+
+    tips_before.push(tips_before[i] + each.tips())
+  }
+
   Tally { stretches: heard.stretches, tips_before }
 }
 
@@ -25,8 +65,12 @@ pub fn Tally.new(heard: Timeline) -> Tally {
 pub fn Tally.amounts(edit self, from: Int, to: Int) -> Amounts {
   require from < to
 
+  claim @stretches == old @stretches
+  claim result.least == least(@stretches, from, to), result.most == most(@stretches, from, to)
+
   @first = seek(@stretches, @first, each => each.to <= from)
   @end = seek(@stretches, @end, each => each.from < to)
+  proof only_the_edges_are_cut(@stretches, from, to, @first, @end)
   if @end <= @first { return Amounts { least: 0, most: 0 } }
 
   oldest = share(@stretches[@first], from, to)
@@ -43,6 +87,12 @@ pub fn Tally.amounts(edit self, from: Int, to: Int) -> Amounts {
 // Finds what `partition_point` would, by walking from `near`. A binary search for each window
 // doubled the command's time when it rained all year.
 fn seek(stretches: [Stretch], near: Size, is_before: fn(Stretch) -> Bool) -> Size {
+  require near <= stretches.size
+
+  claim result <= stretches.size
+  claim result == 0 or is_before(stretches[result - 1])
+  claim result == stretches.size or not is_before(stretches[result])
+
   var at = near
   while at > 0 and not is_before(stretches[at - 1]) { at -= 1 }
   while at < stretches.size and is_before(stretches[at]) { at += 1 }
@@ -51,6 +101,8 @@ fn seek(stretches: [Stretch], near: Size, is_before: fn(Stretch) -> Bool) -> Siz
 
 // What a stretch gives a window that it overlaps.
 fn share(each: Stretch, from: Int, to: Int) -> Amounts {
+  claim result.least == least_of(each, from, to), result.most == most_of(each, from, to)
+
   timed = each.tip_times.count(at => from < at <= to)
   inside = each.seconds_within(from, to)
   outside = each.to - each.from - inside
