@@ -1,6 +1,8 @@
 // Finds the wettest of a limit's windows, and the first to reach it, without trying every second.
 must only panic explicitly
 
+part proofs/peak
+
 import ./frame { Time }
 import ./stretch { Stretch }
 import ./tally { Amounts, Tally }
@@ -21,15 +23,54 @@ pub data Peak {
   reached_at: Int?,  // The end of the earliest window whose least is the limit or more.
 }
 
+// The amounts of the window that ends at `end`.
+pub spec fn least_at(stretches: [Stretch], seconds: Int, end: Int) -> Int {
+  tally.least(stretches, end - seconds, end)
+}
+
+pub spec fn most_at(stretches: [Stretch], seconds: Int, end: Int) -> Int {
+  tally.most(stretches, end - seconds, end)
+}
+
 pub fn find(heard: Timeline, windows: Windows, limit_tips: Int) -> Peak {
+  spec stretches = heard.stretches
+  spec first = windows.first_end
+  spec last = windows.last_end
+  spec seconds = windows.seconds
+
+  // No window has more than these, and some window has as much.
+  claim every end in first..=last { least_at(stretches, seconds, end) <= result.least }
+  claim every end in first..=last { most_at(stretches, seconds, end) <= result.most }
+  claim first <= result.end <= last, least_at(stretches, seconds, result.end) == result.least
+  claim any end in first..=last { most_at(stretches, seconds, end) == result.most }
+
+  // Each time is the earliest.
+  claim every end in first..result.end { least_at(stretches, seconds, end) < result.least }
+  claim (result.reached_at is not none) == (result.least >= limit_tips)
+  claim if result.reached_at is some(at) {
+    first <= at <= last
+      and least_at(stretches, seconds, at) >= limit_tips
+      and every end in first..at { least_at(stretches, seconds, end) < limit_tips }
+  }
+
   var tips = Tally(heard)
   var found = Peak { least: 0, most: 0, end: windows.first_end, reached_at: none }
-  for end in turning_points(heard.stretches, windows) {
+  ends = turning_points(heard.stretches, windows)
+  for i, end in ends {
+    invariant tips.stretches == stretches
+    invariant is_peak_of(found, ends[..i], stretches, windows, limit_tips)
+
     found.add(end, tips.amounts(end - windows.seconds, end), limit_tips)
   }
 
+  proof others_have_no_more(found, ends, stretches, windows, limit_tips)
   if found.reached_at is some(end) {
-    found.reached_at = back_up(edit tips, windows, end, limit_tips)
+    earliest = back_up(edit tips, windows, end, limit_tips)
+    proof if earliest > first {
+      least_stays_under(limit_tips, earliest - 1, ends, stretches, windows)
+    }
+
+    found.reached_at = earliest
   }
 
   found
@@ -50,11 +91,16 @@ fn Peak.add(edit self, end: Int, amounts: Amounts, limit_tips: Int) {
 // else, a window that has more than the one before it has less than the next. Each of the two kinds
 // is kept together, so that most of the windows are near the one before.
 fn turning_points(stretches: [Stretch], windows: Windows) -> List<Int> {
+  claim are_turning_points(result, stretches, windows)
+
   Windows { first_end, last_end, seconds } = windows
   var ends: List<Int> = [first_end, last_end]
 
   // The window's end takes in a timed tip, all of a gap, or a second for each of the gap's tips.
-  for each in stretches {
+  for i, each in stretches {
+    invariant ends.has(first_end) and ends.has(last_end)
+    invariant every done in stretches[..i] { has_end_turns(ends, done, seconds) }
+
     ends.extend(each.tip_times)
     if each.untimed_tips > 0 {
       ends.extend([each.to, each.from + min(each.untimed_tips, seconds)])
@@ -62,7 +108,11 @@ fn turning_points(stretches: [Stretch], windows: Windows) -> List<Int> {
   }
 
   // Its start is about to let go of one of those.
-  for each in stretches {
+  for i, each in stretches {
+    invariant ends.has(first_end) and ends.has(last_end)
+    invariant every done in stretches { has_end_turns(ends, done, seconds) }
+    invariant every done in stretches[..i] { has_start_turns(ends, done, seconds) }
+
     for at in each.tip_times { ends.push(at - 1 + seconds) }
     if each.untimed_tips > 0 {
       ends.extend([each.from + seconds, each.to - min(each.untimed_tips, seconds) + seconds])
@@ -76,6 +126,14 @@ fn turning_points(stretches: [Stretch], windows: Windows) -> List<Int> {
 // A gap raises the least by a tip each second, so the limit can be reached on the way up to the
 // turning point `top`. That takes fewer seconds than the gap has tips.
 fn back_up(edit tips: Tally, windows: Windows, top: Int, limit_tips: Int) -> Int {
+  require windows.first_end <= top <= windows.last_end
+  proved require least_at(tips.stretches, windows.seconds, top) >= limit_tips
+
+  claim tips.stretches == old tips.stretches, windows.first_end <= result <= top
+  claim least_at(tips.stretches, windows.seconds, result) >= limit_tips
+  claim result == windows.first_end
+    or least_at(tips.stretches, windows.seconds, result - 1) < limit_tips
+
   var end = top
   while end > windows.first_end
       and tips.amounts(end - 1 - windows.seconds, end - 1).least >= limit_tips {
