@@ -1,6 +1,7 @@
 // How much rain fell in one interval, and how sure that is.
 must only panic explicitly
 
+import ./frame { Time }
 import ./stretch { Stretch }
 import ./timeline { Timeline }
 
@@ -45,6 +46,18 @@ pub spec fn vouches_for(each: Stretch, second: Int, from: Int, to: Int) -> Bool 
     and (each.untimed_tips == 0 or (from <= each.from and each.to <= to))
 }
 
+pub spec fn is_silent(stretches: [Stretch], second: Int) -> Bool {
+  not any each in stretches { each.from < second <= each.to }
+}
+
+pub spec fn has_silence(stretches: [Stretch], from: Int, to: Int) -> Bool {
+  any second in from + 1..=to { is_silent(stretches, second) }
+}
+
+pub spec fn may_have_wrapped(stretches: [Stretch], from: Int, to: Int) -> Bool {
+  any each in stretches { each.may_hide_wrap and each.from < to and from < each.to }
+}
+
 pub fn measure(heard: Timeline, from: Int, to: Int) -> Rainfall {
   require from < to
 
@@ -61,6 +74,8 @@ pub fn measure(heard: Timeline, from: Int, to: Int) -> Rainfall {
     }
   }
 
+  claim result.notes.silence == has_silence(heard.stretches, from, to)
+  claim result.notes.possible_wrap == may_have_wrapped(heard.stretches, from, to)
   claim result.tips >= 0, if result.status() is :dry { result.tips == 0 }
 
   first = heard.stretches.partition_point(each => each.to <= from)
@@ -84,6 +99,20 @@ pub fn measure(heard: Timeline, from: Int, to: Int) -> Rainfall {
   Rainfall { from, to, tips: touching.sum(each => tips_within(each, from, to)), notes }
 }
 
+pub fn silent_seconds(heard: Timeline, from: Int, to: Time) -> Int {
+  require -(1 << 32) < from < to
+
+  var silent = to - from
+  for i, each in heard.stretches {
+    invariant silent
+      >= to - if i == 0 { from } else { max(from, min(heard.stretches[i - 1].to, to)) }
+
+    silent -= each.seconds_within(from, to)
+  }
+
+  silent
+}
+
 fn tips_within(each: Stretch, from: Int, to: Int) -> Int {
   claim result == certain_tips(each, from, to)
 
@@ -92,17 +121,20 @@ fn tips_within(each: Stretch, from: Int, to: Int) -> Int {
 
 // Whether these stretches, which are in order, leave out no second of the interval.
 fn cover(stretches: [Stretch], from: Int, to: Int) -> Bool {
-  claim if result {
-    every second in from + 1..=to {
-      any each in stretches { each.from < second <= each.to }
-    }
-  }
+  proved require timeline.are_in_order(stretches)
+  proved require every each in stretches { from < each.to and each.from < to }
+  claim result == not has_silence(stretches, from, to)
 
   var covered_to = from
-  for next in stretches {
+  for i, next in stretches {
+    invariant covered_to == if i == 0 { from } else { stretches[i - 1].to }
+    invariant every second in from + 1..=covered_to { not is_silent(stretches, second) }
+
+    prove next.from <= covered_to or is_silent(stretches, covered_to + 1)
     if next.from > covered_to { return false }
     covered_to = next.to
   }
 
+  prove is_silent(stretches, covered_to + 1)
   covered_to >= to
 }

@@ -146,6 +146,8 @@ fn print_rain(timelines: [Timeline], period: Period) {
 }
 
 fn print_alerts(timelines: [Timeline], limits: [Limit], watch: Watch) {
+  proved require timeline.are_by_gauge(timelines)
+
   io.with_stdout(add => {
     add(output.alert_header)
     for flood in limits {
@@ -171,6 +173,8 @@ fn report_contradictions(heard: Timeline) {
 
 // Returns the gauges' timelines, and whether all of the archive was used.
 fn rebuild_and_report(take archive: Archive) -> (List<Timeline>, Bool) {
+  claim timeline.are_by_gauge(result.0)
+
   timelines = timeline.rebuild(take archive.frames)
   for heard in timelines { report_contradictions(heard) }
   used_all = not archive.has_rejections and timelines.all(heard => heard.contradictions.is_empty())

@@ -56,7 +56,9 @@ pub fn Stretch.contradiction(self, conflict: Conflict) -> Contradiction {
 pub fn Stretch.is_within(self, from: Int, to: Int) -> Bool { from <= @from and @to <= to }
 
 pub fn Stretch.seconds_within(self, from: Int, to: Int) -> Int {
-  max(min(@to, to) - max(@from, from), 0)
+  start = max(@from, from)
+  end = min(@to, to)
+  if start < end { end - start } else { 0 }
 }
 
 pub fn Stretch.tips(self) -> Int { @tip_times.size + @untimed_tips }

@@ -26,6 +26,12 @@ pub spec fn are_in_order(stretches: [Stretch]) -> Bool {
   }
 }
 
+pub spec fn are_by_gauge(timelines: [Timeline]) -> Bool {
+  every j in 0..timelines.size {
+    every i in 0..j { timelines[i].gauge < timelines[j].gauge }
+  }
+}
+
 // The timeline of a gauge that has no frames, which is all silence.
 pub fn unheard(gauge: u16) -> Timeline {
   Timeline { gauge, dated: Dated { frames: [], unset: [] }, stretches: [], contradictions: [] }
