@@ -1,12 +1,15 @@
 // The rules as the flood unit needs them: how a report compares with the rain that really fell.
 // Nothing here runs. `rain` is the seconds in which a gauge's bucket tipped, heard or not.
-part proofs/truth
+part proofs/truth, proofs/alerts
 
+import ./alert { Alert }
 import ./dating
-import ./frame { Frame, are_one_run }
+import ./frame { Frame, Time, are_one_run }
 import ./interval
+import ./limit { Limit }
 import ./report { Row, Window }
 import ./stretch { Stretch }
+import ./tally
 import ./timeline { Timeline }
 
 // How many tips fell after `from`, up to and including `to`.
@@ -192,4 +195,72 @@ pub proof fn listed_tips_are_not_dry(
   } by {
     dry_stretch_is_unlisted(each, heard, frames, second)
   }
+}
+
+// Whether the wettest window had at least the least, and no more than any most that's shown, so
+// that `reached` isn't a false alarm and `below` misses no flood. A tip is two tenths of a
+// millimeter.
+spec fn is_true_alert(found: Alert, flood: Limit, from: Int, to: Int, rain: [Int]) -> Bool {
+  seconds = flood.minutes * 60
+  is_flood = any end in from..=to { 2 * fell(rain, end - seconds, end) >= flood.tenths }
+  (if found.least is some(least) {
+    any end in from..=to { fell(rain, end - seconds, end) >= least }
+  })
+    and (if found.most is some(most) {
+      every end in from..=to { fell(rain, end - seconds, end) <= most }
+    })
+    and (if found.verdict is :reached { is_flood })
+    and (if found.verdict is :below { not is_flood })
+    and if found.reached_at is some(end) { 2 * fell(rain, end - seconds, end) >= flood.tenths }
+}
+
+pub proof fn alerts_are_true(
+  frames: [Frame],
+  flood: Limit,
+  from: Time,
+  to: Time,
+  found: Alert,
+  rain: [Int],
+) {
+  spec timelines = timeline.rebuild(frames)
+
+  require from <= to, found == alert.check(timelines, flood, from, to)
+  require every heard in timelines { heard.gauge != flood.gauge or is_honest(heard, frames, rain) }
+
+  claim is_true_alert(found, flood, from, to, rain)
+
+  if timelines.first_where(heard => heard.gauge == flood.gauge) is some(heard) {
+    stretches_are_true(frames, heard, rain)
+    alert_is_true(found, heard.stretches, flood, from, to, rain)
+  } else {
+    alert_is_true(found, [], flood, from, to, rain)
+  }
+}
+
+// Silence is never `below`. Each second of each window is between the start of one of the gauge's
+// runs and one of its saved frames. This needs no honest gauge.
+pub proof fn below_was_heard(frames: [Frame], flood: Limit, from: Time, to: Time, second: Int) {
+  spec timelines = timeline.rebuild(frames)
+
+  require from <= to, from - flood.minutes * 60 < second <= to
+  require alert.check(timelines, flood, from, to).verdict is :below
+
+  claim any later in frames {
+    later.gauge == flood.gauge and is_heard_by(later, frames, second)
+  }
+
+  prove interval.is_silent([], second)
+  if timelines.first_where(heard => heard.gauge == flood.gauge) is some(heard) {
+    prove not interval.is_silent(heard.stretches, second)
+    covered_second_was_heard(heard, frames, second)
+  }
+}
+
+// Repeating or reordering frames changes no alert.
+pub proof fn alerts_ignore_arrival(a: [Frame], b: [Frame], flood: Limit, from: Time, to: Time) {
+  require from <= to, every heard in a { b.has(heard) }, every heard in b { a.has(heard) }
+  claim alert.check(timeline.rebuild(a), flood, from, to)
+    == alert.check(timeline.rebuild(b), flood, from, to)
+
+  timeline.arrival_is_ignored(a, b)
 }

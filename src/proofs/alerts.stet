@@ -1,0 +1,110 @@
+// Why the rain that fell in a window is between its least and its most.
+part of truth
+
+// At most one tip falls in each second, whether that's inside the window or outside it.
+proof fn share_bounds_rain(each: Stretch, rain: [Int], from: Int, to: Int) {
+  spec low = max(from, each.from)
+  spec high = min(to, each.to)
+
+  require is_true_to(each, rain), low < high
+
+  claim tally.least_of(each, from, to) <= fell(rain, low, high)
+  claim each.may_hide_wrap or fell(rain, low, high) <= tally.most_of(each, from, to)
+
+  fell_adds_up(rain, each.from, low, each.to)
+  fell_adds_up(rain, low, high, each.to)
+  listed_tips_fell(each, rain, each.from, low)
+  listed_tips_fell(each, rain, low, high)
+  listed_tips_fell(each, rain, high, each.to)
+  prove each.tip_times.size
+    == listed(each, each.from, low) + listed(each, low, high) + listed(each, high, each.to)
+  prove listed(each, low, high) == listed(each, from, to)
+}
+
+// By induction from the last stretch back. What's left of the window ends at `until`.
+proof fn amounts_bound_rain(stretches: [Stretch], rain: [Int], from: Int, to: Int, until: Int) {
+  require timeline.are_in_order(stretches), until <= to
+  require every each in stretches { is_true_to(each, rain) and min(each.to, to) <= until }
+  decreases stretches.size
+
+  claim tally.least(stretches, from, to) <= fell(rain, from, until)
+  claim interval.has_silence(stretches, from, until)
+    or interval.may_have_wrapped(stretches, from, to)
+    or fell(rain, from, until) <= tally.most(stretches, from, to)
+
+  if stretches.last() is some(last) {
+    before = stretches[..stretches.size - 1]
+    low = max(from, last.from)
+    high = min(to, last.to)
+    prove tally.least(stretches, from, to)
+      == tally.least(before, from, to) + tally.least_of(last, from, to)
+    prove tally.most(stretches, from, to)
+      == tally.most(before, from, to) + tally.most_of(last, from, to)
+    if low < high {
+      amounts_bound_rain(before, rain, from, to, low)
+      share_bounds_rain(last, rain, from, to)
+      fell_adds_up(rain, from, low, high)
+      fell_adds_up(rain, from, high, until)
+      prove high == until or interval.is_silent(stretches, until)
+      prove every second in from + 1..=low {
+        interval.is_silent(before, second) == interval.is_silent(stretches, second)
+      }
+    } else {
+      amounts_bound_rain(before, rain, from, to, until)
+      prove tally.least_of(last, from, to) == 0
+      prove every second in from + 1..=until {
+        interval.is_silent(before, second) == interval.is_silent(stretches, second)
+      }
+    }
+  } else {
+    prove interval.is_silent(stretches, until)
+  }
+}
+
+proof fn alert_is_true(
+  found: Alert,
+  stretches: [Stretch],
+  flood: Limit,
+  from: Int,
+  to: Int,
+  rain: [Int],
+) {
+  spec seconds = flood.minutes * 60
+
+  require timeline.are_in_order(stretches), every each in stretches { is_true_to(each, rain) }
+  require from <= to, alert.is_alert_for(found, stretches, flood, from, to)
+
+  claim is_true_alert(found, flood, from, to, rain)
+
+  prove every end in from..=to {
+    tally.least(stretches, end - seconds, end) <= fell(rain, end - seconds, end)
+      and (found.most is none
+        or fell(rain, end - seconds, end) <= tally.most(stretches, end - seconds, end))
+  } by {
+    amounts_bound_rain(stretches, rain, end - seconds, end, end)
+  }
+
+  prove fell(rain, from - seconds, from) >= 0
+}
+
+proof fn covered_second_was_heard(heard: Timeline, frames: [Frame], second: Int) {
+  spec dated = heard.dated.frames
+
+  require dating.is_dating_of(heard.dated, heard.gauge, frames)
+  require every each in heard.stretches { timeline.rests_on(each, heard.gauge, dated) }
+  require not interval.is_silent(heard.stretches, second)
+
+  claim any saved in frames {
+    saved.gauge == heard.gauge and is_heard_by(saved, frames, second)
+  }
+
+  prove any later in dated {
+    timeline.is_undisputed(later, dated) and later.started_at() < second <= later.sent_at
+  }
+
+  if dated.first_where(
+    later => timeline.is_undisputed(later, dated) and later.started_at() < second <= later.sent_at
+  ) is some(later) {
+    dated_second_was_heard(later, heard, frames, second)
+  }
+}
