@@ -1,6 +1,8 @@
 // How much rain fell in one interval, and how sure that is.
 must only panic explicitly
 
+part proofs/interval
+
 import ./frame { Time }
 import ./stretch { Stretch }
 import ./timeline { Timeline }
@@ -54,6 +56,10 @@ pub spec fn has_silence(stretches: [Stretch], from: Int, to: Int) -> Bool {
   any second in from + 1..=to { is_silent(stretches, second) }
 }
 
+pub spec fn count_silent(stretches: [Stretch], from: Int, to: Int) -> Int {
+  range_list(from + 1, to + 1).count(second => is_silent(stretches, second))
+}
+
 pub spec fn may_have_wrapped(stretches: [Stretch], from: Int, to: Int) -> Bool {
   any each in stretches { each.may_hide_wrap and each.from < to and from < each.to }
 }
@@ -102,8 +108,12 @@ pub fn measure(heard: Timeline, from: Int, to: Int) -> Rainfall {
 pub fn silent_seconds(heard: Timeline, from: Int, to: Time) -> Int {
   require -(1 << 32) < from < to
 
+  claim result == count_silent(heard.stretches, from, to)
+
+  proof the_rest_is_silent(heard.stretches, from, to)
   var silent = to - from
   for i, each in heard.stretches {
+    invariant silent == to - from - seconds_heard(heard.stretches[..i], from, to)
     invariant silent
       >= to - if i == 0 { from } else { max(from, min(heard.stretches[i - 1].to, to)) }
 

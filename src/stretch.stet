@@ -55,7 +55,13 @@ pub fn Stretch.contradiction(self, conflict: Conflict) -> Contradiction {
 
 pub fn Stretch.is_within(self, from: Int, to: Int) -> Bool { from <= @from and @to <= to }
 
+pub spec fn seconds_inside(each: Stretch, from: Int, to: Int) -> Int {
+  max(min(each.to, to) - max(each.from, from), 0)
+}
+
 pub fn Stretch.seconds_within(self, from: Int, to: Int) -> Int {
+  claim result == seconds_inside(self, from, to)
+
   start = max(@from, from)
   end = min(@to, to)
   if start < end { end - start } else { 0 }

@@ -3,15 +3,11 @@ must only panic explicitly
 
 part proofs/tally
 
-import ./stretch { Stretch }
+import ./stretch { Stretch, seconds_inside }
 import ./timeline { Timeline }
 
 // A gap's untimed tips may be anywhere in it, at most one a second, so a window has two amounts.
 pub data Amounts { least: Int, most: Int }
-
-pub spec fn seconds_inside(each: Stretch, from: Int, to: Int) -> Int {
-  max(min(each.to, to) - max(each.from, from), 0)
-}
 
 // The timed tips, and the untimed ones less one for each second of the gap outside the window.
 pub spec fn least_of(each: Stretch, from: Int, to: Int) -> Int {
