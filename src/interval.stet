@@ -114,8 +114,6 @@ pub fn silent_seconds(heard: Timeline, from: Int, to: Time) -> Int {
   var silent = to - from
   for i, each in heard.stretches {
     invariant silent == to - from - seconds_heard(heard.stretches[..i], from, to)
-    invariant silent
-      >= to - if i == 0 { from } else { max(from, min(heard.stretches[i - 1].to, to)) }
 
     silent -= each.seconds_within(from, to)
   }
@@ -136,15 +134,10 @@ fn cover(stretches: [Stretch], from: Int, to: Int) -> Bool {
   claim result == not has_silence(stretches, from, to)
 
   var covered_to = from
-  for i, next in stretches {
-    invariant covered_to == if i == 0 { from } else { stretches[i - 1].to }
-    invariant every second in from + 1..=covered_to { not is_silent(stretches, second) }
-
-    prove next.from <= covered_to or is_silent(stretches, covered_to + 1)
+  for next in stretches {
     if next.from > covered_to { return false }
     covered_to = next.to
   }
 
-  prove is_silent(stretches, covered_to + 1)
   covered_to >= to
 }

@@ -57,7 +57,6 @@ pub fn find(heard: Timeline, windows: Windows, limit_tips: Int) -> Peak {
   var found = Peak { least: 0, most: 0, end: windows.first_end, reached_at: none }
   ends = turning_points(heard.stretches, windows)
   for i, end in ends {
-    invariant tips.stretches == stretches
     invariant is_peak_of(found, ends[..i], stretches, windows, limit_tips)
 
     found.add(end, tips.amounts(end - windows.seconds, end), limit_tips)

@@ -47,12 +47,7 @@ pub fn Tally.new(heard: Timeline) -> Tally {
   claim result.stretches == heard.stretches
 
   var tips_before: List<Int> = [0]
-  for i, each in heard.stretches {
-    invariant tips_before.size == i + 1
-    invariant every k in 0..=i { tips_before[k] == all_tips(heard.stretches[..k]) }
-
-    tips_before.push(tips_before[i] + each.tips())
-  }
+  for i, each in heard.stretches { tips_before.push(tips_before[i] + each.tips()) }
 
   Tally { stretches: heard.stretches, tips_before }
 }

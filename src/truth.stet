@@ -232,8 +232,6 @@ pub proof fn alerts_are_true(
   if timelines.first_where(heard => heard.gauge == flood.gauge) is some(heard) {
     stretches_are_true(frames, heard, rain)
     alert_is_true(found, heard.stretches, flood, from, to, rain)
-  } else {
-    alert_is_true(found, [], flood, from, to, rain)
   }
 }
 
@@ -249,9 +247,7 @@ pub proof fn below_was_heard(frames: [Frame], flood: Limit, from: Time, to: Time
     later.gauge == flood.gauge and is_heard_by(later, frames, second)
   }
 
-  prove interval.is_silent([], second)
   if timelines.first_where(heard => heard.gauge == flood.gauge) is some(heard) {
-    prove not interval.is_silent(heard.stretches, second)
     covered_second_was_heard(heard, frames, second)
   }
 }

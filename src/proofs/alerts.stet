@@ -16,9 +16,6 @@ proof fn share_bounds_rain(each: Stretch, rain: [Int], from: Int, to: Int) {
   listed_tips_fell(each, rain, each.from, low)
   listed_tips_fell(each, rain, low, high)
   listed_tips_fell(each, rain, high, each.to)
-  prove each.tip_times.size
-    == listed(each, each.from, low) + listed(each, low, high) + listed(each, high, each.to)
-  prove listed(each, low, high) == listed(each, from, to)
 }
 
 // By induction from the last stretch back. What's left of the window ends at `until`.
@@ -36,28 +33,14 @@ proof fn amounts_bound_rain(stretches: [Stretch], rain: [Int], from: Int, to: In
     before = stretches[..stretches.size - 1]
     low = max(from, last.from)
     high = min(to, last.to)
-    prove tally.least(stretches, from, to)
-      == tally.least(before, from, to) + tally.least_of(last, from, to)
-    prove tally.most(stretches, from, to)
-      == tally.most(before, from, to) + tally.most_of(last, from, to)
     if low < high {
       amounts_bound_rain(before, rain, from, to, low)
       share_bounds_rain(last, rain, from, to)
       fell_adds_up(rain, from, low, high)
-      fell_adds_up(rain, from, high, until)
       prove high == until or interval.is_silent(stretches, until)
-      prove every second in from + 1..=low {
-        interval.is_silent(before, second) == interval.is_silent(stretches, second)
-      }
     } else {
       amounts_bound_rain(before, rain, from, to, until)
-      prove tally.least_of(last, from, to) == 0
-      prove every second in from + 1..=until {
-        interval.is_silent(before, second) == interval.is_silent(stretches, second)
-      }
     }
-  } else {
-    prove interval.is_silent(stretches, until)
   }
 }
 
@@ -83,8 +66,6 @@ proof fn alert_is_true(
   } by {
     amounts_bound_rain(stretches, rain, end - seconds, end, end)
   }
-
-  prove fell(rain, from - seconds, from) >= 0
 }
 
 proof fn covered_second_was_heard(heard: Timeline, frames: [Frame], second: Int) {
@@ -100,11 +81,5 @@ proof fn covered_second_was_heard(heard: Timeline, frames: [Frame], second: Int)
 
   prove any later in dated {
     timeline.is_undisputed(later, dated) and later.started_at() < second <= later.sent_at
-  }
-
-  if dated.first_where(
-    later => timeline.is_undisputed(later, dated) and later.started_at() < second <= later.sent_at
-  ) is some(later) {
-    dated_second_was_heard(later, heard, frames, second)
   }
 }

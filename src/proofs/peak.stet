@@ -69,10 +69,6 @@ proof fn share_is_convex(each: Stretch, seconds: Int, end: Int) {
     <= tally.least_of(each, start - 1, end - 1) + tally.least_of(each, start + 1, end + 1)
   claim 2 * tally.most_of(each, start, end)
     <= tally.most_of(each, start - 1, end - 1) + tally.most_of(each, start + 1, end + 1)
-
-  spec timed = each.tip_times.count(at => start < at <= end)
-  prove timed <= each.tip_times.count(at => start - 1 < at <= end - 1)
-  prove timed <= each.tip_times.count(at => start + 1 < at <= end + 1)
 }
 
 proof fn amounts_are_convex(stretches: [Stretch], seconds: Int, end: Int) {
@@ -141,6 +137,7 @@ proof fn most_stays_under(bound: Int, ends: [Int], stretches: [Stretch], windows
     most_at(stretches, seconds, end) < bound
   }
 
+  // The most is convex at every end that wasn't tried, so it has no peak there.
   prove every end in windows.first_end + 1..windows.last_end {
     if not ends.has(end) {
       2 * most_at(stretches, seconds, end)

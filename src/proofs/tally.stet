@@ -34,10 +34,8 @@ proof fn only_the_edges_are_cut(stretches: [Stretch], from: Int, to: Int, first:
         == most_of(stretches[first], from, to) + between + most_of(stretches[end - 1], from, to)
   }
 
-  prove first <= end
   outside_gives_nothing(stretches[..first], from, to)
   outside_gives_nothing(stretches[end..], from, to)
-  prove stretches == stretches[..first] + stretches[first..end] + stretches[end..]
   prove fewest == least(stretches[first..end], from, to)
   prove greatest == most(stretches[first..end], from, to)
   if end > first + 1 {
@@ -51,18 +49,10 @@ proof fn only_the_edges_are_cut(stretches: [Stretch], from: Int, to: Int, first:
 proof fn outside_gives_nothing(stretches: [Stretch], from: Int, to: Int) {
   require every each in stretches { each.to <= from or to <= each.from }
   claim least(stretches, from, to) == 0, most(stretches, from, to) == 0
-
-  prove every each in stretches {
-    least_of(each, from, to) == 0 and most_of(each, from, to) == 0
-  }
 }
 
 proof fn inside_gives_all(stretches: [Stretch], from: Int, to: Int) {
   require every each in stretches { from <= each.from and each.to <= to }
   claim least(stretches, from, to) == all_tips(stretches)
   claim most(stretches, from, to) == all_tips(stretches)
-
-  prove every each in stretches {
-    each.tip_times.count(at => from < at <= to) == each.tip_times.size
-  }
 }
