@@ -52,6 +52,7 @@ pub spec fn is_alert_for(
   found.verdict == verdict
     and found.notes.silence == interval.has_silence(stretches, from - seconds, to)
     and found.notes.possible_wrap == interval.may_have_wrapped(stretches, from - seconds, to)
+    and not (found.notes.restart or found.notes.gap)
     and found.silent_seconds == interval.count_silent(stretches, from - seconds, to)
     and (found.least is none) == (has_note and least == 0)
     and (every end in from..=to { peak.least_at(stretches, seconds, end) <= least })
