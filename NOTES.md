@@ -1,12 +1,16 @@
 # Notes
 
 ## Open questions
-None.
+- Can the bulletin show `unknown` rows? The ticket for `rain --wet` leaves out every row with no tips,
+  but also reads unlisted time as dry, which would break rules 3 and 5. So `--wet` keeps the `unknown`
+  rows that those rules need, even for a gauge with no rain on record.
+- Should `rain` take a list of gauges? One with no readable frame has no rows, so in a `--wet` table it
+  looks like one that was dry.
 
 ## Rules that must always hold
 1. No tip is counted twice, however often or late its frame arrives.
 2. Tips known only from the total stay attached to the whole gap.
-3. Silence is never reported as dry weather.
+3. Silence is never reported as dry weather. Time that `--wet` doesn't list counts as reported dry.
 4. A restart never creates rain.
 5. A wrap of the counter loses no rain, and an amount that could be too low is marked.
 6. No frame is used unless the old decoder reads the same fields from it.
@@ -18,6 +22,7 @@ None.
    `below` never misses a flood.
 10. An `alert` row whose windows include any silence is never `below`.
 11. Repeating or reordering frames never changes the `alert` table.
+12. `--wet` loses no rain: every row of the full report that has tips is printed once, unchanged.
 
 ## Other rules
 - A frame holds the gauge's clock, its uptime and a run number that goes up at each restart, as well as
@@ -37,6 +42,8 @@ None.
   they're dated. So the total in a run's first saved frame appears as a gap that goes back to when that
   run began. Frames that remain unset only count if the input has no others.
 - Neighboring unknown intervals with the same notes share one row.
+- `--wet` keeps a row with no tips only if it has silence, or a possible wrap that no gap row marks. It's
+  kept whole. Any other `unknown` row goes, since gap rows list all of its time that wasn't dry.
 - A gap row is printed whole if any of it is in the period.
 - A gauge with no readable frame isn't in `rain`'s report, since it has no list of gauges.
 - The time from a run's last frame to the next run's start is silence.
