@@ -24,6 +24,7 @@ data Period {
   minutes: Minutes = 60,  // the length of an interval
   from: ClockTime?,       // start here, as in 2026-10-12T00:00:00+04:00
   to: ClockTime?,         // end here
+  wet: Bool,              // list only rain, and time that can't be called dry
 }
   where if from is some(a) and to is some(b) { seconds(a) < seconds(b) },
     "--from must be before --to"
@@ -39,7 +40,7 @@ type ClockTime = time.Timestamp where is_clock_time(it), "must be a whole second
 Options is cli.Cli { command as "COMMAND" }
 
 Period is cli.Cli {
-  minutes as "--minutes N", from as "--from TIME", to as "--to TIME"
+  minutes as "--minutes N", from as "--from TIME", to as "--to TIME", wet as "--wet"
 }
 
 Watch is cli.Cli {
@@ -140,7 +141,8 @@ fn print_rain(timelines: [Timeline], period: Period) {
     add(output.rain_header)
     window = report.window_for(timelines, period.minutes * 60, from, to) else return
     for heard in timelines {
-      for row in report.rows(heard, window) { add(output.rain_line(heard.gauge, row)) }
+      rows = if period.wet { report.wet_rows(heard, window) } else { report.rows(heard, window) }
+      for row in rows { add(output.rain_line(heard.gauge, row)) }
     }
   })
 }

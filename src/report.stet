@@ -156,6 +156,23 @@ pub fn rows(heard: Timeline, window: Window) -> List<Row> {
   found
 }
 
+// The short report. Time that it doesn't list is read as dry, so a row with no tips stays if it's
+// the only sign that rain may have gone unseen.
+pub fn wet_rows(heard: Timeline, window: Window) -> List<Row> {
+  rows(heard, window).into_filtered(row => match row.rainfall.status() {
+    :dry => false
+    :measured | :at_least => true
+    :unknown => row.rainfall.notes.silence or has_wrap_outside_gaps(heard, row.rainfall)
+  })
+}
+
+// Whether some of this time may hide a wrap, and has no untimed tips whose gap row would say so.
+fn has_wrap_outside_gaps(heard: Timeline, rainfall: Rainfall) -> Bool {
+  first = heard.stretches.partition_point(each => each.to <= rainfall.from)
+  end = heard.stretches.partition_point(each => each.from < rainfall.to)
+  heard.stretches[first..end].any(each => each.may_hide_wrap and each.untimed_tips == 0)
+}
+
 // Whether a stretch has untimed tips that may be in the window, but that no interval can count.
 fn needs_gap_row(each: Stretch, window: Window) -> Bool {
   claim result == (tips_in_gap_row(each, window) > 0)

@@ -250,3 +250,60 @@ test "whenever a clock is set right or goes wrong, the rows keep to the true tim
   window = window_for(timelines, step.seconds, none, none) else return
   expect_truth(rows(timelines[0], window), gauge, saved)
 }
+
+test "the short report lists a gap's time by its gap row alone" {
+  heard = timeline.rebuild(burst())[0]
+  found = wet_rows(heard, Window { from: midnight, to: midnight + 400, step: 100 })
+  expect found.map(row => (row.kind, row.rainfall.tips)) == [(:gap, 4), (:interval, 6)]
+}
+
+// The total goes up by just the six tips that are listed, so the wrap has no gap row. With ten
+// tips before it, its first interval also has part of another stretch's gap.
+test "the short report keeps a possible wrap that no gap row marks" {
+  var gauge = Gauge {}
+  tips_before = each(0, 10)
+  gauge.rain(tips_before, 1)
+  gauge.wait(100 - tips_before)
+  before = gauge.send()
+  gauge.rain(4096 + 6, 1)
+
+  heard = timeline.rebuild([before, gauge.send()])[0]
+  window = Window { from: midnight + 50, to: midnight + 4000, step: 4000 }
+  notes = Notes { gap: tips_before > 0, possible_wrap: true }
+  expect wet_rows(heard, window).filter(row => row.kind is :interval).map(row => row.rainfall)
+    == [Rainfall { from: window.from, to: window.to, tips: 0, notes }]
+}
+
+// The parts of the window that none of these rows lists. They're in order of their starts.
+fn unlisted(found: [Row], window: Window) -> List<(Int, Int)> {
+  var parts = List<(Int, Int)>(), at = window.from
+  for row in found {
+    if at < row.rainfall.from { parts.push((at, row.rainfall.from)) }
+    at = max(at, row.rainfall.to)
+  }
+
+  if at < window.to { parts.push((at, window.to)) }
+  parts
+}
+
+test "the short report has all the rain, and just the other rows that keep it true" (
+  events: List<Event>,
+  step: Step,
+  ends: (End?, End?),
+) {
+  (gauge, saved) = simulated.live_through(events)
+  window = drawn_window(saved, step, ends) else return
+  for heard in timeline.rebuild(saved) {
+    found = wet_rows(heard, window)
+    expect found == rows(heard, window).filter(row => row.rainfall.tips > 0 or found.has(row))
+    for (from, to) in unlisted(found, window) {
+      expect gauge.tips_between(from, to) == 0
+      expect seconds_heard(saved, from, to) == to - from
+    }
+
+    for kept in found.filter(row => row.rainfall.tips == 0) {
+      expect unlisted(found.filter(row => row != kept), window)
+        .any(((from, to)) => interval.measure(heard, from, to).status() is not :dry)
+    }
+  }
+}
