@@ -71,6 +71,31 @@ def seconds(text):
     return int(datetime.datetime.fromisoformat(text.replace("Z", "+00:00")).timestamp())
 
 
+def seconds_heard(heard, start, end):
+    return sum(max(min(b, end) - max(a, start), 0) for a, b in heard.values())
+
+
+def check_wet(full, period):
+    """Checks that --wet has each row with tips, and that the time it omits was heard and dry."""
+    wet = subprocess.run([*full.args, "--wet"], capture_output=True, text=True)
+    assert (wet.returncode, wet.stderr) == (full.returncode, full.stderr), wet.stderr
+    header, *rows = csv.reader(full.stdout.splitlines())
+    short = list(csv.reader(wet.stdout.splitlines()))
+    doubtful = {tuple(row) for row in short if "silence" in row[7] or "possible_wrap" in row[7]}
+    assert short == [header] + [row for row in rows if int(row[5] or 0) or tuple(row) in doubtful]
+
+    listed = [[] for _ in truth]
+    for gauge, _, start, end, *_ in short[1:]:
+        listed[int(gauge)].append((seconds(start), seconds(end)))
+    for gauge, (times, _, heard) in enumerate(truth):
+        at, period_end = period
+        for start, end in listed[gauge] + [(period_end, period_end)]:
+            if at < start:
+                assert bisect.bisect(times, at) == bisect.bisect(times, start), (gauge, at, start)
+                assert seconds_heard(heard, at, start) == start - at, (gauge, at, start)
+            at = max(at, end)
+
+
 def check_report(saved, options, exit_code):
     """Checks each row, and that each gauge's intervals follow on from one another. Returns each
     gauge's tips, and the period that every gauge's intervals cover."""
@@ -93,8 +118,7 @@ def check_report(saved, options, exit_code):
             periods[gauge] = (first, end)
         if row["kind"] == "interval" and row["status"] in ("dry", "measured"):
             assert tips == fell, (row, fell)
-            seconds_heard = sum(max(min(b, end) - max(a, start), 0) for a, b in heard.values())
-            assert seconds_heard == end - start, row
+            assert seconds_heard(heard, start, end) == end - start, row
         assert (row["status"] == "unknown") == (row["rain_mm"] == ""), row
         assert row["rain_mm"] in ("", f"{tips * 0.2:.1f}"), row
         reported[gauge] += tips
@@ -102,6 +126,7 @@ def check_report(saved, options, exit_code):
 
     assert statuses == {"dry", "measured", "at_least", "unknown"}, statuses
     assert len(periods) == GAUGES and len(set(periods.values())) == 1, periods
+    check_wet(printed, periods[0])
     return reported, periods[0]
 
 
