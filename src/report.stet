@@ -80,13 +80,18 @@ pub spec fn tips_to_report(each: Stretch, window: Window) -> Int {
     + if each.from < window.to and window.from < each.to { each.untimed_tips } else { 0 }
 }
 
-// Whether an interval has no amount, or just the tips that certainly fell in it, and is only called
-// dry or measured if all of it was heard.
+spec fn lists_no_tip(each: Stretch, from: Int, to: Int) -> Bool {
+  every tip in each.tip_times { not (from < tip <= to) }
+}
+
+// Whether an interval has no amount and no listed tip, or just the tips that certainly fell in it.
+// It notes silence just if it has any, and is only called dry or measured if all of it was heard.
 pub spec fn is_sound_interval(rainfall: Rainfall, heard: Timeline) -> Bool {
   Rainfall { from, to, tips, .. } = rainfall
   from < to
+    and rainfall.notes.silence == interval.has_silence(heard.stretches, from, to)
     and if rainfall.status() is :unknown {
-      tips == 0
+      tips == 0 and every each in heard.stretches { lists_no_tip(each, from, to) }
     } else {
       tips == heard.stretches.sum(each => interval.certain_tips(each, from, to))
         and if rainfall.status() is :dry | :measured {

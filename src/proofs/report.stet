@@ -31,9 +31,9 @@ spec fn tips_in_gap_row(each: Stretch, window: Window) -> Int {
   if is_touching and not is_held(each, window) { each.untimed_tips } else { 0 }
 }
 
-// Whether a stretch neither begins nor lists a tip in this time.
+// Whether a stretch doesn't begin, end or list a tip in this time.
 spec fn is_quiet(each: Stretch, from: Int, to: Int) -> Bool {
-  not (from <= each.from < to) and every tip in each.tip_times { not (from < tip <= to) }
+  not (from <= each.from < to) and not (from < each.to < to) and lists_no_tip(each, from, to)
 }
 
 // Whether these intervals have each second and each tip that belongs before `at`, and only once.
