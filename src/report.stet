@@ -161,18 +161,65 @@ pub fn rows(heard: Timeline, window: Window) -> List<Row> {
   found
 }
 
+spec fn may_wrap_outside_gaps(stretches: [Stretch], from: Int, to: Int) -> Bool {
+  any each in stretches {
+    each.may_hide_wrap and each.untimed_tips == 0 and each.from < to and from < each.to
+  }
+}
+
+spec fn must_be_listed(rainfall: Rainfall, heard: Timeline) -> Bool {
+  rainfall.tips > 0
+    or interval.has_silence(heard.stretches, rainfall.from, rainfall.to)
+    or may_wrap_outside_gaps(heard.stretches, rainfall.from, rainfall.to)
+}
+
+// Whether a stretch covers this second, and leaves no way for a tip to have fallen in it.
+pub spec fn rules_out_tip(each: Stretch, second: Int) -> Bool {
+  each.from < second <= each.to
+    and not each.may_hide_wrap
+    and each.untimed_tips == 0
+    and not each.tip_times.has(second)
+}
+
 // The short report. Time that it doesn't list is read as dry, so a row with no tips stays if it's
 // the only sign that rain may have gone unseen.
 pub fn wet_rows(heard: Timeline, window: Window) -> List<Row> {
-  rows(heard, window).into_filtered(row => match row.rainfall.status() {
+  // No rain is lost, and the rows are unchanged and in their order.
+  claim result == rows(heard, window).filter(row => must_be_listed(row.rainfall, heard))
+
+  // Each second is either listed, or was heard and certainly dry.
+  claim every second in window.from + 1..=window.to {
+    (any row in result { holds_second(row.rainfall, second) })
+      or any each in heard.stretches { rules_out_tip(each, second) }
+  }
+
+  full = rows(heard, window)
+  prove every second in window.from + 1..=window.to { is_listed_or_dry(full, heard, second) } by {
+    second_is_listed_or_dry(full, heard, window, second)
+  }
+
+  full.filter(row => is_listed(row, heard))
+}
+
+fn is_listed(row: Row, heard: Timeline) -> Bool {
+  claim if is_sound(row, heard) { result == must_be_listed(row.rainfall, heard) }
+
+  proof if is_sound(row, heard) and row.rainfall.status() is :dry {
+    dry_row_hides_no_wrap(row.rainfall, heard)
+  }
+
+  match row.rainfall.status() {
     :dry => false
     :measured | :at_least => true
     :unknown => row.rainfall.notes.silence or has_wrap_outside_gaps(heard, row.rainfall)
-  })
+  }
 }
 
 // Whether some of this time may hide a wrap, and has no untimed tips whose gap row would say so.
 fn has_wrap_outside_gaps(heard: Timeline, rainfall: Rainfall) -> Bool {
+  require rainfall.from < rainfall.to
+  claim result == may_wrap_outside_gaps(heard.stretches, rainfall.from, rainfall.to)
+
   first = heard.stretches.partition_point(each => each.to <= rainfall.from)
   end = heard.stretches.partition_point(each => each.from < rainfall.to)
   heard.stretches[first..end].any(each => each.may_hide_wrap and each.untimed_tips == 0)

@@ -197,6 +197,37 @@ pub proof fn listed_tips_are_not_dry(
   }
 }
 
+// The bulletin can read unlisted time as dry. A second that the short report leaves out was heard,
+// whatever the frames say, and if they're honest, no tip fell in it.
+pub proof fn unlisted_time_was_dry(
+  frames: [Frame],
+  heard: Timeline,
+  window: Window,
+  rain: [Int],
+  second: Int,
+) {
+  require timeline.rebuild(frames).has(heard), window.from < second <= window.to
+  require every row in report.wet_rows(heard, window) {
+    not (row.rainfall.from < second <= row.rainfall.to)
+  }
+
+  claim any later in frames {
+    later.gauge == heard.gauge and is_heard_by(later, frames, second)
+  }
+
+  claim if is_honest(heard, frames, rain) { not rain.has(second) }
+
+  covered_second_was_heard(heard, frames, second)
+  if is_honest(heard, frames, rain) {
+    stretches_are_true(frames, heard, rain)
+    prove every each in heard.stretches {
+      if report.rules_out_tip(each, second) { not rain.has(second) }
+    } by {
+      share_is_true(each, rain, second - 1, second)
+    }
+  }
+}
+
 // Whether the wettest window had at least the least, and no more than any most that's shown, so
 // that `reached` isn't a false alarm and `below` misses no flood. A tip is two tenths of a
 // millimeter.

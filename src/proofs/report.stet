@@ -103,3 +103,36 @@ proof fn gap_rows_have_the_rest(heard: Timeline, window: Window) {
     == heard.stretches.sum(each => tips_counted_by(each, window, window.to))
       + heard.stretches.sum(each => tips_in_gap_row(each, window))
 }
+
+proof fn dry_row_hides_no_wrap(rainfall: Rainfall, heard: Timeline) {
+  require is_sound_interval(rainfall, heard), rainfall.status() is :dry
+  claim not interval.may_have_wrapped(heard.stretches, rainfall.from, rainfall.to)
+
+  // Some stretch vouches for the last second that they share, and no other stretch has that second.
+  prove every each in heard.stretches {
+    if each.from < rainfall.to and rainfall.from < each.to { not each.may_hide_wrap }
+  } by {
+    prove any other in heard.stretches {
+      interval.vouches_for(other, min(each.to, rainfall.to), rainfall.from, rainfall.to)
+    }
+  }
+}
+
+spec fn is_listed_or_dry(full: [Row], heard: Timeline, second: Int) -> Bool {
+  (any row in full {
+    holds_second(row.rainfall, second) and must_be_listed(row.rainfall, heard)
+  }) or any each in heard.stretches { rules_out_tip(each, second) }
+}
+
+// If a second's interval is left out, then its stretch is dry there, or else has a gap row.
+proof fn second_is_listed_or_dry(full: [Row], heard: Timeline, window: Window, second: Int) {
+  require window.from < second <= window.to, every row in full { is_sound(row, heard) }
+  require full.count(row => row.kind is :interval and holds_second(row.rainfall, second)) == 1
+  require every each in heard.stretches {
+    if each.untimed_tips > 0 and each.from < window.to and window.from < each.to {
+      full.count(row => holds_gap(row.rainfall, each)) == 1
+    }
+  }
+
+  claim is_listed_or_dry(full, heard, second)
+}
