@@ -111,10 +111,6 @@ proof fn dry_row_hides_no_wrap(rainfall: Rainfall, heard: Timeline) {
   // Some stretch vouches for the last second that they share, and no other stretch has that second.
   prove every each in heard.stretches {
     if each.from < rainfall.to and rainfall.from < each.to { not each.may_hide_wrap }
-  } by {
-    prove any other in heard.stretches {
-      interval.vouches_for(other, min(each.to, rainfall.to), rainfall.from, rainfall.to)
-    }
   }
 }
 
