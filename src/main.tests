@@ -914,3 +914,11 @@ test "only rain has --wet" with scenarios {
     expect run_command("rain --help").stdout.contains("--wet")
   })
 }
+
+test "--wet prints no table if the receiver saved no frames" with scenarios {
+  with_tool(() => {
+    arguments = "rain --wet --from 2026-10-12T00:00:00Z --to 2026-10-13T00:00:00Z"
+    expect run_command(arguments, input: "# saved frames\n\n")
+      == CommandResult { exit_code: 2, stderr: "wadi: no readable frames\n" }
+  })
+}
