@@ -922,3 +922,31 @@ test "--wet prints no table if the receiver saved no frames" with scenarios {
       == CommandResult { exit_code: 2, stderr: "wadi: no readable frames\n" }
   })
 }
+
+// Time that the short table doesn't list is read as dry, so it can't be printed for nobody.
+test "whatever is read, --wet prints a table just when some gauge was heard" (
+  lines: List<Line>,
+  has_from: Bool,
+  has_to: Bool,
+  is_file: Bool,
+) with scenarios {
+  input = lines.map(line => line.content).join("\n")
+  var arguments = if is_file { "frames.txt frames.txt" } else { "" }
+  if has_from { arguments.add(" --from 2026-10-12T00:00:00Z") }
+  if has_to { arguments.add(" --to 2026-10-13T00:00:00Z") }
+  with_tool(() => {
+    scenarios.write_file("frames.txt", input)
+    full = run_command("rain {arguments}", input: input)
+    expect full.stdout.starts_with(rain_header)
+    expect full.exit_code == if lines.has(:damaged) { 1 } else { 0 }
+
+    short = run_command("rain --wet {arguments}", input: input)
+    if lines.has(:sound) {
+      expect short.stdout.starts_with(rain_header)
+      expect (short.exit_code, short.stderr) == (full.exit_code, full.stderr)
+    } else {
+      expect short
+        == CommandResult { exit_code: 2, stderr: "{full.stderr}wadi: no readable frames\n" }
+    }
+  })
+}
