@@ -1,11 +1,7 @@
 # Notes
 
 ## Open questions
-- Can the bulletin show `unknown` rows? The ticket for `rain --wet` leaves out every row with no tips,
-  but also reads unlisted time as dry, which would break rules 3 and 5. So `--wet` keeps the `unknown`
-  rows that those rules need, even for a gauge with no rain on record.
-- Should `rain` take a list of gauges? One with no readable frame has no rows, so in a `--wet` table it
-  looks like one that was dry.
+None.
 
 ## Rules that must always hold
 1. No tip is counted twice, however often or late its frame arrives.

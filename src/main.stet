@@ -217,6 +217,12 @@ fn main() -> u8 {
   }
 
   archive = read_archive(files) catch e { return io.report(exit_unreadable, "wadi: {e}") }
+
+  // A short table with no rows would say that every gauge was dry.
+  if options.command is :rain(_, period) and period.wet and archive.frames.is_empty() {
+    return io.report(exit_unreadable, "wadi: no readable frames")
+  }
+
   used_all = print_table(options.command, archive, limits) catch e {
     return io.report(exit_output_lost, "wadi: the output is incomplete: {e}")
   }
