@@ -950,3 +950,42 @@ test "whatever is read, --wet prints a table just when some gauge was heard" (
     }
   })
 }
+
+// Each gauge's last frame is a replacement's, with an unset clock. Gauge 8's first is unset too.
+test "a replacement with the old numbers doesn't make a dead gauge's silence dry" with scenarios {
+  input = """
+    01000700016acc311000000e100000af9e
+    010007000100003840000038400000c313
+    010008000100000e1000000e1010010bb88d65
+    01000800016acc3f2000001c2020020bb819c87535
+    010008000100001c2000001c2020020bb819c85454
+    010008000100002a3000002a3030030bb819c827d843ea
+    """
+  with_tool(() => {
+    expect run_command("rain --from 2026-10-12T00:00:00Z --to 2026-10-12T04:00:00Z", input: input)
+      == CommandResult {
+        exit_code: 1,
+        stdout: rain_header
+          + "7,interval,2026-10-12T00:00:00Z,2026-10-12T01:00:00Z,dry,0,0.0,restart\n"
+          + "7,interval,2026-10-12T01:00:00Z,2026-10-12T04:00:00Z,unknown,,,silence\n"
+          + "8,interval,2026-10-12T00:00:00Z,2026-10-12T01:00:00Z,measured,1,0.2,restart\n"
+          + "8,interval,2026-10-12T01:00:00Z,2026-10-12T02:00:00Z,measured,1,0.2,\n"
+          + "8,interval,2026-10-12T02:00:00Z,2026-10-12T04:00:00Z,unknown,,,silence\n",
+        stderr: "wadi: gauge 7, run 1, frame of 1970-01-01T04:00:00Z: {unset_at_end}\n"
+          + "wadi: gauge 8, run 1, frame of 1970-01-01T03:00:00Z: {unset_at_end}\n",
+      }
+  })
+}
+
+const unset_at_end = "its clock is unset and no set one follows, so the rest of its run is left out"
+
+test "a replacement with the old numbers doesn't put a dead gauge below its limit" with scenarios {
+  input = "01000700016acc311000000e100000af9e\n010007000100003840000038400000c313\n"
+  with_tool(() => {
+    expect run_alert("7,Wadi Dayqah,60,40\n", 2, 4, input) == CommandResult {
+      exit_code: 1,
+      stdout: "{alert_header}7,Wadi Dayqah,60,40.0,unknown,,,,,10800,silence\n",
+      stderr: "wadi: gauge 7, run 1, frame of 1970-01-01T04:00:00Z: {unset_at_end}\n",
+    }
+  })
+}
