@@ -478,3 +478,38 @@ test "clocks that are a little out, or are set late, lose no rain and create non
     == truth.stretches.map(each => undated(truth, each))
   for i, each in found.stretches { expect (each.to - truth.stretches[i].to).abs() <= 150 }
 }
+
+// A frame from another gauge with the same numbers, which has been up for longer than the run was.
+data Replacement { pick: u8, longer_by: Pause, tips: u8 }
+
+fn Replacement.frame(self, saved: [Frame]) -> Frame {
+  run = saved[Int(@pick) % saved.size].run
+  lasted = saved.filter(heard => heard.run == run).map(heard => heard.uptime).max() else 0
+  var gauge = Gauge { run, started_at: 0, now: Int(lasted) + @longer_by.seconds }
+  gauge.rain(@tips % 8, 1)
+  gauge.send()
+}
+
+test "whatever else is wrong, a replacement's unset frames only add a report for each run" (
+  events: List<Event>,
+  errors: List<Shift>,
+  replacements: List<Replacement>,
+) {
+  var saved = simulated.live_through(events).1
+  if saved.is_empty() { return }
+
+  for i, error in errors.first_items(saved.size) {
+    saved[i] = with_clock_moved(saved[i], error.seconds)
+  }
+
+  extras = replacements.map(each => each.frame(saved))
+  alone = rebuild(saved)[0]
+  found = rebuild(saved + extras)[0]
+  expect found.stretches == alone.stretches
+  expect found.dated.frames == alone.dated.frames
+  expect found.contradictions.filter(each => alone.contradictions.has(each)) == alone.contradictions
+
+  added = found.contradictions.filter(each => not alone.contradictions.has(each))
+  expect added.map(each => each.run).sorted()
+    == Set.of(extras.map(heard => heard.run)).keys().sorted()
+}

@@ -115,13 +115,12 @@ pub proof fn total_is_true(
 }
 
 // Whether a second is between the start of a run and its frame `later`, give or take 300 seconds,
-// by every set clock in that run. It has to have one.
+// by every set clock in that run. Only a set clock shows that the gauge was still alive by then.
 spec fn is_heard_by(later: Frame, frames: [Frame], second: Int) -> Bool {
-  (any saved in frames { are_one_run(saved, later) and dating.was_set(saved) })
-    and every saved in frames {
-      not (are_one_run(saved, later) and dating.was_set(saved))
-        or saved.started_at() - 300 < second <= saved.started_at() + later.uptime + 300
-    }
+  dating.was_set(later) and every saved in frames {
+    not (are_one_run(saved, later) and dating.was_set(saved))
+      or saved.started_at() - 300 < second <= saved.started_at() + later.uptime + 300
+  }
 }
 
 // Silence is never dry weather. Each second of a dry or measured interval is between the start of a
