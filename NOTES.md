@@ -46,14 +46,17 @@ None.
 - A frame says that its run began at its clock less its uptime, and lasted until it was sent. Its clock
   is *unset* if that beginning is before 2010, and then has no say in any date, overlap or order of runs.
 - A run with no set clock is silence, and is reported once. Its gauge still has rows.
-- A run begins when its set frame with the greatest uptime says, or on a tie, the later clock. All of
-  its frames, unset ones too, are dated at that beginning plus their uptime, even past 2106.
+- If a run has set clocks, an unset frame with a greater uptime than all of them gets no date, and has no
+  say in any other rule. That's reported once for the run, even one that's left out for another reason.
+  The message names the first such frame by its own clock.
+- A run begins when its set frame with the greatest uptime says, or on a tie, the later clock. Its other
+  frames, unset ones too, are dated at that beginning plus their uptime.
 - Then, from the newest run so dated to the oldest, one that ends after the next begins is moved back,
   whole, to end just then. Its clocks are still set if that takes it into 2009.
 - Neither step is taken if it would leave a set clock of that run more than 300 seconds out. A run that
   the first step can't date keeps its clocks as they were sent, and the second passes over it. So no
   run makes way for one that drifts too far.
-- Dating gives no message. The other rules, and the times in messages, go by the frames as they're
+- A new date gives no message. The other rules, and the times in messages, go by the frames as they're
   dated, so two that differed only in their clocks become repeats.
 - All of a run is silence if its frames still give different beginnings, or if its time overlaps what
   any frame of another run says.
@@ -65,8 +68,7 @@ None.
   stretch before them, unless the later one's history confirms all of it, and the stretch after them,
   unless the history of the frame that ends it covers all of it.
 - A stretch is silence if its run's frames, rivals included, list more tips in it than it has.
-- Different frames with the same gauge, run and uptime are all left out. A replacement gauge needs a
-  new number, or run numbers that carry on from the old one's.
+- Different frames with the same gauge, run and uptime are all left out.
 - Contradictions are reported, and give exit code 1, even if they're outside the period.
 - `restart` is only noted if the stretch that begins the run is kept. Otherwise there's just `silence`.
 - `decode` lists frames as they were saved, with their own clocks and their repeats, and doesn't

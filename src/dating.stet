@@ -18,7 +18,18 @@ pub data Dated {
   unset: List<Frame>,   // Those that nothing could date, as they were sent.
 }
 
+// When a run began, and the greatest uptime at which its clock was set.
+data RunDate { start: Time, lasted: u32 }
+
 pub spec fn was_set(heard: Frame) -> Bool { heard.sent_at - heard.uptime >= 1_262_304_000 }
+
+// Whether a set clock shows that the run lasted until this frame. Any later one could be from a
+// replacement gauge with the same numbers.
+pub spec fn is_vouched_for(heard: Frame, saved: [Frame]) -> Bool {
+  any other in saved {
+    are_one_run(other, heard) and was_set(other) and heard.uptime <= other.uptime
+  }
+}
 
 // Whether two frames differ only in their clocks, and by a harmless amount if `heard` had a set
 // one.
@@ -45,15 +56,15 @@ spec fn has_drifted(each: Frame, frames: [Frame], saved: [Frame]) -> Bool {
   }
 }
 
-// Whether all of a run's saved frames were dated from the same beginning as this one, and one of
-// them had a set clock.
+// Whether all of a run's saved frames, up to its last set clock, were dated from the same beginning
+// as this one.
 pub spec fn dates_its_run(each: Frame, frames: [Frame], saved: [Frame]) -> Bool {
-  (any heard in saved { are_one_run(heard, each) and was_set(heard) })
-    and (every other in frames {
-      not are_one_run(other, each) or other.started_at() == each.started_at()
-    })
+  (every other in frames {
+    not are_one_run(other, each) or other.started_at() == each.started_at()
+  })
     and every heard in saved {
-      not are_one_run(heard, each) or any other in frames { is_copy_of(other, heard) }
+      not (are_one_run(heard, each) and is_vouched_for(heard, saved))
+        or any other in frames { is_copy_of(other, heard) }
     }
 }
 
@@ -62,6 +73,7 @@ pub spec fn is_dating_of(dated: Dated, gauge: u16, saved: [Frame]) -> Bool {
   (every each in dated.frames {
     each.gauge == gauge
       and (any heard in saved { is_copy_of(each, heard) })
+      and is_vouched_for(each, saved)
       and (dates_its_run(each, dated.frames, saved) or has_drifted(each, dated.frames, saved))
   })
     and every heard in saved {
@@ -80,25 +92,30 @@ pub fn date(saved: [Frame], edit contradictions: List<Contradiction>) -> Dated {
   claim saved.is_empty() or is_dating_of(result, saved[0].gauge, saved)
 
   for run in saved.chunks_by(heard => Int(heard.run)) {
-    if not run.any(has_set_clock) { contradictions.push(contradiction(run[0], :clock_unset)) }
+    match run.find_last_where(has_set_clock) {
+      none => contradictions.push(contradiction(run[0], :clock_unset))
+      some(last_set) => if run.get(last_set + 1) is some(next) {
+        contradictions.push(contradiction(next, :ends_unset))
+      }
+    }
   }
 
-  starts = chosen_starts(saved)
-  dated = with_starts(saved, starts)
-  proof if saved.size > 0 { starts_give_a_dating(dated, saved[0].gauge, saved, starts) }
+  dates = chosen_dates(saved)
+  dated = with_dates(saved, dates)
+  proof if saved.size > 0 { dates_give_a_dating(dated, saved[0].gauge, saved, dates) }
   dated
 }
 
-fn with_starts(saved: [Frame], starts: Map<u16, Time>) -> Dated {
-  claim frame.are_sorted(result.frames), are_placed(result.frames, result.unset, saved, starts)
+fn with_dates(saved: [Frame], dates: Map<u16, RunDate>) -> Dated {
+  claim frame.are_sorted(result.frames), are_placed(result.frames, result.unset, saved, dates)
 
   var frames = List<Frame>(), unset = List<Frame>()
   frames.reserve(saved.size)
   for i, heard in saved {
-    invariant are_placed(frames, unset, saved[..i], starts)
+    invariant are_placed(frames, unset, saved[..i], dates)
 
-    if starts.get(heard.run) is some(start) {
-      sent_at = Time.of(start + heard.uptime) else panic("a clock and an uptime have 32 bits each")
+    if dates.get(heard.run) is some(run) and heard.uptime <= run.lasted {
+      sent_at = Time.of(run.start + heard.uptime) else panic("it's no later than a set clock")
       frames.push(Frame { ..heard, sent_at })
     } else if has_set_clock(heard) {
       frames.push(heard)
@@ -127,34 +144,35 @@ fn oldest_first(saved: [Frame]) -> List<[Frame]> {
   by_number.sorted_by(run => run[0].run -% first)
 }
 
-// When each run began, by its number. One that drifts too far has no entry, like one with no set
-// clock.
-fn chosen_starts(saved: [Frame]) -> Map<u16, Time> {
+// Each run's date, by its number. One that drifts too far has no entry, like one with no set clock.
+fn chosen_dates(saved: [Frame]) -> Map<u16, RunDate> {
   proved require frame.are_sorted(saved), every heard in saved { heard.gauge == saved[0].gauge }
-  claim every number, start in result { can_begin_at(start, number, saved) }
+  claim every number, run in result { fits_clocks(run, number, saved) }
   claim every heard in saved {
     not was_set(heard) or result.has(heard.run) or drifts(heard.run, saved)
   }
 
-  var starts = Map<u16, Time>(), next_start: Int? = none
+  var dates = Map<u16, RunDate>(), next_start: Int? = none
   in_order = oldest_first(saved)
   for i, run in reverse in_order {
-    invariant every done in in_order[i..] { starts.has(done[0].run) or drifts(done[0].run, saved) }
+    invariant every number, done in dates { fits_clocks(done, number, saved) }
+    invariant every done in in_order[i..] { dates.has(done[0].run) or drifts(done[0].run, saved) }
 
     newest = run.last_where(has_set_clock) else panic("each of these runs has a set clock")
+    prove every heard in run { not was_set(heard) or heard.uptime <= newest.uptime }
     var start = newest.started_at()
     if not is_harmless(start, run) { continue }
 
     if next_start is some(next) {
-      latest_start = next - run[run.size - 1].uptime
+      latest_start = next - newest.uptime
       if latest_start < start and is_harmless(latest_start, run) { start = latest_start }
     }
 
-    starts[newest.run] = start
+    dates[newest.run] = RunDate { start, lasted: newest.uptime }
     next_start = start
   }
 
-  starts
+  dates
 }
 
 // Whether a run could begin at `start`, with each set clock near enough to what it said.

@@ -21,10 +21,17 @@ test "frames that differ in more than their clocks stay rivals" {
   expect dated_frames([wet, dry]) == [dry, Frame { ..wet, sent_at: dry.sent_at }]
 }
 
-test "a run's last frame can be unset, and still says how long the run lasted" {
-  next = sent(2, midnight + 150, 100)
-  expect dated_frames([sent(1, midnight, 100), sent(1, 0, 200), next])
-    == [sent(1, midnight - 50, 100), sent(1, midnight - 50, 200), next]
+test "an unset frame is only dated up to the last set one, and otherwise doesn't move its run" {
+  (uptime, is_dated) = each((99, true), (101, false), (200, false))
+  others: List<Frame> = [sent(1, midnight, 100), sent(2, midnight + 100, 100)]
+  expect dated_frames(others + [sent(1, 0, uptime)])
+    == if is_dated { [sent(1, midnight, uptime)] + others } else { others }
+}
+
+test "an unset frame with the same uptime as the last set one is dated" {
+  set = sent(1, midnight, 100)
+  wet = Frame { ..sent(1, 0, 100), total: 1, ages: [10] }
+  expect dated_frames([set, wet]) == [set, Frame { ..wet, sent_at: set.sent_at }]
 }
 
 test "both steps together move a clock by no more than 300 seconds" {

@@ -18,8 +18,8 @@ const ccitt = crc.HighCrc.of(0x1021, 16)
 
 pub type Total = Int where 0 <= it < counter_turn
 
-// Seconds since 1970. A clock has 32 bits, but a frame can be dated at a clock plus an uptime.
-pub type Time = Int where 0 <= it < 1 << 33
+// Seconds since 1970.
+pub type Time = Int where 0 <= it < 1 << 32
 
 // Seconds since each of the last few tips, newest first.
 pub type Ages = List<u16> where it.size <= max_ages and is_rising(it)

@@ -475,14 +475,16 @@ test "frames from before the clock was set are dated by the rest of their run" w
   })
 }
 
-test "the default period goes by the dates, even past the last that a clock can show"
+test "the default period can pass the last time that a clock can show, and no frame does"
     with scenarios {
   last = Gauge { started_at: (1 << 32) - 1696, now: (1 << 32) - 1 }.send()
-  input = saved([last, Frame { ..last, uptime: 3600, sent_at: 1904 }])
+  input = saved([last, Frame { ..last, uptime: each(3600, 7200), sent_at: 1904 }])
   with_tool(() => {
     expect run_command("rain", input: input) == CommandResult {
+      exit_code: 1,
       stdout: rain_header
-        + "7,interval,2106-02-07T06:00:00Z,2106-02-07T07:00:00Z,dry,0,0.0,restart\n",
+        + "7,interval,2106-02-07T06:00:00Z,2106-02-07T07:00:00Z,unknown,,,silence restart\n",
+      stderr: "wadi: gauge 7, run 1, frame of 1970-01-01T00:31:44Z: {unset_at_end}\n",
     }
   })
 }

@@ -123,11 +123,19 @@ fn is_allowed(entries: [Entry]) -> Bool {
   entries.all(entry => not is_set(entry.sent) or -300 <= entry.at - entry.sent.sent_at <= 300)
 }
 
+// The unset frames of a run that have a greater uptime than all of its set ones, if it has any.
+fn unset_at_end(run: [Frame]) -> List<Frame> {
+  set = run.filter(is_set)
+  run.filter(heard => not set.is_empty() and set.all(other => other.uptime < heard.uptime))
+}
+
 // One gauge's frames as they're dated, without those that remain unset.
 fn dated(sent: [Frame]) -> List<Frame> {
   var found = List<Frame>(), dated_runs = List<List<Entry>>()
   for number in Set.of(sent.map(heard => heard.run)) {
-    run = sent.filter(heard => heard.run == number)
+    whole = sent.filter(heard => heard.run == number)
+    left_out = unset_at_end(whole)
+    run = whole.filter(heard => not left_out.has(heard))
     set = run.filter(is_set)
     newest = set.max_by(heard => (heard.uptime, heard.sent_at)) else continue
     entries = run.map(heard => Entry { sent: heard, at: began(newest) + heard.uptime })
@@ -155,6 +163,10 @@ pub fn timeline_of(gauge: u16, saved: [Frame]) -> PlainTimeline {
   frames = dated(sent)
   var found = PlainTimeline { frames }
   for number in Set.of(sent.map(heard => heard.run)) {
+    if unset_at_end(sent.filter(heard => heard.run == number)).first() is some(first) {
+      found.complain(first, :ends_unset)
+    }
+
     run = frames.filter(heard => heard.run == number)
     others = frames.filter(heard => heard.run != number)
     if run.is_empty() {

@@ -32,6 +32,7 @@ pub type TipTimes = List<Int> where it.size <= max_ages
 pub table Conflict | message: Str {
   clock_moved      | "its clock doesn't fit its uptime, so its run is left out"
   clock_unset      | "its clock was never set, so its run is left out"
+  ends_unset       | "its clock is unset and no set one follows, so the rest of its run is left out"
   history_differs  | "its history doesn't fit the frame before"
   total_differs    | "its total doesn't fit its history"
   rain_in_doubt    | "its rain rests on a frame that another contradicts"
@@ -41,7 +42,7 @@ pub table Conflict | message: Str {
   out_of_order     | "its clock doesn't fit the order of the runs, so its run is left out"
 }
 
-// The time leading up to this frame is left unknown, or all of its run if the clock is at fault.
+// The time leading up to this frame is left unknown, or more of its run if the clock is at fault.
 pub data Contradiction { run: u16, sent_at: Time, conflict: Conflict }
 
 pub fn contradiction(heard: Frame, conflict: Conflict) -> Contradiction {

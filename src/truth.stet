@@ -46,10 +46,13 @@ spec fn chosen_start(heard: Timeline, saved: Frame) -> Int? {
   first.started_at()
 }
 
-// All that's assumed of a gauge: its saved frames count truly, and each run's chosen date is right.
+// All that's assumed of a gauge: each run's saved frames count truly, up to its last set clock, and
+// its chosen date is right.
 pub spec fn is_honest(heard: Timeline, frames: [Frame], rain: [Int]) -> Bool {
   every saved in frames {
-    if chosen_start(heard, saved) is some(start) { counts_truly(saved, start, rain) }
+    if dating.is_vouched_for(saved, frames) and chosen_start(heard, saved) is some(start) {
+      counts_truly(saved, start, rain)
+    }
   }
 }
 
@@ -154,14 +157,14 @@ pub proof fn exact_rows_were_heard(frames: [Frame], heard: Timeline, window: Win
   }
 }
 
-// Whether a second is in one of a gauge's dated runs, and none of that run's saved frames lists a
-// tip that far into it.
+// Whether a second is in one of a gauge's dated runs, and none of that run's saved frames, up to
+// its last set clock, lists a tip that far into it.
 spec fn has_run_without_tip(heard: Timeline, frames: [Frame], second: Int) -> Bool {
   any later in heard.dated.frames {
     later.gauge == heard.gauge
       and later.sent_at - later.uptime < second <= later.sent_at
       and every saved in frames {
-        not are_one_run(saved, later)
+        not (are_one_run(saved, later) and dating.is_vouched_for(saved, frames))
           or every age in saved.ages { later.started_at() + saved.uptime - age != second }
       }
   }

@@ -2,14 +2,22 @@
 part of dating
 
 spec fn is_whole_run(run: [Frame], saved: [Frame]) -> Bool {
-  run.size > 0 and runs.is_run_of(run, saved) and every heard in run { heard.run == run[0].run }
+  run.size > 0
+    and frame.are_sorted(run)
+    and runs.is_run_of(run, saved)
+    and every heard in run { heard.run == run[0].run }
 }
 
-// Whether a run has a set clock, and all of those are near enough to this beginning.
-spec fn can_begin_at(start: Int, number: u16, saved: [Frame]) -> Bool {
-  (any heard in saved { heard.run == number and was_set(heard) }) and every heard in saved {
-    heard.run != number or not was_set(heard) or -300 <= heard.started_at() - start <= 300
-  }
+// Whether a run ends at its last set clock, and all of those are near enough to its beginning.
+spec fn fits_clocks(run: RunDate, number: u16, saved: [Frame]) -> Bool {
+  (any heard in saved {
+    heard.run == number and was_set(heard) and heard.uptime == run.lasted
+  })
+    and every heard in saved {
+      heard.run != number
+        or not was_set(heard)
+        or (heard.uptime <= run.lasted and -300 <= heard.started_at() - run.start <= 300)
+    }
 }
 
 spec fn drifts(number: u16, saved: [Frame]) -> Bool {
@@ -24,10 +32,10 @@ spec fn drifts(number: u16, saved: [Frame]) -> Bool {
   }
 }
 
-// Whether `each` is what becomes of a saved frame, if its runs begin at `starts`.
-spec fn is_placing_of(each: Frame, heard: Frame, starts: Map<u16, Time>) -> Bool {
-  if starts.get(heard.run) is some(start) {
-    each == Frame { ..heard, sent_at: each.sent_at } and each.started_at() == start
+// Whether `each` is what becomes of a saved frame, if its runs have these dates.
+spec fn is_placing_of(each: Frame, heard: Frame, dates: Map<u16, RunDate>) -> Bool {
+  if dates.get(heard.run) is some(run) and heard.uptime <= run.lasted {
+    each == Frame { ..heard, sent_at: each.sent_at } and each.started_at() == run.start
   } else {
     each == heard and was_set(heard)
   }
@@ -37,28 +45,28 @@ spec fn are_placed(
   frames: [Frame],
   unset: [Frame],
   saved: [Frame],
-  starts: Map<u16, Time>,
+  dates: Map<u16, RunDate>,
 ) -> Bool {
   (every each in frames {
-    any heard in saved { is_placing_of(each, heard, starts) }
+    any heard in saved { is_placing_of(each, heard, dates) }
   })
     and every heard in saved {
-      if starts.has(heard.run) or was_set(heard) {
-        any each in frames { is_placing_of(each, heard, starts) }
+      if (dates.get(heard.run) is some(run) and heard.uptime <= run.lasted) or was_set(heard) {
+        any each in frames { is_placing_of(each, heard, dates) }
       } else {
         unset.has(heard)
       }
     }
 }
 
-proof fn starts_give_a_dating(dated: Dated, gauge: u16, saved: [Frame], starts: Map<u16, Time>) {
+proof fn dates_give_a_dating(dated: Dated, gauge: u16, saved: [Frame], dates: Map<u16, RunDate>) {
   require every heard in saved { heard.gauge == gauge }
-  require every number, start in starts { can_begin_at(start, number, saved) }
+  require every number, run in dates { fits_clocks(run, number, saved) }
   require every heard in saved {
-    not was_set(heard) or starts.has(heard.run) or drifts(heard.run, saved)
+    not was_set(heard) or dates.has(heard.run) or drifts(heard.run, saved)
   }
 
-  require are_placed(dated.frames, dated.unset, saved, starts)
+  require are_placed(dated.frames, dated.unset, saved, dates)
   claim is_dating_of(dated, gauge, saved)
 }
 
