@@ -991,3 +991,85 @@ test "a replacement with the old numbers doesn't put a dead gauge below its limi
     }
   })
 }
+
+// One day's frames, of 00:15 and 04:00, from runs that began a month before. Gauge 7 had 60 mm long
+// ago, gauge 8 had it by 23:00 the night before, and gauge 9's total is still zero.
+const dry_morning = """
+  01000700016acc268400279084012c71f5
+  01000700016acc5b400027c540012c1307
+  01000800016acc268400279084612c1194119e11a811b211bc11c6e448
+  01000800016acc5b400027c540612c4650465a4664466e46784682560f
+  01000900016acc2684002790840000231b
+  01000900016acc5b400027c540000041e9
+  """
+
+test "--wet lists no old rain on a morning that the frames show was dry" with scenarios {
+  with_tool(() => {
+    arguments = "rain --wet --from 2026-10-12T00:00:00Z --to 2026-10-12T04:00:00Z"
+    expect run_command(arguments, input: dry_morning) == CommandResult { stdout: rain_header }
+  })
+}
+
+test "old rain only counts toward a window's most where it can have fallen" with scenarios {
+  limits = "7,,60,40\n8,,60,40\n8,,121,40\n9,,60,40\n10,,50,3.2\n10,,50,3.3\n"
+  input = """
+    {dry_morning}
+    01000a00016acc268400000384606a00ef00f90103010d011701219159
+    01000a00016acc5b4000003840606a35ab35b535bf35c935d335ddebeb
+    """
+  with_tool(() => {
+    expect run_alert(limits, 1, 4, input) == CommandResult {
+      stdout: alert_header
+        + "7,,60,40.0,below,0.0,0.0,,,0,\n"
+        + "8,,60,40.0,below,0.0,0.0,,,0,\n"
+        + "8,,121,40.0,unknown,1.2,,2026-10-12T01:00:00Z,,0,possible_wrap\n"
+        + "9,,60,40.0,below,0.0,0.0,,,0,\n"
+        + "10,,50,3.2,possible,1.2,3.2,2026-10-12T01:00:00Z,,0,\n"
+        + "10,,50,3.3,below,1.2,3.2,2026-10-12T01:00:00Z,,0,\n",
+    }
+  })
+}
+
+// The open parts of gauges 7 and 9 end at 01:00:00, and those of 8 and 10 a second later.
+test "a gap only counts in a period that has some of its open part" with scenarios {
+  input = """
+    01000700016acc3f2000001c2060100ce30d1f0d5b0d970dd30e0f7db3
+    01000800016acc3f2000001c2060100ce20d1e0d5a0d960dd20e0ebe37
+    01000900016acd311000010e10000acb97
+    01000a00016acd311100010e11000a8b63
+    """
+  with_tool(() => {
+    expect run_command("rain {one_hour}", input: input) == CommandResult {
+      stdout: rain_header
+        + "7,interval,2026-10-12T01:00:00Z,2026-10-12T02:00:00Z,measured,6,1.2,\n"
+        + "8,gap,2026-10-12T00:00:00Z,2026-10-12T02:00:00Z,measured,10,2.0,\n"
+        + "8,interval,2026-10-12T01:00:00Z,2026-10-12T02:00:00Z,at_least,6,1.2,gap\n"
+        + "9,interval,2026-10-12T01:00:00Z,2026-10-12T02:00:00Z,dry,0,0.0,\n"
+        + "10,gap,2026-10-12T00:00:00Z,2026-10-12T19:12:17Z,measured,10,2.0,\n"
+        + "10,interval,2026-10-12T01:00:00Z,2026-10-12T02:00:00Z,unknown,,,gap\n",
+    }
+  })
+}
+
+// One of the rivals of 02:30 lists a tip at 02:15, which the history of 03:00 covers and lacks.
+test "a gap is silence if a rival lists another tip after its open part" with scenarios {
+  input = """
+    01000700016acc311000000e100000af9e
+    01000700016acc46280000232860140d480dac0e100e740ed80f3cdc72
+    01000700016acc4d3000002a306014145014b41518157c15e01644d0c1
+    01000700016acc462800002328601503840d480dac0e100e740ed8d29f
+    """
+  rival = "wadi: gauge 7, run 1, frame of 2026-10-12T02:30:00Z: "
+    + "a different frame has the same run and uptime\n"
+  with_tool(() => {
+    expect run_command("rain --from 2026-10-12T00:00:00Z --to 2026-10-12T03:00:00Z", input: input)
+      == CommandResult {
+        exit_code: 1,
+        stdout: rain_header
+          + "7,interval,2026-10-12T00:00:00Z,2026-10-12T01:00:00Z,dry,0,0.0,restart\n"
+          + "7,interval,2026-10-12T01:00:00Z,2026-10-12T03:00:00Z,unknown,,,silence\n",
+        stderr: "{rival}{rival}wadi: gauge 7, run 1, frame of 2026-10-12T03:00:00Z: "
+          + "it leaves out a tip that another frame lists\n",
+      }
+  })
+}
