@@ -216,6 +216,28 @@ test "in any period, the rows tell the truth" (
   for heard in timeline.rebuild(saved) { expect_truth(rows(heard, window), gauge, saved) }
 }
 
+test "no row doubts a time that the frames' histories cover, or puts old rain in it" (
+  events: List<Event>,
+  step: Step,
+  ends: (End?, End?),
+) {
+  (_, saved) = simulated.live_through(events)
+  window = drawn_window(saved, step, ends) else return
+  for heard in timeline.rebuild(saved) {
+    for row in rows(heard, window) {
+      Rainfall { from, to, .. } = row.rainfall
+      if row.kind is :gap {
+        expect not simulated.histories_cover(saved, max(from, window.from), min(to, window.to))
+      } else if row.rainfall.status() is :at_least | :unknown {
+        // It may be several intervals joined.
+        for start in from..to by window.step {
+          expect not simulated.histories_cover(saved, start, min(start + window.step, to))
+        }
+      }
+    }
+  }
+}
+
 table ClockError | seconds: Int {
   right          | 0
   second_slow    | -1

@@ -45,6 +45,25 @@ pub fn Gauge.tips_between(self, from: Int, to: Int) -> Int {
   @tip_times.partition_point(at => at <= to) - @tip_times.partition_point(at => at <= from)
 }
 
+// A frame lists every tip after this time.
+pub fn history_start(heard: Frame) -> Int {
+  max(
+    heard.started_at(),
+    heard.sent_at - if heard.ages.size == 6 { Int(heard.ages[5]) + 1 } else { 65_536 },
+  )
+}
+
+// Whether each second after `from`, up to `to`, is in some frame's history, so that its rain is
+// known.
+pub fn histories_cover(saved: [Frame], from: Int, to: Int) -> Bool {
+  var covered_to = from
+  for heard in saved.sorted_by(history_start) {
+    if history_start(heard) <= covered_to { covered_to = max(covered_to, heard.sent_at) }
+  }
+
+  covered_to >= to
+}
+
 // The sizes here sit on both sides of each limit: six ages, a turn of the counter, and 16 bits.
 pub table Pause | seconds: Int {
   second        | 1

@@ -339,6 +339,13 @@ test "whatever is wrong with the frames, no timeline denies a tip that one of th
       listed = timeline.dated.frames.flat_map(heard => heard.ages.map(age => heard.sent_at - age))
       for each in timeline.stretches {
         expect Set.of(listed.filter(at => each.from < at <= each.to)).size <= each.tips()
+
+        // The later frame's history has room for no other tip.
+        for later in timeline.dated.frames {
+          if later.run != each.run or later.sent_at != each.to { continue }
+          known_from = max(simulated.history_start(later), each.from)
+          expect listed.all(at => not (known_from < at <= each.to) or each.tip_times.has(at))
+        }
       }
     }
   }
