@@ -25,8 +25,10 @@ None.
   the total and the ages. The total starts from 0 at each restart, and wraps at 4,096.
 - A tip is 0.2 mm, and there's at most one a second. A frame includes any tip of the second in which
   it's sent.
-- "The whole gap" is all the time between the two frames whose totals differ. It isn't narrowed to the
-  time before the oldest tip that the later frame lists. An interval that holds it includes its tips.
+- "The whole gap" is all the time between the two frames whose totals differ. An interval only includes
+  its untimed tips if it holds all of that.
+- A gap's *open part* runs from its start through the second before the oldest of six tips that its later
+  frame lists, or if that lists fewer, through 65,536 seconds before that frame.
 - If a later frame's total and history leave no room for a tip, the time is dry, even though frames
   were lost.
 - If the two decoders disagree, the frame is reported and left out.
@@ -67,7 +69,8 @@ None.
 - If two neighboring frames disagree about the tips, the time between them is silence. So is the
   stretch before them, unless the later one's history confirms all of it, and the stretch after them,
   unless the history of the frame that ends it covers all of it.
-- A stretch is silence if its run's frames, rivals included, list more tips in it than it has.
+- A stretch is silence if its run's frames, rivals included, list more tips in it than it has, or list a
+  tip after its open part that its later frame doesn't.
 - Different frames with the same gauge, run and uptime are all left out.
 - Contradictions are reported, and give exit code 1, even if they're outside the period.
 - `restart` is only noted if the stretch that begins the run is kept. Otherwise there's just `silence`.

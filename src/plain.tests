@@ -7,6 +7,7 @@ pub data Piece {
   run: u16,
   from: Int,
   to: Int,
+  open_to: Int,
   starts_run: Bool,
   tip_times: List<Int>,
   untimed_tips: Int,
@@ -56,6 +57,7 @@ fn join(earlier: Frame, later: Frame) -> Piece {
     run: later.run,
     from: earlier.sent_at,
     to: now,
+    open_to: max(last_unlisted(later), earlier.sent_at),
     starts_run: earlier.uptime == 0,
     tip_times,
     untimed_tips: counts.first() else fail Conflict.total_differs,
@@ -93,7 +95,8 @@ fn PlainTimeline.add_run(edit self, run: [Frame]) {
     if (is_disputed(steps, i - 1) and not confirms(steps[i], piece))
         or (is_disputed(steps, i + 1) and not confirms(steps[i + 1], piece)) {
       @complain(steps[i], :rain_in_doubt)
-    } else if listed_by_any.size > piece.tip_times.size + piece.untimed_tips {
+    } else if listed_by_any.size > piece.tip_times.size + piece.untimed_tips
+        or listed_by_any.any(at => at > piece.open_to and not listed(steps[i]).has(at)) {
       @complain(steps[i], :tip_missing)
     } else {
       @pieces.push(piece)

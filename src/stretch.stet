@@ -3,17 +3,20 @@ must only panic explicitly
 
 import ./frame { Frame, Time, counter_turn, max_age, max_ages }
 
-// The seconds after `from`, up to and including `to`, by the gauge's clock.
+// The seconds after `from`, up to and including `to`, by the gauge's clock. Its *open part* is the
+// time that the later frame's history doesn't cover. Untimed tips and unseen wraps can only be
+// there.
 pub type Stretch {
   pub readonly run: u16,
   pub readonly from: Time,
   pub readonly to: Time,
+  pub readonly open_to: Time,  // The open part ends here, which is `from` if it's empty.
   pub readonly starts_run: Bool,
   pub readonly tip_times: TipTimes,        // The tips that the later frame lists, newest first.
   pub readonly untimed_tips: frame.Total,  // Those known only from the total.
   pub readonly may_hide_wrap: Bool,        // The counter had time to go all the way around unseen.
 }
-  claim @from < @to
+  claim @from <= @open_to < @to
 
   // A tip that the earlier frame could have listed isn't counted again.
   claim every at in @tip_times { @from < at <= @to }
@@ -23,8 +26,8 @@ pub type Stretch {
     every i in 0..j { @tip_times[i] > @tip_times[j] }
   }
 
-  // The untimed tips fit, at one a second.
-  claim @untimed_tips <= @to - @from
+  // The untimed tips fit in the open part, at one a second, and so does any unseen wrap.
+  claim @untimed_tips + (if @may_hide_wrap { 4096 } else { 0 }) <= @open_to - @from
 
 pub type TipTimes = List<Int> where it.size <= max_ages
 
@@ -83,6 +86,7 @@ pub spec fn leads_to(each: Stretch, total: Int, later: Frame) -> Bool {
   room = room_for_untimed(later, seconds)
   each.run == later.run
     and each.to == later.sent_at
+    and each.open_to == each.from + room
     and each.starts_run == (seconds == later.uptime)
     and (every at in each.tip_times {
       any age in later.ages { at == each.to - age }
@@ -167,6 +171,7 @@ pub fn between(earlier: Frame, later: Frame) -> Stretch {
     run: later.run,
     from: earlier.sent_at,
     to: later.sent_at,
+    open_to: earlier.sent_at + room,
     starts_run: earlier.uptime == 0,
     tip_times: new_ages.map(age => later.sent_at - age),
     untimed_tips,

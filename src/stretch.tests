@@ -11,6 +11,7 @@ test "a tip that both frames list is counted once" {
     run: 1,
     from: midnight + 20,
     to: midnight + 125,
+    open_to: midnight + 20,
     starts_run: false,
     tip_times: [midnight + 120],
     untimed_tips: 0,
@@ -61,6 +62,7 @@ test "untimed tips can fill the seconds that the history doesn't reach, and no m
   quiet.wait(65_536)
   full = each(stormy.send(), quiet.send())
   expect since_start(full).untimed_tips == room
+  expect since_start(full).open_to == midnight + room
   expect since_start(Frame { ..full, total: (full.total + 1) % 4096 }) fails :total_differs
 }
 
@@ -84,6 +86,7 @@ test "a stretch tells the truth about any weather" (before: List<Weather>, durin
   found = between(earlier, gauge.send())
   tipped = gauge.tips_between(found.from, found.to)
   expect found.tip_times == gauge.tip_times.last_items(found.tip_times.size).reversed()
+  expect gauge.tips_between(found.open_to, found.to) == found.tip_times.size
   expect found.tips() == tipped or (found.may_hide_wrap and found.tips() < tipped)
   expect found.untimed_tips > 0 or found.may_hide_wrap or found.tip_times.size == tipped
 }

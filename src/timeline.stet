@@ -55,11 +55,13 @@ pub spec fn is_joined(each: Stretch, later: Frame, frames: [Frame]) -> Bool {
   }
 }
 
-// Whether a stretch has each tip that `other` lists in its time, or has untimed ones.
+// Whether a stretch has each tip that `other` lists in its time, or untimed ones that may be it.
 pub spec fn allows_tips_of(each: Stretch, other: Frame) -> Bool {
   every age in other.ages {
     at = other.sent_at - age
-    if each.from < at <= each.to { each.tip_times.has(at) or each.untimed_tips > 0 }
+    if each.from < at <= each.to {
+      each.tip_times.has(at) or (each.untimed_tips > 0 and at <= each.open_to)
+    }
   }
 }
 
@@ -256,8 +258,8 @@ fn disputes_tips(link: read Link?) -> Bool {
   link is some(:broken(why)) and why.conflict is :history_differs | :total_differs
 }
 
-// Leaves out each stretch in which the run's frames list more tips than it has. Those frames may be
-// rivals, or be sent long after it, and there's no telling that they're the faulty ones.
+// Leaves out each stretch in which the run's frames list tips that it has no room for. Those frames
+// may be rivals, or be sent long after it, and there's no telling that they're the faulty ones.
 fn without_missing_tips(
   take joined: List<Stretch>,
   run: [Frame],
@@ -274,7 +276,8 @@ fn without_missing_tips(
   for each in take joined {
     first = listed.partition_point(at => at <= each.from)
     end = listed.partition_point(at => at <= each.to)
-    if listed[first..end].count(at => not each.tip_times.has(at)) > each.untimed_tips {
+    missing = listed[first..end].filter(at => not each.tip_times.has(at))
+    if missing.size > each.untimed_tips or missing.any(at => at > each.open_to) {
       contradictions.push(each.contradiction(:tip_missing))
     } else {
       found.push(each)

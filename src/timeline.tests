@@ -152,6 +152,14 @@ test "the tips that rivals list can be among the untimed ones of the stretch tha
     == [(0, 100, 20), (100, 300, 40), (300, 400, 20)]
 }
 
+// The frame of 300 seconds lists the tips at 275 to 300, so the open part ends at 274.
+test "a rival's tip can't be among the untimed ones if it's after the open part" {
+  (at, is_kept) = each((274, true), (275, true), (276, false))
+  sent = heavy_rain()
+  rival = Frame { ..sent[2], uptime: 290, sent_at: midnight + 290, ages: [u16(290 - at)] }
+  expect outline(sent + [rival, Frame { ..rival, total: 99 }]).has((200, 300, 20)) == is_kept
+}
+
 // A later run of steady rain, which began this many seconds after midnight.
 fn restarted(run: u16, seconds: Int) -> List<Frame> {
   steady_rain().map(heard => Frame { ..with_clock_moved(heard, seconds), run })
@@ -368,6 +376,7 @@ test "once a run's one faulty frame is noticed, what's left tells the truth" (
       tipped = gauge.tips_between(each.from, each.to)
       expect each.tips() == tipped or (each.may_hide_wrap and each.tips() < tipped)
       expect each.tip_times.all(at => gauge.tips_between(at - 1, at) == 1)
+      expect gauge.tips_between(each.open_to, each.to) == each.tip_times.size
     }
   }
 }
@@ -376,8 +385,8 @@ fn expect_plain(timeline: Timeline, frames: [Frame]) {
   expected = plain.timeline_of(timeline.gauge, frames)
   expect timeline.dated.frames == expected.frames
   expect expected.pieces == timeline.stretches.map(each => {
-    Stretch { run, from, to, starts_run, tip_times, untimed_tips, may_hide_wrap } = each
-    Piece { run, from, to, starts_run, tip_times, untimed_tips, may_hide_wrap }
+    Stretch { run, from, to, open_to, starts_run, tip_times, untimed_tips, may_hide_wrap } = each
+    Piece { run, from, to, open_to, starts_run, tip_times, untimed_tips, may_hide_wrap }
   })
 
   complaints = timeline.contradictions.map(each => {
@@ -453,6 +462,7 @@ fn undated(timeline: Timeline, each: Stretch) -> Piece {
     run,
     from: each.from - start,
     to: each.to - start,
+    open_to: each.open_to - start,
     starts_run,
     tip_times,
     untimed_tips,
