@@ -28,7 +28,8 @@ None.
 - "The whole gap" is all the time between the two frames whose totals differ. An interval only includes
   its untimed tips if it holds all of that.
 - A gap's *open part* runs from its start through the second before the oldest of six tips that its later
-  frame lists, or if that lists fewer, through 65,536 seconds before that frame.
+  frame lists, or if that lists fewer, through 65,536 seconds before that frame. A gap only gives an interval
+  or an `alert` row a `gap` or `possible_wrap` note if that row's time includes some of the open part.
 - If a later frame's total and history leave no room for a tip, the time is dry, even though frames
   were lost.
 - If the two decoders disagree, the frame is reported and left out.
@@ -42,7 +43,7 @@ None.
 - Neighboring unknown intervals with the same notes share one row.
 - `--wet` keeps a row with no tips only if it has silence, or a possible wrap that no gap row marks. It's
   kept whole. Any other `unknown` row goes, since gap rows list all of its time that wasn't dry.
-- A gap row is printed whole if any of it is in the period.
+- A gap row is printed whole if any of its open part is in the period, and otherwise not at all.
 - A gauge with no readable frame isn't in `rain`'s report, since it has no list of gauges.
 - The time from a run's last frame to the next run's start is silence.
 - A frame says that its run began at its clock less its uptime, and lasted until it was sent. Its clock

@@ -4,7 +4,7 @@ must only panic explicitly
 part proofs/interval
 
 import ./frame { Time }
-import ./stretch { Stretch }
+import ./stretch { Stretch, meets_open_part }
 import ./timeline { Timeline }
 
 pub type Minutes = Int where 1 <= it <= 527_040  // Up to a leap year.
@@ -44,8 +44,9 @@ pub spec fn certain_tips(each: Stretch, from: Int, to: Int) -> Int {
 // Whether a stretch covers this second, and has no tip that may or may not be in the interval.
 pub spec fn vouches_for(each: Stretch, second: Int, from: Int, to: Int) -> Bool {
   each.from < second <= each.to
-    and not each.may_hide_wrap
-    and (each.untimed_tips == 0 or (from <= each.from and each.to <= to))
+    and (not meets_open_part(each, from, to)
+      or (not each.may_hide_wrap
+        and (each.untimed_tips == 0 or (from <= each.from and each.to <= to))))
 }
 
 pub spec fn is_silent(stretches: [Stretch], second: Int) -> Bool {
@@ -61,7 +62,11 @@ pub spec fn count_silent(stretches: [Stretch], from: Int, to: Int) -> Int {
 }
 
 pub spec fn may_have_wrapped(stretches: [Stretch], from: Int, to: Int) -> Bool {
-  any each in stretches { each.may_hide_wrap and each.from < to and from < each.to }
+  any each in stretches { each.may_hide_wrap and meets_open_part(each, from, to) }
+}
+
+pub spec fn may_have_untimed_tips(stretches: [Stretch], from: Int, to: Int) -> Bool {
+  any each in stretches { each.untimed_tips > 0 and meets_open_part(each, from, to) }
 }
 
 pub fn measure(heard: Timeline, from: Int, to: Int) -> Rainfall {
@@ -82,6 +87,7 @@ pub fn measure(heard: Timeline, from: Int, to: Int) -> Rainfall {
 
   claim result.notes.silence == has_silence(heard.stretches, from, to)
   claim result.notes.possible_wrap == may_have_wrapped(heard.stretches, from, to)
+  claim if result.notes.gap { may_have_untimed_tips(heard.stretches, from, to) }
   claim result.tips >= 0, if result.status() is :dry { result.tips == 0 }
 
   first = heard.stretches.partition_point(each => each.to <= from)
@@ -98,8 +104,12 @@ pub fn measure(heard: Timeline, from: Int, to: Int) -> Rainfall {
   notes = Notes {
     silence: not cover(touching, from, to),
     restart: touching.any(each => each.starts_run and each.from >= from),
-    gap: touching.any(each => each.untimed_tips > 0 and not each.is_within(from, to)),
-    possible_wrap: touching.any(each => each.may_hide_wrap),
+    gap: touching.any(
+      each => each.untimed_tips > 0
+        and each.is_open_during(from, to)
+        and not each.is_within(from, to)
+    ),
+    possible_wrap: touching.any(each => each.may_hide_wrap and each.is_open_during(from, to)),
   }
 
   Rainfall { from, to, tips: touching.sum(each => tips_within(each, from, to)), notes }

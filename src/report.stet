@@ -5,7 +5,7 @@ part proofs/report
 
 import ./frame { Frame }
 import ./interval { Notes, Rainfall, Status }
-import ./stretch { Stretch }
+import ./stretch { Stretch, meets_open_part }
 import ./timeline { Timeline }
 
 // The time that a report covers, cut into intervals of `step` seconds. The last may be shorter.
@@ -74,10 +74,10 @@ fn Window.round_down(self, at: Int) -> Int {
 
 fn Window.end_of_interval(self, start: Int) -> Int { min(start + @step, @to) }
 
-// A stretch's listed tips in the window, and all of its untimed ones if any of it is in the window.
+// A stretch's listed tips in the window, and all of its untimed ones if any can be there.
 pub spec fn tips_to_report(each: Stretch, window: Window) -> Int {
   each.tip_times.count(at => window.from < at <= window.to)
-    + if each.from < window.to and window.from < each.to { each.untimed_tips } else { 0 }
+    + if meets_open_part(each, window.from, window.to) { each.untimed_tips } else { 0 }
 }
 
 spec fn lists_no_tip(each: Stretch, from: Int, to: Int) -> Bool {
@@ -86,10 +86,13 @@ spec fn lists_no_tip(each: Stretch, from: Int, to: Int) -> Bool {
 
 // Whether an interval has no amount and no listed tip, or just the tips that certainly fell in it.
 // It notes silence just if it has any, and is only called dry or measured if all of it was heard.
+// Only a gap's open part gives it another doubt.
 pub spec fn is_sound_interval(rainfall: Rainfall, heard: Timeline) -> Bool {
   Rainfall { from, to, tips, .. } = rainfall
   from < to
     and rainfall.notes.silence == interval.has_silence(heard.stretches, from, to)
+    and (not rainfall.notes.gap or interval.may_have_untimed_tips(heard.stretches, from, to))
+    and (not rainfall.notes.possible_wrap or interval.may_have_wrapped(heard.stretches, from, to))
     and if rainfall.status() is :unknown {
       tips == 0 and every each in heard.stretches { lists_no_tip(each, from, to) }
     } else {
@@ -142,9 +145,11 @@ pub fn rows(heard: Timeline, window: Window) -> List<Row> {
   }
 
   // Untimed tips that may be in the window are in just one row, which holds their whole gap.
+  // Any others are in no row.
   claim every each in heard.stretches {
-    if each.untimed_tips > 0 and each.from < window.to and window.from < each.to {
-      result.count(row => holds_gap(row.rainfall, each)) == 1
+    if each.untimed_tips > 0 {
+      result.count(row => holds_gap(row.rainfall, each))
+        == if meets_open_part(each, window.from, window.to) { 1 } else { 0 }
     }
   }
 
@@ -163,7 +168,7 @@ pub fn rows(heard: Timeline, window: Window) -> List<Row> {
 
 spec fn may_wrap_outside_gaps(stretches: [Stretch], from: Int, to: Int) -> Bool {
   any each in stretches {
-    each.may_hide_wrap and each.untimed_tips == 0 and each.from < to and from < each.to
+    each.may_hide_wrap and each.untimed_tips == 0 and meets_open_part(each, from, to)
   }
 }
 
@@ -176,8 +181,7 @@ spec fn must_be_listed(rainfall: Rainfall, heard: Timeline) -> Bool {
 // Whether a stretch covers this second, and leaves no way for a tip to have fallen in it.
 pub spec fn rules_out_tip(each: Stretch, second: Int) -> Bool {
   each.from < second <= each.to
-    and not each.may_hide_wrap
-    and each.untimed_tips == 0
+    and (second > each.open_to or (not each.may_hide_wrap and each.untimed_tips == 0))
     and not each.tip_times.has(second)
 }
 
@@ -222,14 +226,18 @@ fn has_wrap_outside_gaps(heard: Timeline, rainfall: Rainfall) -> Bool {
 
   first = heard.stretches.partition_point(each => each.to <= rainfall.from)
   end = heard.stretches.partition_point(each => each.from < rainfall.to)
-  heard.stretches[first..end].any(each => each.may_hide_wrap and each.untimed_tips == 0)
+  heard.stretches[first..end].any(
+    each => each.may_hide_wrap
+      and each.untimed_tips == 0
+      and each.is_open_during(rainfall.from, rainfall.to)
+  )
 }
 
 // Whether a stretch has untimed tips that may be in the window, but that no interval can count.
 fn needs_gap_row(each: Stretch, window: Window) -> Bool {
   claim result == (tips_in_gap_row(each, window) > 0)
 
-  if each.untimed_tips == 0 or each.to <= window.from or each.from >= window.to { return false }
+  if each.untimed_tips == 0 or not each.is_open_during(window.from, window.to) { return false }
   start = max(window.round_down(each.from), window.from)
   not each.is_within(start, window.end_of_interval(start))
 }
@@ -288,7 +296,8 @@ fn intervals(heard: Timeline, window: Window) -> List<Rainfall> {
   found
 }
 
-// How far past `at` the timeline goes with no tip and no start or end of a stretch.
+// How far past `at` the timeline goes with no tip and no start or end of a stretch or its open
+// part.
 fn next_change(heard: Timeline, at: Int) -> Int? {
   claim every each in heard.stretches {
     if result is some(change) { is_quiet(each, at, change) } else { each.to <= at }
@@ -296,6 +305,7 @@ fn next_change(heard: Timeline, at: Int) -> Int? {
 
   each = try heard.stretches.get(heard.stretches.partition_point(each => each.to <= at))
   if each.from >= at { return each.from }
+  if each.open_to > at { return each.open_to }
   next_tip = each.tip_times.filter(tip => tip > at).min() else return each.to
   next_tip - 1
 }

@@ -42,6 +42,19 @@ test "a gap isn't cut to fit the window" {
   expect outline(burst(), 400, 500, 400) == [(:interval, 400, 500, :unknown, 0)]
 }
 
+test "a gap's doubt ends with its open part, though no tip is listed there" {
+  var gauge = Gauge {}
+  gauge.rain(10, 1)
+  gauge.wait(65_536 + 290)
+  expect outline([gauge.send()], 0, 400, 100) == [
+    (:interval, 0, 100, :unknown, 0),  // Only this one notes the restart.
+    (:gap, 0, 65_836, :measured, 10),
+    (:interval, 100, 300, :unknown, 0),
+    (:interval, 300, 400, :dry, 0),
+  ]
+  expect outline([gauge.send()], 300, 400, 100) == [(:interval, 300, 400, :dry, 0)]
+}
+
 test "decades of silence take one row" {
   expect outline(burst(), -midnight, 0, 1) == [(:interval, -midnight, 0, :unknown, 0)]
 }
@@ -142,14 +155,15 @@ fn drawn_window(saved: [Frame], step: Step, ends: (End?, End?)) -> Window? {
   window_for(timelines, step.seconds, from, to)
 }
 
-// Every stretch with untimed tips that reaches into the window, unless one interval holds it.
+// Every stretch with untimed tips whose open part reaches into the window, unless one interval
+// holds it.
 fn plain_gaps(heard: Timeline, window: Window) -> List<(Int, Int, Int)> {
   var found = List<(Int, Int, Int)>()
   for each in heard.stretches {
     var touches = false, is_held = false
     for from in window.from..window.to by window.step {
       to = min(from + window.step, window.to)
-      if each.from < to and from < each.to { touches = true }
+      if each.from < to and from < each.open_to { touches = true }
       if from <= each.from and each.to <= to { is_held = true }
     }
 
@@ -280,17 +294,17 @@ test "the short report lists a gap's time by its gap row alone" {
 }
 
 // The total goes up by just the six tips that are listed, so the wrap has no gap row. With ten
-// tips before it, its first interval also has part of another stretch's gap.
+// tips before it, its first interval also has some of another gap's open part.
 test "the short report keeps a possible wrap that no gap row marks" {
   var gauge = Gauge {}
   tips_before = each(0, 10)
   gauge.rain(tips_before, 1)
-  gauge.wait(100 - tips_before)
+  gauge.wait(65_636 - tips_before)
   before = gauge.send()
   gauge.rain(4096 + 6, 1)
 
   heard = timeline.rebuild([before, gauge.send()])[0]
-  window = Window { from: midnight + 50, to: midnight + 4000, step: 4000 }
+  window = Window { from: midnight + 50, to: midnight + 69_000, step: 69_000 }
   notes = Notes { gap: tips_before > 0, possible_wrap: true }
   expect wet_rows(heard, window).filter(row => row.kind is :interval).map(row => row.rainfall)
     == [Rainfall { from: window.from, to: window.to, tips: 0, notes }]

@@ -18,8 +18,9 @@ pub type Stretch {
 }
   claim @from <= @open_to < @to
 
-  // A tip that the earlier frame could have listed isn't counted again.
-  claim every at in @tip_times { @from < at <= @to }
+  // A tip that the earlier frame could have listed isn't counted again, and none is in the open
+  // part.
+  claim every at in @tip_times { @open_to < at <= @to }
 
   // Nor is one listed twice.
   claim every j in 0..@tip_times.size {
@@ -58,6 +59,17 @@ pub fn Stretch.contradiction(self, conflict: Conflict) -> Contradiction {
 }
 
 pub fn Stretch.is_within(self, from: Int, to: Int) -> Bool { from <= @from and @to <= to }
+
+// Whether this time includes some of a stretch's open part.
+pub spec fn meets_open_part(each: Stretch, from: Int, to: Int) -> Bool {
+  max(each.from, from) < min(each.open_to, to)
+}
+
+pub fn Stretch.is_open_during(self, from: Int, to: Int) -> Bool {
+  claim result == meets_open_part(self, from, to)
+
+  @from < @open_to and from < to and @from < to and from < @open_to
+}
 
 pub spec fn seconds_inside(each: Stretch, from: Int, to: Int) -> Int {
   max(min(each.to, to) - max(each.from, from), 0)

@@ -57,9 +57,11 @@ pub spec fn is_honest(heard: Timeline, frames: [Frame], rain: [Int]) -> Bool {
 }
 
 // Whether a stretch lists only real tips and has no more than fell, nor fewer unless it's marked.
+// After its open part, it lists them all.
 spec fn is_true_to(each: Stretch, rain: [Int]) -> Bool {
   tips = each.tip_times.size + each.untimed_tips
   (every at in each.tip_times { rain.has(at) })
+    and each.tip_times.size == fell(rain, each.open_to, each.to)
     and tips <= fell(rain, each.from, each.to)
     and (each.may_hide_wrap or tips == fell(rain, each.from, each.to))
 }

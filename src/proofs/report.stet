@@ -27,7 +27,7 @@ spec fn tips_counted_by(each: Stretch, window: Window, at: Int) -> Int {
 }
 
 spec fn tips_in_gap_row(each: Stretch, window: Window) -> Int {
-  is_touching = each.from < window.to and window.from < each.to
+  is_touching = meets_open_part(each, window.from, window.to)
   if is_touching and not is_held(each, window) { each.untimed_tips } else { 0 }
 }
 
@@ -110,7 +110,7 @@ proof fn dry_row_hides_no_wrap(rainfall: Rainfall, heard: Timeline) {
 
   // Some stretch vouches for the last second that they share, and no other stretch has that second.
   prove every each in heard.stretches {
-    if each.from < rainfall.to and rainfall.from < each.to { not each.may_hide_wrap }
+    if meets_open_part(each, rainfall.from, rainfall.to) { not each.may_hide_wrap }
   }
 }
 
@@ -125,7 +125,7 @@ proof fn second_is_listed_or_dry(full: [Row], heard: Timeline, window: Window, s
   require window.from < second <= window.to, every row in full { is_sound(row, heard) }
   require full.count(row => row.kind is :interval and holds_second(row.rainfall, second)) == 1
   require every each in heard.stretches {
-    if each.untimed_tips > 0 and each.from < window.to and window.from < each.to {
+    if each.untimed_tips > 0 and meets_open_part(each, window.from, window.to) {
       full.count(row => holds_gap(row.rainfall, each)) == 1
     }
   }

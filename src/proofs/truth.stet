@@ -143,7 +143,9 @@ proof fn row_is_true(row: Row, heard: Timeline, rain: [Int]) {
 }
 
 spec fn is_dry_at(each: Stretch, second: Int) -> Bool {
-  each.from < second <= each.to and each.untimed_tips == 0 and not each.tip_times.has(second)
+  each.from < second <= each.to
+    and (each.untimed_tips == 0 or second > each.open_to)
+    and not each.tip_times.has(second)
 }
 
 proof fn dry_row_has_dry_stretches(row: Row, heard: Timeline, second: Int) {
