@@ -114,7 +114,7 @@ fn turning_points(stretches: [Stretch], windows: Windows) -> List<Int> {
 
     for at in each.tip_times { ends.push(at - 1 + seconds) }
     if each.untimed_tips > 0 {
-      ends.extend([each.from + seconds, each.to - min(each.untimed_tips, seconds) + seconds])
+      ends.extend([each.from + seconds, each.open_to - min(each.untimed_tips, seconds) + seconds])
     }
   }
 

@@ -7,14 +7,18 @@ fn plain_peak(heard: Timeline, windows: Windows, limit_tips: Int) -> Peak {
   for end in windows.first_end..=windows.last_end {
     var least = 0, most = 0
     for each in heard.stretches {
-      var inside = 0, outside = 0
+      var open_inside = 0, outside = 0
       for second in each.from + 1..=each.to {
-        if end - windows.seconds < second <= end { inside += 1 } else { outside += 1 }
+        if not (end - windows.seconds < second <= end) {
+          outside += 1
+        } else if second <= each.open_to {
+          open_inside += 1
+        }
       }
 
       timed = each.tip_times.count(at => end - windows.seconds < at <= end)
       least += timed + max(each.untimed_tips - outside, 0)
-      most += timed + min(each.untimed_tips, inside)
+      most += timed + min(each.untimed_tips, open_inside)
     }
 
     leasts.push(least)

@@ -60,15 +60,25 @@ pub fn Stretch.contradiction(self, conflict: Conflict) -> Contradiction {
 
 pub fn Stretch.is_within(self, from: Int, to: Int) -> Bool { from <= @from and @to <= to }
 
+pub spec fn open_seconds_inside(each: Stretch, from: Int, to: Int) -> Int {
+  max(min(each.open_to, to) - max(each.from, from), 0)
+}
+
 // Whether this time includes some of a stretch's open part.
 pub spec fn meets_open_part(each: Stretch, from: Int, to: Int) -> Bool {
-  max(each.from, from) < min(each.open_to, to)
+  open_seconds_inside(each, from, to) > 0
+}
+
+pub fn Stretch.open_seconds_within(self, from: Int, to: Int) -> Int {
+  claim result == open_seconds_inside(self, from, to)
+
+  @seconds_within(from, min(to, @open_to))
 }
 
 pub fn Stretch.is_open_during(self, from: Int, to: Int) -> Bool {
   claim result == meets_open_part(self, from, to)
 
-  @from < @open_to and from < to and @from < to and from < @open_to
+  @open_seconds_within(from, to) > 0
 }
 
 pub spec fn seconds_inside(each: Stretch, from: Int, to: Int) -> Int {

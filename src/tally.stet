@@ -3,10 +3,11 @@ must only panic explicitly
 
 part proofs/tally
 
-import ./stretch { Stretch, seconds_inside }
+import ./stretch { Stretch, open_seconds_inside, seconds_inside }
 import ./timeline { Timeline }
 
-// A gap's untimed tips may be anywhere in it, at most one a second, so a window has two amounts.
+// A gap's untimed tips may be anywhere in its open part, at most one a second, so a window has two
+// amounts.
 pub data Amounts { least: Int, most: Int }
 
 // The timed tips, and the untimed ones less one for each second of the gap outside the window.
@@ -15,10 +16,11 @@ pub spec fn least_of(each: Stretch, from: Int, to: Int) -> Int {
   each.tip_times.count(at => from < at <= to) + max(each.untimed_tips - outside, 0)
 }
 
-// The timed tips, and the untimed ones up to one for each second of the gap inside the window.
+// The timed tips, and the untimed ones up to one for each second of the open part inside the
+// window.
 pub spec fn most_of(each: Stretch, from: Int, to: Int) -> Int {
   each.tip_times.count(at => from < at <= to)
-    + min(each.untimed_tips, seconds_inside(each, from, to))
+    + min(each.untimed_tips, open_seconds_inside(each, from, to))
 }
 
 pub spec fn least(stretches: [Stretch], from: Int, to: Int) -> Int {
@@ -95,10 +97,9 @@ fn share(each: Stretch, from: Int, to: Int) -> Amounts {
   claim result.least == least_of(each, from, to), result.most == most_of(each, from, to)
 
   timed = each.tip_times.count(at => from < at <= to)
-  inside = each.seconds_within(from, to)
-  outside = each.to - each.from - inside
+  outside = each.to - each.from - each.seconds_within(from, to)
   Amounts {
     least: timed + max(each.untimed_tips - outside, 0),
-    most: timed + min(each.untimed_tips, inside),
+    most: timed + min(each.untimed_tips, each.open_seconds_within(from, to)),
   }
 }

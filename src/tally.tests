@@ -22,7 +22,9 @@ test amounts_of_burst {
   0, 400   => (10, 10)
   101, 500 => (9, 10)
   102, 399 => (6, 9)
-  350, 360 => (1, 5)
+  347, 360 => (2, 4)
+  349, 360 => (2, 2)
+  350, 360 => (1, 1)
   400, 500 => (0, 0)
 }
 

@@ -12,7 +12,7 @@ spec fn has_start_turns(ends: [Int], each: Stretch, seconds: Int) -> Bool {
   (every at in each.tip_times { ends.has(at - 1 + seconds) })
     and (each.untimed_tips == 0
       or (ends.has(each.from + seconds)
-        and ends.has(each.to - min(each.untimed_tips, seconds) + seconds)))
+        and ends.has(each.open_to - min(each.untimed_tips, seconds) + seconds)))
 }
 
 spec fn turns_at(each: Stretch, seconds: Int, end: Int) -> Bool {
@@ -23,7 +23,7 @@ spec fn turns_at(each: Stretch, seconds: Int, end: Int) -> Bool {
       and (end == each.to
         or end == each.from + fitting
         or start == each.from
-        or start == each.to - fitting))
+        or start == each.open_to - fitting))
 }
 
 spec fn are_turning_points(ends: [Int], stretches: [Stretch], windows: Windows) -> Bool {
