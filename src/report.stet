@@ -85,14 +85,14 @@ spec fn lists_no_tip(each: Stretch, from: Int, to: Int) -> Bool {
 }
 
 // Whether an interval has no amount and no listed tip, or just the tips that certainly fell in it.
-// It notes silence just if it has any, and is only called dry or measured if all of it was heard.
-// Only a gap's open part gives it another doubt.
+// It notes silence or a possible wrap just if it has any, and a gap only if it has some of the open
+// part. It's only called dry or measured if all of it was heard.
 pub spec fn is_sound_interval(rainfall: Rainfall, heard: Timeline) -> Bool {
   Rainfall { from, to, tips, .. } = rainfall
   from < to
     and rainfall.notes.silence == interval.has_silence(heard.stretches, from, to)
     and (not rainfall.notes.gap or interval.may_have_untimed_tips(heard.stretches, from, to))
-    and (not rainfall.notes.possible_wrap or interval.may_have_wrapped(heard.stretches, from, to))
+    and rainfall.notes.possible_wrap == interval.may_have_wrapped(heard.stretches, from, to)
     and if rainfall.status() is :unknown {
       tips == 0 and every each in heard.stretches { lists_no_tip(each, from, to) }
     } else {
@@ -207,10 +207,6 @@ pub fn wet_rows(heard: Timeline, window: Window) -> List<Row> {
 
 fn is_listed(row: Row, heard: Timeline) -> Bool {
   claim if is_sound(row, heard) { result == must_be_listed(row.rainfall, heard) }
-
-  proof if is_sound(row, heard) and row.rainfall.status() is :dry {
-    dry_row_hides_no_wrap(row.rainfall, heard)
-  }
 
   match row.rainfall.status() {
     :dry => false

@@ -61,7 +61,9 @@ pub spec fn is_honest(heard: Timeline, frames: [Frame], rain: [Int]) -> Bool {
 spec fn is_true_to(each: Stretch, rain: [Int]) -> Bool {
   tips = each.tip_times.size + each.untimed_tips
   (every at in each.tip_times { rain.has(at) })
-    and each.tip_times.size == fell(rain, each.open_to, each.to)
+    and (every second in each.open_to + 1..=each.to {
+      not rain.has(second) or each.tip_times.has(second)
+    })
     and tips <= fell(rain, each.from, each.to)
     and (each.may_hide_wrap or tips == fell(rain, each.from, each.to))
 }

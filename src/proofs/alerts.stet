@@ -9,13 +9,19 @@ proof fn share_bounds_rain(each: Stretch, rain: [Int], from: Int, to: Int) {
   require is_true_to(each, rain), low < high
 
   claim tally.least_of(each, from, to) <= fell(rain, low, high)
-  claim each.may_hide_wrap or fell(rain, low, high) <= tally.most_of(each, from, to)
+  claim (each.may_hide_wrap and stretch.meets_open_part(each, from, to))
+    or fell(rain, low, high) <= tally.most_of(each, from, to)
 
   fell_adds_up(rain, each.from, low, each.to)
   fell_adds_up(rain, low, high, each.to)
   listed_tips_fell(each, rain, each.from, low)
   listed_tips_fell(each, rain, low, high)
   listed_tips_fell(each, rain, high, each.to)
+
+  // Every tip after the open part is listed.
+  spec known_from = min(max(each.open_to, low), high)
+  fell_adds_up(rain, low, known_from, high)
+  fallen_tips_are_listed(each, rain, known_from, high)
 }
 
 // By induction from the last stretch back. What's left of the window ends at `until`.

@@ -104,16 +104,6 @@ proof fn gap_rows_have_the_rest(heard: Timeline, window: Window) {
       + heard.stretches.sum(each => tips_in_gap_row(each, window))
 }
 
-proof fn dry_row_hides_no_wrap(rainfall: Rainfall, heard: Timeline) {
-  require is_sound_interval(rainfall, heard), rainfall.status() is :dry
-  claim not interval.may_have_wrapped(heard.stretches, rainfall.from, rainfall.to)
-
-  // Some stretch vouches for the last second that they share, and no other stretch has that second.
-  prove every each in heard.stretches {
-    if meets_open_part(each, rainfall.from, rainfall.to) { not each.may_hide_wrap }
-  }
-}
-
 spec fn is_listed_or_dry(full: [Row], heard: Timeline, second: Int) -> Bool {
   (any row in full {
     holds_second(row.rainfall, second) and must_be_listed(row.rainfall, heard)

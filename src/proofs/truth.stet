@@ -48,10 +48,9 @@ proof fn join_is_true(each: Stretch, total: Int, later: Frame, rain: [Int]) {
 
   claim is_true_to(each, rain)
 
-  spec unlisted_to = each.from + stretch.room_for_untimed(later, each.to - each.from)
   fell_adds_up(rain, start, each.from, each.to)
   listed_tips_fell(each, rain, each.from, each.to)
-  fallen_tips_are_listed(each, rain, unlisted_to, each.to)
+  fallen_tips_are_listed(each, rain, each.open_to, each.to)
 }
 
 proof fn stretch_is_true(each: Stretch, heard: Timeline, frames: [Frame], rain: [Int]) {
@@ -96,6 +95,7 @@ proof fn share_is_true(each: Stretch, rain: [Int], from: Int, to: Int) {
   listed_tips_fell(each, rain, each.from, low)
   listed_tips_fell(each, rain, low, high)
   listed_tips_fell(each, rain, high, each.to)
+  if each.open_to <= low { fallen_tips_are_listed(each, rain, low, high) }
 }
 
 spec fn vouch_until(stretches: [Stretch], from: Int, to: Int, until: Int) -> Bool {
