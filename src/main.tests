@@ -1073,3 +1073,19 @@ test "a gap is silence if a rival lists another tip after its open part" with sc
       }
   })
 }
+
+test "a second --limits is refused, so that no limit's row can vanish" with scenarios {
+  second = each("--limits daily.csv", "--limits=daily.csv", "--limits limits.csv")
+  input = """
+    01000700016acc311000000e100000af9e
+    01000700016acc3f2000001c20612c02580262026c02760280028ab6ca
+    """
+  with_tool(() => {
+    scenarios.write_file("limits.csv", "{limits_header}7,Wadi Dayqah,60,40\n")
+    scenarios.write_file("daily.csv", "{limits_header}7,Wadi Dayqah,1440,100\n")
+    period = "--from 2026-10-12T02:00:00Z --to 2026-10-12T02:00:00Z"
+    refused = run_command("alert --limits limits.csv {second} {period}", input: input)
+    expect (refused.exit_code, refused.stdout) == (2, "")
+    expect refused.stderr.contains("--limits was given twice")
+  })
+}
