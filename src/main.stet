@@ -205,7 +205,7 @@ fn print_table(command: Command, take archive: Archive, limits: [Limit]) -> Bool
 }
 
 fn main() -> u8 {
-  options = cli.read<Options>("wadi") catch e { return cli.report(e) }
+  options = cli.read<Options>("wadi", reject_repeats: true) catch e { return cli.report(e) }
   files = match options.command {
     :rain(named, _) | :alert(named, _) | :decode(named) => named
   }

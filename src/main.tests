@@ -1089,3 +1089,17 @@ test "a second --limits is refused, so that no limit's row can vanish" with scen
     expect refused.stderr.contains("--limits was given twice")
   })
 }
+
+test "any other option that takes a value is refused a second time too" with scenarios {
+  (command, option) = each(
+    ("rain in --minutes 5", "--minutes 10"),
+    ("rain in {one_hour}", "--from 2026-10-12T00:00:00Z"),
+    ("alert in --limits limits.csv {one_hour}", "--to 2026-10-12T03:00:00Z"),
+  )
+
+  with_tool(() => {
+    refused = run_command("{command} {option}")
+    expect (refused.exit_code, refused.stdout) == (2, "")
+    expect refused.stderr.contains("{option.cut(' ').0} was given twice")
+  })
+}
