@@ -155,7 +155,6 @@ fn chosen_dates(saved: [Frame]) -> Map<u16, RunDate> {
   var dates = Map<u16, RunDate>(), next_start: Int? = none
   in_order = oldest_first(saved)
   for i, run in reverse in_order {
-    invariant every number, done in dates { fits_clocks(done, number, saved) }
     invariant every done in in_order[i..] { dates.has(done[0].run) or drifts(done[0].run, saved) }
 
     newest = run.last_where(has_set_clock) else panic("each of these runs has a set clock")

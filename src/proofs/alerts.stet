@@ -12,6 +12,7 @@ proof fn share_bounds_rain(each: Stretch, rain: [Int], from: Int, to: Int) {
   claim (each.may_hide_wrap and stretch.meets_open_part(each, from, to))
     or fell(rain, low, high) <= tally.most_of(each, from, to)
 
+  // The stretch is cut into the time before, during and after, and each part has its listed tips.
   fell_adds_up(rain, each.from, low, each.to)
   fell_adds_up(rain, low, high, each.to)
   listed_tips_fell(each, rain, each.from, low)
@@ -83,9 +84,5 @@ proof fn covered_second_was_heard(heard: Timeline, frames: [Frame], second: Int)
 
   claim any saved in frames {
     saved.gauge == heard.gauge and is_heard_by(saved, frames, second)
-  }
-
-  prove any later in dated {
-    timeline.is_undisputed(later, dated) and later.started_at() < second <= later.sent_at
   }
 }

@@ -36,13 +36,9 @@ proof fn only_the_edges_are_cut(stretches: [Stretch], from: Int, to: Int, first:
 
   outside_gives_nothing(stretches[..first], from, to)
   outside_gives_nothing(stretches[end..], from, to)
-  prove fewest == least(stretches[first..end], from, to)
-  prove greatest == most(stretches[first..end], from, to)
   if end > first + 1 {
     middle = stretches[first + 1..end - 1]
     inside_gives_all(middle, from, to)
-    prove stretches[first..end] == [stretches[first]] + middle + [stretches[end - 1]]
-    prove stretches[..end - 1] == stretches[..first + 1] + middle
   }
 }
 

@@ -13,22 +13,13 @@ spec fn listed(each: Stretch, from: Int, to: Int) -> Int {
   each.tip_times.count(at => from < at <= to)
 }
 
-proof fn one_second_more(each: Stretch, from: Int, to: Int) {
-  require from < to
-  claim listed(each, from, to)
-    == listed(each, from, to - 1) + if each.tip_times.has(to) { 1 } else { 0 }
-}
-
 // Listed tips are in different seconds, so if each is real, there are no more than fell.
 proof fn listed_tips_fell(each: Stretch, rain: [Int], from: Int, to: Int) {
   require every at in each.tip_times { rain.has(at) }
   decreases to - from
   claim listed(each, from, to) <= fell(rain, from, to)
 
-  if from < to {
-    listed_tips_fell(each, rain, from, to - 1)
-    one_second_more(each, from, to)
-  }
+  if from < to { listed_tips_fell(each, rain, from, to - 1) }
 }
 
 proof fn fallen_tips_are_listed(each: Stretch, rain: [Int], from: Int, to: Int) {
@@ -90,6 +81,7 @@ proof fn share_is_true(each: Stretch, rain: [Int], from: Int, to: Int) {
     interval.certain_tips(each, from, to) == fell(rain, low, high)
   }
 
+  // The stretch is cut into the time before, during and after, and each part has its listed tips.
   fell_adds_up(rain, each.from, low, each.to)
   fell_adds_up(rain, low, high, each.to)
   listed_tips_fell(each, rain, each.from, low)
