@@ -28,8 +28,8 @@ None.
 - "The whole gap" is all the time between the two frames whose totals differ. An interval only includes
   its untimed tips if it holds all of that.
 - A gap's *open part* runs from its start through the second before the oldest of six tips that its later
-  frame lists, or if that lists fewer, through 65,536 seconds before that frame. A gap only gives an interval
-  or an `alert` row a `gap` or `possible_wrap` note if that row's time includes some of the open part.
+  frame lists, or if that lists fewer, through 65,536 seconds before that frame. A gap only gives an
+  interval or an `alert` row a `gap` or `possible_wrap` note if that row's time has some of that part.
 - If a later frame's total and history leave no room for a tip, the time is dry, even though frames
   were lost.
 - If the two decoders disagree, the frame is reported and left out.

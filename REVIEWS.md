@@ -1,4 +1,7 @@
 # Reviews
+Each review describes the program at its commit. The owner has since settled items 1, 3, 6, 7, 8 and 13,
+as README.md now describes, and the rule for item 7 also covers the second pair of frames in item 4. The
+other items stay as they are.
 
 ## 2027-01-07, at 00c9f1a
 No bug was found in the program.
