@@ -35,9 +35,9 @@ README.md explains the words that are used here.
 ### Dating
 - A frame says that its run began at its clock less its uptime, and lasted until it was sent. An unset
   clock has no say in any date, overlap or order of runs.
-- Unset frames that get no date have no say in any other rule, though their gauge still has rows. They
-  are reported once for their run, even one that's left out for another reason. The message names the
-  first of them by its own clock.
+- A run with no set clock is reported once, and its gauge still has rows.
+- The unset frames after a run's last set clock have no say in any other rule. They're reported once for
+  the run, even one that's left out for another reason. The message names the first by its own clock.
 - A run's last set clock is the one with the greatest uptime, or on a tie, the later one. First, each
   frame with no more uptime than that is dated at the beginning that this clock gives, plus its uptime.
 - Then, from the newest run so dated to the oldest, one that ends after the next begins is moved back,
