@@ -1,16 +1,17 @@
 // These tests run the real main, and the real C code, on a simulated machine.
 import server/scenarios { CommandResult, run_command, start_command }
-import ./old_codec { Fields, OldCodec }
 import ./simulated { Event, Gauge }
-
-const sample = "01000700036acc5b40000151802fff0000012cb64f"
-const sample_row = "7,3,2026-10-12T04:00:00Z,86400,4095,0 300\n"
-const decode_header = "gauge,run,sent_at,uptime,total,ages\n"
+import ./scenes/tool {
+  Line, LineEnd, alert_header, decode_header, dry_morning, limits_header, one_hour, rain_header,
+  run_alert, sample, saved, stormy_night,
+}
 
 // Runs a test's commands on a machine that starts with the sample frame in the file "in".
-fn with_tool(scene: fn()) {
+pub fn with_tool(scene: fn()) {
   scenarios.run(main, autostart: false, files: [("in", sample)], scene)
 }
+
+const sample_row = "7,3,2026-10-12T04:00:00Z,86400,4095,0 300\n"
 
 test "decode lists the frames of each file, or of standard input" with scenarios {
   with_tool(() => {
@@ -48,40 +49,6 @@ test "a reader that goes away ends the tool with 141" with scenarios {
     process.close_output()
     expect process.wait_for_exit(1m) == 141
   })
-}
-
-const rain_header = "gauge,kind,from,to,status,tips,rain_mm,notes\n"
-
-// The frames as a receiver would save them, written by the old encoder.
-fn saved(frames: [Frame]) -> Text {
-  frames
-    .map(heard => {
-      Frame { gauge, run, sent_at, uptime, total, ages } = heard
-      codec.hex(OldCodec.encode(Fields {
-        gauge,
-        run,
-        sent_at: u32(sent_at),
-        uptime,
-        total: u16(total),
-        ages,
-      }))
-    })
-    .join("\n")
-}
-
-// A dry hour, a shower, a burst whose frames are lost, and an hour without power.
-fn stormy_night() -> List<Frame> {
-  var gauge = Gauge {}, sent = List<Frame>()
-  gauge.wait(3600)
-  gauge.rain(3, 1200)
-  sent.push(gauge.send())
-  gauge.rain(60, 90)
-  sent.push(gauge.send())
-  gauge.wait(3600)
-  gauge.restart()
-  gauge.wait(5400)
-  sent.push(gauge.send())
-  sent
 }
 
 test "rain reports each interval, and marks what's uncertain" with scenarios {
@@ -273,19 +240,6 @@ test "a file whose lines end in CR alone is read, although it begins with a comm
         + "7,interval,2026-10-12T01:00:00Z,2026-10-12T02:00:00Z,measured,1,0.2,\n",
     }
   })
-}
-
-table LineEnd | characters: Str {
-  lf          | "\n"
-  cr_lf       | "\r\n"
-  cr          | "\r"
-}
-
-table Line | content: Str {
-  sound    | sample
-  damaged  | "static"
-  comment  | "# Wadi Aday"
-  blank    | ""
 }
 
 test "line ends change neither the table nor the line numbers" (
@@ -498,18 +452,6 @@ test "decode shows each clock as it was sent" with scenarios {
   })
 }
 
-const limits_header = "gauge,name,minutes,limit_mm\n"
-
-const alert_header =
-  "gauge,name,minutes,limit_mm,verdict,least_mm,most_mm,peak_end,reached_at,silent_seconds,notes\n"
-
-// Runs alert with these lines after the limits file's header, between two hours of 2026-10-12.
-fn run_alert(limits: Str, from: Int, to: Int, input: Str) -> CommandResult {
-  scenarios.write_file("limits.csv", "{limits_header}{limits}")
-  period = "--from 2026-10-12T{from.zero_pad(2)}:00:00Z --to 2026-10-12T{to.zero_pad(2)}:00:00Z"
-  run_command("alert --limits limits.csv {period}", input: input)
-}
-
 test "a limit is reached by a window that crosses the hour" with scenarios {
   limits = """
     7,Wadi Dayqah,60,2
@@ -688,8 +630,6 @@ test "a limit has its row even if there are no frames" with scenarios {
     }
   })
 }
-
-const one_hour = "--from 2026-10-12T01:00:00Z --to 2026-10-12T02:00:00Z"
 
 test "every bad line of the limits is reported, however the lines end" with scenarios {
   end = each(LineEnd.all).characters
@@ -991,17 +931,6 @@ test "a replacement with the old numbers doesn't put a dead gauge below its limi
     }
   })
 }
-
-// One day's frames, of 00:15 and 04:00, from runs that began a month before. Gauge 7 had 60 mm long
-// ago, gauge 8 had it by 23:00 the night before, and gauge 9's total is still zero.
-const dry_morning = """
-  01000700016acc268400279084012c71f5
-  01000700016acc5b400027c540012c1307
-  01000800016acc268400279084612c1194119e11a811b211bc11c6e448
-  01000800016acc5b400027c540612c4650465a4664466e46784682560f
-  01000900016acc2684002790840000231b
-  01000900016acc5b400027c540000041e9
-  """
 
 test "--wet lists no old rain on a morning that the frames show was dry" with scenarios {
   with_tool(() => {
