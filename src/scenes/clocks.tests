@@ -1,0 +1,292 @@
+// What the commands make of clocks that are corrected, wrong or unset.
+import server/scenarios { CommandResult, run_command }
+import /src/frame { Frame }
+import /src/main { with_tool }
+import /src/simulated { Event, Gauge }
+import ./tool { alert_header, decode_header, rain_header, run_alert, saved }
+
+test "a storm is still measured after the clock is corrected by a second" with scenarios {
+  input = """
+    01000700016acc310f00000e100000120c
+    01000700016acc3f1f00001c20612c05e005e505ea05ef05f405f98b32
+    01000700016acc4d3000002a30612c13f013f513fa13ff1404140954db
+    """
+  with_tool(() => {
+    expect run_command("rain", input: input) == CommandResult {
+      stdout: rain_header
+        + "7,interval,2026-10-12T00:00:00Z,2026-10-12T01:00:00Z,dry,0,0.0,restart\n"
+        + "7,interval,2026-10-12T01:00:00Z,2026-10-12T02:00:00Z,measured,300,60.0,\n"
+        + "7,interval,2026-10-12T02:00:00Z,2026-10-12T03:00:00Z,dry,0,0.0,\n",
+    }
+  })
+}
+
+// The first frames of gauges 7, 8 and 9 are 300 seconds ahead, 300 behind and 301 ahead.
+test "a clock can be corrected by 300 seconds either way, and no more" with scenarios {
+  input = """
+    01000700016acc323c00000e1010010064cca1
+    01000700016acc3f2000001c2020020dac0e74c402
+    01000800016acc2fe400000e101001006415b4
+    01000800016acc3f2000001c2020020dac0e7431bc
+    01000900016acc323d00000e1010010064d6ac
+    01000900016acc3f2000001c2020020dac0e74215e
+    """
+  with_tool(() => {
+    expect run_command("rain --from 2026-10-12T00:00:00Z --to 2026-10-12T02:00:00Z", input: input)
+      == CommandResult {
+        exit_code: 1,
+        stdout: rain_header
+          + "7,interval,2026-10-12T00:00:00Z,2026-10-12T01:00:00Z,measured,1,0.2,restart\n"
+          + "7,interval,2026-10-12T01:00:00Z,2026-10-12T02:00:00Z,measured,1,0.2,\n"
+          + "8,interval,2026-10-12T00:00:00Z,2026-10-12T01:00:00Z,measured,1,0.2,restart\n"
+          + "8,interval,2026-10-12T01:00:00Z,2026-10-12T02:00:00Z,measured,1,0.2,\n"
+          + "9,interval,2026-10-12T00:00:00Z,2026-10-12T02:00:00Z,unknown,,,silence\n",
+        stderr: "wadi: gauge 9, run 1, frame of 2026-10-12T02:00:00Z: "
+          + "its clock doesn't fit its uptime, so its run is left out\n",
+      }
+  })
+}
+
+// The gauge was off from 01:00 to 11:00, restarted with its clock where it had stopped, and was set
+// right by 14:00.
+test "an outage that the clock slept through isn't reported as dry" with scenarios {
+  input = """
+    01000700016acc311000000e100000af9e
+    01000700026acc3f2000000e10000010f8
+    01000700026acc4d3000001c2000002b43
+    01000700026acce7e000002a30000035ab
+    01000700026accf5f00000384000009e05
+    """
+  with_tool(() => {
+    expect run_command("rain", input: input) == CommandResult {
+      exit_code: 1,
+      stdout: rain_header
+        + "7,interval,2026-10-12T00:00:00Z,2026-10-12T01:00:00Z,dry,0,0.0,restart\n"
+        + "7,interval,2026-10-12T01:00:00Z,2026-10-12T15:00:00Z,unknown,,,silence\n",
+      stderr: "wadi: gauge 7, run 2, frame of 2026-10-12T14:00:00Z: "
+        + "its clock doesn't fit its uptime, so its run is left out\n",
+    }
+  })
+}
+
+test "a restart that's dated a second before the last frame loses neither run" with scenarios {
+  input = """
+    01000700026acc3f2000000e1010010dd4bc56
+    01000700016acc311100000e10300300000d480dac9984
+    """
+  with_tool(() => {
+    expect run_command("rain", input: input) == CommandResult {
+      stdout: rain_header
+        + "7,interval,2026-10-12T00:00:00Z,2026-10-12T01:00:00Z,measured,3,0.6,restart\n"
+        + "7,interval,2026-10-12T01:00:00Z,2026-10-12T02:00:00Z,measured,1,0.2,restart\n",
+    }
+  })
+}
+
+// Runs 65535, 0 and 1. Run 0 moves back 200 seconds, so gauge 7's first run has to move back 300,
+// and gauge 8's would have to move back 301.
+test "each run makes way for the next, but by no more than 300 seconds" with scenarios {
+  input = """
+    010007ffff6acc323c00000e10100100c854ce
+    01000700006acc3fe800000e10200200c700c8f9d4
+    01000700016acc4d3000000e10300300c600c700c81d68
+    010008ffff6acc323d00000e10100100c8e03f
+    01000800006acc3fe800000e10200200c700c80c6a
+    01000800016acc4d3000000e10300300c600c700c8b749
+    """
+  with_tool(() => {
+    expect run_command("rain --from 2026-10-12T00:00:00Z --to 2026-10-12T03:00:00Z", input: input)
+      == CommandResult {
+        exit_code: 1,
+        stdout: rain_header
+          + "7,interval,2026-10-12T00:00:00Z,2026-10-12T01:00:00Z,measured,1,0.2,restart\n"
+          + "7,interval,2026-10-12T01:00:00Z,2026-10-12T02:00:00Z,measured,2,0.4,restart\n"
+          + "7,interval,2026-10-12T02:00:00Z,2026-10-12T03:00:00Z,measured,3,0.6,restart\n"
+          + "8,interval,2026-10-12T00:00:00Z,2026-10-12T02:00:00Z,unknown,,,silence\n"
+          + "8,interval,2026-10-12T02:00:00Z,2026-10-12T03:00:00Z,measured,3,0.6,restart\n",
+        stderr: "wadi: gauge 8, run 65535, frame of 2026-10-12T01:05:01Z: "
+          + "its clock overlaps another run, so its run is left out\n"
+          + "wadi: gauge 8, run 0, frame of 2026-10-12T02:00:00Z: "
+          + "its clock overlaps another run, so its run is left out\n",
+      }
+  })
+}
+
+// A run that was dry for an hour, and began this many hours after midnight by its clock.
+fn dry_hour(run: u16, hours: Int) -> Frame {
+  started_at = simulated.midnight + hours * 3600
+  Gauge { run, started_at, now: started_at + 3600 }.send()
+}
+
+// The gauge was off from 01:00 to 10:00, and then restarted at 11:00 with its clock at 03:00.
+test "an outage isn't dry because a later run's clock went back into it" with scenarios {
+  input = saved([dry_hour(1, 0), dry_hour(2, 10), dry_hour(3, 3)])
+  with_tool(() => {
+    printed = run_command("rain", input: input)
+    expect printed.stdout
+      == rain_header
+        + "7,interval,2026-10-12T00:00:00Z,2026-10-12T01:00:00Z,dry,0,0.0,restart\n"
+        + "7,interval,2026-10-12T01:00:00Z,2026-10-12T11:00:00Z,unknown,,,silence\n"
+    expect printed.exit_code == 1
+    reason = "its clock doesn't fit the order of the runs, so its run is left out"
+    expect printed.stderr.lines() == [
+      "wadi: gauge 7, run 3, frame of 2026-10-12T04:00:00Z: {reason}",
+      "wadi: gauge 7, run 2, frame of 2026-10-12T11:00:00Z: {reason}",
+    ]
+  })
+}
+
+test "frames from before the clock was set are dated by the rest of their run" with scenarios {
+  input = """
+    01000700016acc3f2000001c2060120a140a500a8c0ac80b040b409a42
+    0100070001386d519000000e10600a099c09d80a140a500a8c0ac826e5
+    0100070001386d519000000e10600a099c09d80a140a500a8c0ac826e5
+    """
+  with_tool(() => {
+    expect run_command("rain", input: input) == CommandResult {
+      stdout: rain_header
+        + "7,interval,2026-10-12T00:00:00Z,2026-10-12T01:00:00Z,measured,10,2.0,restart\n"
+        + "7,interval,2026-10-12T01:00:00Z,2026-10-12T02:00:00Z,measured,8,1.6,\n",
+    }
+  })
+}
+
+test "a run whose clock was never set is reported, and costs no other run" with scenarios {
+  var unset = Gauge { run: 2, started_at: 0, now: 0 }
+  unset.rain(3, 1200)
+  input = saved([dry_hour(1, 0), unset.send()])
+  with_tool(() => {
+    printed = run_command("rain", input: input)
+    expect printed.stdout
+      == rain_header + "7,interval,2026-10-12T00:00:00Z,2026-10-12T01:00:00Z,dry,0,0.0,restart\n"
+    expect printed.exit_code == 1
+  })
+}
+
+// Gauge 7's second run began in 2000 by its clock, and gauge 8's only run in 1970.
+test "a run that's dated in 2000 is reported, and the gauge's other runs are kept" with scenarios {
+  input = """
+    01000700016acc311000000e1020020dfc0e06c057
+    0100070002386d4a8800000708100107039db1
+    01000700036acc4d3000000e100000c060
+    010008000100000384000003840000ed20
+    """
+  with_tool(() => {
+    expect run_command("rain", input: input) == CommandResult {
+      exit_code: 1,
+      stdout: rain_header
+        + "7,interval,2026-10-12T00:00:00Z,2026-10-12T01:00:00Z,measured,2,0.4,restart\n"
+        + "7,interval,2026-10-12T01:00:00Z,2026-10-12T02:00:00Z,unknown,,,silence\n"
+        + "7,interval,2026-10-12T02:00:00Z,2026-10-12T03:00:00Z,dry,0,0.0,restart\n"
+        + "8,interval,2026-10-12T00:00:00Z,2026-10-12T03:00:00Z,unknown,,,silence\n",
+      stderr: "wadi: gauge 7, run 2, frame of 2000-01-01T00:30:00Z: "
+        + "its clock was never set, so its run is left out\n"
+        + "wadi: gauge 8, run 1, frame of 1970-01-01T00:15:00Z: "
+        + "its clock was never set, so its run is left out\n",
+    }
+  })
+}
+
+// When a run began, by a clock that wasn't set.
+table UnsetStart | time: Int {
+  before_1970    | -100
+  in_1970        | 0
+  in_2000        | 946_684_800
+  end_of_2009    | 1_262_303_999
+}
+
+// With a long uptime, the clock reads later than 2010, and passes the times of other runs.
+data UnsetFrame { gauge: u16, run: u16, start: UnsetStart, has_long_uptime: Bool }
+
+fn UnsetFrame.frame(self) -> Frame {
+  now = if @has_long_uptime { simulated.midnight + 3600 } else { @start.time + 3600 }
+  Gauge { number: 7 + @gauge % 2, run: @run, started_at: @start.time, now }.send()
+}
+
+test "runs with no set clock are reported, and change no other run's rows" (
+  events: List<Event>,
+  extras: List<UnsetFrame>,
+) with scenarios {
+  (_, frames) = simulated.live_through(events)
+  unset = extras
+    .map(extra => extra.frame())
+    .filter(extra => frames.all(heard => (heard.gauge, heard.run) != (extra.gauge, extra.run)))
+  if frames.is_empty() or unset.is_empty() { return }
+
+  without_unset = saved(frames)
+  with_unset = saved(unset + frames)
+  with_tool(() => {
+    expected = run_command("rain --minutes 1440", input: without_unset).stdout
+    printed = run_command("rain --minutes 1440", input: with_unset)
+    expect printed.stdout.starts_with(expected)
+    expect printed.exit_code == 1
+    expect printed.stderr.lines().size == Set.of(unset.map(heard => (heard.gauge, heard.run))).size
+
+    // A gauge that has only such runs is unknown throughout.
+    other_rows = printed.stdout[expected.size..].lines()
+    expect other_rows.size == if unset.any(heard => heard.gauge == 8) { 1 } else { 0 }
+    expect other_rows.all(row => row.starts_with("8,") and row.ends_with("unknown,,,silence"))
+  })
+}
+
+const unset_at_end = "its clock is unset and no set one follows, so the rest of its run is left out"
+
+// Each gauge's last frame is a replacement's, with an unset clock. Gauge 8's first is unset too.
+test "a replacement with the old numbers doesn't make a dead gauge's silence dry" with scenarios {
+  input = """
+    01000700016acc311000000e100000af9e
+    010007000100003840000038400000c313
+    010008000100000e1000000e1010010bb88d65
+    01000800016acc3f2000001c2020020bb819c87535
+    010008000100001c2000001c2020020bb819c85454
+    010008000100002a3000002a3030030bb819c827d843ea
+    """
+  with_tool(() => {
+    expect run_command("rain --from 2026-10-12T00:00:00Z --to 2026-10-12T04:00:00Z", input: input)
+      == CommandResult {
+        exit_code: 1,
+        stdout: rain_header
+          + "7,interval,2026-10-12T00:00:00Z,2026-10-12T01:00:00Z,dry,0,0.0,restart\n"
+          + "7,interval,2026-10-12T01:00:00Z,2026-10-12T04:00:00Z,unknown,,,silence\n"
+          + "8,interval,2026-10-12T00:00:00Z,2026-10-12T01:00:00Z,measured,1,0.2,restart\n"
+          + "8,interval,2026-10-12T01:00:00Z,2026-10-12T02:00:00Z,measured,1,0.2,\n"
+          + "8,interval,2026-10-12T02:00:00Z,2026-10-12T04:00:00Z,unknown,,,silence\n",
+        stderr: "wadi: gauge 7, run 1, frame of 1970-01-01T04:00:00Z: {unset_at_end}\n"
+          + "wadi: gauge 8, run 1, frame of 1970-01-01T03:00:00Z: {unset_at_end}\n",
+      }
+  })
+}
+
+test "a replacement with the old numbers doesn't put a dead gauge below its limit" with scenarios {
+  input = "01000700016acc311000000e100000af9e\n010007000100003840000038400000c313\n"
+  with_tool(() => {
+    expect run_alert("7,Wadi Dayqah,60,40\n", 2, 4, input) == CommandResult {
+      exit_code: 1,
+      stdout: "{alert_header}7,Wadi Dayqah,60,40.0,unknown,,,,,10800,silence\n",
+      stderr: "wadi: gauge 7, run 1, frame of 1970-01-01T04:00:00Z: {unset_at_end}\n",
+    }
+  })
+}
+
+test "the default period can pass the last time that a clock can show, and no frame does"
+    with scenarios {
+  last = Gauge { started_at: (1 << 32) - 1696, now: (1 << 32) - 1 }.send()
+  input = saved([last, Frame { ..last, uptime: each(3600, 7200), sent_at: 1904 }])
+  with_tool(() => {
+    expect run_command("rain", input: input) == CommandResult {
+      exit_code: 1,
+      stdout: rain_header
+        + "7,interval,2106-02-07T06:00:00Z,2106-02-07T07:00:00Z,unknown,,,silence restart\n",
+      stderr: "wadi: gauge 7, run 1, frame of 1970-01-01T00:31:44Z: {unset_at_end}\n",
+    }
+  })
+}
+
+test "decode shows each clock as it was sent" with scenarios {
+  input = saved([Gauge { started_at: 0, now: 60 }.send(), dry_hour(1, 0)])
+  with_tool(() => {
+    expect run_command("decode", input: input) == CommandResult {
+      stdout: "{decode_header}7,1,1970-01-01T00:01:00Z,60,0,\n7,1,2026-10-12T01:00:00Z,3600,0,\n",
+    }
+  })
+}
