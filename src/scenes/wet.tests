@@ -1,0 +1,174 @@
+// The short table that `rain --wet` prints.
+import server/scenarios { CommandResult, run_command }
+import /src/frame { Frame }
+import /src/main { with_tool }
+import /src/simulated { Gauge }
+import ./tool { Line, dry_morning, rain_header, saved, stormy_night }
+
+test "--wet leaves out the dry rows, even one with a restart" with scenarios {
+  input = """
+    01000700016acc311000000e100000af9e
+    01000700016acc3f2000001c203003070809600bb86ec0
+    01000700016acc4d3000002a3030031518177019c8076d
+    01000700016acc5b400000384030032328258027d8f2cd
+    01000700016acc69500000465040040dd43138339035e8f22e
+    01000700016acc77600000546040041be43f4841a043f8bed8
+    """
+  with_tool(() => {
+    expect run_command("rain --wet", input: input) == CommandResult {
+      stdout: rain_header
+        + "7,interval,2026-10-12T01:00:00Z,2026-10-12T02:00:00Z,measured,3,0.6,\n"
+        + "7,interval,2026-10-12T04:00:00Z,2026-10-12T05:00:00Z,measured,1,0.2,\n",
+    }
+  })
+}
+
+test "--wet has no rows for a gauge that was dry" with scenarios {
+  input = """
+    01000c00016acc311000000e1020020d480dac15ad
+    01000c00016acc3f2000001c2020021b581bbcd55a
+    01000c00016acc4d3000002a302002296829ccea15
+    01000800016acc311000000e1000006ecc
+    01000800016acc3f2000001c2000009a3a
+    01000800016acc4d3000002a300000daf8
+    01000700016acc311000000e100000af9e
+    01000700016acc3f2000001c2000005b68
+    01000700016acc4d3000002a3010010e0b75da
+    """
+  with_tool(() => {
+    expect run_command("rain --wet", input: input) == CommandResult {
+      stdout: rain_header
+        + "7,interval,2026-10-12T02:00:00Z,2026-10-12T03:00:00Z,measured,1,0.2,\n"
+        + "12,interval,2026-10-12T00:00:00Z,2026-10-12T01:00:00Z,measured,2,0.4,restart\n",
+    }
+  })
+}
+
+test "--wet prints just the header for a dry period" with scenarios {
+  input = """
+    01000700016acc311000000e101001000043a0
+    01000700016acc3f2000001c2010010e102242
+    01000700016acc4d3000002a3010011c2085c2
+    01000700016acc5b400000384020020e0f2a30eef4
+    """
+  with_tool(() => {
+    arguments = "rain --wet --from 2026-10-12T01:00:00Z --to 2026-10-12T03:00:00Z"
+    expect run_command(arguments, input: input) == CommandResult { stdout: rain_header }
+  })
+}
+
+test "--wet lists no old rain on a morning that the frames show was dry" with scenarios {
+  with_tool(() => {
+    arguments = "rain --wet --from 2026-10-12T00:00:00Z --to 2026-10-12T04:00:00Z"
+    expect run_command(arguments, input: dry_morning) == CommandResult { stdout: rain_header }
+  })
+}
+
+test "--wet keeps a gap row in its place" with scenarios {
+  input = """
+    01000700016acc311000000e100000af9e
+    01000700016acc381800001518200204b005dc2fc4
+    01000700016acc462800002328601600c80172021c02c60370041a7aec
+    01000700016acc5b4000003840601615e0168a173417de18881932f841
+    """
+  with_tool(() => {
+    expect run_command("rain --wet", input: input) == CommandResult {
+      stdout: rain_header
+        + "7,interval,2026-10-12T01:00:00Z,2026-10-12T02:00:00Z,at_least,2,0.4,gap\n"
+        + "7,gap,2026-10-12T01:30:00Z,2026-10-12T02:30:00Z,measured,14,2.8,\n"
+        + "7,interval,2026-10-12T02:00:00Z,2026-10-12T03:00:00Z,at_least,6,1.2,gap\n",
+    }
+  })
+}
+
+test "--wet neither moves intervals nor joins them" with scenarios {
+  input = """
+    01000700016acc311000000e10200207070708e009
+    01000700016acc3f2000001c204004095f096015171518b56e
+    """
+  with_tool(() => {
+    arguments = "rain --wet --minutes 15 --from 2026-10-12T00:00:00Z --to 2026-10-12T01:20:00Z"
+    expect run_command(arguments, input: input) == CommandResult {
+      stdout: rain_header
+        + "7,interval,2026-10-12T00:15:00Z,2026-10-12T00:30:00Z,measured,1,0.2,\n"
+        + "7,interval,2026-10-12T00:30:00Z,2026-10-12T00:45:00Z,measured,1,0.2,\n"
+        + "7,interval,2026-10-12T01:15:00Z,2026-10-12T01:20:00Z,measured,1,0.2,\n",
+    }
+  })
+}
+
+test "--wet keeps silence, but not an unknown row that a gap row speaks for" with scenarios {
+  input = saved([Gauge { number: 2 }.send()] + stormy_night())
+  with_tool(() => {
+    expect run_command("rain --wet", input: input) == CommandResult {
+      stdout: rain_header
+        + "2,interval,2026-10-12T00:00:00Z,2026-10-12T06:00:00Z,unknown,,,silence\n"
+        + "7,interval,2026-10-12T01:00:00Z,2026-10-12T02:00:00Z,measured,3,0.6,\n"
+        + "7,gap,2026-10-12T02:00:00Z,2026-10-12T03:30:00Z,at_least,54,10.8,possible_wrap\n"
+        + "7,interval,2026-10-12T03:00:00Z,2026-10-12T04:00:00Z,at_least,6,1.2,silence gap possible_wrap\n"
+        + "7,interval,2026-10-12T04:00:00Z,2026-10-12T05:00:00Z,unknown,,,silence restart\n",
+    }
+  })
+}
+
+test "--wet reports a contradiction, and keeps its silence" with scenarios {
+  input = saved([Frame { ..stormy_night()[0], total: 2 }])
+  with_tool(() => {
+    expect run_command("rain --wet", input: input) == run_command("rain", input: input)
+  })
+}
+
+test "--wet reports a damaged frame, and counts a repeated one once" with scenarios {
+  input = """
+    01000700016acc4d3000002a3050051a2c1a901af41b581bbcb8f4
+    01000700016acc3f2000001c2050050c1c0c800ce40d480dac224b
+    01000700016acc311000000e100000af9e
+    01000700016acc3f2000001c2050050c1c0c800ce40d480dac224b
+    01000700016acc311000000e1000000000
+    """
+  with_tool(() => {
+    scenarios.write_file("frames.txt", input)
+    expect run_command("rain frames.txt --wet") == CommandResult {
+      exit_code: 1,
+      stdout: rain_header
+        + "7,interval,2026-10-12T01:00:00Z,2026-10-12T02:00:00Z,measured,5,1.0,\n",
+      stderr: "wadi: frames.txt:5: the frame's checksum is wrong\n",
+    }
+  })
+}
+
+test "--wet prints no table if the receiver saved no frames" with scenarios {
+  with_tool(() => {
+    arguments = "rain --wet --from 2026-10-12T00:00:00Z --to 2026-10-13T00:00:00Z"
+    expect run_command(arguments, input: "# saved frames\n\n")
+      == CommandResult { exit_code: 2, stderr: "wadi: no readable frames\n" }
+  })
+}
+
+// Time that the short table doesn't list is read as dry, so it can't be printed for nobody.
+test "whatever is read, --wet prints a table just when some gauge was heard" (
+  lines: List<Line>,
+  has_from: Bool,
+  has_to: Bool,
+  is_file: Bool,
+) with scenarios {
+  input = lines.map(line => line.content).join("\n")
+  var arguments = if is_file { "frames.txt frames.txt" } else { "" }
+  if has_from { arguments.add(" --from 2026-10-12T00:00:00Z") }
+  if has_to { arguments.add(" --to 2026-10-13T00:00:00Z") }
+  with_tool(() => {
+    scenarios.write_file("frames.txt", input)
+    full = run_command("rain {arguments}", input: input)
+    expect full.stdout.starts_with(rain_header)
+    expect full.exit_code == if lines.has(:damaged) { 1 } else { 0 }
+
+    short = run_command("rain --wet {arguments}", input: input)
+    if lines.has(:sound) {
+      expect short.stdout.starts_with(rain_header)
+      expect (short.exit_code, short.stderr) == (full.exit_code, full.stderr)
+    } else {
+      expect short
+        == CommandResult { exit_code: 2, stderr: "{full.stderr}wadi: no readable frames\n" }
+    }
+  })
+}
