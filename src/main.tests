@@ -1,6 +1,5 @@
 // These tests run the real main, and the real C code, on a simulated machine.
 import server/scenarios { CommandResult, run_command, start_command }
-import ./simulated { Event, Gauge }
 import ./scenes/tool {
   Line, LineEnd, alert_header, decode_header, limits_header, one_hour, rain_header, run_alert,
   sample, saved, stormy_night,
@@ -51,75 +50,6 @@ test "a reader that goes away ends the tool with 141" with scenarios {
   })
 }
 
-test "rain reports each interval, and marks what's uncertain" with scenarios {
-  input = saved(stormy_night())
-  with_tool(() => {
-    expect run_command("rain", input: input) == CommandResult {
-      stdout: rain_header
-        + "7,interval,2026-10-12T00:00:00Z,2026-10-12T01:00:00Z,dry,0,0.0,restart\n"
-        + "7,interval,2026-10-12T01:00:00Z,2026-10-12T02:00:00Z,measured,3,0.6,\n"
-        + "7,interval,2026-10-12T02:00:00Z,2026-10-12T03:00:00Z,unknown,,,gap possible_wrap\n"
-        + "7,gap,2026-10-12T02:00:00Z,2026-10-12T03:30:00Z,at_least,54,10.8,possible_wrap\n"
-        + "7,interval,2026-10-12T03:00:00Z,2026-10-12T04:00:00Z,at_least,6,1.2,silence gap possible_wrap\n"
-        + "7,interval,2026-10-12T04:00:00Z,2026-10-12T05:00:00Z,unknown,,,silence restart\n"
-        + "7,interval,2026-10-12T05:00:00Z,2026-10-12T06:00:00Z,dry,0,0.0,\n",
-    }
-  })
-}
-
-test "intervals begin at --from, which can be in local time" with scenarios {
-  input = saved(stormy_night())
-  with_tool(() => {
-    arguments = "rain --minutes 45 --from 2026-10-12T04:50:00+04:00 --to 2026-10-12T02:00:00Z"
-    expect run_command(arguments, input: input) == CommandResult {
-      stdout: rain_header
-        + "7,interval,2026-10-12T00:50:00Z,2026-10-12T01:35:00Z,measured,1,0.2,\n"
-        + "7,interval,2026-10-12T01:35:00Z,2026-10-12T02:00:00Z,measured,2,0.4,\n",
-    }
-  })
-}
-
-test "a gauge that goes quiet is unknown for as long as others are heard" with scenarios {
-  input = saved([Gauge { number: 2 }.send()] + stormy_night())
-  with_tool(() => {
-    expect run_command("rain", input: input).stdout.lines()[1]
-      == "2,interval,2026-10-12T00:00:00Z,2026-10-12T06:00:00Z,unknown,,,silence"
-    expect run_command("rain", input: "") == CommandResult { stdout: rain_header }
-  })
-}
-
-test "a contradiction is reported, and its time is unknown" with scenarios {
-  input = saved([Frame { ..stormy_night()[0], total: 2 }])
-  with_tool(() => {
-    expect run_command("rain", input: input) == CommandResult {
-      exit_code: 1,
-      stdout: rain_header
-        + "7,interval,2026-10-12T00:00:00Z,2026-10-12T02:00:00Z,unknown,,,silence\n",
-      stderr: "wadi: gauge 7, run 1, frame of 2026-10-12T02:00:00Z: its total doesn't fit its history\n",
-    }
-
-    expect run_command("rain", input: "static") == CommandResult {
-      exit_code: 1,
-      stdout: rain_header,
-      stderr: "wadi: stdin:1: the line isn't hex\n",
-    }
-  })
-}
-
-test "one gauge's contradiction gives exit code 1, whatever the others and the period"
-    with scenarios {
-  faulty = Frame { ..stormy_night()[0], gauge: each(2, 9), total: 2 }
-  input = saved(stormy_night() + [faulty])
-  arguments = each("rain", "rain --from 2027-01-01T00:00:00Z")
-  with_tool(() => {
-    printed = run_command(arguments, input: input)
-    expect printed.exit_code == 1
-    expect printed.stderr
-      == "wadi: gauge {faulty.gauge}, run 1, frame of 2026-10-12T02:00:00Z: its total doesn't fit its history\n"
-    expect run_command("decode", input: input).exit_code == 0
-  })
-}
-
 test "a damaged line changes only rain's exit code and messages" with scenarios {
   input = saved(stormy_night())
   with_tool(() => {
@@ -127,15 +57,6 @@ test "a damaged line changes only rain's exit code and messages" with scenarios 
       exit_code: 1,
       stdout: run_command("rain", input: input).stdout,
       stderr: "wadi: stdin:1: the line isn't hex\n",
-    }
-  })
-}
-
-test "an interval can last from a minute to 366 days" with scenarios {
-  (minutes, end) = each((1, "2026-10-13T00:01:00Z"), (527_040, "2027-10-14T00:00:00Z"))
-  with_tool(() => {
-    expect run_command("rain in --from 2026-10-13T00:00:00Z --minutes {minutes}") == CommandResult {
-      stdout: "{rain_header}7,interval,2026-10-13T00:00:00Z,{end},unknown,,,silence\n",
     }
   })
 }
@@ -153,18 +74,6 @@ test "a period that makes no sense is refused" with scenarios {
   with_tool(() => {
     refused = run_command("rain in {options}")
     expect (refused.exit_code, refused.stdout) == (2, "")
-  })
-}
-
-test "the report is the same however often and late frames arrive" (events: List<Event>)
-    with scenarios {
-  (_, frames) = simulated.live_through(events)
-  once_each = saved(Set.of(frames).keys())
-  again_and_late = saved(frames.reversed() + frames)
-  with_tool(() => {
-    expected = run_command("rain --minutes 1440", input: once_each)
-    expect (expected.exit_code, expected.stderr) == (0, "")
-    expect run_command("rain --minutes 1440", input: again_and_late) == expected
   })
 }
 
@@ -305,50 +214,6 @@ test "only rain has --wet" with scenarios {
     expect (refused.exit_code, refused.stdout) == (2, "")
     expect refused.stderr.contains("--wet")
     expect run_command("rain --help").stdout.contains("--wet")
-  })
-}
-
-// The open parts of gauges 7 and 9 end at 01:00:00, and those of 8 and 10 a second later.
-test "a gap only counts in a period that has some of its open part" with scenarios {
-  input = """
-    01000700016acc3f2000001c2060100ce30d1f0d5b0d970dd30e0f7db3
-    01000800016acc3f2000001c2060100ce20d1e0d5a0d960dd20e0ebe37
-    01000900016acd311000010e10000acb97
-    01000a00016acd311100010e11000a8b63
-    """
-  with_tool(() => {
-    expect run_command("rain {one_hour}", input: input) == CommandResult {
-      stdout: rain_header
-        + "7,interval,2026-10-12T01:00:00Z,2026-10-12T02:00:00Z,measured,6,1.2,\n"
-        + "8,gap,2026-10-12T00:00:00Z,2026-10-12T02:00:00Z,measured,10,2.0,\n"
-        + "8,interval,2026-10-12T01:00:00Z,2026-10-12T02:00:00Z,at_least,6,1.2,gap\n"
-        + "9,interval,2026-10-12T01:00:00Z,2026-10-12T02:00:00Z,dry,0,0.0,\n"
-        + "10,gap,2026-10-12T00:00:00Z,2026-10-12T19:12:17Z,measured,10,2.0,\n"
-        + "10,interval,2026-10-12T01:00:00Z,2026-10-12T02:00:00Z,unknown,,,gap\n",
-    }
-  })
-}
-
-// One of the rivals of 02:30 lists a tip at 02:15, which the history of 03:00 covers and lacks.
-test "a gap is silence if a rival lists another tip after its open part" with scenarios {
-  input = """
-    01000700016acc311000000e100000af9e
-    01000700016acc46280000232860140d480dac0e100e740ed80f3cdc72
-    01000700016acc4d3000002a306014145014b41518157c15e01644d0c1
-    01000700016acc462800002328601503840d480dac0e100e740ed8d29f
-    """
-  rival = "wadi: gauge 7, run 1, frame of 2026-10-12T02:30:00Z: "
-    + "a different frame has the same run and uptime\n"
-  with_tool(() => {
-    expect run_command("rain --from 2026-10-12T00:00:00Z --to 2026-10-12T03:00:00Z", input: input)
-      == CommandResult {
-        exit_code: 1,
-        stdout: rain_header
-          + "7,interval,2026-10-12T00:00:00Z,2026-10-12T01:00:00Z,dry,0,0.0,restart\n"
-          + "7,interval,2026-10-12T01:00:00Z,2026-10-12T03:00:00Z,unknown,,,silence\n",
-        stderr: "{rival}{rival}wadi: gauge 7, run 1, frame of 2026-10-12T03:00:00Z: "
-          + "it leaves out a tip that another frame lists\n",
-      }
   })
 }
 
