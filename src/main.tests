@@ -1,64 +1,11 @@
-// These tests run the real main, and the real C code, on a simulated machine.
+// These tests run the real main, and the real C code, on a simulated machine. Those here are about
+// the command line and its failures, and scenes/ has a file for each other subject.
 import server/scenarios { CommandResult, run_command, start_command }
-import ./scenes/tool {
-  Line, LineEnd, alert_header, decode_header, limits_header, one_hour, rain_header, run_alert,
-  sample, saved, stormy_night,
-}
+import ./scenes/tool { limits_header, one_hour, rain_header, sample, saved, stormy_night }
 
 // Runs a test's commands on a machine that starts with the sample frame in the file "in".
 pub fn with_tool(scene: fn()) {
   scenarios.run(main, autostart: false, files: [("in", sample)], scene)
-}
-
-const sample_row = "7,3,2026-10-12T04:00:00Z,86400,4095,0 300\n"
-
-test "decode lists the frames of each file, or of standard input" with scenarios {
-  with_tool(() => {
-    expect run_command("decode in in")
-      == CommandResult { stdout: "{decode_header}{sample_row}{sample_row}" }
-    expect run_command("decode", input: "# Wadi Aday\r\n\r\n {sample.upper_ascii()} \r\n")
-      == CommandResult { stdout: "{decode_header}{sample_row}" }
-    expect run_command("decode", input: "") == CommandResult { stdout: decode_header }
-  })
-}
-
-test "a damaged line is reported, and the rest are still read" with scenarios {
-  with_tool(() => {
-    damaged = "static\n{sample[..40]}00\n0100\n{sample}\n"
-    expect run_command("decode", input: damaged) == CommandResult {
-      exit_code: 1,
-      stdout: "{decode_header}{sample_row}",
-      stderr: "wadi: stdin:1: the line isn't hex\n"
-        + "wadi: stdin:2: the frame's checksum is wrong\n"
-        + "wadi: stdin:3: the frame has the wrong length\n",
-    }
-  })
-}
-
-test "nothing is printed if a file can't be read" with scenarios {
-  with_tool(() => {
-    expect run_command("decode in x")
-      == CommandResult { exit_code: 2, stderr: "wadi: \"x\": no such file or folder\n" }
-  })
-}
-
-test "a reader that goes away ends the tool with 141" with scenarios {
-  with_tool(() => {
-    process = start_command("decode in")
-    process.close_output()
-    expect process.wait_for_exit(1m) == 141
-  })
-}
-
-test "a damaged line changes only rain's exit code and messages" with scenarios {
-  input = saved(stormy_night())
-  with_tool(() => {
-    expect run_command("rain", input: "static\n{input}") == CommandResult {
-      exit_code: 1,
-      stdout: run_command("rain", input: input).stdout,
-      stderr: "wadi: stdin:1: the line isn't hex\n",
-    }
-  })
 }
 
 test "a period that makes no sense is refused" with scenarios {
@@ -74,103 +21,6 @@ test "a period that makes no sense is refused" with scenarios {
   with_tool(() => {
     refused = run_command("rain in {options}")
     expect (refused.exit_code, refused.stdout) == (2, "")
-  })
-}
-
-test "a file whose lines end in CR alone is read, although it begins with a comment"
-    with scenarios {
-  with_tool(() => {
-    scenarios.write_file(
-      "frames.txt",
-      "# saved frames\r01000700016acc311000000e100000af9e\r01000700016acc3f2000001c2010010e0b8118\r",
-    )
-
-    expect run_command("rain frames.txt") == CommandResult {
-      stdout: rain_header
-        + "7,interval,2026-10-12T00:00:00Z,2026-10-12T01:00:00Z,dry,0,0.0,restart\n"
-        + "7,interval,2026-10-12T01:00:00Z,2026-10-12T02:00:00Z,measured,1,0.2,\n",
-    }
-  })
-}
-
-test "line ends change neither the table nor the line numbers" (
-  lines: List<(Line, LineEnd)>,
-  is_last_ended: Bool,
-) with scenarios {
-  var mixed = "", plain = ""
-  for index, (line, end) in lines {
-    // A CR and then an LF are one line end, so a blank line between them needs a space.
-    mixed.add(
-      if line is :blank and end is :lf and mixed.ends_with("\r") { " " } else { line.content }
-    )
-    if is_last_ended or index < lines.size - 1 { mixed.add(end.characters) }
-    plain.add("{line.content}\n")
-  }
-
-  with_tool(() => {
-    for command in ["decode", "rain --minutes 1440"] {
-      expect run_command(command, input: mixed) == run_command(command, input: plain)
-    }
-  })
-}
-
-test "alert reads a spreadsheet's limits, and frames that are repeated or damaged" with scenarios {
-  limits = "\u{feff}gauge,name,minutes,limit_mm\r\n# upper catchment\r\n\r\n"
-    + " 7 , وادي ضيقة , 30 , 1.0 \r\n7,وادي ضيقة,30,1.2\r\n"
-  frames = """
-    01000700016acc3f2000001c2050050c1c0c800ce40d480dac224b
-    01000700016acc349b000011945005019001f4025802bc03207d8e
-    01000700016acc311000000e100000af9e
-    01000700016acc349b000011945005019001f4025802bc03207d8e
-    01000700016acc3f2000001c2050050c1c0c800ce40d480dac224b
-    01000700016acc3494000011945005019001f4025802bc03200000
-    """
-  with_tool(() => {
-    scenarios.write_file("limits.csv", limits)
-    scenarios.write_file("frames.txt", frames)
-    period = "--from 2026-10-12T01:00:00Z --to 2026-10-12T02:00:00Z"
-    expect run_command("alert frames.txt --limits limits.csv {period}") == CommandResult {
-      exit_code: 1,
-      stdout: alert_header
-        + "7,وادي ضيقة,30,1.0,reached,1.0,1.0,2026-10-12T01:08:20Z,2026-10-12T01:08:20Z,0,\n"
-        + "7,وادي ضيقة,30,1.2,below,1.0,1.0,2026-10-12T01:08:20Z,,0,\n",
-      stderr: "wadi: frames.txt:6: the frame's checksum is wrong\n",
-    }
-  })
-}
-
-test "a bad limit is reported by its line, and there's no table" with scenarios {
-  limits = "7,Wadi Dayqah,60,30\n# next\n7,Wadi Dayqah,15,12.25\n"
-  with_tool(() => {
-    expect run_alert(limits, 0, 1, "01000700016acc311000000e100000af9e\n") == CommandResult {
-      exit_code: 2,
-      stderr: "wadi: limits.csv:4: "
-        + "the limit must be from 0.1 to 9999.9, with at most one decimal place\n",
-    }
-  })
-}
-
-test "every bad line of the limits is reported, however the lines end" with scenarios {
-  end = each(LineEnd.all).characters
-  with_tool(() => {
-    scenarios.write_file("limits.csv", ["# limits", "7,,60,1", "", "7,,60,1", "7,,0,1"].join(end))
-    expect run_command("alert --limits limits.csv {one_hour}", input: "static") == CommandResult {
-      exit_code: 2,
-      stderr: "wadi: limits.csv:2: the header must be gauge,name,minutes,limit_mm\n"
-        + "wadi: limits.csv:5: the minutes must be a whole number from 1 to 527040\n",
-    }
-  })
-}
-
-test "a limits file that's missing, or has no limits, is refused" with scenarios {
-  limits = each("", "# none yet\n", limits_header)
-  with_tool(() => {
-    arguments = "alert in --limits limits.csv {one_hour}"
-    expect run_command(arguments)
-      == CommandResult { exit_code: 2, stderr: "wadi: \"limits.csv\": no such file or folder\n" }
-    scenarios.write_file("limits.csv", limits)
-    expect run_command(arguments)
-      == CommandResult { exit_code: 2, stderr: "wadi: limits.csv: the file has no limits\n" }
   })
 }
 
@@ -244,5 +94,20 @@ test "any other option that takes a value is refused a second time too" with sce
     refused = run_command("{command} {option}")
     expect (refused.exit_code, refused.stdout) == (2, "")
     expect refused.stderr.contains("{option.cut(' ').0} was given twice")
+  })
+}
+
+test "nothing is printed if a file can't be read" with scenarios {
+  with_tool(() => {
+    expect run_command("decode in x")
+      == CommandResult { exit_code: 2, stderr: "wadi: \"x\": no such file or folder\n" }
+  })
+}
+
+test "a reader that goes away ends the tool with 141" with scenarios {
+  with_tool(() => {
+    process = start_command("decode in")
+    process.close_output()
+    expect process.wait_for_exit(1m) == 141
   })
 }
