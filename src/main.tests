@@ -1,7 +1,8 @@
 // These tests run the real main, and the real C code, on a simulated machine. Those here are about
 // the command line and its failures, and scenes/ has a file for each other subject.
 import server/scenarios { CommandResult, run_command, start_command }
-import ./scenes/tool { limits_header, one_hour, rain_header, sample, saved, stormy_night }
+import ./scenes/story { stormy_night }
+import ./scenes/tool { limits_header, one_hour, rain_header, sample, saved }
 
 // Runs a test's commands on a machine that starts with the sample frame in the file "in".
 pub fn with_tool(scene: fn()) {

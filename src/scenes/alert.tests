@@ -3,8 +3,10 @@ import server/scenarios { CommandResult, run_command }
 import /src/frame { Frame }
 import /src/main { with_tool }
 import /src/simulated { Event }
-import ./tool { alert_header, dry_morning, run_alert, saved, stormy_night }
+import ./story { Run, at, dry_morning, shower, stormy_night, tips_at }
+import ./tool { alert_header, run_alert, saved }
 
+// The ten tips are from 01:51 to 02:09, so a window of 18 minutes just misses one.
 test "a limit is reached by a window that crosses the hour" with scenarios {
   limits = """
     7,Wadi Dayqah,60,2
@@ -13,20 +15,11 @@ test "a limit is reached by a window that crosses the hour" with scenarios {
     7,Wadi Dayqah,18,2
     7,Wadi Dayqah,19,2
     """
-  input = """
-    01000700016acc26840000038400009509
-    01000700016acc2a08000007080000f9e6
-    01000700016acc2d8c00000a8c00008add
-    01000700016acc311000000e100000af9e
-    01000700016acc3494000011940000a5cc
-    01000700016acc3818000015180000c923
-    01000700016acc3b9c0000189c0000b575
-    01000700016acc3f2000001c205005003c00b4012c01a4021cb964
-    01000700016acc42a400001fa4600a016801e0025802d0034803c0a2f8
-    01000700016acc462800002328600a04ec056405dc065406cc07443c13
-    01000700016acc49ac000026ac600a087008e8096009d80a500ac836ea
-    01000700016acc4d3000002a30600a0bf40c6c0ce40d5c0dd40e4cda38
-    """
+  run = Run { tips: shower(10, seconds_apart: 120, until: at("02:09")) }
+  input = saved(run.frames([
+    "00:15", "00:30", "00:45", "01:00", "01:15", "01:30", "01:45", "02:00", "02:15", "02:30",
+    "02:45", "03:00",
+  ]))
   with_tool(() => {
     expect run_alert(limits, 1, 3, input) == CommandResult {
       stdout: alert_header
@@ -45,9 +38,7 @@ test "a window has the tip at its end, and not the one at its start" with scenar
     7,,60,0.5
     7,,61,0.5
     """
-  input = """
-    01000700016acc4d3000002a3040040e0f0e101c1f1c20fa15
-    """
+  input = saved([Run { tips: tips_at(["01:00", "01:00:01", "02:00", "02:00:01"]) }.frame("03:00")])
   with_tool(() => {
     expect run_alert(limits, 2, 2, input) == CommandResult {
       stdout: alert_header
@@ -58,6 +49,7 @@ test "a window has the tip at its end, and not the one at its start" with scenar
   })
 }
 
+// The gap is two seconds longer than 15 minutes, so two of its tips can be outside such a window.
 test "a gap's tips count toward the least only where they can't be outside the window"
     with scenarios {
   limits = """
@@ -67,11 +59,9 @@ test "a gap's tips count toward the least only where they can't be outside the w
     7,,5,10
     7,,60,10
     """
-  input = """
-    01000700016acc311000000e100000af9e
-    01000700016acc349600001196606a0000000a0014001e00280032be25
-    01000700016acc3f2000001c20606a0a8a0a940a9e0aa80ab20abc6a70
-    """
+  untimed = shower(100, seconds_apart: 5, until: at("01:10"))
+  listed = shower(6, seconds_apart: 10, until: at("01:15:02"))
+  input = saved(Run { tips: untimed + listed }.frames(["01:00", "01:15:02", "02:00"]))
   with_tool(() => {
     expect run_alert(limits, 1, 2, input) == CommandResult {
       stdout: alert_header
@@ -84,13 +74,13 @@ test "a gap's tips count toward the least only where they can't be outside the w
   })
 }
 
+// Gauge 10's open part ends at 00:10:10, so the first window of 50 minutes has ten seconds of it.
 test "old rain only counts toward a window's most where it can have fallen" with scenarios {
   limits = "7,,60,40\n8,,60,40\n8,,121,40\n9,,60,40\n10,,50,3.2\n10,,50,3.3\n"
-  input = """
-    {dry_morning}
-    01000a00016acc268400000384606a00ef00f90103010d011701219159
-    01000a00016acc5b4000003840606a35ab35b535bf35c935d335ddebeb
-    """
+  untimed = shower(100, seconds_apart: 1, until: at("00:05"))
+  listed = shower(6, seconds_apart: 10, until: at("00:11:01"))
+  input =
+    saved(dry_morning() + Run { gauge: 10, tips: untimed + listed }.frames(["00:15", "04:00"]))
   with_tool(() => {
     expect run_alert(limits, 1, 4, input) == CommandResult {
       stdout: alert_header
@@ -104,6 +94,7 @@ test "old rain only counts toward a window's most where it can have fallen" with
   })
 }
 
+// Gauge 7's total goes from 4,090 to 10. Gauge 8's gap is long enough to hide a whole turn.
 test "a wrap loses no rain, and a possible one is never below the limit" with scenarios {
   limits = """
     7,,60,3.2
@@ -112,15 +103,13 @@ test "a wrap loses no rain, and a possible one is never below the limit" with sc
     8,,60,2
     8,,60,2.1
     """
-  input = """
-    01000700016acc311000000e106e10000000010002000300040005f1b0
-    01000700016acc3f2000001c206ffa0c260c270c280c290c2a0c2be566
-    01000700016acc5b40000038406ffa2846284728482849284a284b4488
-    01000700016acc5ec400003bc4600a01a401c201e001fe021c023a0468
-    01000700016acc695000004650600a0c300c4e0c6c0c8a0ca80cc668ec
-    01000800016acc4d3000002a300000daf8
-    01000800016acc695000004650600a003c007800b400f0012c01686eb9
-    """
+  almost_a_turn = shower(4090, seconds_apart: 1, until: at("01:08:10"))
+  wrapping = Run { tips: almost_a_turn + shower(16, seconds_apart: 30, until: at("04:08")) }
+  seldom_heard = Run { gauge: 8, tips: shower(10, seconds_apart: 60, until: at("04:59")) }
+  input = saved(
+    wrapping.frames(["01:00", "02:00", "04:00", "04:15", "05:00"])
+      + seldom_heard.frames(["03:00", "05:00"])
+  )
   with_tool(() => {
     expect run_alert(limits, 4, 5, input) == CommandResult {
       stdout: alert_header
@@ -133,6 +122,7 @@ test "a wrap loses no rain, and a possible one is never below the limit" with sc
   })
 }
 
+// Gauge 7 is off from 01:15 to 01:25, and a window of 61 minutes starts before gauge 8's run does.
 test "silence is never below the limit, and a gauge with no limit is named" with scenarios {
   limits = """
     9,Wadi Aday,60,30
@@ -141,12 +131,12 @@ test "silence is never below the limit, and a gauge with no limit is named" with
     8,Wadi Tiwi,60,0.1
     8,Wadi Tiwi,61,0.1
     """
-  input = """
-    01000700016acc349400001194300302d0030c03484a64
-    01000700026acc3f20000008342002069006cce2e2
-    01000800016acc3f2000001c2000009a3a
-    01000c00016acc3f2000001c2000009f97
-    """
+  input = saved([
+    Run { tips: tips_at(["01:01", "01:02", "01:03"]) }.frame("01:15"),
+    Run { number: 2, began: at("01:25"), tips: tips_at(["01:31", "01:32"]) }.frame("02:00"),
+    Run { gauge: 8 }.frame("02:00"),
+    Run { gauge: 12 }.frame("02:00"),
+  ])
   with_tool(() => {
     expect run_alert(limits, 1, 2, input) == CommandResult {
       stdout: alert_header

@@ -1,9 +1,10 @@
 // How the files of frames and of limits are read, and what `decode` shows of them.
 import server/scenarios { CommandResult, run_command }
 import /src/main { with_tool }
+import ./story { stormy_night }
 import ./tool {
   Line, LineEnd, alert_header, decode_header, limits_header, one_hour, rain_header, run_alert,
-  sample, saved, stormy_night,
+  sample, saved,
 }
 
 const sample_row = "7,3,2026-10-12T04:00:00Z,86400,4095,0 300\n"

@@ -3,7 +3,8 @@ import server/scenarios { CommandResult, run_command }
 import /src/frame { Frame }
 import /src/main { with_tool }
 import /src/simulated { Event, Gauge }
-import ./tool { one_hour, rain_header, saved, stormy_night }
+import ./story { stormy_night }
+import ./tool { one_hour, rain_header, saved }
 
 test "rain reports each interval, and marks what's uncertain" with scenarios {
   input = saved(stormy_night())

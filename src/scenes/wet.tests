@@ -3,7 +3,8 @@ import server/scenarios { CommandResult, run_command }
 import /src/frame { Frame }
 import /src/main { with_tool }
 import /src/simulated { Gauge }
-import ./tool { Line, dry_morning, rain_header, saved, stormy_night }
+import ./story { dry_morning, stormy_night }
+import ./tool { Line, rain_header, saved }
 
 test "--wet leaves out the dry rows, even one with a restart" with scenarios {
   input = """
@@ -58,9 +59,10 @@ test "--wet prints just the header for a dry period" with scenarios {
 }
 
 test "--wet lists no old rain on a morning that the frames show was dry" with scenarios {
+  input = saved(dry_morning())
   with_tool(() => {
     arguments = "rain --wet --from 2026-10-12T00:00:00Z --to 2026-10-12T04:00:00Z"
-    expect run_command(arguments, input: dry_morning) == CommandResult { stdout: rain_header }
+    expect run_command(arguments, input: input) == CommandResult { stdout: rain_header }
   })
 }
 
