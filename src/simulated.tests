@@ -2,6 +2,7 @@
 import ./frame { Frame }
 
 pub const midnight = 1_791_763_200  // 2026-10-12T00:00:00Z
+pub const year_2000 = 946_684_800
 
 pub data Gauge {
   number: u16 = 7,
@@ -43,6 +44,16 @@ pub fn Gauge.send(self) -> Frame {
 // How many tips really fell after `from`, up to and including `to`.
 pub fn Gauge.tips_between(self, from: Int, to: Int) -> Int {
   @tip_times.partition_point(at => at <= to) - @tip_times.partition_point(at => at <= from)
+}
+
+// The frame as a clock that was this many seconds fast would have sent it.
+pub fn with_clock_moved(heard: Frame, seconds: Int) -> Frame {
+  Frame { ..heard, sent_at: heard.sent_at + seconds }
+}
+
+// The frame as sent by a clock that has only counted on from `start`, which is 1970 by default.
+pub fn with_clock_unset(heard: Frame, start: Int = 0) -> Frame {
+  Frame { ..heard, sent_at: start + heard.uptime }
 }
 
 // A frame lists every tip after this time.

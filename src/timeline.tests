@@ -1,5 +1,7 @@
 import ./plain { Complaint, Piece }
-import ./simulated { Event, Gauge, Pause, Weather, midnight }
+import ./simulated {
+  Event, Gauge, Pause, Weather, midnight, with_clock_moved, with_clock_unset, year_2000,
+}
 
 // Each stretch as its seconds after midnight, and its tips.
 fn outline(frames: [Frame]) -> List<(Int, Int, Int)> {
@@ -26,10 +28,6 @@ fn heavy_rain() -> List<Frame> {
     gauge.rain(20, 5)
     gauge.send()
   })
-}
-
-fn with_clock_moved(heard: Frame, seconds: Int) -> Frame {
-  Frame { ..heard, sent_at: heard.sent_at + seconds }
 }
 
 test "repeated, late and lost frames give each tip once" {
@@ -297,7 +295,7 @@ fn with_fault(heard: Frame, fault: Fault) -> Frame {
     :oldest_age_lost => Frame { ..heard, ages: heard.ages.first_items(max(heard.ages.size - 1, 0)) }
     :tip_added(ago) => with_tip_added(heard, ago.seconds)
     :clock(shift) => with_clock_moved(heard, shift.seconds)
-    :clock_unset => Frame { ..heard, sent_at: 946_684_800 + heard.uptime }
+    :clock_unset => with_clock_unset(heard, year_2000)
     :next_run => Frame { ..heard, run: heard.run + 1 }
     :other_gauge => Frame { ..heard, gauge: heard.gauge + 1 }
   }

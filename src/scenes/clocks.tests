@@ -2,15 +2,14 @@
 import server/scenarios { CommandResult, run_command }
 import /src/frame { Frame }
 import /src/main { with_tool }
-import /src/simulated { Event, Gauge }
+import /src/simulated { Event, Gauge, with_clock_moved, with_clock_unset, year_2000 }
+import ./story { Run, at, shower, tips_at }
 import ./tool { alert_header, decode_header, rain_header, run_alert, saved }
 
 test "a storm is still measured after the clock is corrected by a second" with scenarios {
-  input = """
-    01000700016acc310f00000e100000120c
-    01000700016acc3f1f00001c20612c05e005e505ea05ef05f405f98b32
-    01000700016acc4d3000002a30612c13f013f513fa13ff1404140954db
-    """
+  run = Run { tips: shower(300, seconds_apart: 5, until: at("01:34:56")) }
+  slow = run.frames(["01:00", "02:00"]).map(heard => with_clock_moved(heard, -1))
+  input = saved(slow + [run.frame("03:00")])
   with_tool(() => {
     expect run_command("rain", input: input) == CommandResult {
       stdout: rain_header
@@ -23,14 +22,11 @@ test "a storm is still measured after the clock is corrected by a second" with s
 
 // The first frames of gauges 7, 8 and 9 are 300 seconds ahead, 300 behind and 301 ahead.
 test "a clock can be corrected by 300 seconds either way, and no more" with scenarios {
-  input = """
-    01000700016acc323c00000e1010010064cca1
-    01000700016acc3f2000001c2020020dac0e74c402
-    01000800016acc2fe400000e101001006415b4
-    01000800016acc3f2000001c2020020dac0e7431bc
-    01000900016acc323d00000e1010010064d6ac
-    01000900016acc3f2000001c2020020dac0e74215e
-    """
+  input = saved([(7, 300), (8, -300), (9, 301)].flat_map(((gauge, error)) => {
+    run = Run { gauge: u16(gauge), tips: tips_at(["00:58:20", "01:01:40"]) }
+    [with_clock_moved(run.frame("01:00"), error), run.frame("02:00")]
+  }))
+
   with_tool(() => {
     expect run_command("rain --from 2026-10-12T00:00:00Z --to 2026-10-12T02:00:00Z", input: input)
       == CommandResult {
@@ -50,13 +46,9 @@ test "a clock can be corrected by 300 seconds either way, and no more" with scen
 // The gauge was off from 01:00 to 11:00, restarted with its clock where it had stopped, and was set
 // right by 14:00.
 test "an outage that the clock slept through isn't reported as dry" with scenarios {
-  input = """
-    01000700016acc311000000e100000af9e
-    01000700026acc3f2000000e10000010f8
-    01000700026acc4d3000001c2000002b43
-    01000700026acce7e000002a30000035ab
-    01000700026accf5f00000384000009e05
-    """
+  after = Run { number: 2, began: at("11:00") }
+  slow = after.frames(["12:00", "13:00"]).map(heard => with_clock_moved(heard, -10 * 3600))
+  input = saved(Run {}.frames(["01:00"]) + slow + after.frames(["14:00", "15:00"]))
   with_tool(() => {
     expect run_command("rain", input: input) == CommandResult {
       exit_code: 1,
@@ -70,10 +62,9 @@ test "an outage that the clock slept through isn't reported as dry" with scenari
 }
 
 test "a restart that's dated a second before the last frame loses neither run" with scenarios {
-  input = """
-    01000700026acc3f2000000e1010010dd4bc56
-    01000700016acc311100000e10300300000d480dac9984
-    """
+  first = Run { tips: tips_at(["00:01:40", "00:03:20", "01:00"]) }
+  second = Run { number: 2, began: at("01:00"), tips: tips_at(["01:01"]) }
+  input = saved([second.frame("02:00"), with_clock_moved(first.frame("01:00"), 1)])
   with_tool(() => {
     expect run_command("rain", input: input) == CommandResult {
       stdout: rain_header
@@ -83,17 +74,21 @@ test "a restart that's dated a second before the last frame loses neither run" w
   })
 }
 
-// Runs 65535, 0 and 1. Run 0 moves back 200 seconds, so gauge 7's first run has to move back 300,
-// and gauge 8's would have to move back 301.
+// The second run moves back 200 seconds, so gauge 7's first run has to move back 300, and gauge 8's
+// would have to move back 301.
 test "each run makes way for the next, but by no more than 300 seconds" with scenarios {
-  input = """
-    010007ffff6acc323c00000e10100100c854ce
-    01000700006acc3fe800000e10200200c700c8f9d4
-    01000700016acc4d3000000e10300300c600c700c81d68
-    010008ffff6acc323d00000e10100100c8e03f
-    01000800006acc3fe800000e10200200c700c80c6a
-    01000800016acc4d3000000e10300300c600c700c8b749
-    """
+  input = saved([(7, 300), (8, 301)].flat_map(((number, error)) => {
+    gauge = u16(number)
+    first = Run { gauge, number: 65_535, tips: shower(1, 1, until: at("00:56:40")) }
+    second = Run { gauge, number: 0, began: at("01:00"), tips: shower(2, 1, until: at("01:56:41")) }
+    third = Run { gauge, number: 1, began: at("02:00"), tips: shower(3, 1, until: at("02:56:42")) }
+    [
+      with_clock_moved(first.frame("01:00"), error),
+      with_clock_moved(second.frame("02:00"), 200),
+      third.frame("03:00"),
+    ]
+  }))
+
   with_tool(() => {
     expect run_command("rain --from 2026-10-12T00:00:00Z --to 2026-10-12T03:00:00Z", input: input)
       == CommandResult {
@@ -137,11 +132,10 @@ test "an outage isn't dry because a later run's clock went back into it" with sc
 }
 
 test "frames from before the clock was set are dated by the rest of their run" with scenarios {
-  input = """
-    01000700016acc3f2000001c2060120a140a500a8c0ac80b040b409a42
-    0100070001386d519000000e10600a099c09d80a140a500a8c0ac826e5
-    0100070001386d519000000e10600a099c09d80a140a500a8c0ac826e5
-    """
+  first_hour = shower(10, seconds_apart: 60, until: at("00:19"))
+  run = Run { tips: first_hour + shower(8, seconds_apart: 60, until: at("01:17")) }
+  unset = with_clock_unset(run.frame("01:00"), year_2000)
+  input = saved([run.frame("02:00"), unset, unset])
   with_tool(() => {
     expect run_command("rain", input: input) == CommandResult {
       stdout: rain_header
@@ -165,12 +159,13 @@ test "a run whose clock was never set is reported, and costs no other run" with 
 
 // Gauge 7's second run began in 2000 by its clock, and gauge 8's only run in 1970.
 test "a run that's dated in 2000 is reported, and the gauge's other runs are kept" with scenarios {
-  input = """
-    01000700016acc311000000e1020020dfc0e06c057
-    0100070002386d4a8800000708100107039db1
-    01000700036acc4d3000000e100000c060
-    010008000100000384000003840000ed20
-    """
+  second = Run { number: 2, began: at("01:00"), tips: tips_at(["01:00:05"]) }
+  input = saved([
+    Run { tips: tips_at(["00:00:10", "00:00:20"]) }.frame("01:00"),
+    with_clock_unset(second.frame("01:30"), year_2000),
+    Run { number: 3, began: at("02:00") }.frame("03:00"),
+    with_clock_unset(Run { gauge: 8 }.frame("00:15")),
+  ])
   with_tool(() => {
     expect run_command("rain", input: input) == CommandResult {
       exit_code: 1,
@@ -191,7 +186,7 @@ test "a run that's dated in 2000 is reported, and the gauge's other runs are kep
 table UnsetStart | time: Int {
   before_1970    | -100
   in_1970        | 0
-  in_2000        | 946_684_800
+  in_2000        | year_2000
   end_of_2009    | 1_262_303_999
 }
 
@@ -233,14 +228,15 @@ const unset_at_end = "its clock is unset and no set one follows, so the rest of 
 
 // Each gauge's last frame is a replacement's, with an unset clock. Gauge 8's first is unset too.
 test "a replacement with the old numbers doesn't make a dead gauge's silence dry" with scenarios {
-  input = """
-    01000700016acc311000000e100000af9e
-    010007000100003840000038400000c313
-    010008000100000e1000000e1010010bb88d65
-    01000800016acc3f2000001c2020020bb819c87535
-    010008000100001c2000001c2020020bb819c85454
-    010008000100002a3000002a3030030bb819c827d843ea
-    """
+  rainy = Run { gauge: 8, tips: tips_at(["00:10", "01:10", "02:10"]) }
+  input = saved([
+    Run {}.frame("01:00"),
+    with_clock_unset(Run {}.frame("04:00")),
+    with_clock_unset(rainy.frame("01:00")),
+    rainy.frame("02:00"),
+    with_clock_unset(rainy.frame("02:00")),
+    with_clock_unset(rainy.frame("03:00")),
+  ])
   with_tool(() => {
     expect run_command("rain --from 2026-10-12T00:00:00Z --to 2026-10-12T04:00:00Z", input: input)
       == CommandResult {
@@ -258,7 +254,7 @@ test "a replacement with the old numbers doesn't make a dead gauge's silence dry
 }
 
 test "a replacement with the old numbers doesn't put a dead gauge below its limit" with scenarios {
-  input = "01000700016acc311000000e100000af9e\n010007000100003840000038400000c313\n"
+  input = saved([Run {}.frame("01:00"), with_clock_unset(Run {}.frame("04:00"))])
   with_tool(() => {
     expect run_alert("7,Wadi Dayqah,60,40\n", 2, 4, input) == CommandResult {
       exit_code: 1,

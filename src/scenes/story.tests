@@ -5,7 +5,6 @@ import /src/frame { Frame }
 import /src/simulated { Gauge, midnight }
 
 pub const day = 86_400
-pub const year_2000 = 946_684_800
 
 pub fn at(time_of_day: Str) -> Int {
   seconds = if time_of_day.count(":") == 1 { ":00" } else { "" }
