@@ -1,7 +1,7 @@
 // These tests run the real main, and the real C code, on a simulated machine. Those here are about
 // the command line and its failures, and scenes/ has a file for each other subject.
 import server/scenarios { CommandResult, run_command, start_command }
-import ./scenes/story { stormy_night }
+import ./scenes/story { Run, at, shower, stormy_night }
 import ./scenes/tool { limits_header, one_hour, rain_header, sample, saved }
 
 // Runs a test's commands on a machine that starts with the sample frame in the file "in".
@@ -59,9 +59,10 @@ test "--wet can come anywhere among the options" with scenarios {
 
 test "only rain has --wet" with scenarios {
   command = each("decode", "alert --limits limits.csv {one_hour}")
+  input = saved([Run {}.frame("01:00")])
   with_tool(() => {
     scenarios.write_file("limits.csv", "{limits_header}7,,60,1")
-    refused = run_command("{command} --wet", input: "01000700016acc311000000e100000af9e\n")
+    refused = run_command("{command} --wet", input: input)
     expect (refused.exit_code, refused.stdout) == (2, "")
     expect refused.stderr.contains("--wet")
     expect run_command("rain --help").stdout.contains("--wet")
@@ -70,10 +71,8 @@ test "only rain has --wet" with scenarios {
 
 test "a second --limits is refused, so that no limit's row can vanish" with scenarios {
   second = each("--limits daily.csv", "--limits=daily.csv", "--limits limits.csv")
-  input = """
-    01000700016acc311000000e100000af9e
-    01000700016acc3f2000001c20612c02580262026c02760280028ab6ca
-    """
+  run = Run { tips: shower(300, seconds_apart: 10, until: at("01:50")) }
+  input = saved(run.frames(["01:00", "02:00"]))
   with_tool(() => {
     scenarios.write_file("limits.csv", "{limits_header}7,Wadi Dayqah,60,40\n")
     scenarios.write_file("daily.csv", "{limits_header}7,Wadi Dayqah,1440,100\n")

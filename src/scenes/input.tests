@@ -1,10 +1,11 @@
 // How the files of frames and of limits are read, and what `decode` shows of them.
 import server/scenarios { CommandResult, run_command }
 import /src/main { with_tool }
-import ./story { stormy_night }
+import /src/simulated { with_clock_moved }
+import ./story { Run, at, shower, stormy_night, tips_at }
 import ./tool {
   Line, LineEnd, alert_header, decode_header, limits_header, one_hour, rain_header, run_alert,
-  sample, saved,
+  sample, saved, with_bad_checksum,
 }
 
 const sample_row = "7,3,2026-10-12T04:00:00Z,86400,4095,0 300\n"
@@ -45,12 +46,9 @@ test "a damaged line changes only rain's exit code and messages" with scenarios 
 
 test "a file whose lines end in CR alone is read, although it begins with a comment"
     with scenarios {
+  lines = saved(Run { tips: tips_at(["01:00:05"]) }.frames(["01:00", "02:00"])).replace("\n", "\r")
   with_tool(() => {
-    scenarios.write_file(
-      "frames.txt",
-      "# saved frames\r01000700016acc311000000e100000af9e\r01000700016acc3f2000001c2010010e0b8118\r",
-    )
-
+    scenarios.write_file("frames.txt", "# saved frames\r{lines}\r")
     expect run_command("rain frames.txt") == CommandResult {
       stdout: rain_header
         + "7,interval,2026-10-12T00:00:00Z,2026-10-12T01:00:00Z,dry,0,0.0,restart\n"
@@ -83,14 +81,11 @@ test "line ends change neither the table nor the line numbers" (
 test "alert reads a spreadsheet's limits, and frames that are repeated or damaged" with scenarios {
   limits = "\u{feff}gauge,name,minutes,limit_mm\r\n# upper catchment\r\n\r\n"
     + " 7 , وادي ضيقة , 30 , 1.0 \r\n7,وادي ضيقة,30,1.2\r\n"
-  frames = """
-    01000700016acc3f2000001c2050050c1c0c800ce40d480dac224b
-    01000700016acc349b000011945005019001f4025802bc03207d8e
-    01000700016acc311000000e100000af9e
-    01000700016acc349b000011945005019001f4025802bc03207d8e
-    01000700016acc3f2000001c2050050c1c0c800ce40d480dac224b
-    01000700016acc3494000011945005019001f4025802bc03200000
-    """
+  run = Run { tips: shower(5, seconds_apart: 100, until: at("01:08:20")) }
+  last = run.frame("02:00")
+  fast = with_clock_moved(run.frame("01:15"), 7)
+  sound = saved([last, fast, run.frame("01:00"), fast, last])
+  frames = "{sound}\n{with_bad_checksum(run.frame("01:15"))}"
   with_tool(() => {
     scenarios.write_file("limits.csv", limits)
     scenarios.write_file("frames.txt", frames)
@@ -107,8 +102,9 @@ test "alert reads a spreadsheet's limits, and frames that are repeated or damage
 
 test "a bad limit is reported by its line, and there's no table" with scenarios {
   limits = "7,Wadi Dayqah,60,30\n# next\n7,Wadi Dayqah,15,12.25\n"
+  input = saved([Run {}.frame("01:00")])
   with_tool(() => {
-    expect run_alert(limits, 0, 1, "01000700016acc311000000e100000af9e\n") == CommandResult {
+    expect run_alert(limits, 0, 1, input) == CommandResult {
       exit_code: 2,
       stderr: "wadi: limits.csv:4: "
         + "the limit must be from 0.1 to 9999.9, with at most one decimal place\n",

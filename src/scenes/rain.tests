@@ -3,7 +3,7 @@ import server/scenarios { CommandResult, run_command }
 import /src/frame { Frame }
 import /src/main { with_tool }
 import /src/simulated { Event, Gauge }
-import ./story { stormy_night }
+import ./story { Run, at, shower, stormy_night }
 import ./tool { one_hour, rain_header, saved }
 
 test "rain reports each interval, and marks what's uncertain" with scenarios {
@@ -52,14 +52,16 @@ test "a gauge that goes quiet is unknown for as long as others are heard" with s
   })
 }
 
-// The open parts of gauges 7 and 9 end at 01:00:00, and those of 8 and 10 a second later.
+// Gauge 7's open part ends at 01:00:00, just before the oldest of its six listed tips. So does
+// gauge 9's, which is 65,536 seconds before its frame. Those of 8 and 10 end a second later.
 test "a gap only counts in a period that has some of its open part" with scenarios {
-  input = """
-    01000700016acc3f2000001c2060100ce30d1f0d5b0d970dd30e0f7db3
-    01000800016acc3f2000001c2060100ce20d1e0d5a0d960dd20e0ebe37
-    01000900016acd311000010e10000acb97
-    01000a00016acd311100010e11000a8b63
-    """
+  untimed = shower(10, seconds_apart: 60, until: at("00:30"))
+  input = saved([
+    Run { gauge: 7, tips: untimed + shower(6, 60, until: at("01:05:01")) }.frame("02:00"),
+    Run { gauge: 8, tips: untimed + shower(6, 60, until: at("01:05:02")) }.frame("02:00"),
+    Run { gauge: 9, tips: untimed }.frame("19:12:16"),
+    Run { gauge: 10, tips: untimed }.frame("19:12:17"),
+  ])
   with_tool(() => {
     expect run_command("rain {one_hour}", input: input) == CommandResult {
       stdout: rain_header
@@ -119,12 +121,9 @@ test "one gauge's contradiction gives exit code 1, whatever the others and the p
 
 // One of the rivals of 02:30 lists a tip at 02:15, which the history of 03:00 covers and lacks.
 test "a gap is silence if a rival lists another tip after its open part" with scenarios {
-  input = """
-    01000700016acc311000000e100000af9e
-    01000700016acc46280000232860140d480dac0e100e740ed80f3cdc72
-    01000700016acc4d3000002a306014145014b41518157c15e01644d0c1
-    01000700016acc462800002328601503840d480dac0e100e740ed8d29f
-    """
+  run = Run { tips: shower(20, seconds_apart: 100, until: at("01:33:20")) }
+  with_extra_tip = Run { tips: run.tips + [at("02:15")] }
+  input = saved(run.frames(["01:00", "02:30", "03:00"]) + [with_extra_tip.frame("02:30")])
   rival = "wadi: gauge 7, run 1, frame of 2026-10-12T02:30:00Z: "
     + "a different frame has the same run and uptime\n"
   with_tool(() => {

@@ -13,7 +13,8 @@ pub const alert_header =
 
 pub const one_hour = "--from 2026-10-12T01:00:00Z --to 2026-10-12T02:00:00Z"
 
-// The one frame that's in the file "in" when a test begins.
+// The frame that's in the file "in" when a test begins. Gauge 7 sent it at 04:00, a day into run 3,
+// with a total of 4,095 and tips at 03:55 and 04:00.
 pub const sample = "01000700036acc5b40000151802fff0000012cb64f"
 
 // The frames as a receiver would save them, written by the old encoder.
@@ -31,6 +32,12 @@ pub fn saved(frames: [Frame]) -> Text {
       }))
     })
     .join("\n")
+}
+
+// A frame's line, with zeros in place of its checksum.
+pub fn with_bad_checksum(heard: Frame) -> Text {
+  line = saved([heard])
+  "{line[..line.size - 4]}0000"
 }
 
 // Runs alert with these lines after the limits file's header, between two hours of 2026-10-12.

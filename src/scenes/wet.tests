@@ -3,18 +3,12 @@ import server/scenarios { CommandResult, run_command }
 import /src/frame { Frame }
 import /src/main { with_tool }
 import /src/simulated { Gauge }
-import ./story { dry_morning, stormy_night }
-import ./tool { Line, rain_header, saved }
+import ./story { Run, at, dry_morning, shower, stormy_night, tips_at }
+import ./tool { Line, rain_header, saved, with_bad_checksum }
 
 test "--wet leaves out the dry rows, even one with a restart" with scenarios {
-  input = """
-    01000700016acc311000000e100000af9e
-    01000700016acc3f2000001c203003070809600bb86ec0
-    01000700016acc4d3000002a3030031518177019c8076d
-    01000700016acc5b400000384030032328258027d8f2cd
-    01000700016acc69500000465040040dd43138339035e8f22e
-    01000700016acc77600000546040041be43f4841a043f8bed8
-    """
+  run = Run { tips: tips_at(["01:10", "01:20", "01:30", "04:01"]) }
+  input = saved(run.frames(["01:00", "02:00", "03:00", "04:00", "05:00", "06:00"]))
   with_tool(() => {
     expect run_command("rain --wet", input: input) == CommandResult {
       stdout: rain_header
@@ -25,17 +19,12 @@ test "--wet leaves out the dry rows, even one with a restart" with scenarios {
 }
 
 test "--wet has no rows for a gauge that was dry" with scenarios {
-  input = """
-    01000c00016acc311000000e1020020d480dac15ad
-    01000c00016acc3f2000001c2020021b581bbcd55a
-    01000c00016acc4d3000002a302002296829ccea15
-    01000800016acc311000000e1000006ecc
-    01000800016acc3f2000001c2000009a3a
-    01000800016acc4d3000002a300000daf8
-    01000700016acc311000000e100000af9e
-    01000700016acc3f2000001c2000005b68
-    01000700016acc4d3000002a3010010e0b75da
-    """
+  runs = [
+    Run { gauge: 12, tips: tips_at(["00:01:40", "00:03:20"]) },
+    Run { gauge: 8 },
+    Run { gauge: 7, tips: tips_at(["02:00:05"]) },
+  ]
+  input = saved(runs.flat_map(run => run.frames(["01:00", "02:00", "03:00"])))
   with_tool(() => {
     expect run_command("rain --wet", input: input) == CommandResult {
       stdout: rain_header
@@ -46,12 +35,8 @@ test "--wet has no rows for a gauge that was dry" with scenarios {
 }
 
 test "--wet prints just the header for a dry period" with scenarios {
-  input = """
-    01000700016acc311000000e101001000043a0
-    01000700016acc3f2000001c2010010e102242
-    01000700016acc4d3000002a3010011c2085c2
-    01000700016acc5b400000384020020e0f2a30eef4
-    """
+  run = Run { tips: tips_at(["01:00", "03:00:01"]) }
+  input = saved(run.frames(["01:00", "02:00", "03:00", "04:00"]))
   with_tool(() => {
     arguments = "rain --wet --from 2026-10-12T01:00:00Z --to 2026-10-12T03:00:00Z"
     expect run_command(arguments, input: input) == CommandResult { stdout: rain_header }
@@ -67,12 +52,9 @@ test "--wet lists no old rain on a morning that the frames show was dry" with sc
 }
 
 test "--wet keeps a gap row in its place" with scenarios {
-  input = """
-    01000700016acc311000000e100000af9e
-    01000700016acc381800001518200204b005dc2fc4
-    01000700016acc462800002328601600c80172021c02c60370041a7aec
-    01000700016acc5b4000003840601615e0168a173417de18881932f841
-    """
+  in_gap = shower(20, seconds_apart: 170, until: at("02:26:40"))
+  run = Run { tips: tips_at(["01:05", "01:10"]) + in_gap }
+  input = saved(run.frames(["01:00", "01:30", "02:30", "04:00"]))
   with_tool(() => {
     expect run_command("rain --wet", input: input) == CommandResult {
       stdout: rain_header
@@ -84,10 +66,8 @@ test "--wet keeps a gap row in its place" with scenarios {
 }
 
 test "--wet neither moves intervals nor joins them" with scenarios {
-  input = """
-    01000700016acc311000000e10200207070708e009
-    01000700016acc3f2000001c204004095f096015171518b56e
-    """
+  run = Run { tips: tips_at(["00:30", "00:30:01", "01:20", "01:20:01"]) }
+  input = saved(run.frames(["01:00", "02:00"]))
   with_tool(() => {
     arguments = "rain --wet --minutes 15 --from 2026-10-12T00:00:00Z --to 2026-10-12T01:20:00Z"
     expect run_command(arguments, input: input) == CommandResult {
@@ -121,13 +101,9 @@ test "--wet reports a contradiction, and keeps its silence" with scenarios {
 }
 
 test "--wet reports a damaged frame, and counts a repeated one once" with scenarios {
-  input = """
-    01000700016acc4d3000002a3050051a2c1a901af41b581bbcb8f4
-    01000700016acc3f2000001c2050050c1c0c800ce40d480dac224b
-    01000700016acc311000000e100000af9e
-    01000700016acc3f2000001c2050050c1c0c800ce40d480dac224b
-    01000700016acc311000000e1000000000
-    """
+  run = Run { tips: shower(5, seconds_apart: 100, until: at("01:08:20")) }
+  sound = saved(run.frames(["03:00", "02:00", "01:00", "02:00"]))
+  input = "{sound}\n{with_bad_checksum(run.frame("01:00"))}"
   with_tool(() => {
     scenarios.write_file("frames.txt", input)
     expect run_command("rain frames.txt --wet") == CommandResult {
