@@ -1,7 +1,7 @@
 // These tests run the real main, and the real C code, on a simulated machine. Those here are about
 // the command line and its failures, and scenes/ has a file for each other subject.
 import server/scenarios { CommandResult, run_command, start_command }
-import ./scenes/story { Run, at, shower, stormy_night }
+import ./scenes/story { Run, at, shower, stormy_night, tips_at }
 import ./scenes/tool { limits_header, one_hour, rain_header, sample, saved }
 
 // Runs a test's commands on a machine that starts with the sample frame in the file "in".
@@ -101,6 +101,25 @@ test "nothing is printed if a file can't be read" with scenarios {
   with_tool(() => {
     expect run_command("decode in x")
       == CommandResult { exit_code: 2, stderr: "wadi: \"x\": no such file or folder\n" }
+  })
+}
+
+test "rain prints no table for the files before one that can't be read" with scenarios {
+  north = saved(Run { tips: tips_at(["01:10", "01:15"]) }.frames(["01:00", "02:00"]))
+  with_tool(() => {
+    scenarios.write_file("north.txt", north)
+    expect run_command("rain north.txt south.txt")
+      == CommandResult { exit_code: 2, stderr: "wadi: \"south.txt\": no such file or folder\n" }
+  })
+}
+
+test "a bad limit stops alert before it looks for its frames" with scenarios {
+  with_tool(() => {
+    scenarios.write_file("limits.csv", "{limits_header}7,Wadi Dayqah,0,40\n")
+    expect run_command("alert south.txt --limits limits.csv {one_hour}") == CommandResult {
+      exit_code: 2,
+      stderr: "wadi: limits.csv:2: the minutes must be a whole number from 1 to 527040\n",
+    }
   })
 }
 

@@ -6,6 +6,10 @@ import /src/simulated { Event, Gauge, with_clock_moved, with_clock_unset, year_2
 import ./story { Run, at, shower, tips_at }
 import ./tool { alert_header, decode_header, rain_header, run_alert, saved }
 
+const clock_moved = "its clock doesn't fit its uptime, so its run is left out"
+const out_of_order = "its clock doesn't fit the order of the runs, so its run is left out"
+const unset_at_end = "its clock is unset and no set one follows, so the rest of its run is left out"
+
 test "a storm is still measured after the clock is corrected by a second" with scenarios {
   run = Run { tips: shower(300, seconds_apart: 5, until: at("01:34:56")) }
   slow = run.frames(["01:00", "02:00"]).map(heard => with_clock_moved(heard, -1))
@@ -37,8 +41,7 @@ test "a clock can be corrected by 300 seconds either way, and no more" with scen
           + "8,interval,2026-10-12T00:00:00Z,2026-10-12T01:00:00Z,measured,1,0.2,restart\n"
           + "8,interval,2026-10-12T01:00:00Z,2026-10-12T02:00:00Z,measured,1,0.2,\n"
           + "9,interval,2026-10-12T00:00:00Z,2026-10-12T02:00:00Z,unknown,,,silence\n",
-        stderr: "wadi: gauge 9, run 1, frame of 2026-10-12T02:00:00Z: "
-          + "its clock doesn't fit its uptime, so its run is left out\n",
+        stderr: "wadi: gauge 9, run 1, frame of 2026-10-12T02:00:00Z: {clock_moved}\n",
       }
   })
 }
@@ -55,8 +58,7 @@ test "an outage that the clock slept through isn't reported as dry" with scenari
       stdout: rain_header
         + "7,interval,2026-10-12T00:00:00Z,2026-10-12T01:00:00Z,dry,0,0.0,restart\n"
         + "7,interval,2026-10-12T01:00:00Z,2026-10-12T15:00:00Z,unknown,,,silence\n",
-      stderr: "wadi: gauge 7, run 2, frame of 2026-10-12T14:00:00Z: "
-        + "its clock doesn't fit its uptime, so its run is left out\n",
+      stderr: "wadi: gauge 7, run 2, frame of 2026-10-12T14:00:00Z: {clock_moved}\n",
     }
   })
 }
@@ -123,11 +125,60 @@ test "an outage isn't dry because a later run's clock went back into it" with sc
         + "7,interval,2026-10-12T00:00:00Z,2026-10-12T01:00:00Z,dry,0,0.0,restart\n"
         + "7,interval,2026-10-12T01:00:00Z,2026-10-12T11:00:00Z,unknown,,,silence\n"
     expect printed.exit_code == 1
-    reason = "its clock doesn't fit the order of the runs, so its run is left out"
     expect printed.stderr.lines() == [
-      "wadi: gauge 7, run 3, frame of 2026-10-12T04:00:00Z: {reason}",
-      "wadi: gauge 7, run 2, frame of 2026-10-12T11:00:00Z: {reason}",
+      "wadi: gauge 7, run 3, frame of 2026-10-12T04:00:00Z: {out_of_order}",
+      "wadi: gauge 7, run 2, frame of 2026-10-12T11:00:00Z: {out_of_order}",
     ]
+  })
+}
+
+test "runs that are dated out of order are left out where their numbers wrap too" with scenarios {
+  input = saved([
+    Run { number: 65_534, began: at("00:00"), tips: [at("00:10")] }.frame("01:00"),
+    Run { number: 65_535, began: at("03:00"), tips: [at("03:10")] }.frame("04:00"),
+    Run { number: 0, began: at("01:00"), tips: [at("01:10")] }.frame("02:00"),
+    Run { number: 1, began: at("04:00"), tips: [at("04:10")] }.frame("05:00"),
+  ])
+  with_tool(() => {
+    expect run_command("rain", input: input) == CommandResult {
+      exit_code: 1,
+      stdout: rain_header
+        + "7,interval,2026-10-12T00:00:00Z,2026-10-12T01:00:00Z,measured,1,0.2,restart\n"
+        + "7,interval,2026-10-12T01:00:00Z,2026-10-12T04:00:00Z,unknown,,,silence\n"
+        + "7,interval,2026-10-12T04:00:00Z,2026-10-12T05:00:00Z,measured,1,0.2,restart\n",
+      stderr: "wadi: gauge 7, run 0, frame of 2026-10-12T02:00:00Z: {out_of_order}\n"
+        + "wadi: gauge 7, run 65535, frame of 2026-10-12T04:00:00Z: {out_of_order}\n",
+    }
+  })
+}
+
+// Both settings of gauge 7's second run put it after the third, and only one of gauge 8's does.
+test "a run that drifts too far only costs the next if each setting comes after it" with scenarios {
+  input = saved([(7, 5), (8, 0)].flat_map(((number, hours_fast)) => {
+    gauge = u16(number)
+    second = Run { gauge, number: 2, began: at("01:00") }
+    [
+      Run { gauge, number: 1, tips: [at("00:10")] }.frame("01:00"),
+      with_clock_moved(second.frame("01:15"), hours_fast * 3600),
+      with_clock_moved(second.frame("01:30"), 7 * 3600),
+      Run { gauge, number: 3, began: at("03:00"), tips: [at("03:10")] }.frame("04:00"),
+    ]
+  }))
+
+  with_tool(() => {
+    arguments = "rain --from 2026-10-12T00:00:00Z --to 2026-10-12T04:00:00Z"
+    expect run_command(arguments, input: input) == CommandResult {
+      exit_code: 1,
+      stdout: rain_header
+        + "7,interval,2026-10-12T00:00:00Z,2026-10-12T01:00:00Z,measured,1,0.2,restart\n"
+        + "7,interval,2026-10-12T01:00:00Z,2026-10-12T04:00:00Z,unknown,,,silence\n"
+        + "8,interval,2026-10-12T00:00:00Z,2026-10-12T01:00:00Z,measured,1,0.2,restart\n"
+        + "8,interval,2026-10-12T01:00:00Z,2026-10-12T03:00:00Z,unknown,,,silence\n"
+        + "8,interval,2026-10-12T03:00:00Z,2026-10-12T04:00:00Z,measured,1,0.2,restart\n",
+      stderr: "wadi: gauge 7, run 2, frame of 2026-10-12T08:30:00Z: {clock_moved}\n"
+        + "wadi: gauge 7, run 3, frame of 2026-10-12T04:00:00Z: {out_of_order}\n"
+        + "wadi: gauge 8, run 2, frame of 2026-10-12T08:30:00Z: {clock_moved}\n",
+    }
   })
 }
 
@@ -223,8 +274,6 @@ test "runs with no set clock are reported, and change no other run's rows" (
     expect other_rows.all(row => row.starts_with("8,") and row.ends_with("unknown,,,silence"))
   })
 }
-
-const unset_at_end = "its clock is unset and no set one follows, so the rest of its run is left out"
 
 // Each gauge's last frame is a replacement's, with an unset clock. Gauge 8's first is unset too.
 test "a replacement with the old numbers doesn't make a dead gauge's silence dry" with scenarios {

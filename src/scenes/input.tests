@@ -1,7 +1,7 @@
 // How the files of frames and of limits are read, and what `decode` shows of them.
 import server/scenarios { CommandResult, run_command }
 import /src/main { with_tool }
-import /src/simulated { with_clock_moved }
+import /src/simulated { with_clock_moved, with_clock_unset }
 import ./story { Run, at, shower, stormy_night, tips_at }
 import ./tool {
   Line, LineEnd, alert_header, decode_header, limits_header, one_hour, rain_header, run_alert,
@@ -17,6 +17,26 @@ test "decode lists the frames of each file, or of standard input" with scenarios
     expect run_command("decode", input: "# Wadi Aday\r\n\r\n {sample.upper_ascii()} \r\n")
       == CommandResult { stdout: "{decode_header}{sample_row}" }
     expect run_command("decode", input: "") == CommandResult { stdout: decode_header }
+  })
+}
+
+test "decode keeps the frames' order and repeats, and names a damaged line's file" with scenarios {
+  run = Run { tips: tips_at(["01:10", "01:15"]) }
+  north = saved([run.frame("02:00"), with_clock_unset(run.frame("01:00")), run.frame("02:00")])
+  version_two = "02000700016acc311000000e1000004cbb"  // The old encoder only writes version 1.
+  south = "{saved([Run { gauge: 8 }.frame("00:15")])}\n{version_two}"
+  with_tool(() => {
+    scenarios.write_file("north.txt", north)
+    scenarios.write_file("south.txt", south)
+    expect run_command("decode north.txt south.txt") == CommandResult {
+      exit_code: 1,
+      stdout: decode_header
+        + "7,1,2026-10-12T02:00:00Z,7200,2,2700 3000\n"
+        + "7,1,1970-01-01T01:00:00Z,3600,0,\n"
+        + "7,1,2026-10-12T02:00:00Z,7200,2,2700 3000\n"
+        + "8,1,2026-10-12T00:15:00Z,900,0,\n",
+      stderr: "wadi: south.txt:2: the frame's version is unknown\n",
+    }
   })
 }
 

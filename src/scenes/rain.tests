@@ -2,9 +2,12 @@
 import server/scenarios { CommandResult, run_command }
 import /src/frame { Frame }
 import /src/main { with_tool }
-import /src/simulated { Event, Gauge }
-import ./story { Run, at, shower, stormy_night }
+import /src/simulated { Event, Gauge, midnight }
+import ./story { Run, at, day, shower, stormy_night, tips_at }
 import ./tool { one_hour, rain_header, saved }
+
+const has_rival = "a different frame has the same run and uptime"
+const total_differs = "its total doesn't fit its history"
 
 test "rain reports each interval, and marks what's uncertain" with scenarios {
   input = saved(stormy_night())
@@ -30,6 +33,23 @@ test "intervals begin at --from, which can be in local time" with scenarios {
       stdout: rain_header
         + "7,interval,2026-10-12T00:50:00Z,2026-10-12T01:35:00Z,measured,1,0.2,\n"
         + "7,interval,2026-10-12T01:35:00Z,2026-10-12T02:00:00Z,measured,2,0.4,\n",
+    }
+  })
+}
+
+// The total wraps in the second interval, which holds that whole gap.
+test "--to can be in local time too, and cuts the last interval short" with scenarios {
+  old_rain = shower(4090, seconds_apart: 10, until: midnight - day)
+  tips = old_rain + shower(10, seconds_apart: 120, until: at("01:05")) + [at("01:40")]
+  input =
+    saved(Run { began: midnight - 2 * day, tips }.frames(["00:00", "00:45", "01:30", "02:00"]))
+  with_tool(() => {
+    arguments = "rain --minutes 45 --from 2026-10-12T04:00:00+04:00 --to 2026-10-12T05:50:00+04:00"
+    expect run_command(arguments, input: input) == CommandResult {
+      stdout: rain_header
+        + "7,interval,2026-10-12T00:00:00Z,2026-10-12T00:45:00Z,dry,0,0.0,\n"
+        + "7,interval,2026-10-12T00:45:00Z,2026-10-12T01:30:00Z,measured,10,2.0,\n"
+        + "7,interval,2026-10-12T01:30:00Z,2026-10-12T01:50:00Z,measured,1,0.2,\n",
     }
   })
 }
@@ -94,7 +114,7 @@ test "a contradiction is reported, and its time is unknown" with scenarios {
       exit_code: 1,
       stdout: rain_header
         + "7,interval,2026-10-12T00:00:00Z,2026-10-12T02:00:00Z,unknown,,,silence\n",
-      stderr: "wadi: gauge 7, run 1, frame of 2026-10-12T02:00:00Z: its total doesn't fit its history\n",
+      stderr: "wadi: gauge 7, run 1, frame of 2026-10-12T02:00:00Z: {total_differs}\n",
     }
 
     expect run_command("rain", input: "static") == CommandResult {
@@ -114,8 +134,34 @@ test "one gauge's contradiction gives exit code 1, whatever the others and the p
     printed = run_command(arguments, input: input)
     expect printed.exit_code == 1
     expect printed.stderr
-      == "wadi: gauge {faulty.gauge}, run 1, frame of 2026-10-12T02:00:00Z: its total doesn't fit its history\n"
+      == "wadi: gauge {faulty.gauge}, run 1, frame of 2026-10-12T02:00:00Z: {total_differs}\n"
     expect run_command("decode", input: input).exit_code == 0
+  })
+}
+
+// Gauge 7's frame of 02:00 is heard with both totals, and gauge 8's only with the wrong one.
+test "rivals are bridged by their neighbors, but a lone wrong total leaves silence" with scenarios {
+  tips = tips_at(["00:10", "00:20", "01:10", "01:20", "02:10", "02:20", "03:10", "03:20"])
+  hours: List<Str> = ["01:00", "02:00", "03:00", "04:00"]
+  seven = Run { gauge: 7, tips }.frames(hours)
+  var eight = Run { gauge: 8, tips }.frames(hours)
+  eight[1].total = 9
+  input = saved(seven + [Frame { ..seven[1], total: 9 }] + eight)
+  with_tool(() => {
+    expect run_command("rain", input: input) == CommandResult {
+      exit_code: 1,
+      stdout: rain_header
+        + "7,interval,2026-10-12T00:00:00Z,2026-10-12T01:00:00Z,measured,2,0.4,restart\n"
+        + "7,interval,2026-10-12T01:00:00Z,2026-10-12T02:00:00Z,measured,2,0.4,\n"
+        + "7,interval,2026-10-12T02:00:00Z,2026-10-12T03:00:00Z,measured,2,0.4,\n"
+        + "7,interval,2026-10-12T03:00:00Z,2026-10-12T04:00:00Z,measured,2,0.4,\n"
+        + "8,interval,2026-10-12T00:00:00Z,2026-10-12T01:00:00Z,measured,2,0.4,restart\n"
+        + "8,interval,2026-10-12T01:00:00Z,2026-10-12T03:00:00Z,unknown,,,silence\n"
+        + "8,interval,2026-10-12T03:00:00Z,2026-10-12T04:00:00Z,measured,2,0.4,\n",
+      stderr: "wadi: gauge 7, run 1, frame of 2026-10-12T02:00:00Z: {has_rival}\n".repeat(2)
+        + "wadi: gauge 8, run 1, frame of 2026-10-12T02:00:00Z: {total_differs}\n"
+        + "wadi: gauge 8, run 1, frame of 2026-10-12T03:00:00Z: {total_differs}\n",
+    }
   })
 }
 
@@ -124,8 +170,7 @@ test "a gap is silence if a rival lists another tip after its open part" with sc
   run = Run { tips: shower(20, seconds_apart: 100, until: at("01:33:20")) }
   with_extra_tip = Run { tips: run.tips + [at("02:15")] }
   input = saved(run.frames(["01:00", "02:30", "03:00"]) + [with_extra_tip.frame("02:30")])
-  rival = "wadi: gauge 7, run 1, frame of 2026-10-12T02:30:00Z: "
-    + "a different frame has the same run and uptime\n"
+  rival = "wadi: gauge 7, run 1, frame of 2026-10-12T02:30:00Z: {has_rival}\n"
   with_tool(() => {
     expect run_command("rain --from 2026-10-12T00:00:00Z --to 2026-10-12T03:00:00Z", input: input)
       == CommandResult {

@@ -93,6 +93,25 @@ test "--wet keeps silence, but not an unknown row that a gap row speaks for" wit
   })
 }
 
+// Gauge 7 goes quiet, and gauge 8's six tips leave two hours in which its total could have wrapped.
+test "--wet keeps silence and a possible wrap, though they have no tips" with scenarios {
+  input = saved([
+    Run { gauge: 7 }.frame("01:00"),
+    Run { gauge: 8, tips: shower(6, seconds_apart: 60, until: at("02:06")) }.frame("03:00"),
+    Run { gauge: 9 }.frame("03:00"),
+  ])
+  with_tool(() => {
+    arguments = "rain --wet --from 2026-10-12T00:00:00Z --to 2026-10-12T03:00:00Z"
+    expect run_command(arguments, input: input) == CommandResult {
+      stdout: rain_header
+        + "7,interval,2026-10-12T01:00:00Z,2026-10-12T03:00:00Z,unknown,,,silence\n"
+        + "8,interval,2026-10-12T00:00:00Z,2026-10-12T01:00:00Z,unknown,,,restart possible_wrap\n"
+        + "8,interval,2026-10-12T01:00:00Z,2026-10-12T02:00:00Z,unknown,,,possible_wrap\n"
+        + "8,interval,2026-10-12T02:00:00Z,2026-10-12T03:00:00Z,at_least,6,1.2,possible_wrap\n",
+    }
+  })
+}
+
 test "--wet reports a contradiction, and keeps its silence" with scenarios {
   input = saved([Frame { ..stormy_night()[0], total: 2 }])
   with_tool(() => {
