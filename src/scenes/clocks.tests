@@ -2,9 +2,9 @@
 import server/scenarios { CommandResult, run_command }
 import /src/frame { Frame }
 import /src/main { with_tool }
-import /src/simulated { Event, Gauge, with_clock_moved, with_clock_unset, year_2000 }
-import ./story { Run, at, shower, tips_at }
-import ./tool { alert_header, decode_header, rain_header, run_alert, saved }
+import /src/simulated { Event, Gauge, midnight, with_clock_moved, with_clock_unset, year_2000 }
+import ./story { Run, at, day, shower, tips_at }
+import ./tool { alert_header, decode_header, one_hour, rain_header, run_alert, saved }
 
 const clock_moved = "its clock doesn't fit its uptime, so its run is left out"
 const out_of_order = "its clock doesn't fit the order of the runs, so its run is left out"
@@ -46,6 +46,20 @@ test "a clock can be corrected by 300 seconds either way, and no more" with scen
   })
 }
 
+test "corrections of a second every six hours lose their run after 76 days" with scenarios {
+  (days, exit_code, status) = each((75, 0, "dry,0,0.0,"), (76, 1, "unknown,,,silence"))
+  input = saved(List.filled_by(4 * days, i => {
+    with_clock_moved(Gauge { now: midnight + (i + 1) * 6 * 3600 }.send(), i)
+  }))
+
+  with_tool(() => {
+    printed = run_command("rain {one_hour}", input: input)
+    expect printed.stdout
+      == "{rain_header}7,interval,2026-10-12T01:00:00Z,2026-10-12T02:00:00Z,{status}\n"
+    expect printed.exit_code == exit_code
+  })
+}
+
 // The gauge was off from 01:00 to 11:00, restarted with its clock where it had stopped, and was set
 // right by 14:00.
 test "an outage that the clock slept through isn't reported as dry" with scenarios {
@@ -72,6 +86,19 @@ test "a restart that's dated a second before the last frame loses neither run" w
       stdout: rain_header
         + "7,interval,2026-10-12T00:00:00Z,2026-10-12T01:00:00Z,measured,3,0.6,restart\n"
         + "7,interval,2026-10-12T01:00:00Z,2026-10-12T02:00:00Z,measured,1,0.2,restart\n",
+    }
+  })
+}
+
+// The gauge was off from 00:25 to 00:35.
+test "clocks that are 300 seconds out each way hide an outage of ten minutes" with scenarios {
+  before = with_clock_moved(Run { began: midnight - day }.frame("00:25"), 300)
+  after = with_clock_moved(Run { number: 2, began: at("00:35") }.frame("02:00"), -300)
+  input = saved([before, after])
+  with_tool(() => {
+    arguments = "rain --from 2026-10-12T00:00:00Z --to 2026-10-12T01:00:00Z"
+    expect run_command(arguments, input: input) == CommandResult {
+      stdout: "{rain_header}7,interval,2026-10-12T00:00:00Z,2026-10-12T01:00:00Z,dry,0,0.0,restart\n",
     }
   })
 }

@@ -134,6 +134,17 @@ test "--wet reports a damaged frame, and counts a repeated one once" with scenar
   })
 }
 
+test "--wet only shows that the receiver died at 01:00 if --to is given" with scenarios {
+  input = saved([Run {}.frame("01:00")])
+  with_tool(() => {
+    arguments = "rain --wet --from 2026-10-12T00:00:00Z"
+    expect run_command(arguments, input: input) == CommandResult { stdout: rain_header }
+    expect run_command("{arguments} --to 2026-10-13T00:00:00Z", input: input) == CommandResult {
+      stdout: "{rain_header}7,interval,2026-10-12T01:00:00Z,2026-10-13T00:00:00Z,unknown,,,silence\n",
+    }
+  })
+}
+
 test "--wet prints no table if the receiver saved no frames" with scenarios {
   with_tool(() => {
     arguments = "rain --wet --from 2026-10-12T00:00:00Z --to 2026-10-13T00:00:00Z"
