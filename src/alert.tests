@@ -1,5 +1,5 @@
 import ./frame { Frame }
-import ./simulated { Event, Gauge, midnight }
+import ./simulated { Event, burst, midnight }
 
 fn checked(
   frames: [Frame],
@@ -10,16 +10,6 @@ fn checked(
 ) -> Alert {
   flood = Limit { gauge: 7, name: "", minutes, tenths }
   check(timeline.rebuild(frames), flood, midnight + from, midnight + to)
-}
-
-// Ten tips between frames at 100 and 400 seconds. The six that are listed are at 350 to 400.
-fn burst() -> List<Frame> {
-  var gauge = Gauge {}
-  gauge.wait(100)
-  before = gauge.send()
-  gauge.wait(200)
-  gauge.rain(10, 10)
-  [before, gauge.send()]
 }
 
 fn verdict_on_burst(tenths: limit.Tenths, to: Int) -> Verdict {

@@ -1,5 +1,5 @@
 import ./interval { Status }
-import ./simulated { Event, Gauge, midnight }
+import ./simulated { Event, Gauge, burst, midnight }
 
 fn outline(frames: [Frame], from: Int, to: Int, step: Int) -> List<(Kind, Int, Int, Status, Int)> {
   window = Window { from: midnight + from, to: midnight + to, step }
@@ -7,16 +7,6 @@ fn outline(frames: [Frame], from: Int, to: Int, step: Int) -> List<(Kind, Int, I
     rainfall = row.rainfall
     (row.kind, rainfall.from - midnight, rainfall.to - midnight, rainfall.status(), rainfall.tips)
   })
-}
-
-// Ten tips between frames at 100 and 400 seconds. The six that are listed are at 350 to 400.
-fn burst() -> List<Frame> {
-  var gauge = Gauge {}
-  gauge.wait(100)
-  before = gauge.send()
-  gauge.wait(200)
-  gauge.rain(10, 10)
-  [before, gauge.send()]
 }
 
 test "a gap that crosses intervals gets a row of its own" {

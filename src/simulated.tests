@@ -46,6 +46,17 @@ pub fn Gauge.tips_between(self, from: Int, to: Int) -> Int {
   @tip_times.partition_point(at => at <= to) - @tip_times.partition_point(at => at <= from)
 }
 
+// Ten tips between frames at 100 and 400 seconds after midnight. The six that are listed are at 350
+// to 400.
+pub fn burst() -> List<Frame> {
+  var gauge = Gauge {}
+  gauge.wait(100)
+  before = gauge.send()
+  gauge.wait(200)
+  gauge.rain(10, 10)
+  [before, gauge.send()]
+}
+
 // The frame as a clock that was this many seconds fast would have sent it.
 pub fn with_clock_moved(heard: Frame, seconds: Int) -> Frame {
   Frame { ..heard, sent_at: heard.sent_at + seconds }

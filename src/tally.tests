@@ -1,14 +1,8 @@
 import ./interval
-import ./simulated { Event, Gauge, midnight }
+import ./simulated { Event, burst, midnight }
 
-// Ten tips between frames at 100 and 400 seconds. The six that are listed are at 350 to 400.
 fn amounts_of_burst(from: Int, to: Int) -> (Int, Int) {
-  var gauge = Gauge {}
-  gauge.wait(100)
-  before = gauge.send()
-  gauge.wait(200)
-  gauge.rain(10, 10)
-  timelines = timeline.rebuild([before, gauge.send()])
+  timelines = timeline.rebuild(burst())
   var tips = Tally(timelines[0])
   found = tips.amounts(midnight + from, midnight + to)
   (found.least, found.most)
