@@ -2,7 +2,6 @@
 """Runs the built program, $PROGRAM, on a season of frames that are lost, repeated and shuffled,
 and checks every row against the rain that really fell: for the whole season, for part of it, and
 with clocks that were set late or corrected. An argument sets the number of gauges."""
-import binascii
 import bisect
 import csv
 import datetime
@@ -12,18 +11,12 @@ import struct
 import subprocess
 import sys
 
+from frames import encode, with_checksum
+
 GAUGES = int(sys.argv[1]) if len(sys.argv) > 1 else 20
 START = 1_791_763_200
 QUARTER_HOURS = 120 * 96
 chance = random.Random(1).random
-
-
-def encode(gauge, run, now, started_at, run_tips):
-    ages = [now - at for at in reversed(run_tips[-6:]) if now - at < 65536]
-    count_and_total = len(ages) << 12 | len(run_tips) % 4096
-    body = struct.pack(
-        f">BHHIIH{len(ages)}H", 1, gauge, run, now, now - started_at, count_and_total, *ages)
-    return (body + struct.pack(">H", binascii.crc_hqx(body, 0xFFFF))).hex()
 
 
 def simulate(gauge, lines):
@@ -53,7 +46,7 @@ def with_late_clock(line):
     gauge, run, now = struct.unpack_from(">HHI", body, 1)
     if run % 3 == 0 and now < truth[gauge][2][run][1] - 86400:
         struct.pack_into(">I", body, 5, now - 365 * 86400)
-    return (body + struct.pack(">H", binascii.crc_hqx(body, 0xFFFF))).hex()
+    return with_checksum(body)
 
 
 def with_corrected_clock(line):
@@ -64,7 +57,7 @@ def with_corrected_clock(line):
     ago = truth[gauge][2][run][1] - now
     is_unset = run % 3 == 0 and ago > 0 and uptime < 86400
     struct.pack_into(">I", body, 5, uptime if is_unset else now + (ago + 21599) // 21600 % 300)
-    return (body + struct.pack(">H", binascii.crc_hqx(body, 0xFFFF))).hex()
+    return with_checksum(body)
 
 
 def seconds(text):

@@ -2,15 +2,15 @@
 """Runs the built program, $PROGRAM, on a year of 15-minute frames with three limits for each gauge,
 checks each alert against the rain that really fell, and compares the time with `rain`'s. Arguments
 set the number of gauges, and the chance that a storm begins in a quarter of an hour."""
-import binascii
 import bisect
 import csv
 import datetime
 import os
 import random
-import struct
 import subprocess
 import sys
+
+from frames import encode
 
 GAUGES = int(sys.argv[1]) if len(sys.argv) > 1 else 50
 STORMINESS = float(sys.argv[2]) if len(sys.argv) > 2 else 0.002
@@ -18,14 +18,6 @@ START, DAY = 1_791_763_200, 86400
 FIRST, LAST = START + DAY, START + 365 * DAY
 LIMITS = [(15, 30), (60, 120), (1440, 400)]  # Minutes and millimeters.
 chance = random.Random(1).random
-
-
-def encode(gauge, now, started_at, tips):
-    ages = [now - at for at in reversed(tips[-6:]) if now - at < 65536]
-    count_and_total = len(ages) << 12 | len(tips) % 4096
-    body = struct.pack(
-        f">BHHIIH{len(ages)}H", 1, gauge, 1, now, now - started_at, count_and_total, *ages)
-    return (body + struct.pack(">H", binascii.crc_hqx(body, 0xFFFF))).hex()
 
 
 def simulate(gauge, file):
@@ -40,7 +32,7 @@ def simulate(gauge, file):
         if seconds_apart:
             tips.extend(range(now - int(chance() * 900), now + 1, seconds_apart))
         if now <= heard_until:
-            print(encode(gauge, now, START, tips), file=file)
+            print(encode(gauge, 1, now, START, tips), file=file)
     return tips
 
 
