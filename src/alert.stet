@@ -6,7 +6,7 @@ import ./interval { Notes }
 import ./limit { Limit }
 import ./peak { Windows }
 import ./stretch { Stretch }
-import ./timeline { Timeline }
+import ./timeline { Timeline, are_by_gauge, unheard }
 
 pub type Verdict = reached | possible | unknown | below
 
@@ -92,35 +92,35 @@ pub spec fn is_first_with(
 // For the windows that end from `from` to `to`.
 pub fn check(timelines: [Timeline], flood: Limit, from: Time, to: Time) -> Alert {
   require from <= to
-  proved require timeline.are_by_gauge(timelines)
+  proved require are_by_gauge(timelines)
 
-  claim every heard in timelines {
-    if heard.gauge == flood.gauge { is_alert_for(result, heard.stretches, flood, from, to) }
+  claim every timeline in timelines {
+    if timeline.gauge == flood.gauge { is_alert_for(result, timeline.stretches, flood, from, to) }
   }
 
-  claim if every heard in timelines { heard.gauge != flood.gauge } {
+  claim if every timeline in timelines { timeline.gauge != flood.gauge } {
     is_alert_for(result, [], flood, from, to)
   }
 
-  at = timelines.partition_point(heard => heard.gauge < flood.gauge)
-  if timelines.get(at) is some(heard) and heard.gauge == flood.gauge {
-    judge(heard, flood, from, to)
+  at = timelines.partition_point(timeline => timeline.gauge < flood.gauge)
+  if timelines.get(at) is some(timeline) and timeline.gauge == flood.gauge {
+    judge(timeline, flood, from, to)
   } else {
-    judge(timeline.unheard(flood.gauge), flood, from, to)
+    judge(unheard(flood.gauge), flood, from, to)
   }
 }
 
-fn judge(heard: Timeline, flood: Limit, from: Time, to: Time) -> Alert {
+fn judge(timeline: Timeline, flood: Limit, from: Time, to: Time) -> Alert {
   require from <= to
 
-  claim is_alert_for(result, heard.stretches, flood, from, to)
+  claim is_alert_for(result, timeline.stretches, flood, from, to)
 
   windows = Windows { first_end: from, last_end: to, seconds: flood.minutes * 60 }
   limit_tips = flood.tenths.ceil_div(tenths_of_mm_per_tip)
-  found = peak.find(heard, windows, limit_tips)
+  found = peak.find(timeline, windows, limit_tips)
 
   start = windows.start()
-  Notes { silence, possible_wrap, .. } = interval.measure(heard, start, to).notes
+  Notes { silence, possible_wrap, .. } = interval.measure(timeline, start, to).notes
   has_note = silence or possible_wrap
   Alert {
     verdict: verdict_of(found.least >= limit_tips, found.most >= limit_tips, has_note),
@@ -128,7 +128,7 @@ fn judge(heard: Timeline, flood: Limit, from: Time, to: Time) -> Alert {
     most: if has_note { none } else { found.most },
     peak_end: if found.least == 0 { none } else { found.end },
     reached_at: found.reached_at,
-    silent_seconds: interval.silent_seconds(heard, start, to),
+    silent_seconds: interval.silent_seconds(timeline, start, to),
     notes: Notes { silence, possible_wrap },
   }
 }

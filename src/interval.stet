@@ -5,7 +5,7 @@ part proofs/interval
 
 import ./frame { Time }
 import ./stretch { Stretch, meets_open_part }
-import ./timeline { Timeline }
+import ./timeline { Timeline, are_in_order }
 
 pub type Minutes = Int where 1 <= it <= 527_040  // Up to a leap year.
 
@@ -69,37 +69,37 @@ pub spec fn may_have_untimed_tips(stretches: [Stretch], from: Int, to: Int) -> B
   any each in stretches { each.untimed_tips > 0 and meets_open_part(each, from, to) }
 }
 
-pub fn measure(heard: Timeline, from: Int, to: Int) -> Rainfall {
+pub fn measure(timeline: Timeline, from: Int, to: Int) -> Rainfall {
   require from < to
 
   claim result.from == from and result.to == to
 
   // Tips known only from the total are never split up, or put in an interval that they may be
   // outside.
-  claim result.tips == heard.stretches.sum(each => certain_tips(each, from, to))
+  claim result.tips == timeline.stretches.sum(each => certain_tips(each, from, to))
 
   // Silence is never dry weather, and an amount that could be too low is marked.
   claim if result.status() is :dry | :measured {
     every second in from + 1..=to {
-      any each in heard.stretches { vouches_for(each, second, from, to) }
+      any each in timeline.stretches { vouches_for(each, second, from, to) }
     }
   }
 
-  claim result.notes.silence == has_silence(heard.stretches, from, to)
-  claim result.notes.possible_wrap == may_have_wrapped(heard.stretches, from, to)
-  claim if result.notes.gap { may_have_untimed_tips(heard.stretches, from, to) }
+  claim result.notes.silence == has_silence(timeline.stretches, from, to)
+  claim result.notes.possible_wrap == may_have_wrapped(timeline.stretches, from, to)
+  claim if result.notes.gap { may_have_untimed_tips(timeline.stretches, from, to) }
   claim result.tips >= 0, if result.status() is :dry { result.tips == 0 }
 
-  first = heard.stretches.partition_point(each => each.to <= from)
-  end = heard.stretches.partition_point(each => each.from < to)
-  touching = heard.stretches[first..end]
+  first = timeline.stretches.partition_point(each => each.to <= from)
+  end = timeline.stretches.partition_point(each => each.from < to)
+  touching = timeline.stretches[first..end]
 
   // The stretches before these add no tips.
-  prove every each in heard.stretches[..first] { certain_tips(each, from, to) == 0 }
+  prove every each in timeline.stretches[..first] { certain_tips(each, from, to) == 0 }
 
   // Nor do those after them.
-  prove every each in heard.stretches[end..] { certain_tips(each, from, to) == 0 }
-  prove heard.stretches == heard.stretches[..first] + touching + heard.stretches[end..]
+  prove every each in timeline.stretches[end..] { certain_tips(each, from, to) == 0 }
+  prove timeline.stretches == timeline.stretches[..first] + touching + timeline.stretches[end..]
 
   notes = Notes {
     silence: not cover(touching, from, to),
@@ -115,15 +115,15 @@ pub fn measure(heard: Timeline, from: Int, to: Int) -> Rainfall {
   Rainfall { from, to, tips: touching.sum(each => tips_within(each, from, to)), notes }
 }
 
-pub fn silent_seconds(heard: Timeline, from: Int, to: Time) -> Int {
+pub fn silent_seconds(timeline: Timeline, from: Int, to: Time) -> Int {
   require -(1 << 32) < from < to
 
-  claim result == count_silent(heard.stretches, from, to)
+  claim result == count_silent(timeline.stretches, from, to)
 
-  proof the_rest_is_silent(heard.stretches, from, to)
+  proof the_rest_is_silent(timeline.stretches, from, to)
   var silent = to - from
-  for i, each in heard.stretches {
-    invariant silent == to - from - seconds_heard(heard.stretches[..i], from, to)
+  for i, each in timeline.stretches {
+    invariant silent == to - from - seconds_heard(timeline.stretches[..i], from, to)
 
     silent -= each.seconds_within(from, to)
   }
@@ -139,7 +139,7 @@ fn tips_within(each: Stretch, from: Int, to: Int) -> Int {
 
 // Whether these stretches, which are in order, leave out no second of the interval.
 fn cover(stretches: [Stretch], from: Int, to: Int) -> Bool {
-  proved require timeline.are_in_order(stretches)
+  proved require are_in_order(stretches)
   proved require every each in stretches { from < each.to and each.from < to }
   claim result == not has_silence(stretches, from, to)
 

@@ -1,8 +1,9 @@
 import ./frame { Frame }
 import ./simulated { Event, Gauge, midnight }
+import ./timeline { rebuild }
 
 fn measured(frames: [Frame], from: Int, to: Int) -> (Status, Int, Notes) {
-  rainfall = measure(timeline.rebuild(frames)[0], midnight + from, midnight + to)
+  rainfall = measure(rebuild(frames)[0], midnight + from, midnight + to)
   (rainfall.status(), rainfall.tips, rainfall.notes)
 }
 
@@ -57,8 +58,8 @@ test "an interval never has more rain than fell, nor less unless it's marked" (
   times = [midnight] + saved.map(heard => heard.sent_at)
   a = times[Int(picks.0) % times.size] + nudges.0
   b = times[Int(picks.1) % times.size] + nudges.1
-  for heard in timeline.rebuild(saved) {
-    rainfall = measure(heard, min(a, b), max(a, b) + 1)
+  for timeline in rebuild(saved) {
+    rainfall = measure(timeline, min(a, b), max(a, b) + 1)
     tipped = gauge.tips_between(rainfall.from, rainfall.to)
     expect rainfall.tips <= tipped
     if rainfall.status() is :dry | :measured { expect rainfall.tips == tipped }

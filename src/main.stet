@@ -10,7 +10,7 @@ import ./interval { Minutes }
 import ./limit { Limit }
 import ./output
 import ./report
-import ./timeline { Timeline }
+import ./timeline { Timeline, are_by_gauge, rebuild }
 
 // Reads rain gauges' saved radio frames, one to a line in hex. With no files, reads standard input.
 data Options { command: Command }
@@ -140,15 +140,20 @@ fn print_rain(timelines: [Timeline], period: Period) {
   io.with_stdout(add => {
     add(output.rain_header)
     window = report.window_for(timelines, period.minutes * 60, from, to) else return
-    for heard in timelines {
-      rows = if period.wet { report.wet_rows(heard, window) } else { report.rows(heard, window) }
-      for row in rows { add(output.rain_line(heard.gauge, row)) }
+    for timeline in timelines {
+      rows = if period.wet {
+        report.wet_rows(timeline, window)
+      } else {
+        report.rows(timeline, window)
+      }
+
+      for row in rows { add(output.rain_line(timeline.gauge, row)) }
     }
   })
 }
 
 fn print_alerts(timelines: [Timeline], limits: [Limit], watch: Watch) {
-  proved require timeline.are_by_gauge(timelines)
+  proved require are_by_gauge(timelines)
 
   io.with_stdout(add => {
     add(output.alert_header)
@@ -161,25 +166,28 @@ fn print_alerts(timelines: [Timeline], limits: [Limit], watch: Watch) {
 
 fn report_unwatched(timelines: [Timeline], limits: [Limit]) {
   watched = Set.of(limits.map(flood => flood.gauge))
-  for heard in timelines {
-    if not watched.has(heard.gauge) { io.print_error("wadi: gauge {heard.gauge} has no limit") }
+  for timeline in timelines {
+    if not watched.has(timeline.gauge) {
+      io.print_error("wadi: gauge {timeline.gauge} has no limit")
+    }
   }
 }
 
-fn report_contradictions(heard: Timeline) {
-  for each in heard.contradictions {
-    which = "gauge {heard.gauge}, run {each.run}, frame of {output.timestamp(each.sent_at)}"
+fn report_contradictions(timeline: Timeline) {
+  for each in timeline.contradictions {
+    which = "gauge {timeline.gauge}, run {each.run}, frame of {output.timestamp(each.sent_at)}"
     io.print_error("wadi: {which}: {each.conflict.message}")
   }
 }
 
 // Returns the gauges' timelines, and whether all of the archive was used.
 fn rebuild_and_report(take archive: Archive) -> (List<Timeline>, Bool) {
-  claim timeline.are_by_gauge(result.0)
+  claim are_by_gauge(result.0)
 
-  timelines = timeline.rebuild(take archive.frames)
-  for heard in timelines { report_contradictions(heard) }
-  used_all = not archive.has_rejections and timelines.all(heard => heard.contradictions.is_empty())
+  timelines = rebuild(take archive.frames)
+  for timeline in timelines { report_contradictions(timeline) }
+  used_all =
+    not archive.has_rejections and timelines.all(timeline => timeline.contradictions.is_empty())
   (timelines, used_all)
 }
 

@@ -32,8 +32,8 @@ pub spec fn most_at(stretches: [Stretch], seconds: Int, end: Int) -> Int {
   tally.most(stretches, end - seconds, end)
 }
 
-pub fn find(heard: Timeline, windows: Windows, limit_tips: Int) -> Peak {
-  spec stretches = heard.stretches
+pub fn find(timeline: Timeline, windows: Windows, limit_tips: Int) -> Peak {
+  spec stretches = timeline.stretches
   spec first = windows.first_end
   spec last = windows.last_end
   spec seconds = windows.seconds
@@ -53,9 +53,9 @@ pub fn find(heard: Timeline, windows: Windows, limit_tips: Int) -> Peak {
       and every end in first..at { least_at(stretches, seconds, end) < limit_tips }
   }
 
-  var tips = Tally(heard)
+  var tips = Tally(timeline)
   var found = Peak { least: 0, most: 0, end: windows.first_end, reached_at: none }
-  ends = turning_points(heard.stretches, windows)
+  ends = turning_points(timeline.stretches, windows)
   for i, end in ends {
     invariant is_peak_of(found, ends[..i], stretches, windows, limit_tips)
 

@@ -1,12 +1,13 @@
 import ./frame { Frame }
 import ./simulated { Gauge, midnight }
+import ./timeline { rebuild }
 
 // The ticket's rules, for every window in turn.
-fn plain_peak(heard: Timeline, windows: Windows, limit_tips: Int) -> Peak {
+fn plain_peak(timeline: Timeline, windows: Windows, limit_tips: Int) -> Peak {
   var leasts = List<Int>(), mosts = List<Int>()
   for end in windows.first_end..=windows.last_end {
     var least = 0, most = 0
-    for each in heard.stretches {
+    for each in timeline.stretches {
       var open_inside = 0, outside = 0
       for second in each.from + 1..=each.to {
         if not (end - windows.seconds < second <= end) {
@@ -64,10 +65,10 @@ test "the search agrees with trying every window" (
   seconds: Some,
   limit_tips: Few,
 ) {
-  heard = timeline.rebuild(frames_of(spells))[0]
+  timeline = rebuild(frames_of(spells))[0]
   for last in [first + count - 1, 300] {
     windows = Windows { first_end: midnight + first, last_end: midnight + last, seconds }
-    expect find(heard, windows, limit_tips + 1) == plain_peak(heard, windows, limit_tips + 1)
+    expect find(timeline, windows, limit_tips + 1) == plain_peak(timeline, windows, limit_tips + 1)
   }
 }
 
@@ -76,11 +77,11 @@ test "it agrees for each length and limit, where gaps follow one another" {
     Spell { pause, tips, is_heavy: true, ending: :sent }
   })
 
-  heard = timeline.rebuild(frames_of(spells))[0]
+  timeline = rebuild(frames_of(spells))[0]
   for seconds in 1..=50 {
     windows = Windows { first_end: midnight, last_end: midnight + 100, seconds }
     for limit_tips in 1..=37 by 3 {
-      expect find(heard, windows, limit_tips) == plain_peak(heard, windows, limit_tips)
+      expect find(timeline, windows, limit_tips) == plain_peak(timeline, windows, limit_tips)
     }
   }
 }

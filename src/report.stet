@@ -20,8 +20,8 @@ pub data Row { kind: Kind, rainfall: Rainfall }
 pub fn window_for(timelines: [Timeline], step: Int, from: Int?, to: Int?) -> Window? {
   require step > 0, if from is some(a) and to is some(b) { a < b }
 
-  spec has_no_frames = every heard in timelines {
-    heard.dated.frames.is_empty() and heard.dated.unset.is_empty()
+  spec has_no_frames = every timeline in timelines {
+    timeline.dated.frames.is_empty() and timeline.dated.unset.is_empty()
   }
 
   claim (result is none) == (has_no_frames and (from is none or to is none))
@@ -39,9 +39,13 @@ pub fn window_for(timelines: [Timeline], step: Int, from: Int?, to: Int?) -> Win
       }
   }
 
-  has_dates = timelines.any(heard => not heard.dated.frames.is_empty())
-  gauges =
-    timelines.map(heard => if has_dates { heard.dated.frames[..] } else { heard.dated.unset[..] })
+  has_dates = timelines.any(timeline => not timeline.dated.frames.is_empty())
+  gauges = timelines.map(timeline => if has_dates {
+    timeline.dated.frames[..]
+  } else {
+    timeline.dated.unset[..]
+  })
+
   start = from else {
     earliest = try gauges.flat_map(frames => frames.map(heard => heard.started_at())).min()
     latest_start = if to is some(end) { min(earliest, end - 1) } else { earliest }
@@ -58,10 +62,10 @@ pub fn window_for(timelines: [Timeline], step: Int, from: Int?, to: Int?) -> Win
 
 // Whether this holds of every dated frame, or if there are none, of every unset one.
 spec fn every_placing_frame(timelines: [Timeline], holds: fn(Frame) -> Bool) -> Bool {
-  has_dates = any heard in timelines { not heard.dated.frames.is_empty() }
-  every heard in timelines {
-    (every each in heard.dated.frames { holds(each) })
-      and (has_dates or every each in heard.dated.unset { holds(each) })
+  has_dates = any timeline in timelines { not timeline.dated.frames.is_empty() }
+  every timeline in timelines {
+    (every each in timeline.dated.frames { holds(each) })
+      and (has_dates or every each in timeline.dated.unset { holds(each) })
   }
 }
 
@@ -87,19 +91,19 @@ spec fn lists_no_tip(each: Stretch, from: Int, to: Int) -> Bool {
 // Whether an interval has no amount and no listed tip, or just the tips that certainly fell in it.
 // It notes silence or a possible wrap just if it has any, and a gap only if it has some of the open
 // part. It's only called dry or measured if all of it was heard.
-pub spec fn is_sound_interval(rainfall: Rainfall, heard: Timeline) -> Bool {
+pub spec fn is_sound_interval(rainfall: Rainfall, timeline: Timeline) -> Bool {
   Rainfall { from, to, tips, .. } = rainfall
   from < to
-    and rainfall.notes.silence == interval.has_silence(heard.stretches, from, to)
-    and (not rainfall.notes.gap or interval.may_have_untimed_tips(heard.stretches, from, to))
-    and rainfall.notes.possible_wrap == interval.may_have_wrapped(heard.stretches, from, to)
+    and rainfall.notes.silence == interval.has_silence(timeline.stretches, from, to)
+    and (not rainfall.notes.gap or interval.may_have_untimed_tips(timeline.stretches, from, to))
+    and rainfall.notes.possible_wrap == interval.may_have_wrapped(timeline.stretches, from, to)
     and if rainfall.status() is :unknown {
-      tips == 0 and every each in heard.stretches { lists_no_tip(each, from, to) }
+      tips == 0 and every each in timeline.stretches { lists_no_tip(each, from, to) }
     } else {
-      tips == heard.stretches.sum(each => interval.certain_tips(each, from, to))
+      tips == timeline.stretches.sum(each => interval.certain_tips(each, from, to))
         and if rainfall.status() is :dry | :measured {
           every second in from + 1..=to {
-            any each in heard.stretches { interval.vouches_for(each, second, from, to) }
+            any each in timeline.stretches { interval.vouches_for(each, second, from, to) }
           }
         }
     }
@@ -114,10 +118,10 @@ pub spec fn is_gap_of(rainfall: Rainfall, each: Stretch) -> Bool {
     and rainfall.status() == if each.may_hide_wrap { Status.at_least } else { Status.measured }
 }
 
-pub spec fn is_sound(row: Row, heard: Timeline) -> Bool {
+pub spec fn is_sound(row: Row, timeline: Timeline) -> Bool {
   match row.kind {
-    :interval => is_sound_interval(row.rainfall, heard)
-    :gap => any each in heard.stretches { is_gap_of(row.rainfall, each) }
+    :interval => is_sound_interval(row.rainfall, timeline)
+    :gap => any each in timeline.stretches { is_gap_of(row.rainfall, each) }
   }
 }
 
@@ -131,12 +135,12 @@ spec fn holds_gap(rainfall: Rainfall, each: Stretch) -> Bool {
 }
 
 // In order of their starts.
-pub fn rows(heard: Timeline, window: Window) -> List<Row> {
+pub fn rows(timeline: Timeline, window: Window) -> List<Row> {
   // No tip is counted twice, and none is lost.
   claim result.sum(row => row.rainfall.tips)
-    == heard.stretches.sum(each => tips_to_report(each, window))
+    == timeline.stretches.sum(each => tips_to_report(each, window))
 
-  claim every row in result { is_sound(row, heard) }
+  claim every row in result { is_sound(row, timeline) }
 
   // The interval rows have each second of the window once, and no others.
   claim every second: Int {
@@ -146,22 +150,22 @@ pub fn rows(heard: Timeline, window: Window) -> List<Row> {
 
   // Untimed tips that may be in the window are in just one row, which holds their whole gap.
   // Any others are in no row.
-  claim every each in heard.stretches {
+  claim every each in timeline.stretches {
     if each.untimed_tips > 0 {
       result.count(row => holds_gap(row.rainfall, each))
         == if meets_open_part(each, window.from, window.to) { 1 } else { 0 }
     }
   }
 
-  measured = intervals(heard, window)
+  measured = intervals(timeline, window)
   var found = measured.map(rainfall => Row { kind: :interval, rainfall })
-  for i, each in heard.stretches {
-    invariant adds_gap_rows(found, measured, heard, window, i)
+  for i, each in timeline.stretches {
+    invariant adds_gap_rows(found, measured, timeline, window, i)
 
     if needs_gap_row(each, window) { found.push(gap_row(each)) }
   }
 
-  proof gap_rows_have_the_rest(heard, window)
+  proof gap_rows_have_the_rest(timeline, window)
   found.sort_by(row => row.rainfall.from)
   found
 }
@@ -172,10 +176,10 @@ spec fn may_wrap_outside_gaps(stretches: [Stretch], from: Int, to: Int) -> Bool 
   }
 }
 
-spec fn must_be_listed(rainfall: Rainfall, heard: Timeline) -> Bool {
+spec fn must_be_listed(rainfall: Rainfall, timeline: Timeline) -> Bool {
   rainfall.tips > 0
-    or interval.has_silence(heard.stretches, rainfall.from, rainfall.to)
-    or may_wrap_outside_gaps(heard.stretches, rainfall.from, rainfall.to)
+    or interval.has_silence(timeline.stretches, rainfall.from, rainfall.to)
+    or may_wrap_outside_gaps(timeline.stretches, rainfall.from, rainfall.to)
 }
 
 // Whether a stretch covers this second, and leaves no way for a tip to have fallen in it.
@@ -187,42 +191,44 @@ pub spec fn rules_out_tip(each: Stretch, second: Int) -> Bool {
 
 // The short report. Time that it doesn't list is read as dry, so a row with no tips stays if it's
 // the only sign that rain may have gone unseen.
-pub fn wet_rows(heard: Timeline, window: Window) -> List<Row> {
+pub fn wet_rows(timeline: Timeline, window: Window) -> List<Row> {
   // No rain is lost, and the rows are unchanged and in their order.
-  claim result == rows(heard, window).filter(row => must_be_listed(row.rainfall, heard))
+  claim result == rows(timeline, window).filter(row => must_be_listed(row.rainfall, timeline))
 
   // Each second is either listed, or was heard and certainly dry.
   claim every second in window.from + 1..=window.to {
     (any row in result { holds_second(row.rainfall, second) })
-      or any each in heard.stretches { rules_out_tip(each, second) }
+      or any each in timeline.stretches { rules_out_tip(each, second) }
   }
 
-  full = rows(heard, window)
-  prove every second in window.from + 1..=window.to { is_listed_or_dry(full, heard, second) } by {
-    second_is_listed_or_dry(full, heard, window, second)
+  full = rows(timeline, window)
+  prove every second in window.from + 1..=window.to {
+    is_listed_or_dry(full, timeline, second)
+  } by {
+    second_is_listed_or_dry(full, timeline, window, second)
   }
 
-  full.filter(row => is_listed(row, heard))
+  full.filter(row => is_listed(row, timeline))
 }
 
-fn is_listed(row: Row, heard: Timeline) -> Bool {
-  claim if is_sound(row, heard) { result == must_be_listed(row.rainfall, heard) }
+fn is_listed(row: Row, timeline: Timeline) -> Bool {
+  claim if is_sound(row, timeline) { result == must_be_listed(row.rainfall, timeline) }
 
   match row.rainfall.status() {
     :dry => false
     :measured | :at_least => true
-    :unknown => row.rainfall.notes.silence or has_wrap_outside_gaps(heard, row.rainfall)
+    :unknown => row.rainfall.notes.silence or has_wrap_outside_gaps(timeline, row.rainfall)
   }
 }
 
 // Whether some of this time may hide a wrap, and has no untimed tips whose gap row would say so.
-fn has_wrap_outside_gaps(heard: Timeline, rainfall: Rainfall) -> Bool {
+fn has_wrap_outside_gaps(timeline: Timeline, rainfall: Rainfall) -> Bool {
   require rainfall.from < rainfall.to
-  claim result == may_wrap_outside_gaps(heard.stretches, rainfall.from, rainfall.to)
+  claim result == may_wrap_outside_gaps(timeline.stretches, rainfall.from, rainfall.to)
 
-  first = heard.stretches.partition_point(each => each.to <= rainfall.from)
-  end = heard.stretches.partition_point(each => each.from < rainfall.to)
-  heard.stretches[first..end].any(
+  first = timeline.stretches.partition_point(each => each.to <= rainfall.from)
+  end = timeline.stretches.partition_point(each => each.from < rainfall.to)
+  timeline.stretches[first..end].any(
     each => each.may_hide_wrap
       and each.untimed_tips == 0
       and each.is_open_during(rainfall.from, rainfall.to)
@@ -252,33 +258,33 @@ fn gap_row(each: Stretch) -> Row {
 
 // Neighboring intervals that are unknown for the same reasons are joined, so that a frame from a
 // clock that's years out doesn't give years of rows.
-fn intervals(heard: Timeline, window: Window) -> List<Rainfall> {
+fn intervals(timeline: Timeline, window: Window) -> List<Rainfall> {
   // Every interval that has an amount is just as `measure` gave it.
   claim every each in result {
     each.status() is :unknown
-      or (each.from < each.to and each == interval.measure(heard, each.from, each.to))
+      or (each.from < each.to and each == interval.measure(timeline, each.from, each.to))
   }
 
-  claim account_for(result, heard, window, window.to)
+  claim account_for(result, timeline, window, window.to)
 
   var found = List<Rainfall>(), at = window.from
   while at < window.to {
     invariant window.from <= at <= window.to and is_boundary(window, at)
     invariant if found.last() is some(last) { last.to == at }
-    invariant account_for(found, heard, window, at)
+    invariant account_for(found, timeline, window, at)
 
-    var next = interval.measure(heard, at, window.end_of_interval(at))
-    proof one_interval_counts(heard, window, at)
+    var next = interval.measure(timeline, at, window.end_of_interval(at))
+    proof one_interval_counts(timeline, window, at)
     if next.status() is :unknown {
-      quiet_to = window.round_down(min(next_change(heard, at) else window.to, window.to))
+      quiet_to = window.round_down(min(next_change(timeline, at) else window.to, window.to))
       proof if quiet_to > next.to {
-        quiet_time_counts_nothing(heard, window, at, next.to, quiet_to)
+        quiet_time_counts_nothing(timeline, window, at, next.to, quiet_to)
       }
 
       next.to = max(next.to, quiet_to)
       prove next.tips == 0
       prove found.sum(each => each.tips)
-        == heard.stretches.sum(each => tips_counted_by(each, window, next.to))
+        == timeline.stretches.sum(each => tips_counted_by(each, window, next.to))
       if found.last() is some(last) and last.status() is :unknown and last.notes == next.notes {
         next.from = last.from
         _ = found.pop()
@@ -294,12 +300,12 @@ fn intervals(heard: Timeline, window: Window) -> List<Rainfall> {
 
 // How far past `at` the timeline goes with no tip and no start or end of a stretch or its open
 // part.
-fn next_change(heard: Timeline, at: Int) -> Int? {
-  claim every each in heard.stretches {
+fn next_change(timeline: Timeline, at: Int) -> Int? {
+  claim every each in timeline.stretches {
     if result is some(change) { is_quiet(each, at, change) } else { each.to <= at }
   }
 
-  each = try heard.stretches.get(heard.stretches.partition_point(each => each.to <= at))
+  each = try timeline.stretches.get(timeline.stretches.partition_point(each => each.to <= at))
   if each.from >= at { return each.from }
   if each.open_to > at { return each.open_to }
   next_tip = each.tip_times.filter(tip => tip > at).min() else return each.to

@@ -1,9 +1,10 @@
 import ./interval { Status }
 import ./simulated { Event, Gauge, burst, midnight }
+import ./timeline { rebuild }
 
 fn outline(frames: [Frame], from: Int, to: Int, step: Int) -> List<(Kind, Int, Int, Status, Int)> {
   window = Window { from: midnight + from, to: midnight + to, step }
-  rows(timeline.rebuild(frames)[0], window).map(row => {
+  rows(rebuild(frames)[0], window).map(row => {
     rainfall = row.rainfall
     (row.kind, rainfall.from - midnight, rainfall.to - midnight, rainfall.status(), rainfall.tips)
   })
@@ -61,7 +62,7 @@ test "the window takes in every frame, unless its ends are given" {
 
   (from, to, start, end) = ends
   expect window_for(
-    timeline.rebuild(burst()),
+    rebuild(burst()),
     60,
     from.map(at => midnight + at),
     to.map(at => midnight + at),
@@ -71,9 +72,8 @@ test "the window takes in every frame, unless its ends are given" {
 
 test "unset clocks only place the window if no frame has a date" {
   unset = Gauge { number: 2, started_at: 100, now: 200 }.send()
-  expect window_for(timeline.rebuild([unset]), 60, none, none)
-    == Window { from: 60, to: 240, step: 60 }
-  expect window_for(timeline.rebuild(burst() + [unset]), 60, none, none)
+  expect window_for(rebuild([unset]), 60, none, none) == Window { from: 60, to: 240, step: 60 }
+  expect window_for(rebuild(burst() + [unset]), 60, none, none)
     == Window { from: midnight, to: midnight + 420, step: 60 }
 }
 
@@ -84,10 +84,10 @@ table Step | seconds: Int {
 }
 
 // Measures every interval, with no skipping, and then joins the unknown ones.
-fn plain_intervals(heard: Timeline, window: Window) -> List<Rainfall> {
+fn plain_intervals(timeline: Timeline, window: Window) -> List<Rainfall> {
   var found = List<Rainfall>()
   for from in window.from..window.to by window.step {
-    next = interval.measure(heard, from, min(from + window.step, window.to))
+    next = interval.measure(timeline, from, min(from + window.step, window.to))
     if found.last() is some(last)
         and last.status() is :unknown
         and next.status() is :unknown
@@ -103,12 +103,12 @@ fn plain_intervals(heard: Timeline, window: Window) -> List<Rainfall> {
 
 test "the rows leave out no time, and have each tip once" (events: List<Event>, step: Step) {
   (_, saved) = simulated.live_through(events)
-  timelines = timeline.rebuild(saved)
+  timelines = rebuild(saved)
   window = window_for(timelines, step.seconds, none, none) else return
-  heard = timelines[0]
-  expect intervals(heard, window) == plain_intervals(heard, window)
-  expect rows(heard, window).sum(row => row.rainfall.tips)
-    == heard.stretches.sum(each => each.tips())
+  timeline = timelines[0]
+  expect intervals(timeline, window) == plain_intervals(timeline, window)
+  expect rows(timeline, window).sum(row => row.rainfall.tips)
+    == timeline.stretches.sum(each => each.tips())
 }
 
 // Where --from or --to is: at a frame, a tip that it lists or the start of its run, or near one.
@@ -135,7 +135,7 @@ fn End.time(self, saved: [Frame]) -> Int {
 }
 
 fn drawn_window(saved: [Frame], step: Step, ends: (End?, End?)) -> Window? {
-  timelines = timeline.rebuild(saved)
+  timelines = rebuild(saved)
   from = ends.0.map(end => end.time(saved))
   to = ends.1.map(end => end.time(saved))
   if from is some(a) and to is some(b) {
@@ -147,9 +147,9 @@ fn drawn_window(saved: [Frame], step: Step, ends: (End?, End?)) -> Window? {
 
 // Every stretch with untimed tips whose open part reaches into the window, unless one interval
 // holds it.
-fn plain_gaps(heard: Timeline, window: Window) -> List<(Int, Int, Int)> {
+fn plain_gaps(timeline: Timeline, window: Window) -> List<(Int, Int, Int)> {
   var found = List<(Int, Int, Int)>()
-  for each in heard.stretches {
+  for each in timeline.stretches {
     var touches = false, is_held = false
     for from in window.from..window.to by window.step {
       to = min(from + window.step, window.to)
@@ -172,14 +172,14 @@ test "in any period, the rows are those of a plain version" (
 ) {
   (_, saved) = simulated.live_through(events)
   window = drawn_window(saved, step, ends) else return
-  for heard in timeline.rebuild(saved) {
-    found = rows(heard, window)
+  for timeline in rebuild(saved) {
+    found = rows(timeline, window)
     expect found.map(row => row.rainfall.from).is_sorted()
     expect found.filter(row => row.kind is :interval).map(row => row.rainfall)
-      == plain_intervals(heard, window)
+      == plain_intervals(timeline, window)
 
     gaps = found.filter(row => row.kind is :gap).map(row => row.rainfall)
-    expect gaps.map(gap => (gap.from, gap.to, gap.tips)) == plain_gaps(heard, window)
+    expect gaps.map(gap => (gap.from, gap.to, gap.tips)) == plain_gaps(timeline, window)
   }
 }
 
@@ -217,7 +217,7 @@ test "in any period, the rows tell the truth" (
 ) {
   (gauge, saved) = simulated.live_through(events)
   window = drawn_window(saved, step, ends) else return
-  for heard in timeline.rebuild(saved) { expect_truth(rows(heard, window), gauge, saved) }
+  for timeline in rebuild(saved) { expect_truth(rows(timeline, window), gauge, saved) }
 }
 
 test "no row doubts a time that the frames' histories cover, or puts old rain in it" (
@@ -227,8 +227,8 @@ test "no row doubts a time that the frames' histories cover, or puts old rain in
 ) {
   (_, saved) = simulated.live_through(events)
   window = drawn_window(saved, step, ends) else return
-  for heard in timeline.rebuild(saved) {
-    for row in rows(heard, window) {
+  for timeline in rebuild(saved) {
+    for row in rows(timeline, window) {
       Rainfall { from, to, .. } = row.rainfall
       if row.kind is :gap {
         expect not simulated.histories_cover(saved, max(from, window.from), min(to, window.to))
@@ -272,14 +272,14 @@ test "whenever a clock is set right or goes wrong, the rows keep to the true tim
   step: Step,
 ) {
   (gauge, saved) = simulated.live_through(events)
-  timelines = timeline.rebuild(with_clock_errors(saved, errors, pick))
+  timelines = rebuild(with_clock_errors(saved, errors, pick))
   window = window_for(timelines, step.seconds, none, none) else return
   expect_truth(rows(timelines[0], window), gauge, saved)
 }
 
 test "the short report lists a gap's time by its gap row alone" {
-  heard = timeline.rebuild(burst())[0]
-  found = wet_rows(heard, Window { from: midnight, to: midnight + 400, step: 100 })
+  timeline = rebuild(burst())[0]
+  found = wet_rows(timeline, Window { from: midnight, to: midnight + 400, step: 100 })
   expect found.map(row => (row.kind, row.rainfall.tips)) == [(:gap, 4), (:interval, 6)]
 }
 
@@ -293,10 +293,10 @@ test "the short report keeps a possible wrap that no gap row marks" {
   before = gauge.send()
   gauge.rain(4096 + 6, 1)
 
-  heard = timeline.rebuild([before, gauge.send()])[0]
+  timeline = rebuild([before, gauge.send()])[0]
   window = Window { from: midnight + 50, to: midnight + 69_000, step: 69_000 }
   notes = Notes { gap: tips_before > 0, possible_wrap: true }
-  expect wet_rows(heard, window).filter(row => row.kind is :interval).map(row => row.rainfall)
+  expect wet_rows(timeline, window).filter(row => row.kind is :interval).map(row => row.rainfall)
     == [Rainfall { from: window.from, to: window.to, tips: 0, notes }]
 }
 
@@ -319,9 +319,9 @@ test "the short report has all the rain, and just the other rows that keep it tr
 ) {
   (gauge, saved) = simulated.live_through(events)
   window = drawn_window(saved, step, ends) else return
-  for heard in timeline.rebuild(saved) {
-    found = wet_rows(heard, window)
-    expect found == rows(heard, window).filter(row => row.rainfall.tips > 0 or found.has(row))
+  for timeline in rebuild(saved) {
+    found = wet_rows(timeline, window)
+    expect found == rows(timeline, window).filter(row => row.rainfall.tips > 0 or found.has(row))
     for (from, to) in unlisted(found, window) {
       expect gauge.tips_between(from, to) == 0
       expect seconds_heard(saved, from, to) == to - from
@@ -329,7 +329,7 @@ test "the short report has all the rain, and just the other rows that keep it tr
 
     for kept in found.filter(row => row.rainfall.tips == 0) {
       expect unlisted(found.filter(row => row != kept), window)
-        .any(((from, to)) => interval.measure(heard, from, to).status() is not :dry)
+        .any(((from, to)) => interval.measure(timeline, from, to).status() is not :dry)
     }
   }
 }

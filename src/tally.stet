@@ -4,7 +4,7 @@ must only panic explicitly
 part proofs/tally
 
 import ./stretch { Stretch, open_seconds_inside, seconds_inside }
-import ./timeline { Timeline }
+import ./timeline { Timeline, are_in_order }
 
 // A gap's untimed tips may be anywhere in its open part, at most one a second, so a window has two
 // amounts.
@@ -42,16 +42,16 @@ pub type Tally {
   first: Size = 0,         // The stretches that the last window overlapped are first..end.
   end: Size = 0,
 }
-  claim timeline.are_in_order(@stretches), @first <= @stretches.size, @end <= @stretches.size
+  claim are_in_order(@stretches), @first <= @stretches.size, @end <= @stretches.size
   claim are_running_totals(@tips_before, @stretches)
 
-pub fn Tally.new(heard: Timeline) -> Tally {
-  claim result.stretches == heard.stretches
+pub fn Tally.new(timeline: Timeline) -> Tally {
+  claim result.stretches == timeline.stretches
 
   var tips_before: List<Int> = [0]
-  for i, each in heard.stretches { tips_before.push(tips_before[i] + each.tips()) }
+  for i, each in timeline.stretches { tips_before.push(tips_before[i] + each.tips()) }
 
-  Tally { stretches: heard.stretches, tips_before }
+  Tally { stretches: timeline.stretches, tips_before }
 }
 
 // For the time after `from`, up to and including `to`. It's quick if the last window was nearby.

@@ -1,8 +1,9 @@
 import ./interval
 import ./simulated { Event, burst, midnight }
+import ./timeline { rebuild }
 
 fn amounts_of_burst(from: Int, to: Int) -> (Int, Int) {
-  timelines = timeline.rebuild(burst())
+  timelines = rebuild(burst())
   var tips = Tally(timelines[0])
   found = tips.amounts(midnight + from, midnight + to)
   (found.least, found.most)
@@ -28,12 +29,12 @@ test "a window's rain is between its amounts, unless some can have gone unseen" 
   length: u16,
 ) {
   (gauge, saved) = simulated.live_through(events)
-  [heard] = timeline.rebuild(saved) else return
+  [timeline] = rebuild(saved) else return
   from = midnight + Int(start)
   to = from + length + 1
-  var tips = Tally(heard)
+  var tips = Tally(timeline)
   found = tips.amounts(from, to)
-  notes = interval.measure(heard, from, to).notes
+  notes = interval.measure(timeline, from, to).notes
   expect found.least <= gauge.tips_between(from, to)
   expect notes.silence or notes.possible_wrap or gauge.tips_between(from, to) <= found.most
 }

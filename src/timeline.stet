@@ -79,17 +79,17 @@ pub spec fn rests_on(each: Stretch, gauge: u16, frames: [Frame]) -> Bool {
 // Returns a timeline for each gauge, in order of their numbers.
 pub fn rebuild(take frames: List<Frame>) -> List<Timeline> {
   // Dating changes no frame's tips, and moves no set clock by more than 300 seconds.
-  claim every heard in result { dating.is_dating_of(heard.dated, heard.gauge, frames) }
+  claim every timeline in result { dating.is_dating_of(timeline.dated, timeline.gauge, frames) }
 
   // No stretch crosses a restart, mixes two gauges, is dated by a clock that moved, or denies a tip
   // that a frame of its run lists.
-  claim every heard in result {
-    every each in heard.stretches { rests_on(each, heard.gauge, heard.dated.frames) }
+  claim every timeline in result {
+    every each in timeline.stretches { rests_on(each, timeline.gauge, timeline.dated.frames) }
   }
 
   // A gauge that was heard has one timeline, so none is left out of a report or is in it twice.
   claim every heard in frames {
-    any each in result { each.gauge == heard.gauge }
+    any timeline in result { timeline.gauge == heard.gauge }
   }
 
   claim every j in 0..result.size {
@@ -109,13 +109,13 @@ pub proof fn arrival_is_ignored(a: [Frame], b: [Frame]) {
 
 fn timelines_of(sorted: [Frame]) -> List<Timeline> {
   proved require frame.are_sorted(sorted)
-  claim every heard in result { dating.is_dating_of(heard.dated, heard.gauge, sorted) }
-  claim every heard in result {
-    every each in heard.stretches { rests_on(each, heard.gauge, heard.dated.frames) }
+  claim every timeline in result { dating.is_dating_of(timeline.dated, timeline.gauge, sorted) }
+  claim every timeline in result {
+    every each in timeline.stretches { rests_on(each, timeline.gauge, timeline.dated.frames) }
   }
 
   claim every heard in sorted {
-    any each in result { each.gauge == heard.gauge }
+    any timeline in result { timeline.gauge == heard.gauge }
   }
 
   claim every j in 0..result.size {
@@ -130,9 +130,12 @@ fn timelines_of(sorted: [Frame]) -> List<Timeline> {
   gauges = sorted.chunks_by(heard => Int(heard.gauge))
   for i, frames in gauges {
     invariant timelines.size == i and every k in 0..i { timelines[k].gauge == gauges[k][0].gauge }
-    invariant every heard in timelines { dating.is_dating_of(heard.dated, heard.gauge, sorted) }
-    invariant every heard in timelines {
-      every each in heard.stretches { rests_on(each, heard.gauge, heard.dated.frames) }
+    invariant every timeline in timelines {
+      dating.is_dating_of(timeline.dated, timeline.gauge, sorted)
+    }
+
+    invariant every timeline in timelines {
+      every each in timeline.stretches { rests_on(each, timeline.gauge, timeline.dated.frames) }
     }
 
     next = timeline_of(frames[0].gauge, frames)

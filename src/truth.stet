@@ -10,7 +10,9 @@ import ./limit { Limit }
 import ./report { Row, Window }
 import ./stretch { Stretch }
 import ./tally
-import ./timeline { Timeline }
+import ./timeline {
+  Timeline, are_in_order, arrival_is_ignored, is_joined, is_undisputed, rebuild, rests_on,
+}
 
 // How many tips fell after `from`, up to and including `to`.
 pub spec fn fell(rain: [Int], from: Int, to: Int) -> Int {
@@ -39,18 +41,17 @@ pub spec fn counts_truly(heard: Frame, start: Int, rain: [Int]) -> Bool {
 }
 
 // When a saved frame's run was taken to begin, if any of it could be used.
-spec fn chosen_start(heard: Timeline, saved: Frame) -> Int? {
-  dated = heard.dated.frames
-  first =
-    try dated.first_where(each => are_one_run(each, saved) and timeline.is_undisputed(each, dated))
+spec fn chosen_start(timeline: Timeline, saved: Frame) -> Int? {
+  dated = timeline.dated.frames
+  first = try dated.first_where(each => are_one_run(each, saved) and is_undisputed(each, dated))
   first.started_at()
 }
 
 // All that's assumed of a gauge: each run's saved frames count truly, up to its last set clock, and
 // its chosen date is right.
-pub spec fn is_honest(heard: Timeline, frames: [Frame], rain: [Int]) -> Bool {
+pub spec fn is_honest(timeline: Timeline, frames: [Frame], rain: [Int]) -> Bool {
   every saved in frames {
-    if dating.is_vouched_for(saved, frames) and chosen_start(heard, saved) is some(start) {
+    if dating.is_vouched_for(saved, frames) and chosen_start(timeline, saved) is some(start) {
       counts_truly(saved, start, rain)
     }
   }
@@ -69,12 +70,12 @@ spec fn is_true_to(each: Stretch, rain: [Int]) -> Bool {
 }
 
 // A restart creates no rain and a wrap loses none, whichever frames were saved.
-pub proof fn stretches_are_true(frames: [Frame], heard: Timeline, rain: [Int]) {
-  require timeline.rebuild(frames).has(heard), is_honest(heard, frames, rain)
-  claim every each in heard.stretches { is_true_to(each, rain) }
+pub proof fn stretches_are_true(frames: [Frame], timeline: Timeline, rain: [Int]) {
+  require rebuild(frames).has(timeline), is_honest(timeline, frames, rain)
+  claim every each in timeline.stretches { is_true_to(each, rain) }
 
-  prove every each in heard.stretches { is_true_to(each, rain) } by {
-    stretch_is_true(each, heard, frames, rain)
+  prove every each in timeline.stretches { is_true_to(each, rain) } by {
+    stretch_is_true(each, timeline, frames, rain)
   }
 }
 
@@ -83,42 +84,42 @@ spec fn is_exact(row: Row) -> Bool {
 }
 
 // No row has more rain than fell in its time, and a dry or measured interval has all of it.
-pub proof fn rows_are_true(frames: [Frame], heard: Timeline, window: Window, rain: [Int]) {
-  require timeline.rebuild(frames).has(heard), is_honest(heard, frames, rain)
-  claim every row in report.rows(heard, window) {
+pub proof fn rows_are_true(frames: [Frame], timeline: Timeline, window: Window, rain: [Int]) {
+  require rebuild(frames).has(timeline), is_honest(timeline, frames, rain)
+  claim every row in report.rows(timeline, window) {
     tipped = fell(rain, row.rainfall.from, row.rainfall.to)
     row.rainfall.tips <= tipped and if is_exact(row) { row.rainfall.tips == tipped }
   }
 
-  stretches_are_true(frames, heard, rain)
-  prove every row in report.rows(heard, window) { is_true_row(row, rain) } by {
-    row_is_true(row, heard, rain)
+  stretches_are_true(frames, timeline, rain)
+  prove every row in report.rows(timeline, window) { is_true_row(row, rain) } by {
+    row_is_true(row, timeline, rain)
   }
 }
 
 // No tip is counted twice: all of the rows together have no more than fell in the time they span.
 pub proof fn total_is_true(
   frames: [Frame],
-  heard: Timeline,
+  timeline: Timeline,
   window: Window,
   rain: [Int],
   from: Int,
   to: Int,
 ) {
-  spec rows = report.rows(heard, window)
+  spec rows = report.rows(timeline, window)
 
-  require timeline.rebuild(frames).has(heard), is_honest(heard, frames, rain)
+  require rebuild(frames).has(timeline), is_honest(timeline, frames, rain)
   require from <= window.from, window.to <= to
   require every row in rows { from <= row.rainfall.from and row.rainfall.to <= to }
 
   claim rows.sum(row => row.rainfall.tips) <= fell(rain, from, to)
 
-  stretches_are_true(frames, heard, rain)
-  prove every each in heard.stretches {
+  stretches_are_true(frames, timeline, rain)
+  prove every each in timeline.stretches {
     report.tips_to_report(each, window) <= interval.certain_tips(each, from, to)
   }
 
-  certain_tips_fell(heard.stretches, rain, from, to, to)
+  certain_tips_fell(timeline.stretches, rain, from, to, to)
 }
 
 // Whether a second is between the start of a run and its frame `later`, give or take 300 seconds,
@@ -133,39 +134,44 @@ spec fn is_heard_by(later: Frame, frames: [Frame], second: Int) -> Bool {
 // Silence is never dry weather. Each second of a dry or measured interval is between the start of a
 // run and one of its frames as they're dated, and near to that by the clocks as they were sent.
 // This needs no honest gauge.
-pub proof fn exact_rows_were_heard(frames: [Frame], heard: Timeline, window: Window, second: Int) {
-  require timeline.rebuild(frames).has(heard)
-  require any row in report.rows(heard, window) {
+pub proof fn exact_rows_were_heard(
+  frames: [Frame],
+  timeline: Timeline,
+  window: Window,
+  second: Int,
+) {
+  require rebuild(frames).has(timeline)
+  require any row in report.rows(timeline, window) {
     is_exact(row) and row.rainfall.from < second <= row.rainfall.to
   }
 
-  claim any later in heard.dated.frames {
-    later.gauge == heard.gauge
-      and timeline.is_undisputed(later, heard.dated.frames)
+  claim any later in timeline.dated.frames {
+    later.gauge == timeline.gauge
+      and is_undisputed(later, timeline.dated.frames)
       and later.sent_at - later.uptime < second <= later.sent_at
   }
 
   claim any later in frames {
-    later.gauge == heard.gauge and is_heard_by(later, frames, second)
+    later.gauge == timeline.gauge and is_heard_by(later, frames, second)
   }
 
-  prove every later in heard.dated.frames {
-    if timeline.is_undisputed(later, heard.dated.frames)
+  prove every later in timeline.dated.frames {
+    if is_undisputed(later, timeline.dated.frames)
         and later.started_at() < second <= later.sent_at {
       any saved in frames {
-        saved.gauge == heard.gauge and is_heard_by(saved, frames, second)
+        saved.gauge == timeline.gauge and is_heard_by(saved, frames, second)
       }
     }
   } by {
-    dated_second_was_heard(later, heard, frames, second)
+    dated_second_was_heard(later, timeline, frames, second)
   }
 }
 
 // Whether a second is in one of a gauge's dated runs, and none of that run's saved frames, up to
 // its last set clock, lists a tip that far into it.
-spec fn has_run_without_tip(heard: Timeline, frames: [Frame], second: Int) -> Bool {
-  any later in heard.dated.frames {
-    later.gauge == heard.gauge
+spec fn has_run_without_tip(timeline: Timeline, frames: [Frame], second: Int) -> Bool {
+  any later in timeline.dated.frames {
+    later.gauge == timeline.gauge
       and later.sent_at - later.uptime < second <= later.sent_at
       and every saved in frames {
         not (are_one_run(saved, later) and dating.is_vouched_for(saved, frames))
@@ -177,29 +183,29 @@ spec fn has_run_without_tip(heard: Timeline, frames: [Frame], second: Int) -> Bo
 // No interval is dry if a saved frame of its run lists a tip in it. This needs no honest gauge.
 pub proof fn listed_tips_are_not_dry(
   frames: [Frame],
-  heard: Timeline,
+  timeline: Timeline,
   window: Window,
   second: Int,
 ) {
-  require timeline.rebuild(frames).has(heard)
-  require any row in report.rows(heard, window) {
+  require rebuild(frames).has(timeline)
+  require any row in report.rows(timeline, window) {
     row.rainfall.status() is :dry and row.rainfall.from < second <= row.rainfall.to
   }
 
-  claim has_run_without_tip(heard, frames, second)
+  claim has_run_without_tip(timeline, frames, second)
 
-  prove every row in report.rows(heard, window) {
+  prove every row in report.rows(timeline, window) {
     if row.rainfall.status() is :dry and row.rainfall.from < second <= row.rainfall.to {
-      any each in heard.stretches { is_dry_at(each, second) }
+      any each in timeline.stretches { is_dry_at(each, second) }
     }
   } by {
-    dry_row_has_dry_stretches(row, heard, second)
+    dry_row_has_dry_stretches(row, timeline, second)
   }
 
-  prove every each in heard.stretches {
-    if is_dry_at(each, second) { has_run_without_tip(heard, frames, second) }
+  prove every each in timeline.stretches {
+    if is_dry_at(each, second) { has_run_without_tip(timeline, frames, second) }
   } by {
-    dry_stretch_is_unlisted(each, heard, frames, second)
+    dry_stretch_is_unlisted(each, timeline, frames, second)
   }
 }
 
@@ -207,26 +213,26 @@ pub proof fn listed_tips_are_not_dry(
 // whatever the frames say, and if they're honest, no tip fell in it.
 pub proof fn unlisted_time_was_dry(
   frames: [Frame],
-  heard: Timeline,
+  timeline: Timeline,
   window: Window,
   rain: [Int],
   second: Int,
 ) {
-  require timeline.rebuild(frames).has(heard), window.from < second <= window.to
-  require every row in report.wet_rows(heard, window) {
+  require rebuild(frames).has(timeline), window.from < second <= window.to
+  require every row in report.wet_rows(timeline, window) {
     not (row.rainfall.from < second <= row.rainfall.to)
   }
 
   claim any later in frames {
-    later.gauge == heard.gauge and is_heard_by(later, frames, second)
+    later.gauge == timeline.gauge and is_heard_by(later, frames, second)
   }
 
-  claim if is_honest(heard, frames, rain) { not rain.has(second) }
+  claim if is_honest(timeline, frames, rain) { not rain.has(second) }
 
-  covered_second_was_heard(heard, frames, second)
-  if is_honest(heard, frames, rain) {
-    stretches_are_true(frames, heard, rain)
-    prove every each in heard.stretches {
+  covered_second_was_heard(timeline, frames, second)
+  if is_honest(timeline, frames, rain) {
+    stretches_are_true(frames, timeline, rain)
+    prove every each in timeline.stretches {
       if report.rules_out_tip(each, second) { not rain.has(second) }
     } by {
       share_is_true(each, rain, second - 1, second)
@@ -259,23 +265,25 @@ pub proof fn alerts_are_true(
   found: Alert,
   rain: [Int],
 ) {
-  spec timelines = timeline.rebuild(frames)
+  spec timelines = rebuild(frames)
 
   require from <= to, found == alert.check(timelines, flood, from, to)
-  require every heard in timelines { heard.gauge != flood.gauge or is_honest(heard, frames, rain) }
+  require every timeline in timelines {
+    timeline.gauge != flood.gauge or is_honest(timeline, frames, rain)
+  }
 
   claim is_true_alert(found, flood, from, to, rain)
 
-  if timelines.first_where(heard => heard.gauge == flood.gauge) is some(heard) {
-    stretches_are_true(frames, heard, rain)
-    alert_is_true(found, heard.stretches, flood, from, to, rain)
+  if timelines.first_where(timeline => timeline.gauge == flood.gauge) is some(timeline) {
+    stretches_are_true(frames, timeline, rain)
+    alert_is_true(found, timeline.stretches, flood, from, to, rain)
   }
 }
 
 // Silence is never `below`. Each second of each window is between the start of one of the gauge's
 // runs and one of its saved frames. This needs no honest gauge.
 pub proof fn below_was_heard(frames: [Frame], flood: Limit, from: Time, to: Time, second: Int) {
-  spec timelines = timeline.rebuild(frames)
+  spec timelines = rebuild(frames)
 
   require from <= to, from - flood.minutes * 60 < second <= to
   require alert.check(timelines, flood, from, to).verdict is :below
@@ -284,16 +292,15 @@ pub proof fn below_was_heard(frames: [Frame], flood: Limit, from: Time, to: Time
     later.gauge == flood.gauge and is_heard_by(later, frames, second)
   }
 
-  if timelines.first_where(heard => heard.gauge == flood.gauge) is some(heard) {
-    covered_second_was_heard(heard, frames, second)
+  if timelines.first_where(timeline => timeline.gauge == flood.gauge) is some(timeline) {
+    covered_second_was_heard(timeline, frames, second)
   }
 }
 
 // Repeating or reordering frames changes no alert.
 pub proof fn alerts_ignore_arrival(a: [Frame], b: [Frame], flood: Limit, from: Time, to: Time) {
   require from <= to, every heard in a { b.has(heard) }, every heard in b { a.has(heard) }
-  claim alert.check(timeline.rebuild(a), flood, from, to)
-    == alert.check(timeline.rebuild(b), flood, from, to)
+  claim alert.check(rebuild(a), flood, from, to) == alert.check(rebuild(b), flood, from, to)
 
-  timeline.arrival_is_ignored(a, b)
+  arrival_is_ignored(a, b)
 }

@@ -6,7 +6,7 @@ type Pauses = List<u8> where it.size <= 12  // Enough to fill a history, and to 
 // The frames of a gauge that tips after each pause, and sends a frame at the tip and a second
 // later.
 fn frames_of(pauses: Pauses) -> (List<Frame>, List<Int>) {
-  tested claim every heard in timeline.rebuild(result.0) { is_honest(heard, result.0, result.1) }
+  tested claim every timeline in rebuild(result.0) { is_honest(timeline, result.0, result.1) }
 
   var gauge = Gauge {}, sent = List<Frame>()
   for pause in pauses {

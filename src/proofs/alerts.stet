@@ -27,7 +27,7 @@ proof fn share_bounds_rain(each: Stretch, rain: [Int], from: Int, to: Int) {
 
 // By induction from the last stretch back. What's left of the window ends at `until`.
 proof fn amounts_bound_rain(stretches: [Stretch], rain: [Int], from: Int, to: Int, until: Int) {
-  require timeline.are_in_order(stretches), until <= to
+  require are_in_order(stretches), until <= to
   require every each in stretches { is_true_to(each, rain) and min(each.to, to) <= until }
   decreases stretches.size
 
@@ -61,7 +61,7 @@ proof fn alert_is_true(
 ) {
   spec seconds = flood.minutes * 60
 
-  require timeline.are_in_order(stretches), every each in stretches { is_true_to(each, rain) }
+  require are_in_order(stretches), every each in stretches { is_true_to(each, rain) }
   require from <= to, alert.is_alert_for(found, stretches, flood, from, to)
 
   claim is_true_alert(found, flood, from, to, rain)
@@ -75,14 +75,14 @@ proof fn alert_is_true(
   }
 }
 
-proof fn covered_second_was_heard(heard: Timeline, frames: [Frame], second: Int) {
-  spec dated = heard.dated.frames
+proof fn covered_second_was_heard(timeline: Timeline, frames: [Frame], second: Int) {
+  spec dated = timeline.dated.frames
 
-  require dating.is_dating_of(heard.dated, heard.gauge, frames)
-  require every each in heard.stretches { timeline.rests_on(each, heard.gauge, dated) }
-  require not interval.is_silent(heard.stretches, second)
+  require dating.is_dating_of(timeline.dated, timeline.gauge, frames)
+  require every each in timeline.stretches { rests_on(each, timeline.gauge, dated) }
+  require not interval.is_silent(timeline.stretches, second)
 
   claim any saved in frames {
-    saved.gauge == heard.gauge and is_heard_by(saved, frames, second)
+    saved.gauge == timeline.gauge and is_heard_by(saved, frames, second)
   }
 }

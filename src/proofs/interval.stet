@@ -7,7 +7,7 @@ spec fn seconds_heard(stretches: [Stretch], from: Int, to: Int) -> Int {
 
 // No second is in two stretches.
 proof fn one_second_more(stretches: [Stretch], from: Int, to: Int) {
-  require timeline.are_in_order(stretches), from < to
+  require are_in_order(stretches), from < to
   decreases stretches.size
   claim seconds_heard(stretches, from, to)
     == seconds_heard(stretches, from, to - 1) + if is_silent(stretches, to) { 0 } else { 1 }
@@ -16,7 +16,7 @@ proof fn one_second_more(stretches: [Stretch], from: Int, to: Int) {
 }
 
 proof fn the_rest_is_silent(stretches: [Stretch], from: Int, to: Int) {
-  require timeline.are_in_order(stretches), from <= to
+  require are_in_order(stretches), from <= to
   decreases to - from
   claim count_silent(stretches, from, to) == to - from - seconds_heard(stretches, from, to)
 

@@ -37,13 +37,13 @@ spec fn is_quiet(each: Stretch, from: Int, to: Int) -> Bool {
 }
 
 // Whether these intervals have each second and each tip that belongs before `at`, and only once.
-spec fn account_for(found: [Rainfall], heard: Timeline, window: Window, at: Int) -> Bool {
-  found.sum(each => each.tips) == heard.stretches.sum(each => tips_counted_by(each, window, at))
-    and (every each in found { is_sound_interval(each, heard) })
+spec fn account_for(found: [Rainfall], timeline: Timeline, window: Window, at: Int) -> Bool {
+  found.sum(each => each.tips) == timeline.stretches.sum(each => tips_counted_by(each, window, at))
+    and (every each in found { is_sound_interval(each, timeline) })
     and (every second: Int {
       found.count(each => holds_second(each, second)) == one_if(window.from < second <= at)
     })
-    and every each in heard.stretches {
+    and every each in timeline.stretches {
       each.untimed_tips == 0
         or found.count(rainfall => holds_gap(rainfall, each))
           == one_if(is_held(each, window) and each.to <= at)
@@ -54,20 +54,20 @@ spec fn account_for(found: [Rainfall], heard: Timeline, window: Window, at: Int)
 spec fn adds_gap_rows(
   found: [Row],
   measured: [Rainfall],
-  heard: Timeline,
+  timeline: Timeline,
   window: Window,
   done: Int,
 ) -> Bool {
-  0 <= done <= heard.stretches.size
+  0 <= done <= timeline.stretches.size
     and found.sum(row => row.rainfall.tips)
       == measured.sum(each => each.tips)
-        + heard.stretches[..done].sum(each => tips_in_gap_row(each, window))
-    and (every row in found { is_sound(row, heard) })
+        + timeline.stretches[..done].sum(each => tips_in_gap_row(each, window))
+    and (every row in found { is_sound(row, timeline) })
     and (every second: Int {
       found.count(row => row.kind is :interval and holds_second(row.rainfall, second))
         == measured.count(each => holds_second(each, second))
     })
-    and every i, each in heard.stretches {
+    and every i, each in timeline.stretches {
       found.count(row => holds_gap(row.rainfall, each))
         == measured.count(rainfall => holds_gap(rainfall, each))
           + one_if(i < done and tips_in_gap_row(each, window) > 0)
@@ -75,50 +75,56 @@ spec fn adds_gap_rows(
 }
 
 // An interval adds just the tips that `measure` gives it, and ends at a boundary.
-proof fn one_interval_counts(heard: Timeline, window: Window, at: Int) {
+proof fn one_interval_counts(timeline: Timeline, window: Window, at: Int) {
   require window.from <= at < window.to, boundary_before(window, at) == at
 
   spec end = min(at + window.step, window.to)
-  spec tips = heard.stretches.sum(each => interval.certain_tips(each, at, end))
+  spec tips = timeline.stretches.sum(each => interval.certain_tips(each, at, end))
   claim is_boundary(window, end)
-  claim heard.stretches.sum(each => tips_counted_by(each, window, end))
-    == heard.stretches.sum(each => tips_counted_by(each, window, at)) + tips
-  claim every each in heard.stretches {
+  claim timeline.stretches.sum(each => tips_counted_by(each, window, end))
+    == timeline.stretches.sum(each => tips_counted_by(each, window, at)) + tips
+  claim every each in timeline.stretches {
     interval.certain_tips(each, at, end) <= tips
       and (at <= each.from and each.to <= end) == (is_held(each, window) and at < each.to <= end)
   }
 }
 
 // The intervals that an unknown one is stretched over would have had no tips.
-proof fn quiet_time_counts_nothing(heard: Timeline, window: Window, at: Int, from: Int, to: Int) {
+proof fn quiet_time_counts_nothing(
+  timeline: Timeline,
+  window: Window,
+  at: Int,
+  from: Int,
+  to: Int,
+) {
   require at <= from <= to, boundary_before(window, at) == at
-  require every each in heard.stretches { is_quiet(each, at, to) }
-  claim heard.stretches.sum(each => tips_counted_by(each, window, to))
-    == heard.stretches.sum(each => tips_counted_by(each, window, from))
-  claim every each in heard.stretches { not (is_held(each, window) and from < each.to <= to) }
+  require every each in timeline.stretches { is_quiet(each, at, to) }
+  claim timeline.stretches.sum(each => tips_counted_by(each, window, to))
+    == timeline.stretches.sum(each => tips_counted_by(each, window, from))
+  claim every each in timeline.stretches { not (is_held(each, window) and from < each.to <= to) }
 }
 
-proof fn gap_rows_have_the_rest(heard: Timeline, window: Window) {
-  claim heard.stretches.sum(each => tips_to_report(each, window))
-    == heard.stretches.sum(each => tips_counted_by(each, window, window.to))
-      + heard.stretches.sum(each => tips_in_gap_row(each, window))
+proof fn gap_rows_have_the_rest(timeline: Timeline, window: Window) {
+  claim timeline.stretches.sum(each => tips_to_report(each, window))
+    == timeline.stretches.sum(each => tips_counted_by(each, window, window.to))
+      + timeline.stretches.sum(each => tips_in_gap_row(each, window))
 }
 
-spec fn is_listed_or_dry(full: [Row], heard: Timeline, second: Int) -> Bool {
+spec fn is_listed_or_dry(full: [Row], timeline: Timeline, second: Int) -> Bool {
   (any row in full {
-    holds_second(row.rainfall, second) and must_be_listed(row.rainfall, heard)
-  }) or any each in heard.stretches { rules_out_tip(each, second) }
+    holds_second(row.rainfall, second) and must_be_listed(row.rainfall, timeline)
+  }) or any each in timeline.stretches { rules_out_tip(each, second) }
 }
 
 // If a second's interval is left out, then its stretch is dry there, or else has a gap row.
-proof fn second_is_listed_or_dry(full: [Row], heard: Timeline, window: Window, second: Int) {
-  require window.from < second <= window.to, every row in full { is_sound(row, heard) }
+proof fn second_is_listed_or_dry(full: [Row], timeline: Timeline, window: Window, second: Int) {
+  require window.from < second <= window.to, every row in full { is_sound(row, timeline) }
   require full.count(row => row.kind is :interval and holds_second(row.rainfall, second)) == 1
-  require every each in heard.stretches {
+  require every each in timeline.stretches {
     if each.untimed_tips > 0 and meets_open_part(each, window.from, window.to) {
       full.count(row => holds_gap(row.rainfall, each)) == 1
     }
   }
 
-  claim is_listed_or_dry(full, heard, second)
+  claim is_listed_or_dry(full, timeline, second)
 }

@@ -11,7 +11,7 @@ spec fn are_running_totals(totals: [Int], stretches: [Stretch]) -> Bool {
 }
 
 proof fn only_the_edges_are_cut(stretches: [Stretch], from: Int, to: Int, first: Int, end: Int) {
-  require timeline.are_in_order(stretches), from < to
+  require are_in_order(stretches), from < to
   require 0 <= first <= stretches.size, 0 <= end <= stretches.size
   require first == 0 or stretches[first - 1].to <= from
   require first == stretches.size or stretches[first].to > from

@@ -44,18 +44,16 @@ proof fn join_is_true(each: Stretch, total: Int, later: Frame, rain: [Int]) {
   fallen_tips_are_listed(each, rain, each.open_to, each.to)
 }
 
-proof fn stretch_is_true(each: Stretch, heard: Timeline, frames: [Frame], rain: [Int]) {
-  spec dated = heard.dated.frames
+proof fn stretch_is_true(each: Stretch, timeline: Timeline, frames: [Frame], rain: [Int]) {
+  spec dated = timeline.dated.frames
 
-  require dating.is_dating_of(heard.dated, heard.gauge, frames)
-  require timeline.rests_on(each, heard.gauge, dated), is_honest(heard, frames, rain)
+  require dating.is_dating_of(timeline.dated, timeline.gauge, frames)
+  require rests_on(each, timeline.gauge, dated), is_honest(timeline, frames, rain)
 
   claim is_true_to(each, rain)
 
   prove every later in dated {
-    if timeline.is_undisputed(later, dated) and timeline.is_joined(each, later, dated) {
-      is_true_to(each, rain)
-    }
+    if is_undisputed(later, dated) and is_joined(each, later, dated) { is_true_to(each, rain) }
   } by {
     spec start = later.sent_at - later.uptime
 
@@ -98,7 +96,7 @@ spec fn vouch_until(stretches: [Stretch], from: Int, to: Int, until: Int) -> Boo
 
 // By induction from the last stretch back. What's left of the interval ends at `until`.
 proof fn certain_tips_fell(stretches: [Stretch], rain: [Int], from: Int, to: Int, until: Int) {
-  require timeline.are_in_order(stretches), until <= to
+  require are_in_order(stretches), until <= to
   require every each in stretches { is_true_to(each, rain) and min(each.to, to) <= until }
   decreases stretches.size
 
@@ -127,11 +125,12 @@ spec fn is_true_row(row: Row, rain: [Int]) -> Bool {
   row.rainfall.tips <= tipped and if is_exact(row) { row.rainfall.tips == tipped }
 }
 
-proof fn row_is_true(row: Row, heard: Timeline, rain: [Int]) {
-  require report.is_sound(row, heard), every each in heard.stretches { is_true_to(each, rain) }
+proof fn row_is_true(row: Row, timeline: Timeline, rain: [Int]) {
+  require report.is_sound(row, timeline),
+    every each in timeline.stretches { is_true_to(each, rain) }
   claim is_true_row(row, rain)
 
-  certain_tips_fell(heard.stretches, rain, row.rainfall.from, row.rainfall.to, row.rainfall.to)
+  certain_tips_fell(timeline.stretches, rain, row.rainfall.from, row.rainfall.to, row.rainfall.to)
 }
 
 spec fn is_dry_at(each: Stretch, second: Int) -> Bool {
@@ -140,26 +139,26 @@ spec fn is_dry_at(each: Stretch, second: Int) -> Bool {
     and not each.tip_times.has(second)
 }
 
-proof fn dry_row_has_dry_stretches(row: Row, heard: Timeline, second: Int) {
+proof fn dry_row_has_dry_stretches(row: Row, timeline: Timeline, second: Int) {
   spec from = row.rainfall.from
   spec to = row.rainfall.to
 
-  require report.is_sound(row, heard), row.rainfall.status() is :dry, from < second <= to
+  require report.is_sound(row, timeline), row.rainfall.status() is :dry, from < second <= to
 
-  claim any each in heard.stretches { is_dry_at(each, second) }
+  claim any each in timeline.stretches { is_dry_at(each, second) }
 }
 
-proof fn dry_stretch_is_unlisted(each: Stretch, heard: Timeline, frames: [Frame], second: Int) {
-  require dating.is_dating_of(heard.dated, heard.gauge, frames)
-  require timeline.rests_on(each, heard.gauge, heard.dated.frames), is_dry_at(each, second)
-  claim has_run_without_tip(heard, frames, second)
+proof fn dry_stretch_is_unlisted(each: Stretch, timeline: Timeline, frames: [Frame], second: Int) {
+  require dating.is_dating_of(timeline.dated, timeline.gauge, frames)
+  require rests_on(each, timeline.gauge, timeline.dated.frames), is_dry_at(each, second)
+  claim has_run_without_tip(timeline, frames, second)
 }
 
-proof fn dated_second_was_heard(later: Frame, heard: Timeline, frames: [Frame], second: Int) {
-  require dating.is_dating_of(heard.dated, heard.gauge, frames), heard.dated.frames.has(later)
-  require timeline.is_undisputed(later, heard.dated.frames),
-    later.started_at() < second <= later.sent_at
+proof fn dated_second_was_heard(later: Frame, timeline: Timeline, frames: [Frame], second: Int) {
+  require dating.is_dating_of(timeline.dated, timeline.gauge, frames),
+    timeline.dated.frames.has(later)
+  require is_undisputed(later, timeline.dated.frames), later.started_at() < second <= later.sent_at
   claim any saved in frames {
-    saved.gauge == heard.gauge and is_heard_by(saved, frames, second)
+    saved.gauge == timeline.gauge and is_heard_by(saved, frames, second)
   }
 }
