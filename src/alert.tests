@@ -77,15 +77,15 @@ test "an alert is exact if a frame's history covers its windows, whatever fell b
   tenths: limit.Tenths,
 ) {
   (gauge, saved) = simulated.live_through(events)
-  for heard in Set.of(saved) {
-    start = simulated.history_start(heard)
-    minutes = min(Int(length) + 1, (heard.sent_at - start) / 60)
+  for frame in Set.of(saved) {
+    start = simulated.history_start(frame)
+    minutes = min(Int(length) + 1, (frame.sent_at - start) / 60)
     if minutes == 0 { continue }
 
     first = start + minutes * 60
-    ends = [first] + gauge.tip_times.filter(at => first < at <= heard.sent_at)
+    ends = [first] + gauge.tip_times.filter(at => first < at <= frame.sent_at)
     wettest = ends.map(end => gauge.tips_between(end - minutes * 60, end)).max() else 0
-    found = checked(saved, minutes, tenths, first - midnight, heard.sent_at - midnight)
+    found = checked(saved, minutes, tenths, first - midnight, frame.sent_at - midnight)
     expect (found.least, found.most) == (some(wettest), some(wettest))
     expect found.verdict == if wettest * 2 >= tenths { Verdict.reached } else { Verdict.below }
   }

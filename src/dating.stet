@@ -4,7 +4,7 @@ must only panic explicitly
 
 part proofs/dating
 
-import ./frame { Frame, Time, are_one_run }
+import ./frame { Frame, Time, are_one_run, are_sorted, distinct_in_order }
 import ./proofs/chunks
 import ./runs
 import ./stretch { Contradiction, contradiction }
@@ -21,24 +21,24 @@ pub data Dated {
 // When a run began, and the greatest uptime at which its clock was set.
 data RunDate { start: Time, lasted: u32 }
 
-pub spec fn was_set(heard: Frame) -> Bool { heard.sent_at - heard.uptime >= 1_262_304_000 }
+pub spec fn was_set(frame: Frame) -> Bool { frame.sent_at - frame.uptime >= 1_262_304_000 }
 
 // Whether a set clock shows that the run lasted until this frame. Any later one could be from a
 // replacement gauge with the same numbers.
-pub spec fn is_vouched_for(heard: Frame, saved: [Frame]) -> Bool {
+pub spec fn is_vouched_for(frame: Frame, saved: [Frame]) -> Bool {
   any other in saved {
-    are_one_run(other, heard) and was_set(other) and heard.uptime <= other.uptime
+    are_one_run(other, frame) and was_set(other) and frame.uptime <= other.uptime
   }
 }
 
-// Whether two frames differ only in their clocks, and by a harmless amount if `heard` had a set
+// Whether two frames differ only in their clocks, and by a harmless amount if `frame` had a set
 // one.
-pub spec fn is_copy_of(dated: Frame, heard: Frame) -> Bool {
-  are_one_run(dated, heard)
-    and dated.uptime == heard.uptime
-    and dated.total == heard.total
-    and dated.ages == heard.ages
-    and (not was_set(heard) or -300 <= dated.sent_at - heard.sent_at <= 300)
+pub spec fn is_copy_of(dated: Frame, frame: Frame) -> Bool {
+  are_one_run(dated, frame)
+    and dated.uptime == frame.uptime
+    and dated.total == frame.total
+    and dated.ages == frame.ages
+    and (not was_set(frame) or -300 <= dated.sent_at - frame.sent_at <= 300)
 }
 
 // Whether two of a run's set clocks are more than 300 seconds apart, and were left so.
@@ -62,9 +62,9 @@ pub spec fn dates_its_run(each: Frame, frames: [Frame], saved: [Frame]) -> Bool 
   (every other in frames {
     not are_one_run(other, each) or other.started_at() == each.started_at()
   })
-    and every heard in saved {
-      not (are_one_run(heard, each) and is_vouched_for(heard, saved))
-        or any other in frames { is_copy_of(other, heard) }
+    and every frame in saved {
+      not (are_one_run(frame, each) and is_vouched_for(frame, saved))
+        or any other in frames { is_copy_of(other, frame) }
     }
 }
 
@@ -72,26 +72,26 @@ pub spec fn dates_its_run(each: Frame, frames: [Frame], saved: [Frame]) -> Bool 
 pub spec fn is_dating_of(dated: Dated, gauge: u16, saved: [Frame]) -> Bool {
   (every each in dated.frames {
     each.gauge == gauge
-      and (any heard in saved { is_copy_of(each, heard) })
+      and (any frame in saved { is_copy_of(each, frame) })
       and is_vouched_for(each, saved)
       and (dates_its_run(each, dated.frames, saved) or has_drifted(each, dated.frames, saved))
   })
-    and every heard in saved {
-      heard.gauge != gauge
-        or (any each in dated.frames { is_copy_of(each, heard) })
-        or (not was_set(heard) and dated.unset.has(heard))
+    and every frame in saved {
+      frame.gauge != gauge
+        or (any each in dated.frames { is_copy_of(each, frame) })
+        or (not was_set(frame) and dated.unset.has(frame))
     }
 }
 
-fn has_set_clock(heard: Frame) -> Bool { heard.started_at() >= earliest_set_start }
+fn has_set_clock(frame: Frame) -> Bool { frame.started_at() >= earliest_set_start }
 
 // `saved` is one gauge's frames, in order.
 pub fn date(saved: [Frame], edit contradictions: List<Contradiction>) -> Dated {
-  proved require frame.are_sorted(saved), every heard in saved { heard.gauge == saved[0].gauge }
-  claim frame.are_sorted(result.frames)
+  proved require are_sorted(saved), every frame in saved { frame.gauge == saved[0].gauge }
+  claim are_sorted(result.frames)
   claim saved.is_empty() or is_dating_of(result, saved[0].gauge, saved)
 
-  for run in saved.chunks_by(heard => Int(heard.run)) {
+  for run in saved.chunks_by(frame => Int(frame.run)) {
     match run.find_last_where(has_set_clock) {
       none => contradictions.push(contradiction(run[0], :clock_unset))
       some(last_set) => if run.get(last_set + 1) is some(next) {
@@ -107,49 +107,49 @@ pub fn date(saved: [Frame], edit contradictions: List<Contradiction>) -> Dated {
 }
 
 fn with_dates(saved: [Frame], dates: Map<u16, RunDate>) -> Dated {
-  claim frame.are_sorted(result.frames), are_placed(result.frames, result.unset, saved, dates)
+  claim are_sorted(result.frames), are_placed(result.frames, result.unset, saved, dates)
 
   var frames = List<Frame>(), unset = List<Frame>()
   frames.reserve(saved.size)
-  for i, heard in saved {
+  for i, frame in saved {
     invariant are_placed(frames, unset, saved[..i], dates)
 
-    if dates.get(heard.run) is some(run) and heard.uptime <= run.lasted {
-      sent_at = Time.of(run.start + heard.uptime) else panic("it's no later than a set clock")
-      frames.push(Frame { ..heard, sent_at })
-    } else if has_set_clock(heard) {
-      frames.push(heard)
+    if dates.get(frame.run) is some(run) and frame.uptime <= run.lasted {
+      sent_at = Time.of(run.start + frame.uptime) else panic("it's no later than a set clock")
+      frames.push(Frame { ..frame, sent_at })
+    } else if has_set_clock(frame) {
+      frames.push(frame)
     } else {
-      unset.push(heard)
+      unset.push(frame)
     }
   }
 
   // Frames that differed only in their clocks are now repeats.
-  Dated { frames: frame.distinct_in_order(frames), unset }
+  Dated { frames: distinct_in_order(frames), unset }
 }
 
 // The runs that have a set clock.
 fn oldest_first(saved: [Frame]) -> List<[Frame]> {
-  proved require frame.are_sorted(saved), every heard in saved { heard.gauge == saved[0].gauge }
+  proved require are_sorted(saved), every frame in saved { frame.gauge == saved[0].gauge }
   claim every run in result { is_whole_run(run, saved) }
-  claim every heard in saved {
-    not was_set(heard) or any run in result { run[0].run == heard.run }
+  claim every frame in saved {
+    not was_set(frame) or any run in result { run[0].run == frame.run }
   }
 
-  proof chunks.are_parts(saved, heard => heard.run)
-  proof chunks.are_whole(saved, heard => heard.run)
-  proof chunks.leave_none_out(saved, heard => heard.run)
-  by_number = saved.chunks_by(heard => Int(heard.run)).filter(run => run.any(has_set_clock))
+  proof chunks.are_parts(saved, frame => frame.run)
+  proof chunks.are_whole(saved, frame => frame.run)
+  proof chunks.leave_none_out(saved, frame => frame.run)
+  by_number = saved.chunks_by(frame => Int(frame.run)).filter(run => run.any(has_set_clock))
   first = runs.first_number(by_number.map(run => run[0].run))
   by_number.sorted_by(run => run[0].run -% first)
 }
 
 // Each run's date, by its number. One that drifts too far has no entry, like one with no set clock.
 fn chosen_dates(saved: [Frame]) -> Map<u16, RunDate> {
-  proved require frame.are_sorted(saved), every heard in saved { heard.gauge == saved[0].gauge }
+  proved require are_sorted(saved), every frame in saved { frame.gauge == saved[0].gauge }
   claim every number, run in result { fits_clocks(run, number, saved) }
-  claim every heard in saved {
-    not was_set(heard) or result.has(heard.run) or drifts(heard.run, saved)
+  claim every frame in saved {
+    not was_set(frame) or result.has(frame.run) or drifts(frame.run, saved)
   }
 
   var dates = Map<u16, RunDate>(), next_start: Int? = none
@@ -158,7 +158,7 @@ fn chosen_dates(saved: [Frame]) -> Map<u16, RunDate> {
     invariant every done in in_order[i..] { dates.has(done[0].run) or drifts(done[0].run, saved) }
 
     newest = run.last_where(has_set_clock) else panic("each of these runs has a set clock")
-    prove every heard in run { not was_set(heard) or heard.uptime <= newest.uptime }
+    prove every frame in run { not was_set(frame) or frame.uptime <= newest.uptime }
     var start = newest.started_at()
     if not is_harmless(start, run) { continue }
 
@@ -177,7 +177,7 @@ fn chosen_dates(saved: [Frame]) -> Map<u16, RunDate> {
 // Whether a run could begin at `start`, with each set clock near enough to what it said.
 fn is_harmless(start: Int, run: [Frame]) -> Bool {
   run.all(
-    heard => not has_set_clock(heard)
-      or heard.started_at() - harmless_error <= start <= heard.started_at() + harmless_error
+    frame => not has_set_clock(frame)
+      or frame.started_at() - harmless_error <= start <= frame.started_at() + harmless_error
   )
 }

@@ -52,7 +52,7 @@ spec fn is_sent_by(a: Frame, b: Frame) -> Bool {
 
 pub fn distinct_in_order(take frames: List<Frame>) -> List<Frame> {
   claim result.strictly_sorted((x, y) => x < y)
-  claim every heard in result { frames.has(heard) }, every heard in frames { result.has(heard) }
+  claim every frame in result { frames.has(frame) }, every frame in frames { result.has(frame) }
 
   var sorted = frames
   sorted.sort()

@@ -55,7 +55,7 @@ test "an interval never has more rain than fell, nor less unless it's marked" (
   nudges: (i8, i8),
 ) {
   (gauge, saved) = simulated.live_through(events)
-  times = [midnight] + saved.map(heard => heard.sent_at)
+  times = [midnight] + saved.map(frame => frame.sent_at)
   a = times[Int(picks.0) % times.size] + nudges.0
   b = times[Int(picks.1) % times.size] + nudges.1
   for timeline in rebuild(saved) {

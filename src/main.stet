@@ -86,11 +86,11 @@ fn Archive.reject(edit self, source: Str, line_number: Int, reason: Str) {
 
 fn Archive.add_line(edit self, source: Str, line_number: Int, hex: [u8]) {
   bytes = codec.from_hex(hex) else return @reject(source, line_number, "the line isn't hex")
-  heard = crosscheck.decode(bytes) catch rejection {
+  frame = crosscheck.decode(bytes) catch rejection {
     return @reject(source, line_number, rejection.text())
   }
 
-  @frames.push(heard)
+  @frames.push(frame)
 }
 
 fn Archive.read(edit self, source: Str, take reader: io.Reader) {
@@ -130,7 +130,7 @@ fn read_limits(file: cli.File) -> List<Limit>? {
 fn print_frames(frames: [Frame]) {
   io.with_stdout(add => {
     add(output.frames_header)
-    for heard in frames { add(output.frame_line(heard)) }
+    for frame in frames { add(output.frame_line(frame)) }
   })
 }
 

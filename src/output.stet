@@ -13,9 +13,9 @@ pub fn timestamp(seconds: Int) -> Text {
 
 pub const frames_header = "gauge,run,sent_at,uptime,total,ages\n"
 
-pub fn frame_line(heard: Frame) -> Text {
-  ages = heard.ages.map(age => "{age}").join(" ")
-  "{heard.gauge},{heard.run},{timestamp(heard.sent_at)},{heard.uptime},{heard.total},{ages}\n"
+pub fn frame_line(frame: Frame) -> Text {
+  ages = frame.ages.map(age => "{age}").join(" ")
+  "{frame.gauge},{frame.run},{timestamp(frame.sent_at)},{frame.uptime},{frame.total},{ages}\n"
 }
 
 pub const rain_header = "gauge,kind,from,to,status,tips,rain_mm,notes\n"

@@ -23,22 +23,22 @@ pub data PlainTimeline {
   complaints: List<Complaint> = [],
 }
 
-fn PlainTimeline.complain(edit self, heard: Frame, conflict: Conflict) {
-  @complaints.push(Complaint { run: heard.run, sent_at: heard.sent_at, conflict })
+fn PlainTimeline.complain(edit self, frame: Frame, conflict: Conflict) {
+  @complaints.push(Complaint { run: frame.run, sent_at: frame.sent_at, conflict })
 }
 
-fn began(heard: Frame) -> Int { heard.sent_at - Int(heard.uptime) }
+fn began(frame: Frame) -> Int { frame.sent_at - Int(frame.uptime) }
 
-fn listed(heard: Frame) -> List<Int> { heard.ages.map(age => heard.sent_at - age) }
+fn listed(frame: Frame) -> List<Int> { frame.ages.map(age => frame.sent_at - age) }
 
 // Tips that a frame doesn't list have to be older than the sixth, or too old for 16 bits.
-fn last_unlisted(heard: Frame) -> Int {
-  if heard.ages.size == 6 { listed(heard)[5] - 1 } else { heard.sent_at - 65_536 }
+fn last_unlisted(frame: Frame) -> Int {
+  if frame.ages.size == 6 { listed(frame)[5] - 1 } else { frame.sent_at - 65_536 }
 }
 
-fn confirms(heard: Frame, piece: Piece) -> Bool {
-  last_unlisted(heard) <= piece.from
-    and listed(heard).filter(at => piece.from < at <= piece.to) == piece.tip_times
+fn confirms(frame: Frame, piece: Piece) -> Bool {
+  last_unlisted(frame) <= piece.from
+    and listed(frame).filter(at => piece.from < at <= piece.to) == piece.tip_times
 }
 
 fn join(earlier: Frame, later: Frame) -> Piece {
@@ -73,15 +73,15 @@ fn is_disputed(steps: [Frame], later: Int) -> Bool {
 
 fn PlainTimeline.add_run(edit self, run: [Frame]) {
   var steps = List<Frame>()
-  for heard in run {
-    if run.count(other => other.uptime == heard.uptime) > 1 {
-      @complain(heard, :has_rival)
+  for frame in run {
+    if run.count(other => other.uptime == frame.uptime) > 1 {
+      @complain(frame, :has_rival)
     } else {
-      steps.push(heard)
+      steps.push(frame)
     }
   }
 
-  if steps.all(heard => heard.uptime > 0) {
+  if steps.all(frame => frame.uptime > 0) {
     steps.insert(0, Frame { ..run[0], sent_at: began(run[0]), uptime: 0, total: 0, ages: [] })
   }
 
@@ -117,7 +117,7 @@ fn is_out_of_order(last: Frame, other: [Frame]) -> Bool {
   })
 }
 
-fn is_set(heard: Frame) -> Bool { began(heard) >= 1_262_304_000 }
+fn is_set(frame: Frame) -> Bool { began(frame) >= 1_262_304_000 }
 
 // A frame as it was sent, and the date that it has so far.
 data Entry { sent: Frame, at: Int }
@@ -129,19 +129,19 @@ fn is_allowed(entries: [Entry]) -> Bool {
 // The unset frames of a run that have a greater uptime than all of its set ones, if it has any.
 fn unset_at_end(run: [Frame]) -> List<Frame> {
   set = run.filter(is_set)
-  run.filter(heard => not set.is_empty() and set.all(other => other.uptime < heard.uptime))
+  run.filter(frame => not set.is_empty() and set.all(other => other.uptime < frame.uptime))
 }
 
 // One gauge's frames as they're dated, without those that remain unset.
 fn dated(sent: [Frame]) -> List<Frame> {
   var found = List<Frame>(), dated_runs = List<List<Entry>>()
-  for number in Set.of(sent.map(heard => heard.run)) {
-    whole = sent.filter(heard => heard.run == number)
+  for number in Set.of(sent.map(frame => frame.run)) {
+    whole = sent.filter(frame => frame.run == number)
     left_out = unset_at_end(whole)
-    run = whole.filter(heard => not left_out.has(heard))
+    run = whole.filter(frame => not left_out.has(frame))
     set = run.filter(is_set)
-    newest = set.max_by(heard => (heard.uptime, heard.sent_at)) else continue
-    entries = run.map(heard => Entry { sent: heard, at: began(newest) + heard.uptime })
+    newest = set.max_by(frame => (frame.uptime, frame.sent_at)) else continue
+    entries = run.map(frame => Entry { sent: frame, at: began(newest) + frame.uptime })
     if is_allowed(entries) { dated_runs.push(entries) } else { found.extend(set) }
   }
 
@@ -162,26 +162,26 @@ fn dated(sent: [Frame]) -> List<Frame> {
 }
 
 pub fn timeline_of(gauge: u16, saved: [Frame]) -> PlainTimeline {
-  sent = Set.of(saved.filter(heard => heard.gauge == gauge)).keys().sorted()
+  sent = Set.of(saved.filter(frame => frame.gauge == gauge)).keys().sorted()
   frames = dated(sent)
   var found = PlainTimeline { frames }
-  for number in Set.of(sent.map(heard => heard.run)) {
-    if unset_at_end(sent.filter(heard => heard.run == number)).first() is some(first) {
+  for number in Set.of(sent.map(frame => frame.run)) {
+    if unset_at_end(sent.filter(frame => frame.run == number)).first() is some(first) {
       found.complain(first, :ends_unset)
     }
 
-    run = frames.filter(heard => heard.run == number)
-    others = frames.filter(heard => heard.run != number)
+    run = frames.filter(frame => frame.run == number)
+    others = frames.filter(frame => frame.run != number)
     if run.is_empty() {
-      found.complain(sent.filter(heard => heard.run == number)[0], :clock_unset)
-    } else if run.any(heard => began(heard) != began(run[0])) {
+      found.complain(sent.filter(frame => frame.run == number)[0], :clock_unset)
+    } else if run.any(frame => began(frame) != began(run[0])) {
       for i in 1..run.size {
         if began(run[i]) != began(run[i - 1]) { found.complain(run[i], :clock_moved) }
       }
     } else if run.any(a => others.any(b => began(a) < b.sent_at and began(b) < a.sent_at)) {
       found.complain(run[run.size - 1], :overlaps)
     } else if others
-        .chunks_by(heard => heard.run)
+        .chunks_by(frame => frame.run)
         .any(other => is_out_of_order(run[run.size - 1], other)) {
       found.complain(run[run.size - 1], :out_of_order)
     } else {

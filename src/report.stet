@@ -30,12 +30,12 @@ pub fn window_for(timelines: [Timeline], step: Int, from: Int?, to: Int?) -> Win
       and (if from is some(a) {
         window.from == a
       } else {
-        every_placing_frame(timelines, heard => window.from <= heard.started_at())
+        every_placing_frame(timelines, frame => window.from <= frame.started_at())
       })
       and if to is some(b) {
         window.to == b
       } else {
-        every_placing_frame(timelines, heard => heard.sent_at <= window.to)
+        every_placing_frame(timelines, frame => frame.sent_at <= window.to)
       }
   }
 
@@ -47,13 +47,13 @@ pub fn window_for(timelines: [Timeline], step: Int, from: Int?, to: Int?) -> Win
   })
 
   start = from else {
-    earliest = try gauges.flat_map(frames => frames.map(heard => heard.started_at())).min()
+    earliest = try gauges.flat_map(frames => frames.map(frame => frame.started_at())).min()
     latest_start = if to is some(end) { min(earliest, end - 1) } else { earliest }
     latest_start.floor_div(step) * step
   }
 
   end = to else {
-    latest = try gauges.flat_map(frames => frames.map(heard => heard.sent_at)).max()
+    latest = try gauges.flat_map(frames => frames.map(frame => frame.sent_at)).max()
     start + max((latest - start).ceil_div(step), 1) * step
   }
 

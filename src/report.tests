@@ -126,9 +126,9 @@ table Offset  | seconds: Int {
 
 fn End.time(self, saved: [Frame]) -> Int {
   var times: List<Int> = [midnight]
-  for heard in saved {
-    times.extend([heard.started_at(), heard.sent_at])
-    times.append(heard.ages.map(age => heard.sent_at - age))
+  for frame in saved {
+    times.extend([frame.started_at(), frame.sent_at])
+    times.append(frame.ages.map(age => frame.sent_at - age))
   }
 
   times[Int(@pick) % times.size] + @offset.seconds
@@ -186,7 +186,7 @@ test "in any period, the rows are those of a plain version" (
 // How many of the seconds after `from`, up to `to`, were in a run and before its last saved frame.
 fn seconds_heard(saved: [Frame], from: Int, to: Int) -> Int {
   var last_of_run = Map<u16, Frame>()
-  for heard in saved.sorted() { last_of_run[heard.run] = heard }
+  for frame in saved.sorted() { last_of_run[frame.run] = frame }
   last_of_run.values().sum(last => max(min(last.sent_at, to) - max(last.started_at(), from), 0))
 }
 
@@ -255,13 +255,13 @@ table ClockError | seconds: Int {
 // Nor is the clock a little out from then on, since that setting would be believed.
 fn with_clock_errors(saved: [Frame], errors: [ClockError], pick: u8) -> List<Frame> {
   List.filled_by(saved.size, i => {
-    heard = saved[i]
-    run = saved.filter(other => other.run == heard.run)
+    frame = saved[i]
+    run = saved.filter(other => other.run == frame.run)
     right = run[Int(pick) % run.size]
-    if errors.is_empty() or heard == right { return heard }
+    if errors.is_empty() or frame == right { return frame }
     error = errors[i % errors.size].seconds
-    if heard.uptime >= right.uptime and error.abs() <= 300 { return heard }
-    Frame { ..heard, sent_at: heard.sent_at + error }
+    if frame.uptime >= right.uptime and error.abs() <= 300 { return frame }
+    Frame { ..frame, sent_at: frame.sent_at + error }
   })
 }
 

@@ -1,7 +1,7 @@
 // Splits a gauge's frames into runs, and leaves out the runs whose clock can't be believed.
 must only panic explicitly
 
-import ./frame { Frame }
+import ./frame { Frame, are_sorted }
 import ./proofs/chunks
 import ./stretch { Contradiction, contradiction }
 
@@ -19,31 +19,31 @@ data Limits { run: u16, began_by: Int, lasted_to: Int }
 
 // Whether these are sorted frames of one run, which agree on when it began.
 pub spec fn keeps_time(run: [Frame]) -> Bool {
-  run.size > 0 and frame.are_sorted(run) and every heard in run {
-    heard.gauge == run[0].gauge
-      and heard.run == run[0].run
-      and heard.started_at() == run[0].started_at()
+  run.size > 0 and are_sorted(run) and every frame in run {
+    frame.gauge == run[0].gauge
+      and frame.run == run[0].run
+      and frame.started_at() == run[0].started_at()
   }
 }
 
 // Whether `run` has just the frames with its run number.
 pub spec fn is_run_of(run: [Frame], frames: [Frame]) -> Bool {
-  (every heard in run { frames.has(heard) }) and every heard in frames {
-    if heard.run == run[0].run { run.has(heard) }
+  (every frame in run { frames.has(frame) }) and every frame in frames {
+    if frame.run == run[0].run { run.has(frame) }
   }
 }
 
 spec fn is_sound(span: Span) -> Bool {
   keeps_time(span.frames)
     and span.from == span.frames[0].started_at()
-    and every heard in span.frames { heard.sent_at <= span.to }
+    and every frame in span.frames { frame.sent_at <= span.to }
 }
 
 // Whether each run's last frame was sent by the time that the next one began.
 pub spec fn are_in_order(runs: [[Frame]]) -> Bool {
   every j in 0..runs.size {
     keeps_time(runs[j]) and every i in 0..j {
-      every heard in runs[i] { heard.sent_at <= runs[j][0].started_at() }
+      every frame in runs[i] { frame.sent_at <= runs[j][0].started_at() }
     }
   }
 }
@@ -54,13 +54,13 @@ pub spec fn are_in_order(runs: [[Frame]]) -> Bool {
 // would put dry weather at a time that nobody heard. So all of each run that's involved is left
 // out.
 pub fn believed(frames: [Frame], edit contradictions: List<Contradiction>) -> List<[Frame]> {
-  proved require frame.are_sorted(frames), every heard in frames { heard.gauge == frames[0].gauge }
+  proved require are_sorted(frames), every frame in frames { frame.gauge == frames[0].gauge }
   claim are_in_order(result), every run in result { is_run_of(run, frames) }
 
-  proof chunks.are_parts(frames, heard => heard.run)
-  proof chunks.are_whole(frames, heard => heard.run)
+  proof chunks.are_parts(frames, frame => frame.run)
+  proof chunks.are_whole(frames, frame => frame.run)
   var spans = List<Span>()
-  for run in frames.chunks_by(heard => Int(heard.run)) {
+  for run in frames.chunks_by(frame => Int(frame.run)) {
     invariant every span in spans {
       if span.is_steady { is_run_of(span.frames, frames) }
     }
@@ -75,16 +75,16 @@ pub fn believed(frames: [Frame], edit contradictions: List<Contradiction>) -> Li
 
 // A run has one span for each time that its clock was set.
 fn spans_of(run: [Frame], edit contradictions: List<Contradiction>) -> List<Span> {
-  proved require frame.are_sorted(run)
-  proved require every heard in run { heard.gauge == run[0].gauge and heard.run == run[0].run }
+  proved require are_sorted(run)
+  proved require every frame in run { frame.gauge == run[0].gauge and frame.run == run[0].run }
   claim every span in result { is_sound(span) }
   claim every span in result {
     if span.is_steady { span.frames == run }
   }
 
-  proof chunks.are_parts(run, heard => heard.started_at())
+  proof chunks.are_parts(run, frame => frame.started_at())
   var spans = List<Span>()
-  for frames in run.chunks_by(heard => heard.started_at()) {
+  for frames in run.chunks_by(frame => frame.started_at()) {
     invariant every span in spans { is_sound(span) }
 
     invariant every span in spans {
@@ -170,7 +170,7 @@ fn without_clashes(
   var kept = List<[Frame]>(), covered_to = 0
   for i, span in sorted {
     invariant every run in kept {
-      every heard in run { heard.sent_at <= covered_to }
+      every frame in run { frame.sent_at <= covered_to }
     }
 
     if span.is_steady {

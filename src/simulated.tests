@@ -58,20 +58,20 @@ pub fn burst() -> List<Frame> {
 }
 
 // The frame as a clock that was this many seconds fast would have sent it.
-pub fn with_clock_moved(heard: Frame, seconds: Int) -> Frame {
-  Frame { ..heard, sent_at: heard.sent_at + seconds }
+pub fn with_clock_moved(frame: Frame, seconds: Int) -> Frame {
+  Frame { ..frame, sent_at: frame.sent_at + seconds }
 }
 
 // The frame as sent by a clock that has only counted on from `start`, which is 1970 by default.
-pub fn with_clock_unset(heard: Frame, start: Int = 0) -> Frame {
-  Frame { ..heard, sent_at: start + heard.uptime }
+pub fn with_clock_unset(frame: Frame, start: Int = 0) -> Frame {
+  Frame { ..frame, sent_at: start + frame.uptime }
 }
 
 // A frame lists every tip after this time.
-pub fn history_start(heard: Frame) -> Int {
+pub fn history_start(frame: Frame) -> Int {
   max(
-    heard.started_at(),
-    heard.sent_at - if heard.ages.size == 6 { Int(heard.ages[5]) + 1 } else { 65_536 },
+    frame.started_at(),
+    frame.sent_at - if frame.ages.size == 6 { Int(frame.ages[5]) + 1 } else { 65_536 },
   )
 }
 
@@ -79,8 +79,8 @@ pub fn history_start(heard: Frame) -> Int {
 // known.
 pub fn histories_cover(saved: [Frame], from: Int, to: Int) -> Bool {
   var covered_to = from
-  for heard in saved.sorted_by(history_start) {
-    if history_start(heard) <= covered_to { covered_to = max(covered_to, heard.sent_at) }
+  for frame in saved.sorted_by(history_start) {
+    if history_start(frame) <= covered_to { covered_to = max(covered_to, frame.sent_at) }
   }
 
   covered_to >= to

@@ -1,7 +1,7 @@
 // What two neighboring frames of one run say about the time between them.
 must only panic explicitly
 
-import ./frame { Frame, Time, counter_turn, max_age, max_ages }
+import ./frame { Ages, Frame, Time, Total, counter_turn, max_age, max_ages }
 
 // The seconds after `from`, up to and including `to`, by the gauge's clock. Its *open part* is the
 // time that the later frame's history doesn't cover. Untimed tips and unseen wraps can only be
@@ -12,9 +12,9 @@ pub type Stretch {
   pub readonly to: Time,
   pub readonly open_to: Time,  // The open part ends here, which is `from` if it's empty.
   pub readonly starts_run: Bool,
-  pub readonly tip_times: TipTimes,        // The tips that the later frame lists, newest first.
-  pub readonly untimed_tips: frame.Total,  // Those known only from the total.
-  pub readonly may_hide_wrap: Bool,        // The counter had time to go all the way around unseen.
+  pub readonly tip_times: TipTimes,  // The tips that the later frame lists, newest first.
+  pub readonly untimed_tips: Total,  // Those known only from the total.
+  pub readonly may_hide_wrap: Bool,  // The counter had time to go all the way around unseen.
 }
   claim @from <= @open_to < @to
 
@@ -49,8 +49,8 @@ pub table Conflict | message: Str {
 // The time leading up to this frame is left unknown, or more of its run if the clock is at fault.
 pub data Contradiction { run: u16, sent_at: Time, conflict: Conflict }
 
-pub fn contradiction(heard: Frame, conflict: Conflict) -> Contradiction {
-  Contradiction { run: heard.run, sent_at: heard.sent_at, conflict }
+pub fn contradiction(frame: Frame, conflict: Conflict) -> Contradiction {
+  Contradiction { run: frame.run, sent_at: frame.sent_at, conflict }
 }
 
 // Blames the frame that ends this stretch.
@@ -96,10 +96,10 @@ pub fn Stretch.seconds_within(self, from: Int, to: Int) -> Int {
 pub fn Stretch.tips(self) -> Int { @tip_times.size + @untimed_tips }
 
 // Whether a frame's history covers all of this stretch, and lists the same tips in it.
-pub fn Stretch.is_confirmed_by(self, heard: Frame) -> Bool {
-  heard.sent_at - oldest_known_age(heard) <= @from + 1
-    and @to <= heard.sent_at
-    and heard.tip_times().filter(at => @from < at <= @to) == @tip_times
+pub fn Stretch.is_confirmed_by(self, frame: Frame) -> Bool {
+  frame.sent_at - oldest_known_age(frame) <= @from + 1
+    and @to <= frame.sent_at
+    and frame.tip_times().filter(at => @from < at <= @to) == @tip_times
 }
 
 // Whether a stretch has just what `later` says of the time since the counter was at `total`.
@@ -120,11 +120,11 @@ pub spec fn leads_to(each: Stretch, total: Int, later: Frame) -> Bool {
 }
 
 // A tip that isn't listed needs a second to itself, before the sixth listed tip or 16 bits ago.
-pub spec fn room_for_untimed(heard: Frame, seconds: Int) -> Int {
-  max(seconds - if heard.ages.size == 6 { heard.ages[5] + 1 } else { 65_536 }, 0)
+pub spec fn room_for_untimed(frame: Frame, seconds: Int) -> Int {
+  max(seconds - if frame.ages.size == 6 { frame.ages[5] + 1 } else { 65_536 }, 0)
 }
 
-const no_ages: frame.Ages = []
+const no_ages: Ages = []
 
 // The stretch from the start of a run to its first frame. It's counted from zero, and never from
 // the run before, so a restart can't be taken for a wrap.
@@ -207,16 +207,16 @@ fn still_listed(earlier: Frame, seconds: u32, places: Size) -> List<u16> {
 }
 
 // How many of the last `seconds` are further back than the frame's history reaches.
-fn unlisted_seconds(heard: Frame, seconds: Time) -> Int {
+fn unlisted_seconds(frame: Frame, seconds: Time) -> Int {
   // A second is unlisted if its age is too large to send, or if six newer tips fill the frame.
   claim every age in 0..seconds {
-    (age >= seconds - result) == (age > 65_535 or (heard.ages.size == 6 and age > heard.ages[5]))
+    (age >= seconds - result) == (age > 65_535 or (frame.ages.size == 6 and age > frame.ages[5]))
   }
 
-  max(seconds - 1 - oldest_known_age(heard), 0)
+  max(seconds - 1 - oldest_known_age(frame), 0)
 }
 
 // A frame lists every tip up to this age.
-fn oldest_known_age(heard: Frame) -> Int {
-  if heard.ages.size == max_ages { Int(heard.ages[max_ages - 1]) } else { max_age }
+fn oldest_known_age(frame: Frame) -> Int {
+  if frame.ages.size == max_ages { Int(frame.ages[max_ages - 1]) } else { max_age }
 }

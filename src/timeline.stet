@@ -5,7 +5,7 @@ must only panic explicitly
 part proofs/timeline
 
 import ./dating { Dated }
-import ./frame { Frame, are_one_run }
+import ./frame { Frame, are_one_run, are_sorted, distinct_in_order }
 import ./proofs/chunks
 import ./runs
 import ./stretch { Conflict, Contradiction, Stretch, contradiction }
@@ -38,10 +38,10 @@ pub fn unheard(gauge: u16) -> Timeline {
 }
 
 // Whether all of a frame's run agrees with its clock, and no different frame has its uptime.
-pub spec fn is_undisputed(heard: Frame, frames: [Frame]) -> Bool {
+pub spec fn is_undisputed(frame: Frame, frames: [Frame]) -> Bool {
   every other in frames {
-    if are_one_run(other, heard) {
-      other.started_at() == heard.started_at() and (other.uptime != heard.uptime or other == heard)
+    if are_one_run(other, frame) {
+      other.started_at() == frame.started_at() and (other.uptime != frame.uptime or other == frame)
     }
   }
 }
@@ -88,46 +88,46 @@ pub fn rebuild(take frames: List<Frame>) -> List<Timeline> {
   }
 
   // A gauge that was heard has one timeline, so none is left out of a report or is in it twice.
-  claim every heard in frames {
-    any timeline in result { timeline.gauge == heard.gauge }
+  claim every frame in frames {
+    any timeline in result { timeline.gauge == frame.gauge }
   }
 
   claim every j in 0..result.size {
     every i in 0..j { result[i].gauge < result[j].gauge }
   }
 
-  timelines_of(frame.distinct_in_order(frames))
+  timelines_of(distinct_in_order(frames))
 }
 
 // The order in which frames arrive, and how often each does, change nothing.
 pub proof fn arrival_is_ignored(a: [Frame], b: [Frame]) {
-  require every heard in a { b.has(heard) }, every heard in b { a.has(heard) }
+  require every frame in a { b.has(frame) }, every frame in b { a.has(frame) }
   claim rebuild(a) == rebuild(b)
 
-  same_members_sorted(frame.distinct_in_order(a), frame.distinct_in_order(b), (x, y) => x < y)
+  same_members_sorted(distinct_in_order(a), distinct_in_order(b), (x, y) => x < y)
 }
 
 fn timelines_of(sorted: [Frame]) -> List<Timeline> {
-  proved require frame.are_sorted(sorted)
+  proved require are_sorted(sorted)
   claim every timeline in result { dating.is_dating_of(timeline.dated, timeline.gauge, sorted) }
   claim every timeline in result {
     every each in timeline.stretches { rests_on(each, timeline.gauge, timeline.dated.frames) }
   }
 
-  claim every heard in sorted {
-    any timeline in result { timeline.gauge == heard.gauge }
+  claim every frame in sorted {
+    any timeline in result { timeline.gauge == frame.gauge }
   }
 
   claim every j in 0..result.size {
     every i in 0..j { result[i].gauge < result[j].gauge }
   }
 
-  proof chunks.keys_rise(sorted, heard => heard.gauge)
-  proof chunks.leave_none_out(sorted, heard => heard.gauge)
-  proof chunks.are_parts(sorted, heard => heard.gauge)
-  proof chunks.are_whole(sorted, heard => heard.gauge)
+  proof chunks.keys_rise(sorted, frame => frame.gauge)
+  proof chunks.leave_none_out(sorted, frame => frame.gauge)
+  proof chunks.are_parts(sorted, frame => frame.gauge)
+  proof chunks.are_whole(sorted, frame => frame.gauge)
   var timelines = List<Timeline>()
-  gauges = sorted.chunks_by(heard => Int(heard.gauge))
+  gauges = sorted.chunks_by(frame => Int(frame.gauge))
   for i, frames in gauges {
     invariant timelines.size == i and every k in 0..i { timelines[k].gauge == gauges[k][0].gauge }
     invariant every timeline in timelines {
@@ -147,9 +147,7 @@ fn timelines_of(sorted: [Frame]) -> List<Timeline> {
 }
 
 fn timeline_of(gauge: u16, saved: [Frame]) -> Timeline {
-  proved require saved.size > 0,
-    frame.are_sorted(saved),
-    every heard in saved { heard.gauge == gauge }
+  proved require saved.size > 0, are_sorted(saved), every frame in saved { frame.gauge == gauge }
   claim result.gauge == gauge, dating.is_dating_of(result.dated, gauge, saved)
   claim every each in result.stretches { rests_on(each, gauge, result.dated.frames) }
 
@@ -180,19 +178,19 @@ fn without_rivals(run: [Frame], edit contradictions: List<Contradiction>) -> Lis
   claim are_unrivaled(result, run)
   claim are_steps_from(result, run[0].started_at())
 
-  proof chunks.keys_rise(run, heard => heard.uptime)
-  proof chunks.are_whole(run, heard => heard.uptime)
+  proof chunks.keys_rise(run, frame => frame.uptime)
+  proof chunks.are_whole(run, frame => frame.uptime)
   var kept = List<Frame>()
-  moments = run.chunks_by(heard => Int(heard.uptime))
+  moments = run.chunks_by(frame => Int(frame.uptime))
   for i, rivals in moments {
-    invariant every heard in kept {
-      every j in i..moments.size { heard.uptime < moments[j][0].uptime }
+    invariant every frame in kept {
+      every j in i..moments.size { frame.uptime < moments[j][0].uptime }
     }
 
     if rivals is [only] {
       kept.push(only)
     } else {
-      for heard in rivals { contradictions.push(contradiction(heard, :has_rival)) }
+      for frame in rivals { contradictions.push(contradiction(frame, :has_rival)) }
     }
   }
 
@@ -211,16 +209,16 @@ fn links_of(run: [Frame]) -> List<Link> {
   claim are_chained(result, run), result.size == run.size
 
   var links = List<Link>()
-  for i, heard in run {
-    if heard.uptime == 0 {
+  for i, frame in run {
+    if frame.uptime == 0 {
       links.push(:start)
       continue
     }
 
     link = Link.joined(
-      if i == 0 { stretch.since_start(heard) } else { stretch.between(run[i - 1], heard) }
+      if i == 0 { stretch.since_start(frame) } else { stretch.between(run[i - 1], frame) }
     ) catch conflict {
-      Link.broken(contradiction(heard, conflict))
+      Link.broken(contradiction(frame, conflict))
     }
 
     links.push(link)
@@ -293,11 +291,11 @@ fn without_missing_tips(
 // The time of every tip that any of the frames lists, once each and in order.
 fn listed_tips(run: [Frame]) -> List<Int> {
   claim result.strictly_sorted((a, b) => a < b)
-  claim every heard in run {
-    every age in heard.ages { result.has(heard.sent_at - age) }
+  claim every frame in run {
+    every age in frame.ages { result.has(frame.sent_at - age) }
   }
 
-  var times = run.flat_map(heard => heard.tip_times())
+  var times = run.flat_map(frame => frame.tip_times())
   times.sort()
   times.dedup()
   times

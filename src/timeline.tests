@@ -1,3 +1,4 @@
+import ./frame { Time }
 import ./plain { Complaint, Piece }
 import ./simulated {
   Event, Gauge, Pause, Weather, midnight, with_clock_moved, with_clock_unset, year_2000,
@@ -160,13 +161,13 @@ test "a rival's tip can't be among the untimed ones if it's after the open part"
 
 // A later run of steady rain, which began this many seconds after midnight.
 fn restarted(run: u16, seconds: Int) -> List<Frame> {
-  steady_rain().map(heard => Frame { ..with_clock_moved(heard, seconds), run })
+  steady_rain().map(frame => Frame { ..with_clock_moved(frame, seconds), run })
 }
 
 test "a clock that is set far forward or back isn't taken for a restart, and dates none of its run" {
   seconds = each(5000, 301, -301, -5000)
   sent = steady_rain()
-  frames = sent[..2] + sent[2..].map(heard => with_clock_moved(heard, seconds))
+  frames = sent[..2] + sent[2..].map(frame => with_clock_moved(frame, seconds))
   expect outline(frames).is_empty()
   expect conflicts(frames) == [:clock_moved]
 
@@ -177,7 +178,7 @@ test "a clock that is set far forward or back isn't taken for a restart, and dat
 test "a clock that is set a little forward or back dates all of its run" {
   seconds = each(300, 1, -1, -150, -300)
   sent = steady_rain()
-  frames = sent[..2] + sent[2..].map(heard => with_clock_moved(heard, seconds))
+  frames = sent[..2] + sent[2..].map(frame => with_clock_moved(frame, seconds))
   expect outline(frames) == outline(restarted(1, seconds))
   expect conflicts(frames).is_empty()
 }
@@ -251,9 +252,9 @@ test "a timeline tells the truth, and covers each run up to its last frame" (eve
       expect each.tips() == tipped or (each.may_hide_wrap and each.tips() < tipped)
     }
 
-    for heard in saved {
-      so_far = timeline.stretches.filter(each => each.run == heard.run and each.to <= heard.sent_at)
-      expect so_far.sum(each => each.to - each.from) == heard.uptime
+    for frame in saved {
+      so_far = timeline.stretches.filter(each => each.run == frame.run and each.to <= frame.sent_at)
+      expect so_far.sum(each => each.to - each.from) == frame.uptime
     }
   }
 }
@@ -279,25 +280,25 @@ table Shift      | seconds: Int {
   day_forward    | 86_400
 }
 
-fn with_tip_added(heard: Frame, seconds_ago: Int) -> Frame {
-  age = u16.of(seconds_ago) else return heard
-  if age >= heard.uptime or heard.ages.has(age) { return heard }
-  ages = (heard.ages + [age]).sorted()
-  Frame { ..heard, total: (heard.total + 1) % 4096, ages: ages.first_items(6) }
+fn with_tip_added(frame: Frame, seconds_ago: Int) -> Frame {
+  age = u16.of(seconds_ago) else return frame
+  if age >= frame.uptime or frame.ages.has(age) { return frame }
+  ages = (frame.ages + [age]).sorted()
+  Frame { ..frame, total: (frame.total + 1) % 4096, ages: ages.first_items(6) }
 }
 
-fn with_fault(heard: Frame, fault: Fault) -> Frame {
+fn with_fault(frame: Frame, fault: Fault) -> Frame {
   match fault {
-    :one_more_tip => Frame { ..heard, total: (heard.total + 1) % 4096 }
-    :one_less_tip => Frame { ..heard, total: (heard.total + 4095) % 4096 }
-    :other_total => Frame { ..heard, total: (heard.total + 2000) % 4096 }
-    :newest_age_lost => Frame { ..heard, ages: heard.ages.last_items(max(heard.ages.size - 1, 0)) }
-    :oldest_age_lost => Frame { ..heard, ages: heard.ages.first_items(max(heard.ages.size - 1, 0)) }
-    :tip_added(ago) => with_tip_added(heard, ago.seconds)
-    :clock(shift) => with_clock_moved(heard, shift.seconds)
-    :clock_unset => with_clock_unset(heard, year_2000)
-    :next_run => Frame { ..heard, run: heard.run + 1 }
-    :other_gauge => Frame { ..heard, gauge: heard.gauge + 1 }
+    :one_more_tip => Frame { ..frame, total: (frame.total + 1) % 4096 }
+    :one_less_tip => Frame { ..frame, total: (frame.total + 4095) % 4096 }
+    :other_total => Frame { ..frame, total: (frame.total + 2000) % 4096 }
+    :newest_age_lost => Frame { ..frame, ages: frame.ages.last_items(max(frame.ages.size - 1, 0)) }
+    :oldest_age_lost => Frame { ..frame, ages: frame.ages.first_items(max(frame.ages.size - 1, 0)) }
+    :tip_added(ago) => with_tip_added(frame, ago.seconds)
+    :clock(shift) => with_clock_moved(frame, shift.seconds)
+    :clock_unset => with_clock_unset(frame, year_2000)
+    :next_run => Frame { ..frame, run: frame.run + 1 }
+    :other_gauge => Frame { ..frame, gauge: frame.gauge + 1 }
   }
 }
 
@@ -308,9 +309,9 @@ data Tampering { pick: u8, fault: Fault, reach: Reach }
 fn tamper(edit frames: List<Frame>, tampering: Tampering) {
   picked = frames[Int(tampering.pick) % frames.size]
   if tampering.reach is :extra_copy { return frames.push(with_fault(picked, tampering.fault)) }
-  for edit heard in frames {
-    if heard == picked or (tampering.reach is :whole_run and heard.run == picked.run) {
-      heard = with_fault(heard, tampering.fault)
+  for edit frame in frames {
+    if frame == picked or (tampering.reach is :whole_run and frame.run == picked.run) {
+      frame = with_fault(frame, tampering.fault)
     }
   }
 }
@@ -327,7 +328,7 @@ test "whatever is wrong with the frames, the timelines are those of a plain vers
     tamper(edit frames, tampering)
     timelines = rebuild(frames)
     expect timelines.map(each => each.gauge)
-      == Set.of(frames.map(heard => heard.gauge)).keys().sorted()
+      == Set.of(frames.map(frame => frame.gauge)).keys().sorted()
     for timeline in timelines { expect_plain(timeline, frames) }
   }
 }
@@ -342,7 +343,7 @@ test "whatever is wrong with the frames, no timeline denies a tip that one of th
   for tampering in tamperings {
     tamper(edit frames, tampering)
     for timeline in rebuild(frames) {
-      listed = timeline.dated.frames.flat_map(heard => heard.ages.map(age => heard.sent_at - age))
+      listed = timeline.dated.frames.flat_map(frame => frame.ages.map(age => frame.sent_at - age))
       for each in timeline.stretches {
         expect Set.of(listed.filter(at => each.from < at <= each.to)).size <= each.tips()
 
@@ -368,7 +369,7 @@ test "once a run's one faulty frame is noticed, what's left tells the truth" (
     for fault in faults.first_items(2) { faulty = with_fault(faulty, fault) }
     faulty = Frame { ..picked, total: faulty.total, ages: faulty.ages }
 
-    timeline = rebuild(saved.filter(heard => heard != picked) + [faulty])[0]
+    timeline = rebuild(saved.filter(frame => frame != picked) + [faulty])[0]
     if timeline.contradictions.is_empty() { continue }
     for each in timeline.stretches {
       tipped = gauge.tips_between(each.from, each.to)
@@ -398,12 +399,12 @@ fn expect_plain(timeline: Timeline, frames: [Frame]) {
 // What a gauge's clock is like for all of a run.
 type RunClock = right | never_set | slow(Pause) | fast(Pause)
 
-fn RunClock.reading(self, heard: Frame) -> frame.Time {
+fn RunClock.reading(self, frame: Frame) -> Time {
   match self {
-    :right => heard.sent_at
-    :never_set => heard.uptime
-    :slow(error) => heard.sent_at - error.seconds
-    :fast(error) => heard.sent_at + error.seconds
+    :right => frame.sent_at
+    :never_set => frame.uptime
+    :slow(error) => frame.sent_at - error.seconds
+    :fast(error) => frame.sent_at + error.seconds
   }
 }
 
@@ -427,12 +428,12 @@ test "a misdated run is only believed if it keeps its place among those with rig
     expect_plain(timeline, frames)
     if frames == lasts { expect timeline.contradictions.is_empty() }
     for each in timeline.stretches {
-      place = lasts.find_where(last => last.run == each.run) else panic("the run was heard")
+      place = lasts.find_where(last => last.run == each.run) else panic("the run was frame")
       expect life[place].clock is not :never_set
       for i, last in lasts {
         if life[i].clock is not :right { continue }
         dated =
-          timeline.dated.frames.first_where(heard => heard.run == last.run) else panic("it's set")
+          timeline.dated.frames.first_where(frame => frame.run == last.run) else panic("it's set")
         expect last.sent_at - 300 <= dated.sent_at <= last.sent_at
         if i < place { expect dated.sent_at <= each.from }
         if i > place { expect each.to <= dated.started_at() }
@@ -481,16 +482,16 @@ test "clocks that are a little out, or are set late, lose no rain and create non
   for pick in unset_picks {
     i = Int(pick) % frames.size
     run = frames[i].run
-    if frames.count(heard => heard.run == run and heard.started_at() > 0) > 1 {
+    if frames.count(frame => frame.run == run and frame.started_at() > 0) > 1 {
       frames[i].sent_at = frames[i].uptime
     }
   }
 
   // A run is only heard up to its last set clock.
-  set = frames.filter(heard => heard.started_at() > 0)
+  set = frames.filter(frame => frame.started_at() > 0)
   vouched =
-    saved.filter(heard => set.any(other => other.run == heard.run and other.uptime >= heard.uptime))
-  cut_short = Set.of(saved.filter(heard => not vouched.has(heard)).map(heard => heard.run))
+    saved.filter(frame => set.any(other => other.run == frame.run and other.uptime >= frame.uptime))
+  cut_short = Set.of(saved.filter(frame => not vouched.has(frame)).map(frame => frame.run))
 
   found = rebuild(frames)[0]
   truth = rebuild(vouched)[0]
@@ -506,7 +507,7 @@ data Replacement { pick: u8, longer_by: Pause, tips: u8 }
 
 fn Replacement.frame(self, saved: [Frame]) -> Frame {
   run = saved[Int(@pick) % saved.size].run
-  lasted = saved.filter(heard => heard.run == run).map(heard => heard.uptime).max() else 0
+  lasted = saved.filter(frame => frame.run == run).map(frame => frame.uptime).max() else 0
   var gauge = Gauge { run, started_at: 0, now: Int(lasted) + @longer_by.seconds }
   gauge.rain(@tips % 8, 1)
   gauge.send()
@@ -533,5 +534,5 @@ test "whatever else is wrong, a replacement's unset frames only add a report for
 
   added = found.contradictions.filter(each => not alone.contradictions.has(each))
   expect added.map(each => each.run).sorted()
-    == Set.of(extras.map(heard => heard.run)).keys().sorted()
+    == Set.of(extras.map(frame => frame.run)).keys().sorted()
 }

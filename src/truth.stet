@@ -28,15 +28,15 @@ pub spec fn fell(rain: [Int], from: Int, to: Int) -> Int {
 
 // Whether a frame's total and ages are as legacy/gauge_frame.h describes, for a run that really
 // began at `start`. The frame's own clock may be wrong.
-pub spec fn counts_truly(heard: Frame, start: Int, rain: [Int]) -> Bool {
-  now = start + heard.uptime
-  heard.total == fell(rain, start, now) % 4096
-    and (every age in heard.ages { age < heard.uptime and rain.has(now - age) })
+pub spec fn counts_truly(frame: Frame, start: Int, rain: [Int]) -> Bool {
+  now = start + frame.uptime
+  frame.total == fell(rain, start, now) % 4096
+    and (every age in frame.ages { age < frame.uptime and rain.has(now - age) })
     and every second in start + 1..=now {
       not rain.has(second)
-        or (any age in heard.ages { age == now - second })
+        or (any age in frame.ages { age == now - second })
         or now - second > 65_535
-        or (heard.ages.size == 6 and now - second > heard.ages[5])
+        or (frame.ages.size == 6 and now - second > frame.ages[5])
     }
 }
 
@@ -299,7 +299,7 @@ pub proof fn below_was_heard(frames: [Frame], flood: Limit, from: Time, to: Time
 
 // Repeating or reordering frames changes no alert.
 pub proof fn alerts_ignore_arrival(a: [Frame], b: [Frame], flood: Limit, from: Time, to: Time) {
-  require from <= to, every heard in a { b.has(heard) }, every heard in b { a.has(heard) }
+  require from <= to, every frame in a { b.has(frame) }, every frame in b { a.has(frame) }
   claim alert.check(rebuild(a), flood, from, to) == alert.check(rebuild(b), flood, from, to)
 
   arrival_is_ignored(a, b)

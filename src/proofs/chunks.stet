@@ -1,14 +1,14 @@
 // Lemmas about the pieces that `chunks_by` cuts sorted frames into.
 
-import /src/frame { Frame }
+import /src/frame { Frame, are_sorted }
 
 // Each piece is sorted too, and has some of the frames, all with one key.
 pub proof fn are_parts(frames: [Frame], key: fn(Frame) -> Int) {
-  require frame.are_sorted(frames)
+  require are_sorted(frames)
   decreases frames.size
-  claim every piece in frames.chunks_by(key) { frame.are_sorted(piece) }
+  claim every piece in frames.chunks_by(key) { are_sorted(piece) }
   claim every piece in frames.chunks_by(key) {
-    every heard in piece { key(heard) == key(piece[0]) and frames.has(heard) }
+    every frame in piece { key(frame) == key(piece[0]) and frames.has(frame) }
   }
 
   if frames.size > 0 { are_parts(frames[frames.chunks_by(key)[0].size..], key) }
@@ -18,8 +18,8 @@ pub proof fn leave_none_out(frames: [Frame], key: fn(Frame) -> Int) {
   decreases frames.size
 
   spec pieces = frames.chunks_by(key)
-  claim every heard in frames {
-    any piece in pieces { key(piece[0]) == key(heard) }
+  claim every frame in frames {
+    any piece in pieces { key(piece[0]) == key(frame) }
   }
 
   if frames.size > 0 {
@@ -30,7 +30,7 @@ pub proof fn leave_none_out(frames: [Frame], key: fn(Frame) -> Int) {
 
 // If the keys never go down, each piece has a higher one than those before it.
 pub proof fn keys_rise(frames: [Frame], key: fn(Frame) -> Int) {
-  require frame.are_sorted(frames)
+  require are_sorted(frames)
   require every j in 0..frames.size {
     every i in 0..j { key(frames[i]) <= key(frames[j]) }
   }
@@ -50,7 +50,7 @@ pub proof fn keys_rise(frames: [Frame], key: fn(Frame) -> Int) {
 
 // If the keys never go down, a piece has all of the frames with its key.
 pub proof fn are_whole(frames: [Frame], key: fn(Frame) -> Int) {
-  require frame.are_sorted(frames)
+  require are_sorted(frames)
   require every j in 0..frames.size {
     every i in 0..j { key(frames[i]) <= key(frames[j]) }
   }
@@ -59,8 +59,8 @@ pub proof fn are_whole(frames: [Frame], key: fn(Frame) -> Int) {
 
   spec pieces = frames.chunks_by(key)
   claim every piece in pieces {
-    every heard in frames {
-      if key(heard) == key(piece[0]) { piece.has(heard) }
+    every frame in frames {
+      if key(frame) == key(piece[0]) { piece.has(frame) }
     }
   }
 

@@ -13,14 +13,14 @@ spec fn are_steps_from(run: [Frame], start: Int) -> Bool {
 
 // Whether each kept frame is the only one of its run with that uptime.
 spec fn are_unrivaled(kept: [Frame], run: [Frame]) -> Bool {
-  every heard in kept {
-    run.has(heard) and every other in run { other.uptime != heard.uptime or other == heard }
+  every frame in kept {
+    run.has(frame) and every other in run { other.uptime != frame.uptime or other == frame }
   }
 }
 
 spec fn is_in_run(each: Stretch, run: [Frame]) -> Bool {
-  any heard in run {
-    heard.started_at() <= each.from and is_joined(each, heard, run)
+  any frame in run {
+    frame.started_at() <= each.from and is_joined(each, frame, run)
   }
 }
 

@@ -12,7 +12,7 @@ const unset_at_end = "its clock is unset and no set one follows, so the rest of 
 
 test "a storm is still measured after the clock is corrected by a second" with scenarios {
   run = Run { tips: shower(300, seconds_apart: 5, until: at("01:34:56")) }
-  slow = run.frames(["01:00", "02:00"]).map(heard => with_clock_moved(heard, -1))
+  slow = run.frames(["01:00", "02:00"]).map(frame => with_clock_moved(frame, -1))
   input = saved(slow + [run.frame("03:00")])
   with_tool(() => {
     expect run_command("rain", input: input) == CommandResult {
@@ -64,7 +64,7 @@ test "corrections of a second every six hours lose their run after 76 days" with
 // right by 14:00.
 test "an outage that the clock slept through isn't reported as dry" with scenarios {
   after = Run { number: 2, began: at("11:00") }
-  slow = after.frames(["12:00", "13:00"]).map(heard => with_clock_moved(heard, -10 * 3600))
+  slow = after.frames(["12:00", "13:00"]).map(frame => with_clock_moved(frame, -10 * 3600))
   input = saved(Run {}.frames(["01:00"]) + slow + after.frames(["14:00", "15:00"]))
   with_tool(() => {
     expect run_command("rain", input: input) == CommandResult {
@@ -283,7 +283,7 @@ test "runs with no set clock are reported, and change no other run's rows" (
   (_, frames) = simulated.live_through(events)
   unset = extras
     .map(extra => extra.frame())
-    .filter(extra => frames.all(heard => (heard.gauge, heard.run) != (extra.gauge, extra.run)))
+    .filter(extra => frames.all(frame => (frame.gauge, frame.run) != (extra.gauge, extra.run)))
   if frames.is_empty() or unset.is_empty() { return }
 
   without_unset = saved(frames)
@@ -293,11 +293,11 @@ test "runs with no set clock are reported, and change no other run's rows" (
     printed = run_command("rain --minutes 1440", input: with_unset)
     expect printed.stdout.starts_with(expected)
     expect printed.exit_code == 1
-    expect printed.stderr.lines().size == Set.of(unset.map(heard => (heard.gauge, heard.run))).size
+    expect printed.stderr.lines().size == Set.of(unset.map(frame => (frame.gauge, frame.run))).size
 
     // A gauge that has only such runs is unknown throughout.
     other_rows = printed.stdout[expected.size..].lines()
-    expect other_rows.size == if unset.any(heard => heard.gauge == 8) { 1 } else { 0 }
+    expect other_rows.size == if unset.any(frame => frame.gauge == 8) { 1 } else { 0 }
     expect other_rows.all(row => row.starts_with("8,") and row.ends_with("unknown,,,silence"))
   })
 }

@@ -20,8 +20,8 @@ pub const sample = "01000700036acc5b40000151802fff0000012cb64f"
 // The frames as a receiver would save them, written by the old encoder.
 pub fn saved(frames: [Frame]) -> Text {
   frames
-    .map(heard => {
-      Frame { gauge, run, sent_at, uptime, total, ages } = heard
+    .map(frame => {
+      Frame { gauge, run, sent_at, uptime, total, ages } = frame
       codec.hex(OldCodec.encode(Fields {
         gauge,
         run,
@@ -35,8 +35,8 @@ pub fn saved(frames: [Frame]) -> Text {
 }
 
 // A frame's line, with zeros in place of its checksum.
-pub fn with_bad_checksum(heard: Frame) -> Text {
-  line = saved([heard])
+pub fn with_bad_checksum(frame: Frame) -> Text {
+  line = saved([frame])
   "{line[..line.size - 4]}0000"
 }
 
