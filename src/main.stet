@@ -16,11 +16,11 @@ import ./timeline { Timeline, are_by_gauge, rebuild }
 data Options { command: Command }
 
 type Command =
-  | rain(files: List<cli.File>, Period)  // report rainfall by interval
-  | alert(files: List<cli.File>, Watch)  // say whether each gauge reached its flood limit
-  | decode(files: List<cli.File>)        // list each frame's fields
+  | rain(files: List<cli.File>, RainOptions)    // report rainfall by interval
+  | alert(files: List<cli.File>, AlertOptions)  // say whether each gauge reached its flood limit
+  | decode(files: List<cli.File>)               // list each frame's fields
 
-data Period {
+data RainOptions {
   minutes: Minutes = 60,  // the length of an interval
   from: ClockTime?,       // start here, as in 2026-10-12T00:00:00+04:00
   to: ClockTime?,         // end here
@@ -29,7 +29,7 @@ data Period {
   where if from is some(a) and to is some(b) { seconds(a) < seconds(b) },
     "--from must be before --to"
 
-data Watch {
+data AlertOptions {
   limits: cli.File,  // a CSV of gauge,name,minutes,limit_mm
   from: ClockTime,   // when the first window ends, as in 2026-10-12T00:00:00+04:00
   to: ClockTime,     // when the last window ends
@@ -39,11 +39,11 @@ type ClockTime = time.Timestamp where is_clock_time(it), "must be a whole second
 
 Options is cli.Cli { command as "COMMAND" }
 
-Period is cli.Cli {
+RainOptions is cli.Cli {
   minutes as "--minutes N", from as "--from TIME", to as "--to TIME", wet as "--wet"
 }
 
-Watch is cli.Cli {
+AlertOptions is cli.Cli {
   limits as "--limits FILE", from as "--from TIME", to as "--to TIME"
 }
 
@@ -134,17 +134,17 @@ fn print_frames(frames: [Frame]) {
   })
 }
 
-fn print_rain(timelines: [Timeline], period: Period) {
-  from = period.from.map(at => seconds(at))
-  to = period.to.map(at => seconds(at))
+fn print_rain(timelines: [Timeline], options: RainOptions) {
+  from = options.from.map(at => seconds(at))
+  to = options.to.map(at => seconds(at))
   io.with_stdout(add => {
     add(output.rain_header)
-    window = report.window_for(timelines, period.minutes * 60, from, to) else return
+    period = report.period_for(timelines, options.minutes * 60, from, to) else return
     for timeline in timelines {
-      rows = if period.wet {
-        report.wet_rows(timeline, window)
+      rows = if options.wet {
+        report.wet_rows(timeline, period)
       } else {
-        report.rows(timeline, window)
+        report.rows(timeline, period)
       }
 
       for row in rows { add(output.rain_line(timeline.gauge, row)) }
@@ -152,13 +152,13 @@ fn print_rain(timelines: [Timeline], period: Period) {
   })
 }
 
-fn print_alerts(timelines: [Timeline], limits: [Limit], watch: Watch) {
+fn print_alerts(timelines: [Timeline], limits: [Limit], options: AlertOptions) {
   proved require are_by_gauge(timelines)
 
   io.with_stdout(add => {
     add(output.alert_header)
     for flood in limits {
-      found = alert.check(timelines, flood, seconds(watch.from), seconds(watch.to))
+      found = alert.check(timelines, flood, seconds(options.from), seconds(options.to))
       add(output.alert_line(flood, found))
     }
   })
@@ -198,40 +198,40 @@ fn print_table(command: Command, take archive: Archive, limits: [Limit]) -> Bool
       print_frames(archive.frames)
       not archive.has_rejections
     }
-    :rain(_, period) => {
+    :rain(_, options) => {
       (timelines, used_all) = rebuild_and_report(archive)
-      print_rain(timelines, period)
+      print_rain(timelines, options)
       used_all
     }
-    :alert(_, watch) => {
+    :alert(_, options) => {
       (timelines, used_all) = rebuild_and_report(archive)
       report_unwatched(timelines, limits)
-      print_alerts(timelines, limits, watch)
+      print_alerts(timelines, limits, options)
       used_all
     }
   }
 }
 
 fn main() -> u8 {
-  options = cli.read<Options>("wadi", reject_repeats: true) catch e { return cli.report(e) }
-  files = match options.command {
+  arguments = cli.read<Options>("wadi", reject_repeats: true) catch e { return cli.report(e) }
+  files = match arguments.command {
     :rain(named, _) | :alert(named, _) | :decode(named) => named
   }
 
   var limits = List<Limit>()
-  if options.command is :alert(_, watch) {
-    listed = read_limits(watch.limits) catch e { return io.report(exit_unreadable, "wadi: {e}") }
+  if arguments.command is :alert(_, options) {
+    listed = read_limits(options.limits) catch e { return io.report(exit_unreadable, "wadi: {e}") }
     limits = listed else return exit_unreadable
   }
 
   archive = read_archive(files) catch e { return io.report(exit_unreadable, "wadi: {e}") }
 
   // A short table with no rows would say that every gauge was dry.
-  if options.command is :rain(_, period) and period.wet and archive.frames.is_empty() {
+  if arguments.command is :rain(_, options) and options.wet and archive.frames.is_empty() {
     return io.report(exit_unreadable, "wadi: no readable frames")
   }
 
-  used_all = print_table(options.command, archive, limits) catch e {
+  used_all = print_table(arguments.command, archive, limits) catch e {
     return io.report(exit_output_lost, "wadi: the output is incomplete: {e}")
   }
 

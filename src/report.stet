@@ -9,7 +9,7 @@ import ./stretch { Stretch, meets_open_part }
 import ./timeline { Timeline }
 
 // The time that a report covers, cut into intervals of `step` seconds. The last may be shorter.
-pub data Window { from: Int, to: Int, step: Int } where from < to and step > 0
+pub data Period { from: Int, to: Int, step: Int } where from < to and step > 0
 
 pub type Kind = interval | gap
 pub data Row { kind: Kind, rainfall: Rainfall }
@@ -17,7 +17,7 @@ pub data Row { kind: Kind, rainfall: Rainfall }
 // An end that isn't given is the nearest that takes in every dated frame's run, or at least one
 // interval. It's shared by all the gauges, so one that goes quiet is seen to. Unset clocks only
 // count if no frame has a date.
-pub fn window_for(timelines: [Timeline], step: Int, from: Int?, to: Int?) -> Window? {
+pub fn period_for(timelines: [Timeline], step: Int, from: Int?, to: Int?) -> Period? {
   require step > 0, if from is some(a) and to is some(b) { a < b }
 
   spec has_no_frames = every timeline in timelines {
@@ -25,17 +25,17 @@ pub fn window_for(timelines: [Timeline], step: Int, from: Int?, to: Int?) -> Win
   }
 
   claim (result is none) == (has_no_frames and (from is none or to is none))
-  claim if result is some(window) {
-    window.step == step
+  claim if result is some(period) {
+    period.step == step
       and (if from is some(a) {
-        window.from == a
+        period.from == a
       } else {
-        every_placing_frame(timelines, frame => window.from <= frame.started_at())
+        every_placing_frame(timelines, frame => period.from <= frame.started_at())
       })
       and if to is some(b) {
-        window.to == b
+        period.to == b
       } else {
-        every_placing_frame(timelines, frame => frame.sent_at <= window.to)
+        every_placing_frame(timelines, frame => frame.sent_at <= period.to)
       }
   }
 
@@ -57,7 +57,7 @@ pub fn window_for(timelines: [Timeline], step: Int, from: Int?, to: Int?) -> Win
     start + max((latest - start).ceil_div(step), 1) * step
   }
 
-  Window { from: start, to: end, step }
+  Period { from: start, to: end, step }
 }
 
 // Whether this holds of every dated frame, or if there are none, of every unset one.
@@ -70,18 +70,18 @@ spec fn every_placing_frame(timelines: [Timeline], holds: fn(Frame) -> Bool) -> 
 }
 
 // The start of the interval that holds the second after `at`.
-fn Window.round_down(self, at: Int) -> Int {
+fn Period.round_down(self, at: Int) -> Int {
   claim result == boundary_before(self, at), boundary_before(self, result) == result
 
   at - (at - @from).floor_mod(@step)
 }
 
-fn Window.end_of_interval(self, start: Int) -> Int { min(start + @step, @to) }
+fn Period.end_of_interval(self, start: Int) -> Int { min(start + @step, @to) }
 
-// A stretch's listed tips in the window, and all of its untimed ones if any can be there.
-pub spec fn tips_to_report(each: Stretch, window: Window) -> Int {
-  each.tip_times.count(at => window.from < at <= window.to)
-    + if meets_open_part(each, window.from, window.to) { each.untimed_tips } else { 0 }
+// A stretch's listed tips in the period, and all of its untimed ones if any can be there.
+pub spec fn tips_to_report(each: Stretch, period: Period) -> Int {
+  each.tip_times.count(at => period.from < at <= period.to)
+    + if meets_open_part(each, period.from, period.to) { each.untimed_tips } else { 0 }
 }
 
 spec fn lists_no_tip(each: Stretch, from: Int, to: Int) -> Bool {
@@ -135,37 +135,37 @@ spec fn holds_gap(rainfall: Rainfall, each: Stretch) -> Bool {
 }
 
 // In order of their starts.
-pub fn rows(timeline: Timeline, window: Window) -> List<Row> {
+pub fn rows(timeline: Timeline, period: Period) -> List<Row> {
   // No tip is counted twice, and none is lost.
   claim result.sum(row => row.rainfall.tips)
-    == timeline.stretches.sum(each => tips_to_report(each, window))
+    == timeline.stretches.sum(each => tips_to_report(each, period))
 
   claim every row in result { is_sound(row, timeline) }
 
-  // The interval rows have each second of the window once, and no others.
+  // The interval rows have each second of the period once, and no others.
   claim every second: Int {
     result.count(row => row.kind is :interval and holds_second(row.rainfall, second))
-      == if window.from < second <= window.to { 1 } else { 0 }
+      == if period.from < second <= period.to { 1 } else { 0 }
   }
 
-  // Untimed tips that may be in the window are in just one row, which holds their whole gap.
+  // Untimed tips that may be in the period are in just one row, which holds their whole gap.
   // Any others are in no row.
   claim every each in timeline.stretches {
     if each.untimed_tips > 0 {
       result.count(row => holds_gap(row.rainfall, each))
-        == if meets_open_part(each, window.from, window.to) { 1 } else { 0 }
+        == if meets_open_part(each, period.from, period.to) { 1 } else { 0 }
     }
   }
 
-  measured = intervals(timeline, window)
+  measured = intervals(timeline, period)
   var found = measured.map(rainfall => Row { kind: :interval, rainfall })
   for i, each in timeline.stretches {
-    invariant adds_gap_rows(found, measured, timeline, window, i)
+    invariant adds_gap_rows(found, measured, timeline, period, i)
 
-    if needs_gap_row(each, window) { found.push(gap_row(each)) }
+    if needs_gap_row(each, period) { found.push(gap_row(each)) }
   }
 
-  proof gap_rows_have_the_rest(timeline, window)
+  proof gap_rows_have_the_rest(timeline, period)
   found.sort_by(row => row.rainfall.from)
   found
 }
@@ -191,21 +191,21 @@ pub spec fn rules_out_tip(each: Stretch, second: Int) -> Bool {
 
 // The short report. Time that it doesn't list is read as dry, so a row with no tips stays if it's
 // the only sign that rain may have gone unseen.
-pub fn wet_rows(timeline: Timeline, window: Window) -> List<Row> {
+pub fn wet_rows(timeline: Timeline, period: Period) -> List<Row> {
   // No rain is lost, and the rows are unchanged and in their order.
-  claim result == rows(timeline, window).filter(row => must_be_listed(row.rainfall, timeline))
+  claim result == rows(timeline, period).filter(row => must_be_listed(row.rainfall, timeline))
 
   // Each second is either listed, or was heard and certainly dry.
-  claim every second in window.from + 1..=window.to {
+  claim every second in period.from + 1..=period.to {
     (any row in result { holds_second(row.rainfall, second) })
       or any each in timeline.stretches { rules_out_tip(each, second) }
   }
 
-  full = rows(timeline, window)
-  prove every second in window.from + 1..=window.to {
+  full = rows(timeline, period)
+  prove every second in period.from + 1..=period.to {
     is_listed_or_dry(full, timeline, second)
   } by {
-    second_is_listed_or_dry(full, timeline, window, second)
+    second_is_listed_or_dry(full, timeline, period, second)
   }
 
   full.filter(row => is_listed(row, timeline))
@@ -235,17 +235,17 @@ fn has_wrap_outside_gaps(timeline: Timeline, rainfall: Rainfall) -> Bool {
   )
 }
 
-// Whether a stretch has untimed tips that may be in the window, but that no interval can count.
-fn needs_gap_row(each: Stretch, window: Window) -> Bool {
-  claim result == (tips_in_gap_row(each, window) > 0)
+// Whether a stretch has untimed tips that may be in the period, but that no interval can count.
+fn needs_gap_row(each: Stretch, period: Period) -> Bool {
+  claim result == (tips_in_gap_row(each, period) > 0)
 
-  if each.untimed_tips == 0 or not each.is_open_during(window.from, window.to) { return false }
-  start = max(window.round_down(each.from), window.from)
-  not each.is_within(start, window.end_of_interval(start))
+  if each.untimed_tips == 0 or not each.is_open_during(period.from, period.to) { return false }
+  start = max(period.round_down(each.from), period.from)
+  not each.is_within(start, period.end_of_interval(start))
 }
 
 fn gap_row(each: Stretch) -> Row {
-  // The row spans the whole gap, even where that's outside the window.
+  // The row spans the whole gap, even where that's outside the period.
   claim result.rainfall.from == each.from and result.rainfall.to == each.to
   claim result.rainfall.tips == each.untimed_tips
 
@@ -258,33 +258,33 @@ fn gap_row(each: Stretch) -> Row {
 
 // Neighboring intervals that are unknown for the same reasons are joined, so that a frame from a
 // clock that's years out doesn't give years of rows.
-fn intervals(timeline: Timeline, window: Window) -> List<Rainfall> {
+fn intervals(timeline: Timeline, period: Period) -> List<Rainfall> {
   // Every interval that has an amount is just as `measure` gave it.
   claim every each in result {
     each.status() is :unknown
       or (each.from < each.to and each == interval.measure(timeline, each.from, each.to))
   }
 
-  claim account_for(result, timeline, window, window.to)
+  claim account_for(result, timeline, period, period.to)
 
-  var found = List<Rainfall>(), at = window.from
-  while at < window.to {
-    invariant window.from <= at <= window.to and is_boundary(window, at)
+  var found = List<Rainfall>(), at = period.from
+  while at < period.to {
+    invariant period.from <= at <= period.to and is_boundary(period, at)
     invariant if found.last() is some(last) { last.to == at }
-    invariant account_for(found, timeline, window, at)
+    invariant account_for(found, timeline, period, at)
 
-    var next = interval.measure(timeline, at, window.end_of_interval(at))
-    proof one_interval_counts(timeline, window, at)
+    var next = interval.measure(timeline, at, period.end_of_interval(at))
+    proof one_interval_counts(timeline, period, at)
     if next.status() is :unknown {
-      quiet_to = window.round_down(min(next_change(timeline, at) else window.to, window.to))
+      quiet_to = period.round_down(min(next_change(timeline, at) else period.to, period.to))
       proof if quiet_to > next.to {
-        quiet_time_counts_nothing(timeline, window, at, next.to, quiet_to)
+        quiet_time_counts_nothing(timeline, period, at, next.to, quiet_to)
       }
 
       next.to = max(next.to, quiet_to)
       prove next.tips == 0
       prove found.sum(each => each.tips)
-        == timeline.stretches.sum(each => tips_counted_by(each, window, next.to))
+        == timeline.stretches.sum(each => tips_counted_by(each, period, next.to))
       if found.last() is some(last) and last.status() is :unknown and last.notes == next.notes {
         next.from = last.from
         _ = found.pop()

@@ -3,8 +3,8 @@ import ./simulated { Event, Gauge, burst, midnight }
 import ./timeline { rebuild }
 
 fn outline(frames: [Frame], from: Int, to: Int, step: Int) -> List<(Kind, Int, Int, Status, Int)> {
-  window = Window { from: midnight + from, to: midnight + to, step }
-  rows(rebuild(frames)[0], window).map(row => {
+  period = Period { from: midnight + from, to: midnight + to, step }
+  rows(rebuild(frames)[0], period).map(row => {
     rainfall = row.rainfall
     (row.kind, rainfall.from - midnight, rainfall.to - midnight, rainfall.status(), rainfall.tips)
   })
@@ -24,7 +24,7 @@ test "a gap inside one interval is counted there, and only there" {
   expect outline(burst(), 0, 400, 400) == [(:interval, 0, 400, :measured, 10)]
 }
 
-test "a gap isn't cut to fit the window" {
+test "a gap isn't cut to fit the period" {
   expect outline(burst(), 200, 400, 400)
     == [(:gap, 100, 400, :measured, 4), (:interval, 200, 400, :at_least, 6)]
   expect outline(burst(), 0, 200, 400)
@@ -50,7 +50,7 @@ test "decades of silence take one row" {
   expect outline(burst(), -midnight, 0, 1) == [(:interval, -midnight, 0, :unknown, 0)]
 }
 
-test "the window takes in every frame, unless its ends are given" {
+test "the period takes in every frame, unless its ends are given" {
   ends = each(
     (none, none, 0, 420),
     (some(30), none, 30, 450),
@@ -61,20 +61,20 @@ test "the window takes in every frame, unless its ends are given" {
   )
 
   (from, to, start, end) = ends
-  expect window_for(
+  expect period_for(
     rebuild(burst()),
     60,
     from.map(at => midnight + at),
     to.map(at => midnight + at),
-  ) == Window { from: midnight + start, to: midnight + end, step: 60 }
-  expect window_for([], 60, none, none) is none
+  ) == Period { from: midnight + start, to: midnight + end, step: 60 }
+  expect period_for([], 60, none, none) is none
 }
 
-test "unset clocks only place the window if no frame has a date" {
+test "unset clocks only place the period if no frame has a date" {
   unset = Gauge { number: 2, started_at: 100, now: 200 }.send()
-  expect window_for(rebuild([unset]), 60, none, none) == Window { from: 60, to: 240, step: 60 }
-  expect window_for(rebuild(burst() + [unset]), 60, none, none)
-    == Window { from: midnight, to: midnight + 420, step: 60 }
+  expect period_for(rebuild([unset]), 60, none, none) == Period { from: 60, to: 240, step: 60 }
+  expect period_for(rebuild(burst() + [unset]), 60, none, none)
+    == Period { from: midnight, to: midnight + 420, step: 60 }
 }
 
 table Step | seconds: Int {
@@ -84,10 +84,10 @@ table Step | seconds: Int {
 }
 
 // Measures every interval, with no skipping, and then joins the unknown ones.
-fn plain_intervals(timeline: Timeline, window: Window) -> List<Rainfall> {
+fn plain_intervals(timeline: Timeline, period: Period) -> List<Rainfall> {
   var found = List<Rainfall>()
-  for from in window.from..window.to by window.step {
-    next = interval.measure(timeline, from, min(from + window.step, window.to))
+  for from in period.from..period.to by period.step {
+    next = interval.measure(timeline, from, min(from + period.step, period.to))
     if found.last() is some(last)
         and last.status() is :unknown
         and next.status() is :unknown
@@ -104,10 +104,10 @@ fn plain_intervals(timeline: Timeline, window: Window) -> List<Rainfall> {
 test "the rows leave out no time, and have each tip once" (events: List<Event>, step: Step) {
   (_, saved) = simulated.live_through(events)
   timelines = rebuild(saved)
-  window = window_for(timelines, step.seconds, none, none) else return
+  period = period_for(timelines, step.seconds, none, none) else return
   timeline = timelines[0]
-  expect intervals(timeline, window) == plain_intervals(timeline, window)
-  expect rows(timeline, window).sum(row => row.rainfall.tips)
+  expect intervals(timeline, period) == plain_intervals(timeline, period)
+  expect rows(timeline, period).sum(row => row.rainfall.tips)
     == timeline.stretches.sum(each => each.tips())
 }
 
@@ -134,25 +134,25 @@ fn End.time(self, saved: [Frame]) -> Int {
   times[Int(@pick) % times.size] + @offset.seconds
 }
 
-fn drawn_window(saved: [Frame], step: Step, ends: (End?, End?)) -> Window? {
+fn drawn_period(saved: [Frame], step: Step, ends: (End?, End?)) -> Period? {
   timelines = rebuild(saved)
   from = ends.0.map(end => end.time(saved))
   to = ends.1.map(end => end.time(saved))
   if from is some(a) and to is some(b) {
-    return window_for(timelines, step.seconds, min(a, b), max(max(a, b), min(a, b) + 1))
+    return period_for(timelines, step.seconds, min(a, b), max(max(a, b), min(a, b) + 1))
   }
 
-  window_for(timelines, step.seconds, from, to)
+  period_for(timelines, step.seconds, from, to)
 }
 
-// Every stretch with untimed tips whose open part reaches into the window, unless one interval
+// Every stretch with untimed tips whose open part reaches into the period, unless one interval
 // holds it.
-fn plain_gaps(timeline: Timeline, window: Window) -> List<(Int, Int, Int)> {
+fn plain_gaps(timeline: Timeline, period: Period) -> List<(Int, Int, Int)> {
   var found = List<(Int, Int, Int)>()
   for each in timeline.stretches {
     var touches = false, is_held = false
-    for from in window.from..window.to by window.step {
-      to = min(from + window.step, window.to)
+    for from in period.from..period.to by period.step {
+      to = min(from + period.step, period.to)
       if each.from < to and from < each.open_to { touches = true }
       if from <= each.from and each.to <= to { is_held = true }
     }
@@ -171,15 +171,15 @@ test "in any period, the rows are those of a plain version" (
   ends: (End?, End?),
 ) {
   (_, saved) = simulated.live_through(events)
-  window = drawn_window(saved, step, ends) else return
+  period = drawn_period(saved, step, ends) else return
   for timeline in rebuild(saved) {
-    found = rows(timeline, window)
+    found = rows(timeline, period)
     expect found.map(row => row.rainfall.from).is_sorted()
     expect found.filter(row => row.kind is :interval).map(row => row.rainfall)
-      == plain_intervals(timeline, window)
+      == plain_intervals(timeline, period)
 
     gaps = found.filter(row => row.kind is :gap).map(row => row.rainfall)
-    expect gaps.map(gap => (gap.from, gap.to, gap.tips)) == plain_gaps(timeline, window)
+    expect gaps.map(gap => (gap.from, gap.to, gap.tips)) == plain_gaps(timeline, period)
   }
 }
 
@@ -216,8 +216,8 @@ test "in any period, the rows tell the truth" (
   ends: (End?, End?),
 ) {
   (gauge, saved) = simulated.live_through(events)
-  window = drawn_window(saved, step, ends) else return
-  for timeline in rebuild(saved) { expect_truth(rows(timeline, window), gauge, saved) }
+  period = drawn_period(saved, step, ends) else return
+  for timeline in rebuild(saved) { expect_truth(rows(timeline, period), gauge, saved) }
 }
 
 test "no row doubts a time that the frames' histories cover, or puts old rain in it" (
@@ -226,16 +226,16 @@ test "no row doubts a time that the frames' histories cover, or puts old rain in
   ends: (End?, End?),
 ) {
   (_, saved) = simulated.live_through(events)
-  window = drawn_window(saved, step, ends) else return
+  period = drawn_period(saved, step, ends) else return
   for timeline in rebuild(saved) {
-    for row in rows(timeline, window) {
+    for row in rows(timeline, period) {
       Rainfall { from, to, .. } = row.rainfall
       if row.kind is :gap {
-        expect not simulated.histories_cover(saved, max(from, window.from), min(to, window.to))
+        expect not simulated.histories_cover(saved, max(from, period.from), min(to, period.to))
       } else if row.rainfall.status() is :at_least | :unknown {
         // It may be several intervals joined.
-        for start in from..to by window.step {
-          expect not simulated.histories_cover(saved, start, min(start + window.step, to))
+        for start in from..to by period.step {
+          expect not simulated.histories_cover(saved, start, min(start + period.step, to))
         }
       }
     }
@@ -273,13 +273,13 @@ test "whenever a clock is set right or goes wrong, the rows keep to the true tim
 ) {
   (gauge, saved) = simulated.live_through(events)
   timelines = rebuild(with_clock_errors(saved, errors, pick))
-  window = window_for(timelines, step.seconds, none, none) else return
-  expect_truth(rows(timelines[0], window), gauge, saved)
+  period = period_for(timelines, step.seconds, none, none) else return
+  expect_truth(rows(timelines[0], period), gauge, saved)
 }
 
 test "the short report lists a gap's time by its gap row alone" {
   timeline = rebuild(burst())[0]
-  found = wet_rows(timeline, Window { from: midnight, to: midnight + 400, step: 100 })
+  found = wet_rows(timeline, Period { from: midnight, to: midnight + 400, step: 100 })
   expect found.map(row => (row.kind, row.rainfall.tips)) == [(:gap, 4), (:interval, 6)]
 }
 
@@ -294,21 +294,21 @@ test "the short report keeps a possible wrap that no gap row marks" {
   gauge.rain(4096 + 6, 1)
 
   timeline = rebuild([before, gauge.send()])[0]
-  window = Window { from: midnight + 50, to: midnight + 69_000, step: 69_000 }
+  period = Period { from: midnight + 50, to: midnight + 69_000, step: 69_000 }
   notes = Notes { gap: tips_before > 0, possible_wrap: true }
-  expect wet_rows(timeline, window).filter(row => row.kind is :interval).map(row => row.rainfall)
-    == [Rainfall { from: window.from, to: window.to, tips: 0, notes }]
+  expect wet_rows(timeline, period).filter(row => row.kind is :interval).map(row => row.rainfall)
+    == [Rainfall { from: period.from, to: period.to, tips: 0, notes }]
 }
 
-// The parts of the window that none of these rows lists. They're in order of their starts.
-fn unlisted(found: [Row], window: Window) -> List<(Int, Int)> {
-  var parts = List<(Int, Int)>(), at = window.from
+// The parts of the period that none of these rows lists. They're in order of their starts.
+fn unlisted(found: [Row], period: Period) -> List<(Int, Int)> {
+  var parts = List<(Int, Int)>(), at = period.from
   for row in found {
     if at < row.rainfall.from { parts.push((at, row.rainfall.from)) }
     at = max(at, row.rainfall.to)
   }
 
-  if at < window.to { parts.push((at, window.to)) }
+  if at < period.to { parts.push((at, period.to)) }
   parts
 }
 
@@ -318,17 +318,17 @@ test "the short report has all the rain, and just the other rows that keep it tr
   ends: (End?, End?),
 ) {
   (gauge, saved) = simulated.live_through(events)
-  window = drawn_window(saved, step, ends) else return
+  period = drawn_period(saved, step, ends) else return
   for timeline in rebuild(saved) {
-    found = wet_rows(timeline, window)
-    expect found == rows(timeline, window).filter(row => row.rainfall.tips > 0 or found.has(row))
-    for (from, to) in unlisted(found, window) {
+    found = wet_rows(timeline, period)
+    expect found == rows(timeline, period).filter(row => row.rainfall.tips > 0 or found.has(row))
+    for (from, to) in unlisted(found, period) {
       expect gauge.tips_between(from, to) == 0
       expect seconds_heard(saved, from, to) == to - from
     }
 
     for kept in found.filter(row => row.rainfall.tips == 0) {
-      expect unlisted(found.filter(row => row != kept), window)
+      expect unlisted(found.filter(row => row != kept), period)
         .any(((from, to)) => interval.measure(timeline, from, to).status() is not :dry)
     }
   }

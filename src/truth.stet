@@ -7,7 +7,7 @@ import ./dating
 import ./frame { Frame, Time, are_one_run }
 import ./interval
 import ./limit { Limit }
-import ./report { Row, Window }
+import ./report { Period, Row }
 import ./stretch { Stretch }
 import ./tally
 import ./timeline {
@@ -84,15 +84,15 @@ spec fn is_exact(row: Row) -> Bool {
 }
 
 // No row has more rain than fell in its time, and a dry or measured interval has all of it.
-pub proof fn rows_are_true(frames: [Frame], timeline: Timeline, window: Window, rain: [Int]) {
+pub proof fn rows_are_true(frames: [Frame], timeline: Timeline, period: Period, rain: [Int]) {
   require rebuild(frames).has(timeline), is_honest(timeline, frames, rain)
-  claim every row in report.rows(timeline, window) {
+  claim every row in report.rows(timeline, period) {
     tipped = fell(rain, row.rainfall.from, row.rainfall.to)
     row.rainfall.tips <= tipped and if is_exact(row) { row.rainfall.tips == tipped }
   }
 
   stretches_are_true(frames, timeline, rain)
-  prove every row in report.rows(timeline, window) { is_true_row(row, rain) } by {
+  prove every row in report.rows(timeline, period) { is_true_row(row, rain) } by {
     row_is_true(row, timeline, rain)
   }
 }
@@ -101,22 +101,22 @@ pub proof fn rows_are_true(frames: [Frame], timeline: Timeline, window: Window, 
 pub proof fn total_is_true(
   frames: [Frame],
   timeline: Timeline,
-  window: Window,
+  period: Period,
   rain: [Int],
   from: Int,
   to: Int,
 ) {
-  spec rows = report.rows(timeline, window)
+  spec rows = report.rows(timeline, period)
 
   require rebuild(frames).has(timeline), is_honest(timeline, frames, rain)
-  require from <= window.from, window.to <= to
+  require from <= period.from, period.to <= to
   require every row in rows { from <= row.rainfall.from and row.rainfall.to <= to }
 
   claim rows.sum(row => row.rainfall.tips) <= fell(rain, from, to)
 
   stretches_are_true(frames, timeline, rain)
   prove every each in timeline.stretches {
-    report.tips_to_report(each, window) <= interval.certain_tips(each, from, to)
+    report.tips_to_report(each, period) <= interval.certain_tips(each, from, to)
   }
 
   certain_tips_fell(timeline.stretches, rain, from, to, to)
@@ -137,11 +137,11 @@ spec fn is_heard_by(later: Frame, frames: [Frame], second: Int) -> Bool {
 pub proof fn exact_rows_were_heard(
   frames: [Frame],
   timeline: Timeline,
-  window: Window,
+  period: Period,
   second: Int,
 ) {
   require rebuild(frames).has(timeline)
-  require any row in report.rows(timeline, window) {
+  require any row in report.rows(timeline, period) {
     is_exact(row) and row.rainfall.from < second <= row.rainfall.to
   }
 
@@ -184,17 +184,17 @@ spec fn has_run_without_tip(timeline: Timeline, frames: [Frame], second: Int) ->
 pub proof fn listed_tips_are_not_dry(
   frames: [Frame],
   timeline: Timeline,
-  window: Window,
+  period: Period,
   second: Int,
 ) {
   require rebuild(frames).has(timeline)
-  require any row in report.rows(timeline, window) {
+  require any row in report.rows(timeline, period) {
     row.rainfall.status() is :dry and row.rainfall.from < second <= row.rainfall.to
   }
 
   claim has_run_without_tip(timeline, frames, second)
 
-  prove every row in report.rows(timeline, window) {
+  prove every row in report.rows(timeline, period) {
     if row.rainfall.status() is :dry and row.rainfall.from < second <= row.rainfall.to {
       any each in timeline.stretches { is_dry_at(each, second) }
     }
@@ -214,12 +214,12 @@ pub proof fn listed_tips_are_not_dry(
 pub proof fn unlisted_time_was_dry(
   frames: [Frame],
   timeline: Timeline,
-  window: Window,
+  period: Period,
   rain: [Int],
   second: Int,
 ) {
-  require rebuild(frames).has(timeline), window.from < second <= window.to
-  require every row in report.wet_rows(timeline, window) {
+  require rebuild(frames).has(timeline), period.from < second <= period.to
+  require every row in report.wet_rows(timeline, period) {
     not (row.rainfall.from < second <= row.rainfall.to)
   }
 

@@ -6,29 +6,29 @@ spec fn one_if(condition: Bool) -> Int {
 }
 
 // The latest start of an interval, by `at`.
-spec fn boundary_before(window: Window, at: Int) -> Int {
-  at - (at - window.from).floor_mod(window.step)
+spec fn boundary_before(period: Period, at: Int) -> Int {
+  at - (at - period.from).floor_mod(period.step)
 }
 
-spec fn is_boundary(window: Window, at: Int) -> Bool {
-  at == window.to or boundary_before(window, at) == at
+spec fn is_boundary(period: Period, at: Int) -> Bool {
+  at == period.to or boundary_before(period, at) == at
 }
 
-// Whether one of the window's intervals holds all of a stretch.
-spec fn is_held(each: Stretch, window: Window) -> Bool {
-  window.from <= each.from
-    and each.to <= min(boundary_before(window, each.from) + window.step, window.to)
+// Whether one of the period's intervals holds all of a stretch.
+spec fn is_held(each: Stretch, period: Period) -> Bool {
+  period.from <= each.from
+    and each.to <= min(boundary_before(period, each.from) + period.step, period.to)
 }
 
 // The tips of a stretch that are in the intervals up to the boundary `at`.
-spec fn tips_counted_by(each: Stretch, window: Window, at: Int) -> Int {
-  each.tip_times.count(tip => window.from < tip <= at)
-    + if is_held(each, window) and each.to <= at { each.untimed_tips } else { 0 }
+spec fn tips_counted_by(each: Stretch, period: Period, at: Int) -> Int {
+  each.tip_times.count(tip => period.from < tip <= at)
+    + if is_held(each, period) and each.to <= at { each.untimed_tips } else { 0 }
 }
 
-spec fn tips_in_gap_row(each: Stretch, window: Window) -> Int {
-  is_touching = meets_open_part(each, window.from, window.to)
-  if is_touching and not is_held(each, window) { each.untimed_tips } else { 0 }
+spec fn tips_in_gap_row(each: Stretch, period: Period) -> Int {
+  is_touching = meets_open_part(each, period.from, period.to)
+  if is_touching and not is_held(each, period) { each.untimed_tips } else { 0 }
 }
 
 // Whether a stretch doesn't begin, end or list a tip in this time.
@@ -37,16 +37,16 @@ spec fn is_quiet(each: Stretch, from: Int, to: Int) -> Bool {
 }
 
 // Whether these intervals have each second and each tip that belongs before `at`, and only once.
-spec fn account_for(found: [Rainfall], timeline: Timeline, window: Window, at: Int) -> Bool {
-  found.sum(each => each.tips) == timeline.stretches.sum(each => tips_counted_by(each, window, at))
+spec fn account_for(found: [Rainfall], timeline: Timeline, period: Period, at: Int) -> Bool {
+  found.sum(each => each.tips) == timeline.stretches.sum(each => tips_counted_by(each, period, at))
     and (every each in found { is_sound_interval(each, timeline) })
     and (every second: Int {
-      found.count(each => holds_second(each, second)) == one_if(window.from < second <= at)
+      found.count(each => holds_second(each, second)) == one_if(period.from < second <= at)
     })
     and every each in timeline.stretches {
       each.untimed_tips == 0
         or found.count(rainfall => holds_gap(rainfall, each))
-          == one_if(is_held(each, window) and each.to <= at)
+          == one_if(is_held(each, period) and each.to <= at)
     }
 }
 
@@ -55,13 +55,13 @@ spec fn adds_gap_rows(
   found: [Row],
   measured: [Rainfall],
   timeline: Timeline,
-  window: Window,
+  period: Period,
   done: Int,
 ) -> Bool {
   0 <= done <= timeline.stretches.size
     and found.sum(row => row.rainfall.tips)
       == measured.sum(each => each.tips)
-        + timeline.stretches[..done].sum(each => tips_in_gap_row(each, window))
+        + timeline.stretches[..done].sum(each => tips_in_gap_row(each, period))
     and (every row in found { is_sound(row, timeline) })
     and (every second: Int {
       found.count(row => row.kind is :interval and holds_second(row.rainfall, second))
@@ -70,44 +70,44 @@ spec fn adds_gap_rows(
     and every i, each in timeline.stretches {
       found.count(row => holds_gap(row.rainfall, each))
         == measured.count(rainfall => holds_gap(rainfall, each))
-          + one_if(i < done and tips_in_gap_row(each, window) > 0)
+          + one_if(i < done and tips_in_gap_row(each, period) > 0)
     }
 }
 
 // An interval adds just the tips that `measure` gives it, and ends at a boundary.
-proof fn one_interval_counts(timeline: Timeline, window: Window, at: Int) {
-  require window.from <= at < window.to, boundary_before(window, at) == at
+proof fn one_interval_counts(timeline: Timeline, period: Period, at: Int) {
+  require period.from <= at < period.to, boundary_before(period, at) == at
 
-  spec end = min(at + window.step, window.to)
+  spec end = min(at + period.step, period.to)
   spec tips = timeline.stretches.sum(each => interval.certain_tips(each, at, end))
-  claim is_boundary(window, end)
-  claim timeline.stretches.sum(each => tips_counted_by(each, window, end))
-    == timeline.stretches.sum(each => tips_counted_by(each, window, at)) + tips
+  claim is_boundary(period, end)
+  claim timeline.stretches.sum(each => tips_counted_by(each, period, end))
+    == timeline.stretches.sum(each => tips_counted_by(each, period, at)) + tips
   claim every each in timeline.stretches {
     interval.certain_tips(each, at, end) <= tips
-      and (at <= each.from and each.to <= end) == (is_held(each, window) and at < each.to <= end)
+      and (at <= each.from and each.to <= end) == (is_held(each, period) and at < each.to <= end)
   }
 }
 
 // The intervals that an unknown one is stretched over would have had no tips.
 proof fn quiet_time_counts_nothing(
   timeline: Timeline,
-  window: Window,
+  period: Period,
   at: Int,
   from: Int,
   to: Int,
 ) {
-  require at <= from <= to, boundary_before(window, at) == at
+  require at <= from <= to, boundary_before(period, at) == at
   require every each in timeline.stretches { is_quiet(each, at, to) }
-  claim timeline.stretches.sum(each => tips_counted_by(each, window, to))
-    == timeline.stretches.sum(each => tips_counted_by(each, window, from))
-  claim every each in timeline.stretches { not (is_held(each, window) and from < each.to <= to) }
+  claim timeline.stretches.sum(each => tips_counted_by(each, period, to))
+    == timeline.stretches.sum(each => tips_counted_by(each, period, from))
+  claim every each in timeline.stretches { not (is_held(each, period) and from < each.to <= to) }
 }
 
-proof fn gap_rows_have_the_rest(timeline: Timeline, window: Window) {
-  claim timeline.stretches.sum(each => tips_to_report(each, window))
-    == timeline.stretches.sum(each => tips_counted_by(each, window, window.to))
-      + timeline.stretches.sum(each => tips_in_gap_row(each, window))
+proof fn gap_rows_have_the_rest(timeline: Timeline, period: Period) {
+  claim timeline.stretches.sum(each => tips_to_report(each, period))
+    == timeline.stretches.sum(each => tips_counted_by(each, period, period.to))
+      + timeline.stretches.sum(each => tips_in_gap_row(each, period))
 }
 
 spec fn is_listed_or_dry(full: [Row], timeline: Timeline, second: Int) -> Bool {
@@ -117,11 +117,11 @@ spec fn is_listed_or_dry(full: [Row], timeline: Timeline, second: Int) -> Bool {
 }
 
 // If a second's interval is left out, then its stretch is dry there, or else has a gap row.
-proof fn second_is_listed_or_dry(full: [Row], timeline: Timeline, window: Window, second: Int) {
-  require window.from < second <= window.to, every row in full { is_sound(row, timeline) }
+proof fn second_is_listed_or_dry(full: [Row], timeline: Timeline, period: Period, second: Int) {
+  require period.from < second <= period.to, every row in full { is_sound(row, timeline) }
   require full.count(row => row.kind is :interval and holds_second(row.rainfall, second)) == 1
   require every each in timeline.stretches {
-    if each.untimed_tips > 0 and meets_open_part(each, window.from, window.to) {
+    if each.untimed_tips > 0 and meets_open_part(each, period.from, period.to) {
       full.count(row => holds_gap(row.rainfall, each)) == 1
     }
   }
