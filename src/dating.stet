@@ -25,7 +25,7 @@ pub spec fn was_set(frame: Frame) -> Bool { frame.sent_at - frame.uptime >= 1_26
 
 // Whether a set clock shows that the run lasted until this frame. Any later one could be from a
 // replacement gauge with the same numbers.
-pub spec fn is_vouched_for(frame: Frame, saved: [Frame]) -> Bool {
+pub spec fn is_up_to_last_set_clock(frame: Frame, saved: [Frame]) -> Bool {
   any other in saved {
     are_one_run(other, frame) and was_set(other) and frame.uptime <= other.uptime
   }
@@ -63,7 +63,7 @@ pub spec fn dates_its_run(each: Frame, frames: [Frame], saved: [Frame]) -> Bool 
     not are_one_run(other, each) or other.started_at() == each.started_at()
   })
     and every frame in saved {
-      not (are_one_run(frame, each) and is_vouched_for(frame, saved))
+      not (are_one_run(frame, each) and is_up_to_last_set_clock(frame, saved))
         or any other in frames { is_copy_of(other, frame) }
     }
 }
@@ -73,7 +73,7 @@ pub spec fn is_dating_of(dated: Dated, gauge: u16, saved: [Frame]) -> Bool {
   (every each in dated.frames {
     each.gauge == gauge
       and (any frame in saved { is_copy_of(each, frame) })
-      and is_vouched_for(each, saved)
+      and is_up_to_last_set_clock(each, saved)
       and (dates_its_run(each, dated.frames, saved) or has_drifted(each, dated.frames, saved))
   })
     and every frame in saved {

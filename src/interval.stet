@@ -42,7 +42,7 @@ pub spec fn certain_tips(each: Stretch, from: Int, to: Int) -> Int {
 }
 
 // Whether a stretch covers this second, and has no tip that may or may not be in the interval.
-pub spec fn vouches_for(each: Stretch, second: Int, from: Int, to: Int) -> Bool {
+pub spec fn is_certain_at(each: Stretch, second: Int, from: Int, to: Int) -> Bool {
   each.from < second <= each.to
     and (not meets_open_part(each, from, to)
       or (not each.may_hide_wrap
@@ -81,7 +81,7 @@ pub fn measure(timeline: Timeline, from: Int, to: Int) -> Rainfall {
   // Silence is never dry weather, and an amount that could be too low is marked.
   claim if result.status() is :dry | :measured {
     every second in from + 1..=to {
-      any each in timeline.stretches { vouches_for(each, second, from, to) }
+      any each in timeline.stretches { is_certain_at(each, second, from, to) }
     }
   }
 

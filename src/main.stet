@@ -56,7 +56,7 @@ fn is_clock_time(at: time.Timestamp) -> Bool {
 
 // Something was left out and reported, but the table was printed.
 const exit_left_out: u8 = 1
-const exit_unreadable: u8 = 2
+const exit_no_table: u8 = 2
 const exit_output_lost: u8 = 3
 
 // Passes on each line that isn't blank or a comment, trimmed and with its number. A line ends in
@@ -220,15 +220,15 @@ fn main() -> u8 {
 
   var limits = List<Limit>()
   if arguments.command is :alert(_, options) {
-    listed = read_limits(options.limits) catch e { return io.report(exit_unreadable, "wadi: {e}") }
-    limits = listed else return exit_unreadable
+    listed = read_limits(options.limits) catch e { return io.report(exit_no_table, "wadi: {e}") }
+    limits = listed else return exit_no_table
   }
 
-  archive = read_archive(files) catch e { return io.report(exit_unreadable, "wadi: {e}") }
+  archive = read_archive(files) catch e { return io.report(exit_no_table, "wadi: {e}") }
 
   // A short table with no rows would say that every gauge was dry.
   if arguments.command is :rain(_, options) and options.wet and archive.frames.is_empty() {
-    return io.report(exit_unreadable, "wadi: no readable frames")
+    return io.report(exit_no_table, "wadi: no readable frames")
   }
 
   used_all = print_table(arguments.command, archive, limits) catch e {

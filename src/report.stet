@@ -103,7 +103,7 @@ pub spec fn is_sound_interval(rainfall: Rainfall, timeline: Timeline) -> Bool {
       tips == timeline.stretches.sum(each => interval.certain_tips(each, from, to))
         and if rainfall.status() is :dry | :measured {
           every second in from + 1..=to {
-            any each in timeline.stretches { interval.vouches_for(each, second, from, to) }
+            any each in timeline.stretches { interval.is_certain_at(each, second, from, to) }
           }
         }
     }

@@ -15,7 +15,7 @@ data Span {
 }
 
 // The latest that a run began and the earliest that it ended, if any setting of its clock is right.
-data Limits { run: u16, began_by: Int, lasted_to: Int }
+data Extent { run: u16, began_by: Int, lasted_to: Int }
 
 // Whether these are sorted frames of one run, which agree on when it began.
 pub spec fn keeps_time(run: [Frame]) -> Bool {
@@ -68,7 +68,7 @@ pub fn believed(frames: [Frame], edit contradictions: List<Contradiction>) -> Li
     spans.append(spans_of(run, edit contradictions))
   }
 
-  misplaced = out_of_order(in_restart_order(limits_of(spans)))
+  misplaced = out_of_order(in_restart_order(extents_of(spans)))
   spans.sort_by(span => (span.from, span.to))
   without_clashes(spans, misplaced, edit contradictions)
 }
@@ -102,14 +102,14 @@ fn spans_of(run: [Frame], edit contradictions: List<Contradiction>) -> List<Span
 }
 
 // `spans` is in order of run number.
-fn limits_of(spans: [Span]) -> List<Limits> {
-  var found = List<Limits>()
+fn extents_of(spans: [Span]) -> List<Extent> {
+  var found = List<Extent>()
   for span in spans {
     if edit found.last() is some(last) and last.run == span.run {
       last.began_by = max(last.began_by, span.from)
       last.lasted_to = min(last.lasted_to, span.to)
     } else {
-      found.push(Limits { run: span.run, began_by: span.from, lasted_to: span.to })
+      found.push(Extent { run: span.run, began_by: span.from, lasted_to: span.to })
     }
   }
 
@@ -132,13 +132,13 @@ pub fn first_number(sorted: [u16]) -> u16 {
   first
 }
 
-fn in_restart_order(by_number: [Limits]) -> List<Limits> {
+fn in_restart_order(by_number: [Extent]) -> List<Extent> {
   first = first_number(by_number.map(each => each.run))
   by_number.sorted_by(each => each.run -% first)
 }
 
 // The runs that are dated before the end of an earlier one, or after the start of a later one.
-fn out_of_order(runs: [Limits]) -> Set<u16> {
+fn out_of_order(runs: [Extent]) -> Set<u16> {
   var found = Set<u16>(), latest_end = 0, earliest_start = Int.max_value()
   for each in runs {
     if each.began_by < latest_end { found.add(each.run) }

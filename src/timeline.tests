@@ -489,12 +489,12 @@ test "clocks that are a little out, or are set late, lose no rain and create non
 
   // A run is only heard up to its last set clock.
   set = frames.filter(frame => frame.started_at() > 0)
-  vouched =
+  datable =
     saved.filter(frame => set.any(other => other.run == frame.run and other.uptime >= frame.uptime))
-  cut_short = Set.of(saved.filter(frame => not vouched.has(frame)).map(frame => frame.run))
+  cut_short = Set.of(saved.filter(frame => not datable.has(frame)).map(frame => frame.run))
 
   found = rebuild(frames)[0]
-  truth = rebuild(vouched)[0]
+  truth = rebuild(datable)[0]
   expect found.contradictions.map(each => (each.run, each.conflict))
     == cut_short.keys().sorted().map(run => (run, Conflict.ends_unset))
   expect found.stretches.map(each => undated(found, each))

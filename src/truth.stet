@@ -51,7 +51,8 @@ spec fn chosen_start(timeline: Timeline, saved: Frame) -> Int? {
 // its chosen date is right.
 pub spec fn is_honest(timeline: Timeline, frames: [Frame], rain: [Int]) -> Bool {
   every saved in frames {
-    if dating.is_vouched_for(saved, frames) and chosen_start(timeline, saved) is some(start) {
+    if dating.is_up_to_last_set_clock(saved, frames)
+        and chosen_start(timeline, saved) is some(start) {
       counts_truly(saved, start, rain)
     }
   }
@@ -174,7 +175,7 @@ spec fn has_run_without_tip(timeline: Timeline, frames: [Frame], second: Int) ->
     later.gauge == timeline.gauge
       and later.sent_at - later.uptime < second <= later.sent_at
       and every saved in frames {
-        not (are_one_run(saved, later) and dating.is_vouched_for(saved, frames))
+        not (are_one_run(saved, later) and dating.is_up_to_last_set_clock(saved, frames))
           or every age in saved.ages { later.started_at() + saved.uptime - age != second }
       }
   }

@@ -75,7 +75,7 @@ proof fn share_is_true(each: Stretch, rain: [Int], from: Int, to: Int) {
   require is_true_to(each, rain), low < high
 
   claim interval.certain_tips(each, from, to) <= fell(rain, low, high)
-  claim if interval.vouches_for(each, high, from, to) {
+  claim if interval.is_certain_at(each, high, from, to) {
     interval.certain_tips(each, from, to) == fell(rain, low, high)
   }
 
@@ -88,9 +88,9 @@ proof fn share_is_true(each: Stretch, rain: [Int], from: Int, to: Int) {
   if each.open_to <= low { fallen_tips_are_listed(each, rain, low, high) }
 }
 
-spec fn vouch_until(stretches: [Stretch], from: Int, to: Int, until: Int) -> Bool {
+spec fn are_certain_until(stretches: [Stretch], from: Int, to: Int, until: Int) -> Bool {
   every second in from + 1..=until {
-    any each in stretches { interval.vouches_for(each, second, from, to) }
+    any each in stretches { interval.is_certain_at(each, second, from, to) }
   }
 }
 
@@ -102,7 +102,7 @@ proof fn certain_tips_fell(stretches: [Stretch], rain: [Int], from: Int, to: Int
 
   spec tips = stretches.sum(each => interval.certain_tips(each, from, to))
   claim tips <= fell(rain, from, until)
-  claim if vouch_until(stretches, from, to, until) { tips == fell(rain, from, until) }
+  claim if are_certain_until(stretches, from, to, until) { tips == fell(rain, from, until) }
 
   if stretches.last() is some(last) {
     before = stretches[..stretches.size - 1]
