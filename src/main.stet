@@ -1,11 +1,10 @@
 // The wadi command: reads the saved frames, prints a table, and chooses the exit code.
 import cli
-import codec
 import io
 import time
 import ./alert
-import ./crosscheck
 import ./frame { Frame }
+import ./input { Archive }
 import ./interval { Minutes }
 import ./limit { Limit }
 import ./output
@@ -58,74 +57,6 @@ fn is_clock_time(at: time.Timestamp) -> Bool {
 const exit_left_out: u8 = 1
 const exit_no_table: u8 = 2
 const exit_output_lost: u8 = 3
-
-// Passes on each line that isn't blank or a comment, trimmed and with its number. A line ends in
-// LF, CR LF or CR, and `each_line` only knows the first two.
-fn each_entry(take reader: io.Reader, handle: fn(Int, [u8])) {
-  var line_number = 0
-  reader.each_line(lines => {
-    for line in lines.split('\r') {
-      line_number += 1
-      entry = line.trim()
-      if not (entry.is_empty() or entry.starts_with("#")) { handle(line_number, entry) }
-    }
-  })
-}
-
-fn report_line(source: Str, line_number: Int, reason: Str) {
-  io.print_error("wadi: {source}:{line_number}: {reason}")
-}
-
-// The frames that passed their checks, in the order in which they were saved.
-type Archive { frames: List<Frame> = [], has_rejections: Bool = false }
-
-fn Archive.reject(edit self, source: Str, line_number: Int, reason: Str) {
-  report_line(source, line_number, reason)
-  @has_rejections = true
-}
-
-fn Archive.add_line(edit self, source: Str, line_number: Int, hex: [u8]) {
-  bytes = codec.from_hex(hex) else return @reject(source, line_number, "the line isn't hex")
-  frame = crosscheck.decode(bytes) catch rejection {
-    return @reject(source, line_number, rejection.text())
-  }
-
-  @frames.push(frame)
-}
-
-fn Archive.read(edit self, source: Str, take reader: io.Reader) {
-  each_entry(reader, (line_number, hex) => @add_line(source, line_number, hex))
-}
-
-fn read_archive(files: [cli.File]) -> Archive {
-  var archive = Archive {}
-  if files.is_empty() { archive.read("stdin", io.stdin()) }
-  for file in files { archive.read(file.text(), io.reader(file.path())) }
-  archive
-}
-
-// Returns none if the file has a bad line or no limits, once that's been reported.
-fn read_limits(file: cli.File) -> List<Limit>? {
-  var limits = List<Limit>(), is_header = true, has_bad_line = false
-  each_entry(io.reader(file.path()), (line_number, line) => {
-    {
-      if is_header { limit.check_header(line) } else { limits.push(limit.parse(line)) }
-    } catch problem {
-      report_line(file.text(), line_number, problem.message)
-      has_bad_line = true
-    }
-
-    is_header = false
-  })
-
-  if has_bad_line { return none }
-  if limits.is_empty() {
-    io.print_error("wadi: {file.text()}: the file has no limits")
-    return none
-  }
-
-  limits
-}
 
 fn print_frames(frames: [Frame]) {
   io.with_stdout(add => {
@@ -220,11 +151,14 @@ fn main() -> u8 {
 
   var limits = List<Limit>()
   if arguments.command is :alert(_, options) {
-    listed = read_limits(options.limits) catch e { return io.report(exit_no_table, "wadi: {e}") }
+    listed = input.read_limits(options.limits) catch e {
+      return io.report(exit_no_table, "wadi: {e}")
+    }
+
     limits = listed else return exit_no_table
   }
 
-  archive = read_archive(files) catch e { return io.report(exit_no_table, "wadi: {e}") }
+  archive = input.read_archive(files) catch e { return io.report(exit_no_table, "wadi: {e}") }
 
   // A short table with no rows would say that every gauge was dry.
   if arguments.command is :rain(_, options) and options.wet and archive.frames.is_empty() {
