@@ -1,4 +1,5 @@
-// The wadi command: reads the saved frames, prints a table, and chooses the exit code.
+// The wadi tool. Each command has one function, which reads its input, prints its table and chooses
+// the exit code.
 import cli
 import io
 import time
@@ -55,14 +56,32 @@ fn is_clock_time(at: time.Timestamp) -> Bool {
 
 // Something was left out and reported, but the table was printed.
 const exit_left_out: u8 = 1
+
+// The input couldn't be used, so nothing was printed.
 const exit_no_table: u8 = 2
+
 const exit_output_lost: u8 = 3
 
-fn print_frames(frames: [Frame]) {
-  io.with_stdout(add => {
-    add(output.frames_header)
-    for frame in frames { add(output.frame_line(frame)) }
-  })
+fn main() -> u8 {
+  options = cli.read<Options>("wadi", reject_repeats: true) catch e { return cli.report(e) }
+  match options.command {
+    :rain(files, rain_options) => rain_command(files, rain_options)
+    :alert(files, alert_options) => alert_command(files, alert_options)
+    :decode(files) => decode_command(files)
+  }
+}
+
+fn rain_command(files: [cli.File], options: RainOptions) -> u8 {
+  archive = input.read_archive(files) catch e { return report_unreadable(e) }
+
+  // A short table with no rows would say that every gauge was dry.
+  if options.wet and archive.frames.is_empty() {
+    return io.report(exit_no_table, "wadi: no readable frames")
+  }
+
+  (timelines, used_all) = rebuild_and_report(archive)
+  print_rain(timelines, options) catch e { return report_lost_output(e) }
+  if used_all { 0 } else { exit_left_out }
 }
 
 fn print_rain(timelines: [Timeline], options: RainOptions) {
@@ -83,6 +102,26 @@ fn print_rain(timelines: [Timeline], options: RainOptions) {
   })
 }
 
+// The limits come first, so that a mistake in them is reported before any frame is read.
+fn alert_command(files: [cli.File], options: AlertOptions) -> u8 {
+  sound_limits = input.read_limits(options.limits) catch e { return report_unreadable(e) }
+  limits = sound_limits else return exit_no_table
+  archive = input.read_archive(files) catch e { return report_unreadable(e) }
+  (timelines, used_all) = rebuild_and_report(archive)
+  report_unwatched(timelines, limits)
+  print_alerts(timelines, limits, options) catch e { return report_lost_output(e) }
+  if used_all { 0 } else { exit_left_out }
+}
+
+fn report_unwatched(timelines: [Timeline], limits: [Limit]) {
+  watched = Set.of(limits.map(flood => flood.gauge))
+  for timeline in timelines {
+    if not watched.has(timeline.gauge) {
+      io.print_error("wadi: gauge {timeline.gauge} has no limit")
+    }
+  }
+}
+
 fn print_alerts(timelines: [Timeline], limits: [Limit], options: AlertOptions) {
   proved require are_by_gauge(timelines)
 
@@ -95,20 +134,17 @@ fn print_alerts(timelines: [Timeline], limits: [Limit], options: AlertOptions) {
   })
 }
 
-fn report_unwatched(timelines: [Timeline], limits: [Limit]) {
-  watched = Set.of(limits.map(flood => flood.gauge))
-  for timeline in timelines {
-    if not watched.has(timeline.gauge) {
-      io.print_error("wadi: gauge {timeline.gauge} has no limit")
-    }
-  }
+fn decode_command(files: [cli.File]) -> u8 {
+  archive = input.read_archive(files) catch e { return report_unreadable(e) }
+  print_frames(archive.frames) catch e { return report_lost_output(e) }
+  if archive.has_rejections { exit_left_out } else { 0 }
 }
 
-fn report_contradictions(timeline: Timeline) {
-  for each in timeline.contradictions {
-    which = "gauge {timeline.gauge}, run {each.run}, frame of {output.timestamp(each.sent_at)}"
-    io.print_error("wadi: {which}: {each.conflict.message}")
-  }
+fn print_frames(frames: [Frame]) {
+  io.with_stdout(add => {
+    add(output.frames_header)
+    for frame in frames { add(output.frame_line(frame)) }
+  })
 }
 
 // Returns the gauges' timelines, and whether all of the archive was used.
@@ -122,52 +158,15 @@ fn rebuild_and_report(take archive: Archive) -> (List<Timeline>, Bool) {
   (timelines, used_all)
 }
 
-// Returns whether all of the archive was used.
-fn print_table(command: Command, take archive: Archive, limits: [Limit]) -> Bool {
-  match command {
-    :decode(_) => {
-      print_frames(archive.frames)
-      not archive.has_rejections
-    }
-    :rain(_, options) => {
-      (timelines, used_all) = rebuild_and_report(archive)
-      print_rain(timelines, options)
-      used_all
-    }
-    :alert(_, options) => {
-      (timelines, used_all) = rebuild_and_report(archive)
-      report_unwatched(timelines, limits)
-      print_alerts(timelines, limits, options)
-      used_all
-    }
+fn report_contradictions(timeline: Timeline) {
+  for each in timeline.contradictions {
+    which = "gauge {timeline.gauge}, run {each.run}, frame of {output.timestamp(each.sent_at)}"
+    io.print_error("wadi: {which}: {each.conflict.message}")
   }
 }
 
-fn main() -> u8 {
-  arguments = cli.read<Options>("wadi", reject_repeats: true) catch e { return cli.report(e) }
-  files = match arguments.command {
-    :rain(named, _) | :alert(named, _) | :decode(named) => named
-  }
+fn report_unreadable(error: io.Error) -> u8 { io.report(exit_no_table, "wadi: {error}") }
 
-  var limits = List<Limit>()
-  if arguments.command is :alert(_, options) {
-    listed = input.read_limits(options.limits) catch e {
-      return io.report(exit_no_table, "wadi: {e}")
-    }
-
-    limits = listed else return exit_no_table
-  }
-
-  archive = input.read_archive(files) catch e { return io.report(exit_no_table, "wadi: {e}") }
-
-  // A short table with no rows would say that every gauge was dry.
-  if arguments.command is :rain(_, options) and options.wet and archive.frames.is_empty() {
-    return io.report(exit_no_table, "wadi: no readable frames")
-  }
-
-  used_all = print_table(arguments.command, archive, limits) catch e {
-    return io.report(exit_output_lost, "wadi: the output is incomplete: {e}")
-  }
-
-  if used_all { 0 } else { exit_left_out }
+fn report_lost_output(error: io.Error) -> u8 {
+  io.report(exit_output_lost, "wadi: the output is incomplete: {error}")
 }
