@@ -26,11 +26,15 @@ echo 01000700036acc5b40000151802fff0000012cb640 > damaged
 expect_exit 1 "$PROGRAM" decode in damaged
 expect_text err "damaged:1: the frame's checksum is wrong"
 
-expect_exit 2 "$PROGRAM" decode missing
-expect_text err 'no such file or folder'
+printf 'gauge,name,minutes,limit_mm\n7,,60,40\n' > limits.csv
+alert='alert --limits limits.csv --from 2026-10-12T01:00:00Z --to 2026-10-12T02:00:00Z'
+for command in decode rain 'rain --wet' "$alert"; do
+  expect_exit 2 "$PROGRAM" $command missing
+  expect_text err 'no such file or folder'
 
-expect_exit 3 sh -c '"$PROGRAM" decode in > /dev/full'
-expect_text err 'the output is incomplete'
+  expect_exit 3 sh -c "\"\$PROGRAM\" $command in > /dev/full"
+  expect_text err 'the output is incomplete'
+done
 
 expect_exit 0 "$PROGRAM" --help
 expect_text out usage
