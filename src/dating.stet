@@ -4,10 +4,10 @@ must only panic explicitly
 
 part proofs/dating
 
+import ./contradiction { Contradiction }
 import ./frame { Frame, Time, are_one_run, are_sorted, distinct_in_order }
 import ./proofs/chunks
 import ./runs
-import ./stretch { Contradiction, contradiction }
 
 const earliest_set_start = 1_262_304_000  // 2010-01-01T00:00:00Z
 const harmless_error = 300                // Seconds.
@@ -93,9 +93,9 @@ pub fn date(saved: [Frame], edit contradictions: List<Contradiction>) -> Dated {
 
   for run in saved.chunks_by(frame => Int(frame.run)) {
     match run.find_last_where(has_set_clock) {
-      none => contradictions.push(contradiction(run[0], :clock_unset))
+      none => contradictions.push(Contradiction.of(run[0], :clock_unset))
       some(last_set) => if run.get(last_set + 1) is some(next) {
-        contradictions.push(contradiction(next, :ends_unset))
+        contradictions.push(Contradiction.of(next, :ends_unset))
       }
     }
   }

@@ -1,7 +1,7 @@
 // A slow, plain version of a gauge's timeline, written from the rules in NOTES.md. It compares
 // every frame with every other, and shares no code with the real one.
+import ./contradiction { Conflict }
 import ./frame { Frame }
-import ./stretch { Conflict }
 
 pub data Piece {
   run: u16,

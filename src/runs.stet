@@ -1,9 +1,9 @@
 // Splits a gauge's frames into runs, and leaves out the runs whose clock can't be believed.
 must only panic explicitly
 
+import ./contradiction { Contradiction }
 import ./frame { Frame, are_sorted }
 import ./proofs/chunks
-import ./stretch { Contradiction, contradiction }
 
 // Neighboring frames of a run that agree on when it began, and the time that they say it covers.
 data Span {
@@ -92,7 +92,10 @@ fn spans_of(run: [Frame], edit contradictions: List<Contradiction>) -> List<Span
     }
 
     from = frames[0].started_at()
-    if not spans.is_empty() { contradictions.push(contradiction(frames[0], :clock_moved)) }
+    if not spans.is_empty() {
+      contradictions.push(Contradiction.of(frames[0], :clock_moved))
+    }
+
     to = frames[frames.size - 1].sent_at
     is_steady = frames.size == run.size
     spans.push(Span { run: frames[0].run, frames, from, to, is_steady })
@@ -176,9 +179,9 @@ fn without_clashes(
     if span.is_steady {
       last = span.frames[span.frames.size - 1]
       if span.from < covered_to or (sorted.get(i + 1) is some(next) and next.from < span.to) {
-        contradictions.push(contradiction(last, :overlaps))
+        contradictions.push(Contradiction.of(last, :overlaps))
       } else if misplaced.has(span.run) {
-        contradictions.push(contradiction(last, :out_of_order))
+        contradictions.push(Contradiction.of(last, :out_of_order))
       } else {
         kept.push(span.frames)
       }

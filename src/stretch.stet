@@ -1,6 +1,7 @@
 // What two neighboring frames of one run say about the time between them.
 must only panic explicitly
 
+import ./contradiction { Conflict, Contradiction }
 import ./frame { Ages, Frame, Time, Total, counter_turn, max_age, max_ages }
 
 // The seconds after `from`, up to and including `to`, by the gauge's clock. Its *open part* is the
@@ -31,27 +32,6 @@ pub type Stretch {
   claim @untimed_tips + (if @may_hide_wrap { 4096 } else { 0 }) <= @open_to - @from
 
 pub type TipTimes = List<Int> where it.size <= max_ages
-
-// The ways that a frame can contradict others from its gauge.
-pub table Conflict | message: Str {
-  clock_moved      | "its clock doesn't fit its uptime, so its run is left out"
-  clock_unset      | "its clock was never set, so its run is left out"
-  ends_unset       | "its clock is unset and no set one follows, so the rest of its run is left out"
-  history_differs  | "its history doesn't fit the frame before"
-  total_differs    | "its total doesn't fit its history"
-  rain_in_doubt    | "its rain rests on a frame that another contradicts"
-  tip_missing      | "it leaves out a tip that another frame lists"
-  has_rival        | "a different frame has the same run and uptime"
-  overlaps         | "its clock overlaps another run, so its run is left out"
-  out_of_order     | "its clock doesn't fit the order of the runs, so its run is left out"
-}
-
-// The time leading up to this frame is left unknown, or more of its run if the clock is at fault.
-pub data Contradiction { run: u16, sent_at: Time, conflict: Conflict }
-
-pub fn contradiction(frame: Frame, conflict: Conflict) -> Contradiction {
-  Contradiction { run: frame.run, sent_at: frame.sent_at, conflict }
-}
 
 // Blames the frame that ends this stretch.
 pub fn Stretch.contradiction(self, conflict: Conflict) -> Contradiction {

@@ -4,11 +4,12 @@ must only panic explicitly
 
 part proofs/timeline
 
+import ./contradiction { Conflict, Contradiction }
 import ./dating { Dated }
 import ./frame { Frame, are_one_run, are_sorted, distinct_in_order }
 import ./proofs/chunks
 import ./runs
-import ./stretch { Conflict, Contradiction, Stretch, contradiction }
+import ./stretch { Stretch }
 
 // Nothing is known about the time between one stretch and the next.
 pub type Timeline {
@@ -190,7 +191,7 @@ fn without_rivals(run: [Frame], edit contradictions: List<Contradiction>) -> Lis
     if rivals is [only] {
       kept.push(only)
     } else {
-      for frame in rivals { contradictions.push(contradiction(frame, :has_rival)) }
+      for frame in rivals { contradictions.push(Contradiction.of(frame, :has_rival)) }
     }
   }
 
@@ -218,7 +219,7 @@ fn links_of(run: [Frame]) -> List<Link> {
     link = Link.joined(
       if i == 0 { stretch.since_start(frame) } else { stretch.between(run[i - 1], frame) }
     ) catch conflict {
-      Link.broken(contradiction(frame, conflict))
+      Link.broken(Contradiction.of(frame, conflict))
     }
 
     links.push(link)
