@@ -140,8 +140,7 @@ fn oldest_first(saved: [Frame]) -> List<[Frame]> {
   proof chunks.are_whole(saved, frame => frame.run)
   proof chunks.leave_none_out(saved, frame => frame.run)
   by_number = saved.chunks_by(frame => Int(frame.run)).filter(run => run.any(has_set_clock))
-  first = runs.first_number(by_number.map(run => run[0].run))
-  by_number.sorted_by(run => run[0].run -% first)
+  runs.in_restart_order(by_number, run => run[0].run)
 }
 
 // Each run's date, by its number. One that drifts too far has no entry, like one with no set clock.

@@ -68,7 +68,7 @@ pub fn believed(frames: [Frame], edit contradictions: List<Contradiction>) -> Li
     spans.append(spans_of(run, edit contradictions))
   }
 
-  misplaced = out_of_order(in_restart_order(extents_of(spans)))
+  misplaced = out_of_order(in_restart_order(extents_of(spans), extent => extent.run))
   spans.sort_by(span => (span.from, span.to))
   without_clashes(spans, misplaced, edit contradictions)
 }
@@ -119,8 +119,14 @@ fn extents_of(spans: [Span]) -> List<Extent> {
   found
 }
 
+// Puts a gauge's runs, which are given in order of their numbers, in the order of its restarts.
+pub fn in_restart_order<Run: Copy>(by_number: [Run], number: fn(Run) -> u16) -> List<Run> {
+  first = first_number(by_number.map(number))
+  by_number.sorted_by(run => number(run) -% first)
+}
+
 // The run number wraps, so the first run is taken to be the one after the most numbers not heard.
-pub fn first_number(sorted: [u16]) -> u16 {
+fn first_number(sorted: [u16]) -> u16 {
   var before = sorted.last() else return 0
   var first: u16 = 0, widest: u16 = 0
   for number in sorted {
@@ -133,11 +139,6 @@ pub fn first_number(sorted: [u16]) -> u16 {
   }
 
   first
-}
-
-fn in_restart_order(by_number: [Extent]) -> List<Extent> {
-  first = first_number(by_number.map(each => each.run))
-  by_number.sorted_by(each => each.run -% first)
 }
 
 // The runs that are dated before the end of an earlier one, or after the start of a later one.
