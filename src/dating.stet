@@ -18,6 +18,9 @@ pub data Dated {
   unset: List<Frame>,   // Those that nothing could date, as they were sent.
 }
 
+// The frames of a run that has a set clock, and the last of them that has one.
+data SetRun { frames: [Frame], last_set: Frame }
+
 // When a run began, and the greatest uptime at which its clock was set.
 data RunDate { start: Time, lasted: u32 }
 
@@ -91,19 +94,82 @@ pub fn date(saved: [Frame], edit contradictions: List<Contradiction>) -> Dated {
   claim are_sorted(result.frames)
   claim saved.is_empty() or is_dating_of(result, saved[0].gauge, saved)
 
-  for run in saved.chunks_by(frame => Int(frame.run)) {
-    match run.find_last_where(has_set_clock) {
-      none => contradictions.push(Contradiction.of(run[0], :clock_unset))
-      some(last_set) => if run.get(last_set + 1) is some(next) {
-        contradictions.push(Contradiction.of(next, :ends_unset))
-      }
-    }
-  }
-
-  dates = chosen_dates(saved)
+  dates = chosen_dates(saved, edit contradictions)
   dated = with_dates(saved, dates)
   proof if saved.size > 0 { dates_give_a_dating(dated, saved[0].gauge, saved, dates) }
   dated
+}
+
+// Each run's date, by its number. One that drifts too far has no entry, like one with no set clock.
+fn chosen_dates(saved: [Frame], edit contradictions: List<Contradiction>) -> Map<u16, RunDate> {
+  proved require are_sorted(saved), every frame in saved { frame.gauge == saved[0].gauge }
+  claim every number, run in result { fits_clocks(run, number, saved) }
+  claim every frame in saved {
+    not was_set(frame) or result.has(frame.run) or drifts(frame.run, saved)
+  }
+
+  by_number = runs_with_set_clocks(saved, edit contradictions)
+  oldest_first = runs.in_restart_order(by_number, run => run.last_set.run)
+  var dates = Map<u16, RunDate>(), next_start: Int? = none
+  for i, run in reverse oldest_first {
+    invariant every done in oldest_first[i..] {
+      dates.has(done.last_set.run) or drifts(done.last_set.run, saved)
+    }
+
+    var start = run.last_set.started_at()
+    if not is_harmless(start, run.frames) { continue }
+
+    lasted = run.last_set.uptime
+    if next_start is some(next) {
+      latest_start = next - lasted
+      if latest_start < start and is_harmless(latest_start, run.frames) { start = latest_start }
+    }
+
+    dates[run.last_set.run] = RunDate { start, lasted }
+    next_start = start
+  }
+
+  dates
+}
+
+// In order of their numbers. Reports each run that has no set clock, or goes on after its last.
+fn runs_with_set_clocks(saved: [Frame], edit contradictions: List<Contradiction>) -> List<SetRun> {
+  proved require are_sorted(saved), every frame in saved { frame.gauge == saved[0].gauge }
+  claim are_set_runs_of(result, saved)
+
+  proof chunks.are_parts(saved, frame => frame.run)
+  proof chunks.are_whole(saved, frame => frame.run)
+  proof chunks.leave_none_out(saved, frame => frame.run)
+  var found = List<SetRun>()
+  by_number = saved.chunks_by(frame => Int(frame.run))
+  for i, frames in by_number {
+    invariant every run in found { is_set_run_of(run, saved) }
+    invariant every done in by_number[..i] {
+      (every frame in done { not was_set(frame) })
+        or any run in found { run.last_set.run == done[0].run }
+    }
+
+    last_set = frames.find_last_where(has_set_clock) else {
+      contradictions.push(Contradiction.of(frames[0], :clock_unset))
+      continue
+    }
+
+    if frames.get(last_set + 1) is some(next) {
+      contradictions.push(Contradiction.of(next, :ends_unset))
+    }
+
+    found.push(SetRun { frames, last_set: frames[last_set] })
+  }
+
+  found
+}
+
+// Whether a run could begin at `start`, with each set clock near enough to what it said.
+fn is_harmless(start: Int, run: [Frame]) -> Bool {
+  run.all(
+    frame => not has_set_clock(frame)
+      or frame.started_at() - harmless_error <= start <= frame.started_at() + harmless_error
+  )
 }
 
 fn with_dates(saved: [Frame], dates: Map<u16, RunDate>) -> Dated {
@@ -126,57 +192,4 @@ fn with_dates(saved: [Frame], dates: Map<u16, RunDate>) -> Dated {
 
   // Frames that differed only in their clocks are now repeats.
   Dated { frames: distinct_in_order(frames), unset }
-}
-
-// The runs that have a set clock.
-fn oldest_first(saved: [Frame]) -> List<[Frame]> {
-  proved require are_sorted(saved), every frame in saved { frame.gauge == saved[0].gauge }
-  claim every run in result { is_whole_run(run, saved) }
-  claim every frame in saved {
-    not was_set(frame) or any run in result { run[0].run == frame.run }
-  }
-
-  proof chunks.are_parts(saved, frame => frame.run)
-  proof chunks.are_whole(saved, frame => frame.run)
-  proof chunks.leave_none_out(saved, frame => frame.run)
-  by_number = saved.chunks_by(frame => Int(frame.run)).filter(run => run.any(has_set_clock))
-  runs.in_restart_order(by_number, run => run[0].run)
-}
-
-// Each run's date, by its number. One that drifts too far has no entry, like one with no set clock.
-fn chosen_dates(saved: [Frame]) -> Map<u16, RunDate> {
-  proved require are_sorted(saved), every frame in saved { frame.gauge == saved[0].gauge }
-  claim every number, run in result { fits_clocks(run, number, saved) }
-  claim every frame in saved {
-    not was_set(frame) or result.has(frame.run) or drifts(frame.run, saved)
-  }
-
-  var dates = Map<u16, RunDate>(), next_start: Int? = none
-  in_order = oldest_first(saved)
-  for i, run in reverse in_order {
-    invariant every done in in_order[i..] { dates.has(done[0].run) or drifts(done[0].run, saved) }
-
-    newest = run.last_where(has_set_clock) else panic("each of these runs has a set clock")
-    prove every frame in run { not was_set(frame) or frame.uptime <= newest.uptime }
-    var start = newest.started_at()
-    if not is_harmless(start, run) { continue }
-
-    if next_start is some(next) {
-      latest_start = next - newest.uptime
-      if latest_start < start and is_harmless(latest_start, run) { start = latest_start }
-    }
-
-    dates[newest.run] = RunDate { start, lasted: newest.uptime }
-    next_start = start
-  }
-
-  dates
-}
-
-// Whether a run could begin at `start`, with each set clock near enough to what it said.
-fn is_harmless(start: Int, run: [Frame]) -> Bool {
-  run.all(
-    frame => not has_set_clock(frame)
-      or frame.started_at() - harmless_error <= start <= frame.started_at() + harmless_error
-  )
 }

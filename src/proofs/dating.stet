@@ -1,11 +1,20 @@
 // Why dating keeps each frame's tips, and keeps near to each set clock.
 part of dating
 
-spec fn is_whole_run(run: [Frame], saved: [Frame]) -> Bool {
-  run.size > 0
-    and are_sorted(run)
-    and runs.is_run_of(run, saved)
-    and every frame in run { frame.run == run[0].run }
+// Whether this is all of a saved run, and none of its set clocks comes after `last_set`.
+spec fn is_set_run_of(run: SetRun, saved: [Frame]) -> Bool {
+  run.frames.has(run.last_set)
+    and was_set(run.last_set)
+    and runs.is_run_of(run.frames, saved)
+    and every frame in run.frames {
+      frame.run == run.last_set.run and (not was_set(frame) or frame.uptime <= run.last_set.uptime)
+    }
+}
+
+spec fn are_set_runs_of(found: [SetRun], saved: [Frame]) -> Bool {
+  (every run in found { is_set_run_of(run, saved) }) and every frame in saved {
+    not was_set(frame) or any run in found { run.last_set.run == frame.run }
+  }
 }
 
 // Whether a run ends at its last set clock, and all of those are near enough to its beginning.
