@@ -91,7 +91,7 @@ fn has_set_clock(frame: Frame) -> Bool { frame.started_at() >= earliest_set_star
 // `saved` is one gauge's frames, in order.
 pub fn date(saved: [Frame], edit contradictions: List<Contradiction>) -> Dated {
   proved require are_sorted(saved), every frame in saved { frame.gauge == saved[0].gauge }
-  claim are_sorted(result.frames)
+  claim are_sorted(result.frames), every frame in result.frames { frame.started_at() >= 0 }
   claim saved.is_empty() or is_dating_of(result, saved[0].gauge, saved)
 
   dates = chosen_dates(saved, edit contradictions)

@@ -110,6 +110,7 @@ const no_ages: Ages = []
 // the run before, so a restart can't be taken for a wrap.
 pub fn since_start(first: Frame) -> Stretch {
   require first.uptime > 0
+  proved require first.started_at() >= 0
 
   // A restart never creates rain: there are only the tips that the gauge has counted since.
   claim if succeeds {
@@ -124,12 +125,14 @@ pub fn since_start(first: Frame) -> Stretch {
     }
   }
 
-  started_at = Time.of(first.started_at()) else fail Conflict.clock_moved
+  started_at = Time(first.started_at())
   between(Frame { ..first, sent_at: started_at, uptime: 0, total: 0, ages: no_ages }, first)
 }
 
+// Fails if the two frames disagree about the tips.
 pub fn between(earlier: Frame, later: Frame) -> Stretch {
   require earlier.uptime < later.uptime
+  proved require earlier.started_at() == later.started_at()
 
   claim if succeeds {
     result.from == earlier.sent_at and result.to == later.sent_at
@@ -152,8 +155,6 @@ pub fn between(earlier: Frame, later: Frame) -> Stretch {
       }
     }
   }
-
-  if earlier.started_at() != later.started_at() { fail Conflict.clock_moved }
 
   seconds = later.uptime - earlier.uptime
   new_ages = later.ages.filter(age => age < seconds)

@@ -47,11 +47,9 @@ test "frames that can't both be true are refused" {
   earlier = gauge.send()
   gauge.rain(1, 100)
   later = gauge.send()
-  expect between(earlier, Frame { ..later, sent_at: later.sent_at + 1 }) fails :clock_moved
   expect between(earlier, Frame { ..later, ages: [0, 101, 110, 120] }) fails :history_differs
   expect between(earlier, Frame { ..later, ages: [0] }) fails :history_differs
   expect between(earlier, Frame { ..later, total: each(0, 3, 5) }) fails :total_differs
-  expect since_start(Frame { ..later, sent_at: 5 }) fails :clock_moved
 }
 
 test "untimed tips can fill the seconds that the history doesn't reach, and no more" {

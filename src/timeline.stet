@@ -4,7 +4,7 @@ must only panic explicitly
 
 part proofs/timeline
 
-import ./contradiction { Conflict, Contradiction }
+import ./contradiction { Contradiction }
 import ./dating { Dated }
 import ./frame { Frame, are_one_run, are_sorted, distinct_in_order }
 import ./proofs/chunks
@@ -175,7 +175,7 @@ fn timeline_of(gauge: u16, saved: [Frame]) -> Timeline {
 // Leaves out the frames that claim the same moment of a run, since there's no telling which is
 // true.
 fn without_rivals(run: [Frame], edit contradictions: List<Contradiction>) -> List<Frame> {
-  proved require runs.keeps_time(run)
+  proved require runs.keeps_time(run), run[0].started_at() >= 0
   claim are_unrivaled(result, run)
   claim are_steps_from(result, run[0].started_at())
 
@@ -202,7 +202,7 @@ fn without_rivals(run: [Frame], edit contradictions: List<Contradiction>) -> Lis
 type Link =
   | start  // The frame only announces its run, so it covers no time.
   | joined(Stretch)
-  | broken(Contradiction)
+  | broken(Contradiction)  // They disagree about the tips.
 
 // Returns one link for each frame.
 fn links_of(run: [Frame]) -> List<Link> {
@@ -256,9 +256,7 @@ fn join_run(run: [Frame], edit contradictions: List<Contradiction>) -> List<Stre
   found
 }
 
-fn disputes_tips(link: read Link?) -> Bool {
-  link is some(:broken(why)) and why.conflict is :history_differs | :total_differs
-}
+fn disputes_tips(link: read Link?) -> Bool { link is some(:broken(_)) }
 
 // Leaves out each stretch in which the run's frames list tips that it has no room for. Those frames
 // may be rivals, or be sent long after it, and there's no telling that they're the faulty ones.

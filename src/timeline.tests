@@ -1,3 +1,4 @@
+import ./contradiction { Conflict }
 import ./frame { Time }
 import ./plain { Complaint, Piece }
 import ./simulated {

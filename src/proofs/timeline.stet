@@ -1,12 +1,13 @@
 // Why a timeline's stretches are in order, and rest on the right frames.
 part of timeline
 
-// Whether each frame was sent later than the one before it, by a clock that dates the run's start
-// to `start`.
+// Whether each frame was sent later than the one before it, in a run that's dated from `start`,
+// which isn't before 1970.
 spec fn are_steps_from(run: [Frame], start: Int) -> Bool {
   every j in 0..run.size {
     are_one_run(run[j], run[0])
       and run[j].started_at() == start
+      and start >= 0
       and every i in 0..j { run[i].uptime < run[j].uptime }
   }
 }
