@@ -30,7 +30,7 @@ pub data Frame {
   gauge: u16,
   run: u16,  // This goes up at each restart.
   uptime: u32,
-  sent_at: Time,  // The gauge's clock, until the frame is dated.
+  sent_at: Time,  // The gauge's clock as it's decoded, and then the time that dating gives it.
   total: Total,
   ages: Ages,
 }
@@ -66,14 +66,14 @@ fn is_rising(ages: [u16]) -> Bool {
   every i in 1..ages.size { ages[i - 1] < ages[i] }
 }
 
-// When this frame's run began, by the gauge's clock.
+// When this frame's run began, going by `sent_at`.
 pub fn Frame.started_at(self) -> Int {
   claim result + @uptime == @sent_at
 
   @sent_at - Int(@uptime)
 }
 
-// When each tip that this frame lists fell, by the gauge's clock.
+// When each tip that this frame lists fell, going by `sent_at`.
 pub fn Frame.tip_times(self) -> List<Int> { @ages.map(age => @sent_at - age) }
 
 // Refuses a frame for the same reasons as the old decoder, in the same order.

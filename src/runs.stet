@@ -73,7 +73,8 @@ pub fn believed(frames: [Frame], edit contradictions: List<Contradiction>) -> Li
   without_clashes(spans, misplaced, edit contradictions)
 }
 
-// A run has one span for each time that its clock was set.
+// A run that dating gave one beginning is one span. One that drifted too far has kept its own
+// clocks, so a new span starts, and is reported, wherever they give another beginning.
 fn spans_of(run: [Frame], edit contradictions: List<Contradiction>) -> List<Span> {
   proved require are_sorted(run)
   proved require every frame in run { frame.gauge == run[0].gauge and frame.run == run[0].run }

@@ -1,12 +1,11 @@
-// What two neighboring frames of one run say about the time between them.
+// What two neighboring frames of one dated run say about the time between them.
 must only panic explicitly
 
 import ./contradiction { Conflict, Contradiction }
 import ./frame { Ages, Frame, Time, Total, counter_turn, max_age, max_ages }
 
-// The seconds after `from`, up to and including `to`, by the gauge's clock. Its *open part* is the
-// time that the later frame's history doesn't cover. Untimed tips and unseen wraps can only be
-// there.
+// The seconds after `from`, up to and including `to`, as the frames were dated. README.md defines
+// the open part, which is the only place for untimed tips and unseen wraps.
 pub type Stretch {
   pub readonly run: u16,
   pub readonly from: Time,
