@@ -9,6 +9,7 @@ import ./input { Archive }
 import ./interval { Minutes }
 import ./limit { Limit }
 import ./output
+import ./period { period_for }
 import ./report
 import ./timeline { Timeline, are_by_gauge, rebuild }
 
@@ -89,7 +90,7 @@ fn print_rain(timelines: [Timeline], options: RainOptions) {
   to = options.to.map(at => seconds(at))
   io.with_stdout(add => {
     add(output.rain_header)
-    period = report.period_for(timelines, options.minutes * 60, from, to) else return
+    period = period_for(timelines, options.minutes * 60, from, to) else return
     for timeline in timelines {
       rows = if options.wet {
         report.wet_rows(timeline, period)

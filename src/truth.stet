@@ -7,7 +7,8 @@ import ./dating
 import ./frame { Frame, Time, are_one_run }
 import ./interval
 import ./limit { Limit }
-import ./report { Period, Row }
+import ./period { Period }
+import ./report { Row }
 import ./stretch { Stretch }
 import ./tally
 import ./timeline {

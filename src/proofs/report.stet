@@ -5,15 +5,6 @@ spec fn one_if(condition: Bool) -> Int {
   if condition { 1 } else { 0 }
 }
 
-// The latest start of an interval, by `at`.
-spec fn boundary_before(period: Period, at: Int) -> Int {
-  at - (at - period.from).floor_mod(period.step)
-}
-
-spec fn is_boundary(period: Period, at: Int) -> Bool {
-  at == period.to or boundary_before(period, at) == at
-}
-
 // Whether one of the period's intervals holds all of a stretch.
 spec fn is_held(each: Stretch, period: Period) -> Bool {
   period.from <= each.from
