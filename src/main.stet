@@ -12,6 +12,7 @@ import ./output
 import ./period { period_for }
 import ./report
 import ./timeline { Timeline, are_by_gauge, rebuild }
+import ./wet
 
 // Reads rain gauges' saved radio frames, one to a line in hex. With no files, reads standard input.
 data Options { command: Command }
@@ -92,11 +93,7 @@ fn print_rain(timelines: [Timeline], options: RainOptions) {
     add(output.rain_header)
     period = period_for(timelines, options.minutes * 60, from, to) else return
     for timeline in timelines {
-      rows = if options.wet {
-        report.wet_rows(timeline, period)
-      } else {
-        report.rows(timeline, period)
-      }
+      rows = if options.wet { wet.rows(timeline, period) } else { report.rows(timeline, period) }
 
       for row in rows { add(output.rain_line(timeline.gauge, row)) }
     }

@@ -52,10 +52,10 @@ test "decades of silence take one row" {
   expect outline(burst(), -midnight, 0, 1) == [(:interval, -midnight, 0, :unknown, 0)]
 }
 
-table Step | seconds: Int {
-  odd      | 1777
-  hour     | 3600
-  day      | 86_400
+pub table Step | seconds: Int {
+  odd          | 1777
+  hour         | 3600
+  day          | 86_400
 }
 
 // Measures every interval, with no skipping, and then joins the unknown ones.
@@ -87,16 +87,16 @@ test "the rows leave out no time, and have each tip once" (events: List<Event>, 
 }
 
 // Where --from or --to is: at a frame, a tip that it lists or the start of its run, or near one.
-data End { pick: u8, offset: Offset }
+pub data End { pick: u8, offset: Offset }
 
-table Offset  | seconds: Int {
-  exact       | 0
-  just_before | -1
-  just_after  | 1
-  hour_before | -3600
-  hour_after  | 3600
-  days_before | -200_000
-  days_after  | 200_000
+pub table Offset | seconds: Int {
+  exact          | 0
+  just_before    | -1
+  just_after     | 1
+  hour_before    | -3600
+  hour_after     | 3600
+  days_before    | -200_000
+  days_after     | 200_000
 }
 
 fn End.time(self, saved: [Frame]) -> Int {
@@ -109,7 +109,7 @@ fn End.time(self, saved: [Frame]) -> Int {
   times[Int(@pick) % times.size] + @offset.seconds
 }
 
-fn drawn_period(saved: [Frame], step: Step, ends: (End?, End?)) -> Period? {
+pub fn drawn_period(saved: [Frame], step: Step, ends: (End?, End?)) -> Period? {
   timelines = rebuild(saved)
   from = ends.0.map(end => end.time(saved))
   to = ends.1.map(end => end.time(saved))
@@ -159,7 +159,7 @@ test "in any period, the rows are those of a plain version" (
 }
 
 // How many of the seconds after `from`, up to `to`, were in a run and before its last saved frame.
-fn seconds_heard(saved: [Frame], from: Int, to: Int) -> Int {
+pub fn seconds_heard(saved: [Frame], from: Int, to: Int) -> Int {
   var last_of_run = Map<u16, Frame>()
   for frame in saved.sorted() { last_of_run[frame.run] = frame }
   last_of_run.values().sum(last => max(min(last.sent_at, to) - max(last.started_at(), from), 0))
@@ -250,61 +250,4 @@ test "whenever a clock is set right or goes wrong, the rows keep to the true tim
   timelines = rebuild(with_clock_errors(saved, errors, pick))
   period = period_for(timelines, step.seconds, none, none) else return
   expect_truth(rows(timelines[0], period), gauge, saved)
-}
-
-test "the short report lists a gap's time by its gap row alone" {
-  timeline = rebuild(burst())[0]
-  found = wet_rows(timeline, Period { from: midnight, to: midnight + 400, step: 100 })
-  expect found.map(row => (row.kind, row.rainfall.tips)) == [(:gap, 4), (:interval, 6)]
-}
-
-// The total goes up by just the six tips that are listed, so the wrap has no gap row. With ten
-// tips before it, its first interval also has some of another gap's open part.
-test "the short report keeps a possible wrap that no gap row marks" {
-  var gauge = Gauge {}
-  tips_before = each(0, 10)
-  gauge.rain(tips_before, 1)
-  gauge.wait(65_636 - tips_before)
-  before = gauge.send()
-  gauge.rain(4096 + 6, 1)
-
-  timeline = rebuild([before, gauge.send()])[0]
-  period = Period { from: midnight + 50, to: midnight + 69_000, step: 69_000 }
-  notes = Notes { gap: tips_before > 0, possible_wrap: true }
-  expect wet_rows(timeline, period).filter(row => row.kind is :interval).map(row => row.rainfall)
-    == [Rainfall { from: period.from, to: period.to, tips: 0, notes }]
-}
-
-// The parts of the period that none of these rows lists. They're in order of their starts.
-fn unlisted(found: [Row], period: Period) -> List<(Int, Int)> {
-  var parts = List<(Int, Int)>(), at = period.from
-  for row in found {
-    if at < row.rainfall.from { parts.push((at, row.rainfall.from)) }
-    at = max(at, row.rainfall.to)
-  }
-
-  if at < period.to { parts.push((at, period.to)) }
-  parts
-}
-
-test "the short report has all the rain, and just the other rows that keep it true" (
-  events: List<Event>,
-  step: Step,
-  ends: (End?, End?),
-) {
-  (gauge, saved) = simulated.live_through(events)
-  period = drawn_period(saved, step, ends) else return
-  for timeline in rebuild(saved) {
-    found = wet_rows(timeline, period)
-    expect found == rows(timeline, period).filter(row => row.rainfall.tips > 0 or found.has(row))
-    for (from, to) in unlisted(found, period) {
-      expect gauge.tips_between(from, to) == 0
-      expect seconds_heard(saved, from, to) == to - from
-    }
-
-    for kept in found.filter(row => row.rainfall.tips == 0) {
-      expect unlisted(found.filter(row => row != kept), period)
-        .any(((from, to)) => interval.measure(timeline, from, to).status() is not :dry)
-    }
-  }
 }

@@ -14,6 +14,7 @@ import ./tally
 import ./timeline {
   Timeline, are_in_order, arrival_is_ignored, is_joined, is_undisputed, rebuild, rests_on,
 }
+import ./wet
 
 // How many tips fell after `from`, up to and including `to`.
 pub spec fn fell(rain: [Int], from: Int, to: Int) -> Int {
@@ -221,7 +222,7 @@ pub proof fn unlisted_time_was_dry(
   second: Int,
 ) {
   require rebuild(frames).has(timeline), period.from < second <= period.to
-  require every row in report.wet_rows(timeline, period) {
+  require every row in wet.rows(timeline, period) {
     not (row.rainfall.from < second <= row.rainfall.to)
   }
 
@@ -235,7 +236,7 @@ pub proof fn unlisted_time_was_dry(
   if is_honest(timeline, frames, rain) {
     stretches_are_true(frames, timeline, rain)
     prove every each in timeline.stretches {
-      if report.rules_out_tip(each, second) { not rain.has(second) }
+      if wet.rules_out_tip(each, second) { not rain.has(second) }
     } by {
       share_is_true(each, rain, second - 1, second)
     }
