@@ -90,17 +90,7 @@ pub fn measure(timeline: Timeline, from: Int, to: Int) -> Rainfall {
   claim if result.notes.gap { may_have_untimed_tips(timeline.stretches, from, to) }
   claim result.tips >= 0, if result.status() is :dry { result.tips == 0 }
 
-  first = timeline.stretches.partition_point(each => each.to <= from)
-  end = timeline.stretches.partition_point(each => each.from < to)
-  touching = timeline.stretches[first..end]
-
-  // The stretches before these add no tips.
-  prove every each in timeline.stretches[..first] { certain_tips(each, from, to) == 0 }
-
-  // Nor do those after them.
-  prove every each in timeline.stretches[end..] { certain_tips(each, from, to) == 0 }
-  prove timeline.stretches == timeline.stretches[..first] + touching + timeline.stretches[end..]
-
+  touching = timeline.touching(from, to)
   notes = Notes {
     silence: not cover(touching, from, to),
     restart: touching.any(each => each.starts_run and each.from >= from),

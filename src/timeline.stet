@@ -33,6 +33,15 @@ pub spec fn are_by_gauge(timelines: [Timeline]) -> Bool {
   }
 }
 
+// The stretches that have some of the time after `from`, up to and including `to`.
+pub fn Timeline.touching(self, from: Int, to: Int) -> [Stretch] {
+  require from < to
+
+  first = @stretches.partition_point(each => each.to <= from)
+  end = @stretches.partition_point(each => each.from < to)
+  @stretches[first..end]
+}
+
 // The timeline of a gauge that has no frames, which is all silence.
 pub fn unheard(gauge: u16) -> Timeline {
   Timeline { gauge, dated: Dated { frames: [], unset: [] }, stretches: [], contradictions: [] }

@@ -65,9 +65,7 @@ fn has_wrap_outside_gaps(timeline: Timeline, rainfall: Rainfall) -> Bool {
   require rainfall.from < rainfall.to
   claim result == may_wrap_outside_gaps(timeline.stretches, rainfall.from, rainfall.to)
 
-  first = timeline.stretches.partition_point(each => each.to <= rainfall.from)
-  end = timeline.stretches.partition_point(each => each.from < rainfall.to)
-  timeline.stretches[first..end].any(
+  timeline.touching(rainfall.from, rainfall.to).any(
     each => each.may_hide_wrap
       and each.untimed_tips == 0
       and each.is_open_during(rainfall.from, rainfall.to)
