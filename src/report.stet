@@ -124,8 +124,7 @@ fn gap_row(each: Stretch) -> Row {
   }
 }
 
-// Neighboring intervals that are unknown for the same reasons are joined, so that a frame from a
-// clock that's years out doesn't give years of rows.
+// What the interval rows say, in order.
 fn intervals(timeline: Timeline, period: Period) -> List<Rainfall> {
   // Every interval that has an amount is just as `measure` gave it.
   claim every each in result {
@@ -141,33 +140,50 @@ fn intervals(timeline: Timeline, period: Period) -> List<Rainfall> {
     invariant if found.last() is some(last) { last.to == at }
     invariant account_for(found, timeline, period, at)
 
-    var next = interval.measure(timeline, at, period.end_of_interval(at))
-    proof one_interval_counts(timeline, period, at)
-    if next.status() is :unknown {
-      quiet_to = period.round_down(min(next_change(timeline, at) else period.to, period.to))
-      proof if quiet_to > next.to {
-        quiet_time_counts_nothing(timeline, period, at, next.to, quiet_to)
-      }
-
-      next.to = max(next.to, quiet_to)
-      prove next.tips == 0
-      prove found.sum(each => each.tips)
-        == timeline.stretches.sum(each => tips_counted_by(each, period, next.to))
-      if found.last() is some(last) and last.status() is :unknown and last.notes == next.notes {
-        next.from = last.from
-        _ = found.pop()
-      }
-    }
-
+    next = measure_from(timeline, period, at)
     at = next.to
-    found.push(next)
+    push_or_join(edit found, next)
   }
 
   found
 }
 
+// Neighboring intervals that are unknown for the same reasons are joined, so that a frame from a
+// clock that's years out doesn't give years of rows.
+fn push_or_join(edit found: List<Rainfall>, next: Rainfall) {
+  if edit found.last() is some(last)
+      and last.status() is :unknown
+      and next.status() is :unknown
+      and last.notes == next.notes {
+    last.to = next.to
+  } else {
+    found.push(next)
+  }
+}
+
+// Measures the interval that starts at `at`. An unknown one takes in those after it that are sure
+// to be the same, so that years of them don't have to be measured one by one.
+fn measure_from(timeline: Timeline, period: Period, at: Int) -> Rainfall {
+  proved require period.from <= at < period.to, is_boundary(period, at)
+  claim accounts_from(result, timeline, period, at)
+  claim result.status() is :unknown or result == interval.measure(timeline, at, result.to)
+
+  measured = interval.measure(timeline, at, period.end_of_interval(at))
+  proof one_interval_counts(timeline, period, at)
+  if measured.status() is not :unknown { return measured }
+
+  // Up to the next change, the time is all silence, or all on one side of the end of one stretch's
+  // open part. It has no listed tip, no restart and no whole gap, and `measure` looks at nothing
+  // else. So each whole interval in it has the same notes as this one, and no tips.
+  quiet_to = period.round_down(min(next_change(timeline, at) else period.to, period.to))
+  if quiet_to <= measured.to { return measured }
+
+  proof quiet_time_counts_nothing(timeline, period, at, measured.to, quiet_to)
+  Rainfall { ..measured, to: quiet_to }
+}
+
 // How far past `at` the timeline goes with no tip and no start or end of a stretch or its open
-// part.
+// part. It's none if there's only silence after `at`.
 fn next_change(timeline: Timeline, at: Int) -> Int? {
   claim every each in timeline.stretches {
     if result is some(change) { is_quiet(each, at, change) } else { each.to <= at }

@@ -41,6 +41,20 @@ spec fn account_for(found: [Rainfall], timeline: Timeline, period: Period, at: I
     }
 }
 
+// Whether `next` does the same for the time from `at` to a later boundary.
+spec fn accounts_from(next: Rainfall, timeline: Timeline, period: Period, at: Int) -> Bool {
+  next.from == at
+    and at < next.to <= period.to
+    and is_boundary(period, next.to)
+    and is_sound_interval(next, timeline)
+    and timeline.stretches.sum(each => tips_counted_by(each, period, next.to))
+      == timeline.stretches.sum(each => tips_counted_by(each, period, at)) + next.tips
+    and every each in timeline.stretches {
+      each.untimed_tips == 0
+        or holds_gap(next, each) == (is_held(each, period) and at < each.to <= next.to)
+    }
+}
+
 // Whether `found` has the intervals, and the gap rows of the first `done` stretches.
 spec fn adds_gap_rows(
   found: [Row],
