@@ -113,10 +113,8 @@ pub fn since_start(first: Frame) -> Stretch {
 
   // A restart never creates rain: there are only the tips that the gauge has counted since.
   claim if succeeds {
-    result.from == first.sent_at - first.uptime and result.to == first.sent_at
+    result.from == first.sent_at - first.uptime and leads_to(result, 0, first)
   }
-
-  claim if succeeds { leads_to(result, 0, first) }
 
   claim if succeeds {
     every tipped: Size {
@@ -133,14 +131,10 @@ pub fn between(earlier: Frame, later: Frame) -> Stretch {
   require earlier.uptime < later.uptime
   proved require earlier.started_at() == later.started_at()
 
+  // Among other things, the tips are what the counter went up by, across a wrap too.
   claim if succeeds {
-    result.from == earlier.sent_at and result.to == later.sent_at
+    result.from == earlier.sent_at and leads_to(result, earlier.total, later)
   }
-
-  claim if succeeds { leads_to(result, earlier.total, later) }
-
-  // The tips are what the counter went up by, across a wrap too.
-  claim if succeeds { (earlier.total + result.tips()) % 4096 == later.total }
 
   // However many tips there really were, no more are counted. If the stretch isn't marked, no
   // fewer are either, so long as the bucket tipped at most once in each second that isn't listed.

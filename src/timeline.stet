@@ -102,9 +102,7 @@ pub fn rebuild(take frames: List<Frame>) -> List<Timeline> {
     any timeline in result { timeline.gauge == frame.gauge }
   }
 
-  claim every j in 0..result.size {
-    every i in 0..j { result[i].gauge < result[j].gauge }
-  }
+  claim are_by_gauge(result)
 
   timelines_of(distinct_in_order(frames))
 }
@@ -128,9 +126,7 @@ fn timelines_of(sorted: [Frame]) -> List<Timeline> {
     any timeline in result { timeline.gauge == frame.gauge }
   }
 
-  claim every j in 0..result.size {
-    every i in 0..j { result[i].gauge < result[j].gauge }
-  }
+  claim are_by_gauge(result)
 
   proof chunks.keys_rise(sorted, frame => frame.gauge)
   proof chunks.leave_none_out(sorted, frame => frame.gauge)
