@@ -1,7 +1,7 @@
 // Why the rain that fell in a window is between its least and its most.
 part of truth
 
-// At most one tip falls in each second, whether that's inside the window or outside it.
+// What a stretch gives a window, beside what fell in the time that they share.
 proof fn share_bounds_rain(each: Stretch, rain: [Int], from: Int, to: Int) {
   spec low = max(from, each.from)
   spec high = min(to, each.to)
@@ -12,17 +12,7 @@ proof fn share_bounds_rain(each: Stretch, rain: [Int], from: Int, to: Int) {
   claim (each.may_hide_wrap and stretch.meets_open_part(each, from, to))
     or fell(rain, low, high) <= tally.most_of(each, from, to)
 
-  // The stretch is cut into the time before, during and after, and each part has its listed tips.
-  fell_adds_up(rain, each.from, low, each.to)
-  fell_adds_up(rain, low, high, each.to)
-  listed_tips_fell(each, rain, each.from, low)
-  listed_tips_fell(each, rain, low, high)
-  listed_tips_fell(each, rain, high, each.to)
-
-  // Every tip after the open part is listed.
-  spec known_from = min(max(each.open_to, low), high)
-  fell_adds_up(rain, low, known_from, high)
-  fallen_tips_are_listed(each, rain, known_from, high)
+  unlisted_tips_are_bounded(each, rain, low, high)
 }
 
 // By induction from the last stretch back. What's left of the window ends at `until`.

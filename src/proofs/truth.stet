@@ -67,6 +67,31 @@ proof fn stretch_is_true(each: Stretch, timeline: Timeline, frames: [Frame], rai
   }
 }
 
+// How many tips can have fallen in part of a stretch, besides those that it lists there. At most
+// one falls in each second, whether that's inside the part or outside it.
+proof fn unlisted_tips_are_bounded(each: Stretch, rain: [Int], low: Int, high: Int) {
+  spec unlisted = fell(rain, low, high) - listed(each, low, high)
+  spec seconds_outside = (low - each.from) + (each.to - high)
+
+  require is_true_to(each, rain), each.from <= low < high <= each.to
+
+  claim 0 <= unlisted <= stretch.open_seconds_inside(each, low, high)
+  claim unlisted >= each.untimed_tips - seconds_outside
+  claim each.may_hide_wrap or unlisted <= each.untimed_tips
+
+  // The stretch is cut into the time before, during and after, and each part has its listed tips.
+  fell_adds_up(rain, each.from, low, each.to)
+  fell_adds_up(rain, low, high, each.to)
+  listed_tips_fell(each, rain, each.from, low)
+  listed_tips_fell(each, rain, low, high)
+  listed_tips_fell(each, rain, high, each.to)
+
+  // Every tip after the open part is listed.
+  spec known_from = min(max(each.open_to, low), high)
+  fell_adds_up(rain, low, known_from, high)
+  fallen_tips_are_listed(each, rain, known_from, high)
+}
+
 // What a stretch gives an interval, beside what fell in the time that they share.
 proof fn share_is_true(each: Stretch, rain: [Int], from: Int, to: Int) {
   spec low = max(from, each.from)
@@ -79,13 +104,7 @@ proof fn share_is_true(each: Stretch, rain: [Int], from: Int, to: Int) {
     interval.certain_tips(each, from, to) == fell(rain, low, high)
   }
 
-  // The stretch is cut into the time before, during and after, and each part has its listed tips.
-  fell_adds_up(rain, each.from, low, each.to)
-  fell_adds_up(rain, low, high, each.to)
-  listed_tips_fell(each, rain, each.from, low)
-  listed_tips_fell(each, rain, low, high)
-  listed_tips_fell(each, rain, high, each.to)
-  if each.open_to <= low { fallen_tips_are_listed(each, rain, low, high) }
+  unlisted_tips_are_bounded(each, rain, low, high)
 }
 
 spec fn are_certain_until(stretches: [Stretch], from: Int, to: Int, until: Int) -> Bool {
