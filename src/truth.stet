@@ -158,16 +158,7 @@ pub proof fn exact_rows_were_heard(
     later.gauge == timeline.gauge and is_heard_by(later, frames, second)
   }
 
-  prove every later in timeline.dated.frames {
-    if is_undisputed(later, timeline.dated.frames)
-        and later.started_at() < second <= later.sent_at {
-      any saved in frames {
-        saved.gauge == timeline.gauge and is_heard_by(saved, frames, second)
-      }
-    }
-  } by {
-    dated_second_was_heard(later, timeline, frames, second)
-  }
+  covered_second_was_heard(timeline, frames, second)
 }
 
 // Whether a second is in one of a gauge's dated runs, and none of that run's saved frames, up to

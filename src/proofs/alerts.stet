@@ -64,15 +64,3 @@ proof fn alert_is_true(
     amounts_bound_rain(stretches, rain, end - seconds, end, end)
   }
 }
-
-proof fn covered_second_was_heard(timeline: Timeline, frames: [Frame], second: Int) {
-  spec dated = timeline.dated.frames
-
-  require dating.is_dating_of(timeline.dated, timeline.gauge, frames)
-  require every each in timeline.stretches { rests_on(each, timeline.gauge, dated) }
-  require not interval.is_silent(timeline.stretches, second)
-
-  claim any saved in frames {
-    saved.gauge == timeline.gauge and is_heard_by(saved, frames, second)
-  }
-}

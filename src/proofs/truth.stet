@@ -173,10 +173,14 @@ proof fn dry_stretch_is_unlisted(each: Stretch, timeline: Timeline, frames: [Fra
   claim has_run_without_tip(timeline, frames, second)
 }
 
-proof fn dated_second_was_heard(later: Frame, timeline: Timeline, frames: [Frame], second: Int) {
-  require dating.is_dating_of(timeline.dated, timeline.gauge, frames),
-    timeline.dated.frames.has(later)
-  require is_undisputed(later, timeline.dated.frames), later.started_at() < second <= later.sent_at
+// Dry and measured intervals, the time that `--wet` omits and `below` all rest on this.
+proof fn covered_second_was_heard(timeline: Timeline, frames: [Frame], second: Int) {
+  spec dated = timeline.dated.frames
+
+  require dating.is_dating_of(timeline.dated, timeline.gauge, frames)
+  require every each in timeline.stretches { rests_on(each, timeline.gauge, dated) }
+  require not interval.is_silent(timeline.stretches, second)
+
   claim any saved in frames {
     saved.gauge == timeline.gauge and is_heard_by(saved, frames, second)
   }
