@@ -144,6 +144,7 @@ proof fn most_stays_under(bound: Int, ends: [Int], stretches: [Stretch], windows
         <= most_at(stretches, seconds, end - 1) + most_at(stretches, seconds, end + 1)
     }
   } by {
+    // It's a sum of the stretches' shares, each of which is convex.
     amounts_are_convex(stretches, seconds, end)
   }
 

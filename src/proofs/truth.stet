@@ -79,16 +79,21 @@ proof fn unlisted_tips_are_bounded(each: Stretch, rain: [Int], low: Int, high: I
   claim unlisted >= each.untimed_tips - seconds_outside
   claim each.may_hide_wrap or unlisted <= each.untimed_tips
 
-  // The stretch is cut into the time before, during and after, and each part has its listed tips.
+  // The stretch is cut into the time before, during and after.
   fell_adds_up(rain, each.from, low, each.to)
   fell_adds_up(rain, low, high, each.to)
+
+  // Each of the three has at least its listed tips.
   listed_tips_fell(each, rain, each.from, low)
   listed_tips_fell(each, rain, low, high)
   listed_tips_fell(each, rain, high, each.to)
 
-  // Every tip after the open part is listed.
   spec known_from = min(max(each.open_to, low), high)
+
+  // The time during is cut again where the open part ends.
   fell_adds_up(rain, low, known_from, high)
+
+  // Every tip after that is listed.
   fallen_tips_are_listed(each, rain, known_from, high)
 }
 
