@@ -19,7 +19,7 @@ pub data Dated {
 }
 
 // The frames of a run that has a set clock, and the last of them that has one.
-data SetRun { frames: [Frame], last_set: Frame }
+data SetRun { frames: [Frame], last_set: read Frame }
 
 // When a run began, and the greatest uptime at which its clock was set.
 data RunDate { start: Time, lasted: u32 }
