@@ -29,8 +29,8 @@ README.md explains the words that are used here.
 - If a later frame's total and history leave no room for a tip, the time is dry, even though frames
   were lost.
 - Neighboring unknown intervals with the same notes share one row.
-- `restart` is only noted if the stretch that begins the run is kept. Otherwise there's just `silence`.
-  A *stretch* is the time up to a frame from the one before it, or from the start of its run.
+- A *stretch* is the time up to a frame from the one before it, or from the start of its run. `restart`
+  is only noted if the stretch that begins the run is kept. Otherwise there's just `silence`.
 
 ### Dating
 - A frame says that its run began at its clock less its uptime, and lasted until it was sent. An unset
